@@ -1,0 +1,14 @@
+# Notes
+
+## Open questions
+- **Should a cost be allowed to be a float?** SPEC.md doesn't say what a cost is. It's an Int here, because rounding would make the rule for ties depend on the order in which costs are added. A caller with fractional costs scales and rounds them.
+- **Is "the best cost for each piece count" wanted for counts that the limits rule out?** It's given only for the counts that some division within all the limits has.
+
+## Rules that must always hold
+1. My pieces are nonempty, in order, and join back into exactly what I passed in.
+2. Every cut that I require is made, no cut that I forbid is, and my limits on count and length are kept, even if I declared the wrong thing about my costs.
+3. No division within my limits costs less than the one I get, and the cost that I'm told is what my pieces cost.
+4. When divisions tie, I get the one with fewer pieces, and then the one with earlier cuts.
+5. The cost listed for each piece count is the best that the count can do.
+6. I'm told that there's no division only when there really is none.
+7. A true declaration about my costs changes the speed, and never the answer.
