@@ -1,0 +1,3 @@
+// What a division costs, given the costs of its pieces.
+
+pub type Cost = i128

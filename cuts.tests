@@ -1,0 +1,30 @@
+fn spread(piece: [Int]) -> Int { (piece.max() else 0) - (piece.min() else 0) }
+
+test "a log is cut where its level changes" {
+  readings = [5, 6, 5, 20, 21, 9, 9]
+  division = divide(readings, piece => spread(piece) + 3)
+  expect division.pieces == [readings[..3], readings[3..5], readings[5..]]
+  expect division.cuts == [3, 5] and division.cost == 11
+  expect division.best_costs.keys() == [1, 2, 3, 4, 5, 6, 7]
+  expect division.best_costs.values() == [19, 19, 11, 13, 16, 18, 21]
+}
+
+test "an empty sequence has no pieces, and costs nothing" {
+  nothing = List<Int>()
+  division = divide(nothing, _ => 7)
+  expect division.pieces.is_empty() and division.cuts.is_empty() and division.cost == 0
+  expect division.best_costs.keys() == [0]
+}
+
+test "a tie goes to fewer pieces, even if more pieces would cut earlier" {
+  expect divide([1, 1, 1, 1], piece => if piece.size > 2 { 9 } else { piece.size }).cuts == [2]
+}
+
+test "a tie between as many pieces goes to the earlier cuts" {
+  expect divide([1, 1, 1, 1, 1], piece => if piece.size > 2 { 9 } else { 1 }).cuts == [1, 3]
+}
+
+test "a total may be beyond an Int" {
+  expect divide([1, 2, 3], _ => Int.min_value()).cost == i128(Int.min_value()) * 3
+  expect divide([1, 2, 3], _ => Int.max_value()).best_costs.get(3) == i128(Int.max_value()) * 3
+}

@@ -1,0 +1,29 @@
+// Compares the package with the model, on short sequences whose costs often tie.
+
+import cuts
+import random
+import ./model { Answer }
+
+type Short = Int where 0 <= it <= 9
+
+// Returns a cost for every start and end. A small spread makes ties common.
+fn any_costs(size: Int, edit rng: random.Rng) -> List<List<Int>> {
+  spread = 1 + rng.below(6)
+  lowest = -rng.below(3)
+  List.filled_by(size + 1, _ => List.filled_by(size + 1, _ => lowest + rng.below(spread)))
+}
+
+// Returns the package's answer in the model's terms, and checks its pieces on the way.
+fn answer(size: Int, costs: [List<Int>]) -> Answer? {
+  items = List.filled_by(size, i => i)
+  division = cuts.divide_by_position(items, (start, end) => costs[start][end])
+  expect division.pieces == model.stretches(size, division.cuts).map(((a, b)) => items[a..b])
+  best_costs = division.best_costs.map((count, cost) => (count, cost))
+  Answer { cuts: division.cuts, cost: division.cost, best_costs }
+}
+
+test "any costs give the model's answer" (size: Short, seed: u64) {
+  var rng = random.new(seed)
+  costs = any_costs(size, edit rng)
+  expect answer(size, costs) == model.best(size, (start, end) => costs[start][end])
+}

@@ -1,0 +1,42 @@
+// A model that's written from the spec's words. It lists every division, and calls none of the
+// package's functions.
+
+pub data Answer { cuts: List<Int>, cost: i128, best_costs: List<(Int, i128)> }
+
+data Candidate { cost: i128, count: Int, cuts: List<Int> }
+
+pub fn best(size: Int, cost: fn(Int, Int) -> Int) -> Answer? {
+  var candidates = List<Candidate>()
+  for cuts in every_set_of_cuts(size) {
+    pieces = stretches(size, cuts)
+    var total: i128 = 0
+    for (start, end) in pieces { total += cost(start, end) }
+    candidates.push(Candidate { cost: total, count: pieces.size, cuts })
+  }
+
+  candidates.sort_with((a, b) => (a.cost, a.count, a.cuts) < (b.cost, b.count, b.cuts))
+  winner = try candidates.first()
+  var best_costs = List<(Int, i128)>()
+  for count in 0..=size {
+    if candidates.first_where(c => c.count == count) is some(c) { best_costs.push((count, c.cost)) }
+  }
+
+  Answer { cuts: winner.cuts, cost: winner.cost, best_costs }
+}
+
+fn every_set_of_cuts(size: Int) -> List<List<Int>> {
+  var sets: List<List<Int>> = [[]]
+  for position in 1..size { sets.append(sets.map(cuts => cuts + [position])) }
+  sets
+}
+
+pub fn stretches(size: Int, cuts: [Int]) -> List<(Int, Int)> {
+  var pieces = List<(Int, Int)>(), start = 0
+  for cut in cuts {
+    pieces.push((start, cut))
+    start = cut
+  }
+
+  if size > 0 { pieces.push((start, size)) }
+  pieces
+}
