@@ -6,10 +6,13 @@
 pub module
 
 import ./costs
+import ./rules
 import ./search
 
 // What a whole division costs. It's wider than a piece's Int, so no total can overflow.
 pub type Cost = costs.Cost
+pub type Limits = rules.Limits
+pub type Problem = rules.Problem
 
 // The pieces borrow the sequence, so no item is copied.
 pub data Division<T> {
@@ -19,20 +22,25 @@ pub data Division<T> {
   best_costs: Map<Int, Cost>,  // The lowest cost for each possible piece count, fewest first.
 }
 
-// Returns the cheapest division of the items, given what any one piece would cost. If several tie,
-// the one with the fewest pieces wins, and then the one whose first differing cut is earlier.
-pub fn divide<T>(items: [T], cost: pure fn([T]) -> Int) -> Division<T> {
+// Returns the cheapest division within the limits, given what any one piece would cost. If several
+// tie, the one with the fewest pieces wins, and then the one whose first differing cut is earlier.
+pub fn divide<T>(items: [T], cost: pure fn([T]) -> Int, limits: Limits = Limits {}) -> Division<T>
+    fails Problem {
   from items
 
-  divide_by_position(items, (start, end) => cost(items[start..end]))
+  divide_by_position(items, (start, end) => cost(items[start..end]), limits)
 }
 
 // The same as `divide`, but asks for the cost of items[start..end] by its two positions, so that
 // the caller can look it up in running totals.
-pub fn divide_by_position<T>(items: [T], cost: pure fn(Int, Int) -> Int) -> Division<T> {
+pub fn divide_by_position<T>(
+  items: [T],
+  cost: pure fn(Int, Int) -> Int,
+  limits: Limits = Limits {},
+) -> Division<T> fails Problem {
   from items
 
-  plan = search.best_plan(items.size, cost)
+  plan = search.best_plan(items.size, cost, limits)
   bounds = plan.bounds
   count = bounds.size - 1
   Division {

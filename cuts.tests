@@ -28,3 +28,35 @@ test "a total may be beyond an Int" {
   expect divide([1, 2, 3], _ => Int.min_value()).cost == i128(Int.min_value()) * 3
   expect divide([1, 2, 3], _ => Int.max_value()).best_costs.get(3) == i128(Int.max_value()) * 3
 }
+
+test "only the counts within the limits are tried and listed" {
+  division = divide([5, 6, 5, 20, 21, 9, 9], spread, Limits { min_pieces: 2, max_pieces: 3 })
+  expect division.cuts == [3, 5]
+  expect division.best_costs == Map.of_pairs([(2, Cost(13)), (3, Cost(2))])
+}
+
+test "lengths are kept within their limits" {
+  readings = [5, 6, 5, 20, 21, 9, 9]
+  expect divide(readings, spread, Limits { min_length: 3 }).cuts == [3]
+  expect divide(readings, _ => 1, Limits { max_length: 3 }).cuts == [1, 4]
+}
+
+test "limits that can't be met are refused" {
+  limits = each(
+    Limits { min_pieces: 6 },
+    Limits { max_pieces: 0 },
+    Limits { min_pieces: 3, max_pieces: 2 },
+    Limits { min_length: 2, max_length: 2 },
+    Limits { max_pieces: 2, max_length: 2 },
+    Limits { min_pieces: Int.max_value() },
+    Limits { max_pieces: Int.min_value() },
+    Limits { min_length: Int.max_value() },
+    Limits { max_length: Int.min_value() },
+  )
+
+  expect divide([1, 2, 3, 4, 5], spread, limits) fails :no_division
+}
+
+test "an empty sequence can't have a piece" {
+  expect divide(List<Int>(), spread, Limits { min_pieces: 1 }) fails :no_division
+}

@@ -1,6 +1,6 @@
 // Compares the package with the model, on short sequences whose costs often tie.
 
-import cuts
+import cuts { Limits }
 import random
 import ./model { Answer }
 
@@ -13,10 +13,27 @@ fn any_costs(size: Int, edit rng: random.Rng) -> List<List<Int>> {
   List.filled_by(size + 1, _ => List.filled_by(size + 1, _ => lowest + rng.below(spread)))
 }
 
+// Each limit is left out of most draws, so that most of them have a division.
+fn some_limits(size: Int, edit rng: random.Rng) -> Limits {
+  var limits = Limits {}
+  if rng.below(3) == 0 { limits.min_pieces = rng.below(6) - 1 }
+  if rng.below(3) == 0 { limits.max_pieces = rng.below(size + 3) - 1 }
+  if rng.below(3) == 0 { limits.min_length = rng.below(5) - 1 }
+  if rng.below(3) == 0 { limits.max_length = rng.below(size + 3) - 1 }
+  limits
+}
+
 // Returns the package's answer in the model's terms, and checks its pieces on the way.
-fn answer(size: Int, costs: [List<Int>]) -> Answer? {
+fn answer(size: Int, costs: [List<Int>], limits: Limits) -> Answer? {
   items = List.filled_by(size, i => i)
-  division = cuts.divide_by_position(items, (start, end) => costs[start][end])
+  division = cuts.divide_by_position(
+    items,
+    (start, end) => costs[start][end],
+    limits,
+  ) catch :no_division {
+    return none
+  }
+
   expect division.pieces == model.stretches(size, division.cuts).map(((a, b)) => items[a..b])
   best_costs = division.best_costs.map((count, cost) => (count, cost))
   Answer { cuts: division.cuts, cost: division.cost, best_costs }
@@ -25,5 +42,6 @@ fn answer(size: Int, costs: [List<Int>]) -> Answer? {
 test "any costs give the model's answer" (size: Short, seed: u64) {
   var rng = random.new(seed)
   costs = any_costs(size, edit rng)
-  expect answer(size, costs) == model.best(size, (start, end) => costs[start][end])
+  limits = some_limits(size, edit rng)
+  expect answer(size, costs, limits) == model.best(size, (start, end) => costs[start][end], limits)
 }

@@ -1,13 +1,16 @@
 // A model that's written from the spec's words. It lists every division, and calls none of the
 // package's functions.
 
+import cuts { Limits }
+
 pub data Answer { cuts: List<Int>, cost: i128, best_costs: List<(Int, i128)> }
 
 data Candidate { cost: i128, count: Int, cuts: List<Int> }
 
-pub fn best(size: Int, cost: fn(Int, Int) -> Int) -> Answer? {
+pub fn best(size: Int, cost: fn(Int, Int) -> Int, limits: Limits) -> Answer? {
   var candidates = List<Candidate>()
   for cuts in every_set_of_cuts(size) {
+    if not is_allowed(size, cuts, limits) { continue }
     pieces = stretches(size, cuts)
     var total: i128 = 0
     for (start, end) in pieces { total += cost(start, end) }
@@ -22,6 +25,12 @@ pub fn best(size: Int, cost: fn(Int, Int) -> Int) -> Answer? {
   }
 
   Answer { cuts: winner.cuts, cost: winner.cost, best_costs }
+}
+
+pub fn is_allowed(size: Int, cuts: [Int], limits: Limits) -> Bool {
+  lengths = stretches(size, cuts).map(((start, end)) => end - start)
+  limits.min_pieces <= lengths.size <= limits.max_pieces
+    and lengths.all(length => length > 0 and limits.min_length <= length <= limits.max_length)
 }
 
 fn every_set_of_cuts(size: Int) -> List<List<Int>> {
