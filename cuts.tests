@@ -60,3 +60,35 @@ test "limits that can't be met are refused" {
 test "an empty sequence can't have a piece" {
   expect divide(List<Int>(), spread, Limits { min_pieces: 1 }) fails :no_division
 }
+
+test "a required cut is made and a forbidden one isn't, whatever they cost" {
+  limits = Limits { max_pieces: 3, required: [1], forbidden: [5] }
+  expect divide([5, 6, 5, 20, 21, 9, 9], spread, limits).cuts == [1, 3]
+}
+
+test "cuts may be listed in any order and twice, and the sequence's ends are ignored" {
+  limits = Limits { required: [4, 3, 0, 1, 3], forbidden: [0, 2, 4, 2] }
+  expect divide([1, 1, 1, 1], spread, limits).cuts == [1, 3]
+}
+
+test "a position outside the sequence is refused" {
+  position = each(-1, 4, Int.min_value(), Int.max_value())
+  limits = each(Limits { required: [position] }, Limits { forbidden: [position] })
+  expect divide([1, 2, 3], spread, limits) fails :out_of_range(named) and named == position
+}
+
+test "a cut can't be both required and forbidden" {
+  limits = Limits { required: [1, 2], forbidden: [2] }
+  expect divide([1, 2, 3], spread, limits) fails :required_and_forbidden(2)
+}
+
+test "required cuts that are too close together are refused" {
+  limits = Limits { min_length: 2, required: [2, 3] }
+  expect divide([1, 2, 3, 4, 5, 6], spread, limits) fails :no_division
+}
+
+test "each problem has a message" {
+  expect "{Problem.out_of_range(9)}" == "position 9 is outside the sequence"
+  expect "{Problem.required_and_forbidden(2)}" == "a cut at 2 is both required and forbidden"
+  expect "{Problem.no_division}" == "no division meets all the limits"
+}

@@ -15,7 +15,7 @@ type Layer = List<Cost?>
 
 pub fn best_plan(size: Size, cost: pure fn(Int, Int) -> Int, limits: Limits) -> Plan {
   places = rules.places(size, limits)
-  most = rules.most_pieces(size, limits)
+  most = min(rules.most_pieces(size, limits), places.size - 1)
   if most < max(limits.min_pieces, 0) { fail Problem.no_division }
 
   layers = fill(places, most, cost)

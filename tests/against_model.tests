@@ -20,7 +20,13 @@ fn some_limits(size: Int, edit rng: random.Rng) -> Limits {
   if rng.below(3) == 0 { limits.max_pieces = rng.below(size + 3) - 1 }
   if rng.below(3) == 0 { limits.min_length = rng.below(5) - 1 }
   if rng.below(3) == 0 { limits.max_length = rng.below(size + 3) - 1 }
+  if rng.below(2) == 0 { limits.required = some_positions(size, edit rng) }
+  if rng.below(2) == 0 { limits.forbidden = some_positions(size, edit rng) }
   limits
+}
+
+fn some_positions(size: Int, edit rng: random.Rng) -> List<Int> {
+  List.filled_by(rng.below(size / 3 + 2), _ => rng.below(size + 1))
 }
 
 // Returns the package's answer in the model's terms, and checks its pieces on the way.
@@ -30,7 +36,7 @@ fn answer(size: Int, costs: [List<Int>], limits: Limits) -> Answer? {
     items,
     (start, end) => costs[start][end],
     limits,
-  ) catch :no_division {
+  ) catch :no_division | :required_and_forbidden(_) {
     return none
   }
 

@@ -31,6 +31,8 @@ pub fn is_allowed(size: Int, cuts: [Int], limits: Limits) -> Bool {
   lengths = stretches(size, cuts).map(((start, end)) => end - start)
   limits.min_pieces <= lengths.size <= limits.max_pieces
     and lengths.all(length => length > 0 and limits.min_length <= length <= limits.max_length)
+    and limits.required.all(cut => cut == 0 or cut == size or cuts.has(cut))
+    and not limits.forbidden.any(cut => cuts.has(cut))
 }
 
 fn every_set_of_cuts(size: Int) -> List<List<Int>> {
