@@ -11,6 +11,7 @@ import ./search
 
 // What a whole division costs. It's wider than a piece's Int, so no total can overflow.
 pub type Cost = costs.Cost
+pub type Goal = costs.Goal
 pub type Limits = rules.Limits
 pub type Problem = rules.Problem
 
@@ -24,11 +25,15 @@ pub data Division<T> {
 
 // Returns the cheapest division within the limits, given what any one piece would cost. If several
 // tie, the one with the fewest pieces wins, and then the one whose first differing cut is earlier.
-pub fn divide<T>(items: [T], cost: pure fn([T]) -> Int, limits: Limits = Limits {}) -> Division<T>
-    fails Problem {
+pub fn divide<T>(
+  items: [T],
+  cost: pure fn([T]) -> Int,
+  limits: Limits = Limits {},
+  goal: Goal = :total,
+) -> Division<T> fails Problem {
   from items
 
-  divide_by_position(items, (start, end) => cost(items[start..end]), limits)
+  divide_by_position(items, (start, end) => cost(items[start..end]), limits, goal)
 }
 
 // The same as `divide`, but asks for the cost of items[start..end] by its two positions, so that
@@ -37,10 +42,11 @@ pub fn divide_by_position<T>(
   items: [T],
   cost: pure fn(Int, Int) -> Int,
   limits: Limits = Limits {},
+  goal: Goal = :total,
 ) -> Division<T> fails Problem {
   from items
 
-  plan = search.best_plan(items.size, cost, limits)
+  plan = search.best_plan(items.size, cost, limits, goal)
   bounds = plan.bounds
   count = bounds.size - 1
   Division {

@@ -11,7 +11,7 @@ test "a log is cut where its level changes" {
 
 test "an empty sequence has no pieces, and costs nothing" {
   nothing = List<Int>()
-  division = divide(nothing, _ => 7)
+  division = divide(nothing, _ => 7, goal: each(Goal.all))
   expect division.pieces.is_empty() and division.cuts.is_empty() and division.cost == 0
   expect division.best_costs.keys() == [0]
 }
@@ -91,4 +91,20 @@ test "each problem has a message" {
   expect "{Problem.out_of_range(9)}" == "position 9 is outside the sequence"
   expect "{Problem.required_and_forbidden(2)}" == "a cut at 2 is both required and forbidden"
   expect "{Problem.no_division}" == "no division meets all the limits"
+}
+
+test "the lowest worst cost evens out the pieces" {
+  division = divide([7, 2, 5, 10, 8], piece => piece.sum(), Limits { max_pieces: 3 }, :worst)
+  expect division.cuts == [3, 4] and division.cost == 14
+  expect division.best_costs.values() == [32, 18, 14]
+}
+
+test "under the worst cost, a tail that has room to spare is cut early and not evenly" {
+  limits = Limits { min_pieces: 3 }
+  expect divide([9, 1, 1, 1, 1], piece => piece.sum(), limits, :worst).cuts == [1, 2]
+}
+
+test "the worst cost may be negative" {
+  cost = each(-5, Int.min_value())
+  expect divide([1, 2], _ => cost, goal: :worst).cost == cost
 }

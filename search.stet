@@ -4,7 +4,7 @@
 // It's about tails and not heads so that the cuts can be read off from the first to the last, which
 // is the order in which they break ties.
 
-import ./costs { Cost }
+import ./costs { Cost, Goal, combine, neutral }
 import ./rules { Limits, Place, Problem }
 
 // The bounds are 0, the cuts and the sequence's size. An empty sequence has just the 0.
@@ -13,12 +13,17 @@ pub data Plan { bounds: List<Int>, cost: Cost, best_costs: Map<Int, Cost> }
 // For one piece count, the lowest cost from each place on, or none if that can't be done.
 type Layer = List<Cost?>
 
-pub fn best_plan(size: Size, cost: pure fn(Int, Int) -> Int, limits: Limits) -> Plan {
+pub fn best_plan(size: Size, cost: pure fn(Int, Int) -> Int, limits: Limits, goal: Goal) -> Plan {
   places = rules.places(size, limits)
   most = min(rules.most_pieces(size, limits), places.size - 1)
   if most < max(limits.min_pieces, 0) { fail Problem.no_division }
 
-  layers = fill(places, most, cost)
+  // No pieces cost 0 under either goal, where the table would give `neutral`.
+  if size == 0 {
+    return Plan { bounds: [0], cost: 0, best_costs: Map.of_pairs([(0, Cost(0))]) }
+  }
+
+  layers = fill(places, most, cost, goal)
   var best_costs = Map<Int, Cost>(), winner: (Int, Cost)? = none
   for count in max(limits.min_pieces, 0)..layers.size {
     best = layers[count][0] else continue
@@ -28,19 +33,24 @@ pub fn best_plan(size: Size, cost: pure fn(Int, Int) -> Int, limits: Limits) -> 
   }
 
   (count, lowest) = winner else fail Problem.no_division
-  Plan { bounds: earliest_bounds(places, layers, count, lowest, cost), cost: lowest, best_costs }
+  Plan {
+    bounds: earliest_bounds(places, layers, count, lowest, cost, goal),
+    cost: lowest,
+    best_costs,
+  }
 }
 
 // Returns a layer for each count from 0 to `most`. It goes by place and not by layer, so that it
 // asks for each stretch's cost only once.
-fn fill(places: [Place], most: Size, cost: pure fn(Int, Int) -> Int) -> List<Layer> {
+fn fill(places: [Place], most: Size, cost: pure fn(Int, Int) -> Int, goal: Goal) -> List<Layer> {
   var layers = List.filled(most + 1, List.filled<Cost?>(places.size, none))
-  layers[0][places.size - 1] = 0
+  layers[0][places.size - 1] = neutral(goal)
   for start, place in reverse places {
     ends = places[place.first_end..place.past_end]
     firsts = ends.map(end => cost(place.position, end.position))
     for count in 1..layers.size {
-      layers[count][start] = cheapest(firsts, layers[count - 1][place.first_end..place.past_end])
+      layers[count][start] =
+        cheapest(firsts, layers[count - 1][place.first_end..place.past_end], goal)
     }
   }
 
@@ -48,28 +58,32 @@ fn fill(places: [Place], most: Size, cost: pure fn(Int, Int) -> Int) -> List<Lay
 }
 
 // Returns the lowest cost of a first piece together with the rest that follows it.
-fn cheapest(firsts: [Int], rests: [Cost?]) -> Cost? {
+fn cheapest(firsts: [Int], rests: [Cost?], goal: Goal) -> Cost? {
   var lowest: Cost? = none
   for i, first in firsts {
     rest = rests[i] else continue
-    if lowest is some(known) and known <= first + rest { continue }
-    lowest = first + rest
+    both = combine(goal, first, rest)
+    if lowest is some(known) and known <= both { continue }
+    lowest = both
   }
 
   lowest
 }
 
-// Ends each piece at the first place from which the target can still be met.
+// Ends each piece at the first place from which the target can still be met. That needn't be
+// where the best division of the tail would end it: under :worst, a tail has room to spare whenever
+// the worst piece is somewhere else.
 fn earliest_bounds(
   places: [Place],
   layers: [Layer],
   count: Int,
   target: Cost,
   cost: pure fn(Int, Int) -> Int,
+  goal: Goal,
 ) -> List<Int> {
-  var bounds: List<Int> = [0], start = 0, spent: Cost = 0
+  var bounds: List<Int> = [0], start = 0, spent = neutral(goal)
   for left in reverse 0..count {
-    (start, spent) = earliest_end(places, layers[left], places[start], spent, target, cost)
+    (start, spent) = earliest_end(places, layers[left], places[start], spent, target, cost, goal)
     bounds.push(places[start].position)
   }
 
@@ -84,11 +98,12 @@ fn earliest_end(
   spent: Cost,
   target: Cost,
   cost: pure fn(Int, Int) -> Int,
+  goal: Goal,
 ) -> (Int, Cost) {
   for end in place.first_end..place.past_end {
     rest = rests[end] else continue
-    with_piece = spent + cost(place.position, places[end].position)
-    if with_piece + rest <= target { return (end, with_piece) }
+    with_piece = combine(goal, spent, cost(place.position, places[end].position))
+    if combine(goal, with_piece, rest) <= target { return (end, with_piece) }
   }
 
   panic("each cost in the table comes from a piece and a cost in the layer below")

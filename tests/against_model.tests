@@ -1,6 +1,6 @@
 // Compares the package with the model, on short sequences whose costs often tie.
 
-import cuts { Limits }
+import cuts { Goal, Limits }
 import random
 import ./model { Answer }
 
@@ -30,13 +30,10 @@ fn some_positions(size: Int, edit rng: random.Rng) -> List<Int> {
 }
 
 // Returns the package's answer in the model's terms, and checks its pieces on the way.
-fn answer(size: Int, costs: [List<Int>], limits: Limits) -> Answer? {
+fn answer(size: Int, costs: [List<Int>], limits: Limits, goal: Goal) -> Answer? {
   items = List.filled_by(size, i => i)
-  division = cuts.divide_by_position(
-    items,
-    (start, end) => costs[start][end],
-    limits,
-  ) catch :no_division | :required_and_forbidden(_) {
+  division = cuts.divide_by_position(items, (a, b) => costs[a][b], limits, goal) catch problem {
+    expect problem is :no_division | :required_and_forbidden(_)
     return none
   }
 
@@ -45,9 +42,10 @@ fn answer(size: Int, costs: [List<Int>], limits: Limits) -> Answer? {
   Answer { cuts: division.cuts, cost: division.cost, best_costs }
 }
 
-test "any costs give the model's answer" (size: Short, seed: u64) {
+test "any costs give the model's answer" (size: Short, goal: Goal, seed: u64) {
   var rng = random.new(seed)
   costs = any_costs(size, edit rng)
   limits = some_limits(size, edit rng)
-  expect answer(size, costs, limits) == model.best(size, (start, end) => costs[start][end], limits)
+  expected = model.best(size, (start, end) => costs[start][end], limits, goal)
+  expect answer(size, costs, limits, goal) == expected
 }

@@ -1,20 +1,19 @@
 // A model that's written from the spec's words. It lists every division, and calls none of the
 // package's functions.
 
-import cuts { Limits }
+import cuts { Goal, Limits }
 
 pub data Answer { cuts: List<Int>, cost: i128, best_costs: List<(Int, i128)> }
 
 data Candidate { cost: i128, count: Int, cuts: List<Int> }
 
-pub fn best(size: Int, cost: fn(Int, Int) -> Int, limits: Limits) -> Answer? {
+pub fn best(size: Int, cost: fn(Int, Int) -> Int, limits: Limits, goal: Goal) -> Answer? {
   var candidates = List<Candidate>()
   for cuts in every_set_of_cuts(size) {
     if not is_allowed(size, cuts, limits) { continue }
     pieces = stretches(size, cuts)
-    var total: i128 = 0
-    for (start, end) in pieces { total += cost(start, end) }
-    candidates.push(Candidate { cost: total, count: pieces.size, cuts })
+    costs = pieces.map(((start, end)) => cost(start, end))
+    candidates.push(Candidate { cost: overall(costs, goal), count: pieces.size, cuts })
   }
 
   candidates.sort_with((a, b) => (a.cost, a.count, a.cuts) < (b.cost, b.count, b.cuts))
@@ -25,6 +24,13 @@ pub fn best(size: Int, cost: fn(Int, Int) -> Int, limits: Limits) -> Answer? {
   }
 
   Answer { cuts: winner.cuts, cost: winner.cost, best_costs }
+}
+
+pub fn overall(costs: [Int], goal: Goal) -> i128 {
+  if goal == :worst { return costs.max() else 0 }
+  var total: i128 = 0
+  for cost in costs { total += cost }
+  total
 }
 
 pub fn is_allowed(size: Int, cuts: [Int], limits: Limits) -> Bool {
