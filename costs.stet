@@ -5,6 +5,14 @@ pub type Cost = i128
 // What to make as low as possible: the sum of the pieces' costs, or the highest of them.
 pub type Goal = total | worst
 
+// What the caller declares about the costs. It has to hold only among the stretches that the limits
+// allow as pieces, and it isn't checked, which would take as long as the general search.
+pub type Shape =
+  | unknown
+  // Running on to a later end adds at least as much to a long stretch as to a short one. For
+  // a <= b < c <= d, cost(a, c) + cost(b, d) <= cost(a, d) + cost(b, c). It speeds up :total.
+  | convex
+
 // Returns the cost of two runs of pieces together.
 pub fn combine(goal: Goal, a: Cost, b: Cost) -> Cost {
   match goal {

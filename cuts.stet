@@ -12,6 +12,7 @@ import ./search
 // What a whole division costs. It's wider than a piece's Int, so no total can overflow.
 pub type Cost = costs.Cost
 pub type Goal = costs.Goal
+pub type Shape = costs.Shape
 pub type Limits = rules.Limits
 pub type Problem = rules.Problem
 
@@ -25,15 +26,19 @@ pub data Division<T> {
 
 // Returns the cheapest division within the limits, given what any one piece would cost. If several
 // tie, the one with the fewest pieces wins, and then the one whose first differing cut is earlier.
+//
+// A shape that suits the goal selects a faster method. If the costs don't really have that shape,
+// the pieces still keep the limits and their cost is still exact, but they may not be the cheapest.
 pub fn divide<T>(
   items: [T],
   cost: pure fn([T]) -> Int,
   limits: Limits = Limits {},
   goal: Goal = :total,
+  shape: Shape = :unknown,
 ) -> Division<T> fails Problem {
   from items
 
-  divide_by_position(items, (start, end) => cost(items[start..end]), limits, goal)
+  divide_by_position(items, (start, end) => cost(items[start..end]), limits, goal, shape)
 }
 
 // The same as `divide`, but asks for the cost of items[start..end] by its two positions, so that
@@ -43,10 +48,11 @@ pub fn divide_by_position<T>(
   cost: pure fn(Int, Int) -> Int,
   limits: Limits = Limits {},
   goal: Goal = :total,
+  shape: Shape = :unknown,
 ) -> Division<T> fails Problem {
   from items
 
-  plan = search.best_plan(items.size, cost, limits, goal)
+  plan = search.best_plan(items.size, cost, limits, goal, shape)
   bounds = plan.bounds
   count = bounds.size - 1
   Division {

@@ -108,3 +108,9 @@ test "the worst cost may be negative" {
   cost = each(-5, Int.min_value())
   expect divide([1, 2], _ => cost, goal: :worst).cost == cost
 }
+
+test "convex costs divide a sequence that's far too long for the general method" {
+  items = List.filled(100_000, 0)
+  square = divide(items, piece => piece.size * piece.size, Limits { max_pieces: 4 }, shape: :convex)
+  expect square.cuts == [25_000, 50_000, 75_000]
+}

@@ -1,16 +1,35 @@
 // Compares the package with the model, on short sequences whose costs often tie.
 
-import cuts { Goal, Limits }
+import cuts { Goal, Limits, Shape }
 import random
 import ./model { Answer }
 
 type Short = Int where 0 <= it <= 9
+
+// Too long for the model, but long enough for a faster method to skip most of its work.
+type Longer = Int where 0 <= it <= 60
 
 // Returns a cost for every start and end. A small spread makes ties common.
 fn any_costs(size: Int, edit rng: random.Rng) -> List<List<Int>> {
   spread = 1 + rng.below(6)
   lowest = -rng.below(3)
   List.filled_by(size + 1, _ => List.filled_by(size + 1, _ => lowest + rng.below(spread)))
+}
+
+// Any convex costs can be made this way: each is its neighbors' plus something that's not negative.
+fn convex_costs(size: Int, edit rng: random.Rng) -> List<List<Int>> {
+  var costs = any_costs(size, edit rng)
+  rarity = 1 + rng.below(8)
+  for length in 3..=size {
+    for start in 0..=size - length {
+      end = start + length
+      extra = if rng.below(rarity) == 0 { rng.below(3) } else { 0 }
+      costs[start][end] =
+        costs[start][end - 1] + costs[start + 1][end] - costs[start + 1][end - 1] + extra
+    }
+  }
+
+  costs
 }
 
 // Each limit is left out of most draws, so that most of them have a division.
@@ -30,10 +49,16 @@ fn some_positions(size: Int, edit rng: random.Rng) -> List<Int> {
 }
 
 // Returns the package's answer in the model's terms, and checks its pieces on the way.
-fn answer(size: Int, costs: [List<Int>], limits: Limits, goal: Goal) -> Answer? {
+fn answer(
+  size: Int,
+  costs: [List<Int>],
+  limits: Limits,
+  goal: Goal,
+  shape: Shape = :unknown,
+) -> Answer? {
   items = List.filled_by(size, i => i)
-  division = cuts.divide_by_position(items, (a, b) => costs[a][b], limits, goal) catch problem {
-    expect problem is :no_division | :required_and_forbidden(_)
+  division = cuts.divide_by_position(items, (a, b) => costs[a][b], limits, goal, shape) catch e {
+    expect e is :no_division | :required_and_forbidden(_)
     return none
   }
 
@@ -48,4 +73,39 @@ test "any costs give the model's answer" (size: Short, goal: Goal, seed: u64) {
   limits = some_limits(size, edit rng)
   expected = model.best(size, (start, end) => costs[start][end], limits, goal)
   expect answer(size, costs, limits, goal) == expected
+}
+
+test "convex costs give the model's answer" (size: Short, goal: Goal, seed: u64) {
+  var rng = random.new(seed)
+  costs = convex_costs(size, edit rng)
+  limits = some_limits(size, edit rng)
+  expected = model.best(size, (start, end) => costs[start][end], limits, goal)
+  expect answer(size, costs, limits, goal, :convex) == expected
+}
+
+test "declaring convex costs doesn't change the answer" (size: Longer, seed: u64) {
+  var rng = random.new(seed)
+  costs = convex_costs(size, edit rng)
+  limits = some_limits(size, edit rng)
+  expect answer(size, costs, limits, :total, :convex) == answer(size, costs, limits, :total)
+}
+
+test "a false declaration keeps the limits and an exact cost, and loses no count" (
+  size: Longer,
+  goal: Goal,
+  shape: Shape,
+  seed: u64,
+) {
+  var rng = random.new(seed)
+  costs = any_costs(size, edit rng)
+  limits = some_limits(size, edit rng)
+  declared = answer(size, costs, limits, goal, shape)
+  general = answer(size, costs, limits, goal)
+  expect (declared is none) == (general is none)
+  found = declared else return
+  pieces = model.stretches(size, found.cuts)
+  expect model.is_allowed(size, found.cuts, limits)
+  expect found.cost == model.overall(pieces.map(((start, end)) => costs[start][end]), goal)
+  expect found.best_costs.has((pieces.size, found.cost))
+  expect found.best_costs.map(entry => entry.0) == (try general).best_costs.map(entry => entry.0)
 }
