@@ -12,6 +12,8 @@ pub type Shape =
   // Running on to a later end adds at least as much to a long stretch as to a short one. For
   // a <= b < c <= d, cost(a, c) + cost(b, d) <= cost(a, d) + cost(b, c). It speeds up :total.
   | convex
+  // A stretch costs at least as much as any stretch inside it. It speeds up :worst.
+  | growing
 
 // Returns the cost of two runs of pieces together.
 pub fn combine(goal: Goal, a: Cost, b: Cost) -> Cost {

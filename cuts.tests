@@ -114,3 +114,9 @@ test "convex costs divide a sequence that's far too long for the general method"
   square = divide(items, piece => piece.size * piece.size, Limits { max_pieces: 4 }, shape: :convex)
   expect square.cuts == [25_000, 50_000, 75_000]
 }
+
+test "growing costs divide a sequence that's far too long for the general method" {
+  items = List.filled(100_001, 0)
+  even = divide(items, piece => piece.size, Limits { max_pieces: 4 }, :worst, :growing)
+  expect even.cuts == [24_998, 49_999, 75_000] and even.cost == 25_001
+}

@@ -6,6 +6,7 @@
 
 import ./convex
 import ./costs { Cost, Goal, Shape, combine, neutral }
+import ./growing
 import ./rules { Limits, Place, Problem }
 
 // The bounds are 0, the cuts and the sequence's size. An empty sequence has just the 0.
@@ -58,6 +59,8 @@ fn fill(
   match (goal, shape) {
     (:total, :convex) =>
       fill_by_layer(places, most, goal, rests => convex.next_layer(places, rests, cost))
+    (:worst, :growing) =>
+      fill_by_layer(places, most, goal, rests => growing.next_layer(places, rests, cost))
     else => fill_by_place(places, most, cost, goal)
   }
 }

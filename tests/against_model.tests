@@ -32,6 +32,27 @@ fn convex_costs(size: Int, edit rng: random.Rng) -> List<List<Int>> {
   costs
 }
 
+fn growing_costs(size: Int, edit rng: random.Rng) -> List<List<Int>> {
+  var costs = any_costs(size, edit rng)
+  spread = 1 + rng.below(4)
+  for length in 2..=size {
+    for start in 0..=size - length {
+      end = start + length
+      costs[start][end] = max(costs[start][end - 1], costs[start + 1][end]) + rng.below(spread)
+    }
+  }
+
+  costs
+}
+
+fn costs_of(shape: Shape, size: Int, edit rng: random.Rng) -> List<List<Int>> {
+  match shape {
+    :unknown => any_costs(size, edit rng)
+    :convex => convex_costs(size, edit rng)
+    :growing => growing_costs(size, edit rng)
+  }
+}
+
 // Each limit is left out of most draws, so that most of them have a division.
 fn some_limits(size: Int, edit rng: random.Rng) -> Limits {
   var limits = Limits {}
@@ -75,19 +96,32 @@ test "any costs give the model's answer" (size: Short, goal: Goal, seed: u64) {
   expect answer(size, costs, limits, goal) == expected
 }
 
-test "convex costs give the model's answer" (size: Short, goal: Goal, seed: u64) {
+test "a true declaration gives the model's answer" (
+  size: Short,
+  goal: Goal,
+  shape: Shape,
+  seed: u64,
+) {
   var rng = random.new(seed)
-  costs = convex_costs(size, edit rng)
+  costs = costs_of(shape, size, edit rng)
   limits = some_limits(size, edit rng)
   expected = model.best(size, (start, end) => costs[start][end], limits, goal)
-  expect answer(size, costs, limits, goal, :convex) == expected
+  expect answer(size, costs, limits, goal, shape) == expected
 }
 
-test "declaring convex costs doesn't change the answer" (size: Longer, seed: u64) {
-  var rng = random.new(seed)
-  costs = convex_costs(size, edit rng)
-  limits = some_limits(size, edit rng)
-  expect answer(size, costs, limits, :total, :convex) == answer(size, costs, limits, :total)
+test "a faster method gives the general one's answer" {
+  (goal, shape) = each((Goal.total, Shape.convex), (Goal.worst, Shape.growing))
+  var rng = random.new(1), divided = 0
+  for round in 0..1000 {
+    size = round % 40
+    costs = costs_of(shape, size, edit rng)
+    limits = some_limits(size, edit rng)
+    expected = answer(size, costs, limits, goal)
+    expect answer(size, costs, limits, goal, shape) == expected
+    if expected is not none { divided += 1 }
+  }
+
+  expect divided > 400  // Otherwise this would mostly compare refusals.
 }
 
 test "a false declaration keeps the limits and an exact cost, and loses no count" (
