@@ -99,8 +99,10 @@ fn fill_by_place(
     ends = places[place.first_end..place.past_end]
     firsts = ends.map(end => cost(place.position, end.position))
     for count in 1..layers.size {
-      layers[count][start] =
-        cheapest(firsts, layers[count - 1][place.first_end..place.past_end], goal)
+      // Each of the other pieces needs a later place to end at.
+      past_end = min(place.past_end, places.size - (count - 1))
+      if past_end <= place.first_end { continue }
+      layers[count][start] = cheapest(firsts, layers[count - 1][place.first_end..past_end], goal)
     }
   }
 
@@ -110,9 +112,9 @@ fn fill_by_place(
 // Returns the lowest cost of a first piece together with the rest that follows it.
 fn cheapest(firsts: [Int], rests: [Cost?], goal: Goal) -> Cost? {
   var lowest: Cost? = none
-  for i, first in firsts {
+  for i in 0..rests.size {
     rest = rests[i] else continue
-    both = combine(goal, first, rest)
+    both = combine(goal, firsts[i], rest)
     if lowest is some(known) and known <= both { continue }
     lowest = both
   }
