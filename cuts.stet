@@ -37,6 +37,7 @@ pub fn divide<T>(
   shape: Shape = :unknown,
 ) -> Division<T> fails Problem {
   from items
+  claim if succeeds { keeps_limits(items, limits, result) }
 
   divide_by_position(items, (start, end) => cost(items[start..end]), limits, goal, shape)
 }
@@ -51,14 +52,27 @@ pub fn divide_by_position<T>(
   shape: Shape = :unknown,
 ) -> Division<T> fails Problem {
   from items
+  claim if succeeds { keeps_limits(items, limits, result) }
+  claim if rules.has_bad_cut(items.size, limits) { fails }
 
   plan = search.best_plan(items.size, cost, limits, goal, shape)
   bounds = plan.bounds
   count = bounds.size - 1
-  Division {
-    pieces: List.filled_by(count, i => items[bounds[i]..bounds[i + 1]]),
-    cuts: List.filled_by(max(count - 1, 0), i => bounds[i + 1]),
-    cost: plan.cost,
-    best_costs: plan.best_costs,
-  }
+  pieces = List.filled_by(count, i => items[bounds[i]..bounds[i + 1]])
+  cuts = List.filled_by(max(count - 1, 0), i => bounds[i + 1])
+  prove bounds_of(items.size, cuts) == bounds
+  Division { pieces, cuts, cost: plan.cost, best_costs: plan.best_costs }
+}
+
+// Where a division's pieces start and end.
+pub spec fn bounds_of(size: Int, cuts: [Int]) -> [Int] {
+  if size == 0 { [0] + cuts } else { [0] + cuts + [size] }
+}
+
+// Whether the cuts keep all the limits, and the pieces are the stretches between them.
+pub spec fn keeps_limits<T>(items: [T], limits: Limits, division: Division<T>) -> Bool {
+  bounds = bounds_of(items.size, division.cuts)
+  rules.is_division(items.size, limits, bounds)
+    and division.pieces.size == bounds.size - 1
+    and every i, piece in division.pieces { identical(piece, items[bounds[i]..bounds[i + 1]]) }
 }

@@ -26,34 +26,166 @@ pub Problem is Shown {
   }
 }
 
+// Whether the limits allow items[start..end] as a piece, given that one may begin at `start`.
+pub spec fn is_piece(size: Int, limits: Limits, start: Int, end: Int) -> Bool {
+  0 <= start < end <= size
+    and limits.min_length <= end - start <= limits.max_length
+    and (every cut in limits.required { cut <= start or end <= cut })
+    and (end == size or not limits.forbidden.has(end))
+}
+
+// Whether a division keeps all the limits. Its bounds are 0 and then the end of each piece.
+pub spec fn is_division(size: Int, limits: Limits, bounds: [Int]) -> Bool {
+  bounds.size > 0
+    and bounds[0] == 0
+    and bounds[bounds.size - 1] == size
+    and limits.min_pieces <= bounds.size - 1 <= limits.max_pieces
+    and every i in 1..bounds.size { is_piece(size, limits, bounds[i - 1], bounds[i]) }
+}
+
+// Whether a listed cut is outside the sequence, or is both required and forbidden.
+pub spec fn has_bad_cut(size: Int, limits: Limits) -> Bool {
+  (any cut in limits.required { cut < 0 or cut > size })
+    or (any cut in limits.forbidden { cut < 0 or cut > size })
+    or any cut in limits.required { 0 < cut < size and limits.forbidden.has(cut) }
+}
+
 // A position where a piece may start or end. A piece that starts here may end at the places whose
 // indexes are in first_end..past_end. Neither index ever falls from one place to the next.
 pub data Place { position: Size, first_end: Size, past_end: Size }
 
+pub spec fn are_ordered(places: [Place]) -> Bool {
+  places.size > 0
+    and (every i, place in places { i < place.first_end <= place.past_end <= places.size })
+    and every j in 0..places.size {
+      every i in 0..j { places[i].position < places[j].position }
+    }
+}
+
+// Whether the places offer exactly the pieces that the limits allow.
+pub spec fn are_places_of(places: [Place], size: Int, limits: Limits) -> Bool {
+  are_ordered(places)
+    and places[0].position == 0
+    and places[places.size - 1].position == size
+    and (every position in 0..=size {
+      limits.forbidden.has(position) or any place in places { place.position == position }
+    })
+    and every start in places {
+      every j, end in places {
+        (start.first_end <= j < start.past_end)
+          == is_piece(size, limits, start.position, end.position)
+      }
+    }
+}
+
 // Returns the places in order, from 0 to the sequence's size. A forbidden cut has no place, so it
 // costs the search no time or memory.
 pub fn places(size: Size, limits: Limits) -> List<Place> fails Problem {
+  claim fails == has_bad_cut(size, limits)
+  claim if succeeds { are_places_of(result, size, limits) }
+
   is_required = marks(size, limits.required)
   is_forbidden = marks(size, limits.forbidden)
-  var positions = List<Size>(), stops = List<Size>()
-  for position in 0..=size {
-    if is_required[position] and is_forbidden[position] { fail :required_and_forbidden(position) }
-    if not is_forbidden[position] { positions.push(position) }
-    if is_required[position] { stops.push(position) }
+  for at in 0..size {
+    invariant every before in 0..at { not (is_required[before] and is_forbidden[before]) }
+
+    if is_required[at] and is_forbidden[at] { fail :required_and_forbidden(at) }
   }
 
-  positions.map(start => {
+  positions = positions_where(is_forbidden, false)
+  stops = positions_where(is_required, true)
+  prove positions.has(0) and positions.has(size)
+  prove positions[0] == 0 and positions[positions.size - 1] == size
+  prove every cut in 1..size { stops.has(cut) == limits.required.has(cut) }
+  prove every cut in limits.required { cut == 0 or cut == size or stops.has(cut) }
+  var found = List<Place>()
+  for i, start in positions {
+    invariant found.size == i
+    invariant every k in 0..i { found[k].position == positions[k] }
+    invariant every k in 0..i {
+      k < found[k].first_end <= found[k].past_end <= positions.size
+    }
+
+    invariant every k in 0..i {
+      every j, end in positions {
+        (found[k].first_end <= j < found[k].past_end) == is_piece(size, limits, positions[k], end)
+      }
+    }
+
     // A piece can't run past the next required cut.
-    stop = stops.get(stops.partition_point(position => position <= start)) else size
-    longest = min(limits.max_length, stop - start)
-    first_end = positions.partition_point(end => end - start < shortest(limits))
-    past_end = positions.partition_point(end => end - start <= longest)
-    Place { position: start, first_end, past_end: max(first_end, past_end) }
-  })
+    stop = next_stop(stops, start, size)
+    prove every cut in limits.required { cut <= start or stop <= cut }
+    prove stop == size or (start < stop and limits.required.has(stop))
+    place = place_at(positions, i, shortest(limits), min(limits.max_length, stop - start))
+    prove every j, end in positions {
+      (place.first_end <= j < place.past_end) == is_piece(size, limits, start, end)
+    }
+
+    found.push(place)
+  }
+
+  found
+}
+
+// Returns the place at positions[at], from which a piece may have any length in shortest..=longest.
+fn place_at(positions: [Size], at: Size, shortest: Int, longest: Int) -> Place {
+  proved require is_rising(positions) and at < positions.size and shortest > 0
+  claim result.position == positions[at]
+  claim at < result.first_end <= result.past_end <= positions.size
+  claim every j, end in positions {
+    (result.first_end <= j < result.past_end) == (shortest <= end - positions[at] <= longest)
+  }
+
+  start = positions[at]
+  first_end = positions.partition_point(end => end - start < shortest)
+  past_end = positions.partition_point(end => end - start <= longest)
+  Place { position: start, first_end, past_end: max(first_end, past_end) }
+}
+
+fn next_stop(stops: [Size], start: Size, size: Size) -> Size {
+  proved require is_rising(stops)
+  claim every stop in stops { stop <= start or result <= stop }
+  claim result == size or (start < result and stops.has(result))
+  claim if stops.all(stop => stop <= size) { result <= size }
+
+  stops.get(stops.partition_point(stop => stop <= start)) else size
+}
+
+fn positions_where(is_marked: [Bool], wanted: Bool) -> List<Size> {
+  claim is_rising(result)
+  claim every at in result { at < is_marked.size and is_marked[at] == wanted }
+  claim every at, mark in is_marked {
+    if mark == wanted { result.has(at) }
+  }
+
+  var positions = List<Size>()
+  for at, mark in is_marked {
+    invariant is_rising(positions)
+    invariant every found in positions { found < at and is_marked[found] == wanted }
+    invariant every before in 0..at {
+      if is_marked[before] == wanted { positions.has(before) }
+    }
+
+    if mark == wanted { positions.push(at) }
+  }
+
+  positions
+}
+
+spec fn is_rising(positions: [Size]) -> Bool {
+  every j in 0..positions.size {
+    every i in 0..j { positions[i] < positions[j] }
+  }
 }
 
 // Returns whether each position from 0 to the sequence's size is one of the cuts.
 fn marks(size: Size, cuts: [Int]) -> List<Bool> fails Problem {
+  claim fails == any cut in cuts { cut < 0 or cut > size }
+  claim if succeeds {
+    result.size == size + 1
+      and every at in 0..=size { result[at] == (0 < at < size and cuts.has(at)) }
+  }
+
   var is_marked = List.filled(size + 1, false)
   for cut in cuts {
     if cut < 0 or cut > size { fail :out_of_range(cut) }

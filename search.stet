@@ -7,7 +7,7 @@
 import ./convex
 import ./costs { Cost, Goal, Shape, combine, neutral }
 import ./growing
-import ./rules { Limits, Place, Problem }
+import ./rules { Limits, Place, Problem, are_places_of, is_division, is_piece }
 
 // The bounds are 0, the cuts and the sequence's size. An empty sequence has just the 0.
 pub data Plan { bounds: List<Int>, cost: Cost, best_costs: Map<Int, Cost> }
@@ -22,6 +22,9 @@ pub fn best_plan(
   goal: Goal,
   shape: Shape,
 ) -> Plan {
+  claim if succeeds { is_division(size, limits, result.bounds) }
+  claim if rules.has_bad_cut(size, limits) { fails }
+
   places = rules.places(size, limits)
   most = min(rules.most_pieces(size, limits), places.size - 1)
   if most < max(limits.min_pieces, 0) { fail Problem.no_division }
@@ -34,6 +37,10 @@ pub fn best_plan(
   layers = fill(places, most, cost, goal, shape)
   var best_costs = Map<Int, Cost>(), winner: (Int, Cost)? = none
   for count in max(limits.min_pieces, 0)..layers.size {
+    invariant if winner is some((fewest, _)) {
+      max(limits.min_pieces, 0) <= fewest < layers.size and layers[fewest][0] is not none
+    }
+
     best = layers[count][0] else continue
     best_costs[count] = best
     if winner is some((_, lowest)) and lowest <= best { continue }
@@ -56,12 +63,21 @@ fn fill(
   goal: Goal,
   shape: Shape,
 ) -> List<Layer> {
+  proved require places.size > 0
+  claim result.size == most + 1 and starts_right(places, result, goal)
+
   match (goal, shape) {
     (:total, :convex) =>
       fill_by_layer(places, most, goal, rests => convex.next_layer(places, rests, cost))
     (:worst, :growing) =>
       fill_by_layer(places, most, goal, rests => growing.next_layer(places, rests, cost))
     else => fill_by_place(places, most, cost, goal)
+  }
+}
+
+spec fn starts_right(places: [Place], layers: [Layer], goal: Goal) -> Bool {
+  layers.size > 0 and layers[0].size == places.size and every i in 0..places.size {
+    layers[0][i] == if i == places.size - 1 { some(neutral(goal)) } else { none }
   }
 }
 
@@ -80,6 +96,8 @@ fn fill_by_layer(
   goal: Goal,
   next_layer: fn([Cost?]) -> Layer,
 ) -> List<Layer> {
+  claim result.size == most + 1 and starts_right(places, result, goal)
+
   var layers: List<Layer> = [first_layer(places, goal)]
   for count in 0..most { layers.push(next_layer(layers[count])) }
   layers
@@ -93,6 +111,8 @@ fn fill_by_place(
   cost: pure fn(Int, Int) -> Int,
   goal: Goal,
 ) -> List<Layer> {
+  claim result.size == most + 1 and starts_right(places, result, goal)
+
   var layers: List<Layer> = [first_layer(places, goal)]
   layers.grow_by(most, List.filled<Cost?>(places.size, none))
   for start, place in reverse places {
@@ -122,6 +142,14 @@ fn cheapest(firsts: [Int], rests: [Cost?], goal: Goal) -> Cost? {
   lowest
 }
 
+spec fn is_offered(places: [Place], start: Int, end: Int) -> Bool {
+  any place in places {
+    place.position == start and any j, other in places {
+      other.position == end and place.first_end <= j < place.past_end
+    }
+  }
+}
+
 // Ends each piece at the first place from which the target can still be met. That needn't be
 // where the best division of the tail would end it: under :worst, a tail has room to spare whenever
 // the worst piece is somewhere else. Returns the bounds, and what their pieces cost.
@@ -133,8 +161,22 @@ fn earliest_bounds(
   cost: pure fn(Int, Int) -> Int,
   goal: Goal,
 ) -> (List<Int>, Cost) {
+  proved require 0 < count < layers.size
+    and starts_right(places, layers, goal)
+    and places.size > 0
+    and places[0].position == 0
+  claim result.0.size == count + 1
+    and result.0[0] == 0
+    and result.0[count] == places[places.size - 1].position
+  claim every i in 1..=count { is_offered(places, result.0[i - 1], result.0[i]) }
+
   var bounds: List<Int> = [0], start = 0, spent = neutral(goal)
   for left in reverse 0..count {
+    invariant bounds.size == count - left + 1 and bounds[0] == 0
+    invariant 0 <= start < places.size and bounds[count - left] == places[start].position
+    invariant left > 0 or start == places.size - 1
+    invariant every i in 1..bounds.size { is_offered(places, bounds[i - 1], bounds[i]) }
+
     (start, spent) = earliest_end(places, layers[left], places[start], spent, target, cost, goal)
     bounds.push(places[start].position)
   }
@@ -152,6 +194,11 @@ fn earliest_end(
   cost: pure fn(Int, Int) -> Int,
   goal: Goal,
 ) -> (Int, Cost) {
+  claim place.first_end <= result.0 < place.past_end
+    and result.0 < places.size
+    and result.0 < rests.size
+    and rests[result.0] is not none
+
   for end in place.first_end..place.past_end {
     rest = rests[end] else continue
     with_piece = combine(goal, spent, cost(place.position, places[end].position))
