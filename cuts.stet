@@ -6,6 +6,7 @@
 pub module
 
 import ./costs
+import ./known { Known }
 import ./rules
 import ./search
 
@@ -53,6 +54,16 @@ pub fn divide_by_position<T>(
 ) -> Division<T> fails Problem {
   from items
   claim if succeeds { keeps_limits(items, limits, result) }
+  claim if succeeds { result.best_costs.get(result.pieces.size) == result.cost }
+  claim every listed: Known {
+    if succeeds
+        and (every end in 0..=items.size {
+          every start in 0..end { cost(start, end) == listed.piece(start, end) }
+        }) {
+      result.cost == listed.division(bounds_of(items.size, result.cuts), goal)
+    }
+  }
+
   claim if rules.has_bad_cut(items.size, limits) { fails }
 
   plan = search.best_plan(items.size, cost, limits, goal, shape)

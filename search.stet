@@ -1,7 +1,10 @@
 // Finds the best division: it fills the table, picks the piece count, and reads off the cuts.
 
+part proofs/search
+
 import ./costs { Cost, Goal, Shape, combine, neutral }
-import ./rules { Limits, Place, Problem, is_division }
+import ./known { Known, joined }
+import ./rules { Limits, Place, Problem, are_ordered, is_division }
 import ./tails { Layer, starts_right }
 
 // The bounds are 0, the cuts and the sequence's size. An empty sequence has just the 0.
@@ -15,6 +18,16 @@ pub fn best_plan(
   shape: Shape,
 ) -> Plan {
   claim if succeeds { is_division(size, limits, result.bounds) }
+  claim if succeeds { result.best_costs.get(result.bounds.size - 1) == result.cost }
+  claim every listed: Known {
+    if succeeds
+        and (every end in 0..=size {
+          every start in 0..end { cost(start, end) == listed.piece(start, end) }
+        }) {
+      result.cost == listed.division(result.bounds, goal)
+    }
+  }
+
   claim if rules.has_bad_cut(size, limits) { fails }
 
   places = rules.places(size, limits)
@@ -40,74 +53,94 @@ pub fn best_plan(
   }
 
   (count, target) = winner else fail Problem.no_division
-  (bounds, spent) = earliest_bounds(places, layers, count, target, cost, goal)
+  route = earliest_route(places, layers, count, target, cost, goal)
+  bounds = route.map(stop => Int(places[stop.place].position))
+  spent = route[count].spent
+  prove every listed: Known {
+    if (every end in 0..=size {
+      every start in 0..end { cost(start, end) == listed.piece(start, end) }
+    }) {
+      spent == listed.so_far(bounds, goal)
+    }
+  } by {
+    prove every i in 1..route.size { 0 <= bounds[i - 1] < bounds[i] <= size }
+    prove every i in 1..route.size {
+      route[i].spent == joined(goal, route[i - 1].spent, listed.piece(bounds[i - 1], bounds[i]))
+    }
+
+    route_adds_up(listed, route, bounds, goal, count)
+  }
 
   // If the declared shape was false, the pieces may cost less than the table knew.
   best_costs[count] = spent
   Plan { bounds, cost: spent, best_costs }
 }
 
-spec fn is_offered(places: [Place], start: Int, end: Int) -> Bool {
-  any place in places {
-    place.position == start and any j, other in places {
-      other.position == end and place.first_end <= j < place.past_end
-    }
-  }
-}
+// The index of a place that a division passes, and the cost of its pieces up to there.
+data Stop { place: Size, spent: Cost }
 
-// Ends each piece at the first place from which the target can still be met. That needn't be
-// where the best division of the tail would end it: under :worst, a tail has room to spare whenever
-// the worst piece is somewhere else. Returns the bounds, and what their pieces cost.
-fn earliest_bounds(
+// Ends each piece at the first place from which the target can still be met. That needn't be where
+// the best division of the tail would end it: under :worst, a tail has room to spare whenever the
+// worst piece is somewhere else.
+fn earliest_route(
   places: [Place],
   layers: [Layer],
   count: Int,
   target: Cost,
   cost: pure fn(Int, Int) -> Int,
   goal: Goal,
-) -> (List<Int>, Cost) {
+) -> List<Stop> {
   proved require 0 < count < layers.size
     and starts_right(places, layers, goal)
-    and places.size > 0
-    and places[0].position == 0
-  claim result.0.size == count + 1
-    and result.0[0] == 0
-    and result.0[count] == places[places.size - 1].position
-  claim every i in 1..=count { is_offered(places, result.0[i - 1], result.0[i]) }
-
-  var bounds: List<Int> = [0], start = 0, spent = neutral(goal)
-  for left in reverse 0..count {
-    invariant bounds.size == count - left + 1 and bounds[0] == 0
-    invariant 0 <= start < places.size and bounds[count - left] == places[start].position
-    invariant left > 0 or start == places.size - 1
-    invariant every i in 1..bounds.size { is_offered(places, bounds[i - 1], bounds[i]) }
-
-    (start, spent) = earliest_end(places, layers[left], places[start], spent, target, cost, goal)
-    bounds.push(places[start].position)
+    and are_ordered(places)
+  claim result.size == count + 1 and is_route(places, result, goal)
+  claim result[count].place == places.size - 1 and result[count].spent <= target
+  claim every i in 1..result.size {
+    result[i].spent == joined(
+      goal,
+      result[i - 1].spent,
+      cost(places[result[i - 1].place].position, places[result[i].place].position),
+    )
   }
 
-  (bounds, spent)
+  var route: List<Stop> = [Stop { place: 0, spent: neutral(goal) }]
+  for left in reverse 0..count {
+    invariant route.size == count - left + 1 and is_route(places, route, goal)
+    invariant left > 0 or (route[count].place == places.size - 1 and route[count].spent <= target)
+    invariant every i in 1..route.size {
+      route[i].spent == joined(
+        goal,
+        route[i - 1].spent,
+        cost(places[route[i - 1].place].position, places[route[i].place].position),
+      )
+    }
+
+    route.push(next_stop(places, layers[left], route[route.size - 1], target, cost, goal))
+  }
+
+  route
 }
 
-// Returns the index of the place where the next piece ends, and what has been spent by then.
-fn earliest_end(
+fn next_stop(
   places: [Place],
   rests: [Cost?],
-  place: Place,
-  spent: Cost,
+  stop: Stop,
   target: Cost,
   cost: pure fn(Int, Int) -> Int,
   goal: Goal,
-) -> (Int, Cost) {
-  claim place.first_end <= result.0 < place.past_end
-    and result.0 < places.size
-    and result.0 < rests.size
-    and rests[result.0] is not none
+) -> Stop {
+  proved require stop.place < places.size and are_ordered(places)
+  spec start = places[stop.place]
+  claim start.first_end <= result.place < start.past_end and result.place < rests.size
+  claim rests[result.place] is some(rest) and joined(goal, result.spent, rest) <= target
+  claim result.spent
+    == joined(goal, stop.spent, cost(start.position, places[result.place].position))
 
+  place = places[stop.place]
   for end in place.first_end..place.past_end {
     rest = rests[end] else continue
-    with_piece = combine(goal, spent, cost(place.position, places[end].position))
-    if combine(goal, with_piece, rest) <= target { return (end, with_piece) }
+    spent = combine(goal, stop.spent, cost(place.position, places[end].position))
+    if combine(goal, spent, rest) <= target { return Stop { place: end, spent } }
   }
 
   panic("each cost in the table comes from a piece and a cost in the layer below")

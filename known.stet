@@ -1,0 +1,38 @@
+// The terms in which the claims speak of costs. None of this is compiled, and it shares nothing
+// with the code that adds costs up.
+//
+// A closure that's passed to a spec function has to be proved not to panic on any argument, which
+// would be too much to ask of a caller's cost function. So the claims are about any table that
+// lists that function's answers.
+
+import ./costs { Goal }
+
+// rows[start][end] is the cost of a stretch.
+pub data Known { rows: List<List<Int>> }
+
+pub spec fn Known.piece(self, start: Int, end: Int) -> Int {
+  claim Int.min_value() <= result <= Int.max_value()
+
+  if 0 <= start < @rows.size and 0 <= end < @rows[start].size { @rows[start][end] } else { 0 }
+}
+
+pub spec fn joined(goal: Goal, a: Int, b: Int) -> Int {
+  if goal is :total { a + b } else if a > b { a } else { b }
+}
+
+// The cost of the pieces between some bounds. With no pieces, it's one that `joined` ignores.
+pub spec fn Known.so_far(self, bounds: [Int], goal: Goal) -> Int {
+  claim goal is :total or result >= Int.min_value()
+
+  last = bounds.size - 1
+  if last < 1 {
+    return if goal is :total { 0 } else { Int.min_value() }
+  }
+
+  joined(goal, @so_far(bounds[..last], goal), @piece(bounds[last - 1], bounds[last]))
+}
+
+// The cost of a whole division.
+pub spec fn Known.division(self, bounds: [Int], goal: Goal) -> Int {
+  if bounds.size < 2 { 0 } else { @so_far(bounds, goal) }
+}
