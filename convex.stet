@@ -13,6 +13,8 @@ data Span { first: Int, past: Int }
 
 // Given the lowest totals for some piece count, returns those for one piece more.
 pub fn next_layer(places: [Place], rests: [Cost?], cost: pure fn(Int, Int) -> Int) -> List<Cost?> {
+  claim result.size == places.size
+
   var layer = List.filled<Cost?>(places.size, none)
   whole = Span { first: 0, past: places.size }
   var pending: List<(Span, Span)> = [(whole, whole)]

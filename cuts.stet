@@ -8,7 +8,7 @@ pub module
 import ./costs
 import ./known { Known }
 import ./rules
-import ./search
+import ./search { is_answer, may_refuse }
 
 // What a whole division costs. It's wider than a piece's Int, so no total can overflow.
 pub type Cost = costs.Cost
@@ -39,6 +39,26 @@ pub fn divide<T>(
 ) -> Division<T> fails Problem {
   from items
   claim if succeeds { keeps_limits(items, limits, result) }
+  claim every listed: Known {
+    if (every end in 0..=items.size {
+      every start in 0..end { cost(items[start..end]) == listed.piece(start, end) }
+    }) {
+      if succeeds {
+        is_answer(
+          listed,
+          items.size,
+          limits,
+          goal,
+          shape,
+          bounds_of(items.size, result.cuts),
+          result.cost,
+          result.best_costs,
+        )
+      } else {
+        may_refuse(items.size, limits, goal, shape)
+      }
+    }
+  }
 
   divide_by_position(items, (start, end) => cost(items[start..end]), limits, goal, shape)
 }
@@ -54,17 +74,27 @@ pub fn divide_by_position<T>(
 ) -> Division<T> fails Problem {
   from items
   claim if succeeds { keeps_limits(items, limits, result) }
-  claim if succeeds { result.best_costs.get(result.pieces.size) == result.cost }
+  claim if rules.has_bad_cut(items.size, limits) { fails }
   claim every listed: Known {
-    if succeeds
-        and (every end in 0..=items.size {
-          every start in 0..end { cost(start, end) == listed.piece(start, end) }
-        }) {
-      result.cost == listed.division(bounds_of(items.size, result.cuts), goal)
+    if (every end in 0..=items.size {
+      every start in 0..end { cost(start, end) == listed.piece(start, end) }
+    }) {
+      if succeeds {
+        is_answer(
+          listed,
+          items.size,
+          limits,
+          goal,
+          shape,
+          bounds_of(items.size, result.cuts),
+          result.cost,
+          result.best_costs,
+        )
+      } else {
+        may_refuse(items.size, limits, goal, shape)
+      }
     }
   }
-
-  claim if rules.has_bad_cut(items.size, limits) { fails }
 
   plan = search.best_plan(items.size, cost, limits, goal, shape)
   bounds = plan.bounds

@@ -13,6 +13,8 @@ data End { index: Int, rest: Cost }
 
 // Given the lowest worst costs for some piece count, returns those for one piece more.
 pub fn next_layer(places: [Place], rests: [Cost?], cost: pure fn(Int, Int) -> Int) -> List<Cost?> {
+  claim result.size == places.size
+
   var layer = List.filled<Cost?>(places.size, none), queue = Deque<End>(), unseen = places.size
   for start, place in reverse places {
     for index in reverse place.first_end..unseen {

@@ -5,7 +5,8 @@
 // would be too much to ask of a caller's cost function. So the claims are about any table that
 // lists that function's answers.
 
-import ./costs { Goal }
+import ./costs { Cost, Goal }
+import ./rules { Limits, is_division }
 
 // rows[start][end] is the cost of a stretch.
 pub data Known { rows: List<List<Int>> }
@@ -35,4 +36,32 @@ pub spec fn Known.so_far(self, bounds: [Int], goal: Goal) -> Int {
 // The cost of a whole division.
 pub spec fn Known.division(self, bounds: [Int], goal: Goal) -> Int {
   if bounds.size < 2 { 0 } else { @so_far(bounds, goal) }
+}
+
+// Whether a division is at least as good as another: it's cheaper, or has fewer pieces at the same
+// cost, or else isn't the later of the two at the first cut where they differ.
+pub spec fn Known.prefers(self, bounds: [Int], other: [Int], goal: Goal) -> Bool {
+  ours = @division(bounds, goal)
+  theirs = @division(other, goal)
+  if ours != theirs { return ours < theirs }
+  if bounds.size != other.size { return bounds.size < other.size }
+  every i in 0..bounds.size { bounds[..i] != other[..i] or bounds[i] <= other[i] }
+}
+
+// Whether no division within the limits beats this one, or the cost that's listed for its count.
+pub spec fn Known.is_best(
+  self,
+  size: Int,
+  limits: Limits,
+  goal: Goal,
+  bounds: [Int],
+  best_costs: Map<Int, Cost>,
+) -> Bool {
+  every other: List<Int> {
+    if is_division(size, limits, other) {
+      @prefers(bounds, other, goal)
+        and best_costs.get(other.size - 1) is some(best)
+        and best <= @division(other, goal)
+    }
+  }
 }

@@ -1,17 +1,21 @@
 // This file is only here for its proofs, and the package's users can't import it.
 
 import ./cuts { Goal, Limits, Shape, bounds_of }
+import ./known { Known }
 import ./rules
 
 // A function that takes a closure is proved for the closures that it's given. A table can stand for
 // any cost function, so these proofs are about all of them.
-pub type Costs = Map<(Int, Int), Int>
+fn lookup(listed: Known, start: Int, end: Int) -> Int {
+  claim result == listed.piece(start, end)
 
-fn lookup(costs: Costs, start: Int, end: Int) -> Int { costs.get((start, end)) else 0 }
+  row = listed.rows.get(start) else return 0
+  row.get(end) else 0
+}
 
 pub fn divide(
   items: [Int],
-  costs: Costs,
+  listed: Known,
   limits: Limits,
   goal: Goal,
   shape: Shape,
@@ -30,7 +34,19 @@ pub fn divide(
     every cut in result.cuts { not limits.forbidden.has(cut) }
   }
 
-  division = cuts.divide_by_position(items, (a, b) => lookup(costs, a, b), limits, goal, shape)
+  claim if succeeds {
+    result.cost == listed.division(bounds_of(items.size, result.cuts), goal)
+  }
+
+  claim if succeeds and shape == :unknown {
+    listed.is_best(items.size, limits, goal, bounds_of(items.size, result.cuts), result.best_costs)
+  }
+
+  claim if fails and shape == :unknown {
+    rules.has_bad_cut(items.size, limits) or rules.has_no_division(items.size, limits)
+  }
+
+  division = cuts.divide_by_position(items, (a, b) => lookup(listed, a, b), limits, goal, shape)
   spec bounds = bounds_of(items.size, division.cuts)
   proof pieces_join(items, bounds, division.pieces, division.pieces.size)
   prove every cut in limits.required { bounds.has(cut) } by {

@@ -43,6 +43,10 @@ pub spec fn is_division(size: Int, limits: Limits, bounds: [Int]) -> Bool {
     and every i in 1..bounds.size { is_piece(size, limits, bounds[i - 1], bounds[i]) }
 }
 
+pub spec fn has_no_division(size: Int, limits: Limits) -> Bool {
+  every bounds: List<Int> { not is_division(size, limits, bounds) }
+}
+
 // Whether a listed cut is outside the sequence, or is both required and forbidden.
 pub spec fn has_bad_cut(size: Int, limits: Limits) -> Bool {
   (any cut in limits.required { cut < 0 or cut > size })

@@ -4,11 +4,33 @@ part proofs/search
 
 import ./costs { Cost, Goal, Shape, combine, neutral }
 import ./known { Known, joined }
-import ./rules { Limits, Place, Problem, are_ordered, is_division }
-import ./tails { Layer, starts_right }
+import ./rules { Limits, Place, Problem, are_ordered, are_places_of, is_division }
+import ./tails { Layer, is_at_most, is_full, is_general, starts_right }
 
 // The bounds are 0, the cuts and the sequence's size. An empty sequence has just the 0.
 pub data Plan { bounds: List<Int>, cost: Cost, best_costs: Map<Int, Cost> }
+
+// The cost is exact whatever was declared, and the general method's division is the best.
+pub spec fn is_answer(
+  listed: Known,
+  size: Int,
+  limits: Limits,
+  goal: Goal,
+  shape: Shape,
+  bounds: [Int],
+  cost: Cost,
+  best_costs: Map<Int, Cost>,
+) -> Bool {
+  cost == listed.division(bounds, goal)
+    and best_costs.get(bounds.size - 1) == cost
+    and if is_general(goal, shape) { listed.is_best(size, limits, goal, bounds, best_costs) }
+}
+
+pub spec fn may_refuse(size: Int, limits: Limits, goal: Goal, shape: Shape) -> Bool {
+  if is_general(goal, shape) {
+    rules.has_bad_cut(size, limits) or rules.has_no_division(size, limits)
+  }
+}
 
 pub fn best_plan(
   size: Size,
@@ -18,21 +40,29 @@ pub fn best_plan(
   shape: Shape,
 ) -> Plan {
   claim if succeeds { is_division(size, limits, result.bounds) }
-  claim if succeeds { result.best_costs.get(result.bounds.size - 1) == result.cost }
+  claim if rules.has_bad_cut(size, limits) { fails }
   claim every listed: Known {
-    if succeeds
-        and (every end in 0..=size {
-          every start in 0..end { cost(start, end) == listed.piece(start, end) }
-        }) {
-      result.cost == listed.division(result.bounds, goal)
+    if (every end in 0..=size {
+      every start in 0..end { cost(start, end) == listed.piece(start, end) }
+    }) {
+      if succeeds {
+        is_answer(listed, size, limits, goal, shape, result.bounds, result.cost, result.best_costs)
+      } else {
+        may_refuse(size, limits, goal, shape)
+      }
     }
   }
 
-  claim if rules.has_bad_cut(size, limits) { fails }
-
   places = rules.places(size, limits)
+  fewest = max(limits.min_pieces, 0)
   most = min(rules.most_pieces(size, limits), places.size - 1)
-  if most < max(limits.min_pieces, 0) { fail Problem.no_division }
+  prove every other: List<Int> {
+    if is_division(size, limits, other) { other.size - 1 <= most }
+  } by {
+    needs_room(places, size, limits, other, other.size - 1)
+  }
+
+  if most < fewest { fail Problem.no_division }
 
   // No pieces cost 0 under either goal, where the table would give `neutral`.
   if size == 0 {
@@ -40,40 +70,78 @@ pub fn best_plan(
   }
 
   layers = tails.fill(places, most, cost, goal, shape)
-  var best_costs = Map<Int, Cost>(), winner: (Int, Cost)? = none
-  for count in max(limits.min_pieces, 0)..layers.size {
-    invariant if winner is some((fewest, _)) {
-      max(limits.min_pieces, 0) <= fewest < layers.size and layers[fewest][0] is not none
+  prove every listed: Known {
+    if is_general(goal, shape)
+        and (every end in 0..=size {
+          every start in 0..end { cost(start, end) == listed.piece(start, end) }
+        }) {
+      is_table(listed, places, layers, goal) and covers_all(listed, size, limits, layers, goal)
     }
-
-    best = layers[count][0] else continue
-    best_costs[count] = best
-    if winner is some((_, lowest)) and lowest <= best { continue }
-    winner = (count, best)
+  } by {
+    prove is_table(listed, places, layers, goal)
+    table_covers_all(listed, places, size, limits, layers, goal)
   }
 
-  (count, target) = winner else fail Problem.no_division
+  var best_costs = whole_costs(layers, fewest)
+  (count, target) = cheapest_count(layers, fewest) else fail Problem.no_division
   route = earliest_route(places, layers, count, target, cost, goal)
   bounds = route.map(stop => Int(places[stop.place].position))
   spent = route[count].spent
+
+  // If the declared shape was false, the pieces may cost less than the table knew.
+  best_costs[count] = spent
+  prove is_division(size, limits, bounds)
   prove every listed: Known {
     if (every end in 0..=size {
       every start in 0..end { cost(start, end) == listed.piece(start, end) }
     }) {
-      spent == listed.so_far(bounds, goal)
+      is_answer(listed, size, limits, goal, shape, bounds, spent, best_costs)
     }
   } by {
-    prove every i in 1..route.size { 0 <= bounds[i - 1] < bounds[i] <= size }
-    prove every i in 1..route.size {
-      route[i].spent == joined(goal, route[i - 1].spent, listed.piece(bounds[i - 1], bounds[i]))
-    }
-
+    prove adds_up(listed, route, bounds, goal)
     route_adds_up(listed, route, bounds, goal, count)
+    if is_general(goal, shape) {
+      prove is_earliest(listed, places, layers, route, target, goal)
+      route_is_best(listed, places, size, limits, layers, route, bounds, target, best_costs, goal)
+    }
   }
 
-  // If the declared shape was false, the pieces may cost less than the table knew.
-  best_costs[count] = spent
   Plan { bounds, cost: spent, best_costs }
+}
+
+// Returns the table's cost of the whole sequence for each count, from `fewest` up, that has one.
+fn whole_costs(layers: [Layer], fewest: Size) -> Map<Int, Cost> {
+  claim every count: Int {
+    result.get(count) == if fewest <= count < layers.size { whole(layers, count) } else { none }
+  }
+
+  var costs = Map<Int, Cost>()
+  for count in fewest..layers.size {
+    invariant every done: Int {
+      costs.get(done)
+        == if fewest <= done < min(count, layers.size) { whole(layers, done) } else { none }
+    }
+
+    if layers[count][0] is some(cost) { costs[count] = cost }
+  }
+
+  costs
+}
+
+// Returns the count with the lowest cost, and that cost. A tie goes to the lower count.
+fn cheapest_count(layers: [Layer], fewest: Size) -> (Int, Cost)? {
+  claim is_winner(layers, fewest, layers.size, result)
+
+  var winner: (Int, Cost)? = none
+  for count in fewest..layers.size {
+    invariant is_winner(layers, fewest, min(count, layers.size), winner)
+
+    cost = layers[count][0] else continue
+    if winner is some((_, lowest)) and lowest <= cost { continue }
+    winner = (count, cost)
+  }
+
+  winner
 }
 
 // The index of a place that a division passes, and the cost of its pieces up to there.
@@ -93,6 +161,7 @@ fn earliest_route(
   proved require 0 < count < layers.size
     and starts_right(places, layers, goal)
     and are_ordered(places)
+    and is_full(places, layers)
   claim result.size == count + 1 and is_route(places, result, goal)
   claim result[count].place == places.size - 1 and result[count].spent <= target
   claim every i in 1..result.size {
@@ -101,6 +170,18 @@ fn earliest_route(
       result[i - 1].spent,
       cost(places[result[i - 1].place].position, places[result[i].place].position),
     )
+  }
+
+  claim every i in 1..result.size {
+    every j in places[result[i - 1].place].first_end..result[i].place {
+      misses(
+        target,
+        goal,
+        result[i - 1].spent,
+        cost(places[result[i - 1].place].position, places[j].position),
+        layers[count - i][j],
+      )
+    }
   }
 
   var route: List<Stop> = [Stop { place: 0, spent: neutral(goal) }]
@@ -113,6 +194,18 @@ fn earliest_route(
         route[i - 1].spent,
         cost(places[route[i - 1].place].position, places[route[i].place].position),
       )
+    }
+
+    invariant every i in 1..route.size {
+      every j in places[route[i - 1].place].first_end..route[i].place {
+        misses(
+          target,
+          goal,
+          route[i - 1].spent,
+          cost(places[route[i - 1].place].position, places[j].position),
+          layers[count - i][j],
+        )
+      }
     }
 
     route.push(next_stop(places, layers[left], route[route.size - 1], target, cost, goal))
@@ -135,9 +228,17 @@ fn next_stop(
   claim rests[result.place] is some(rest) and joined(goal, result.spent, rest) <= target
   claim result.spent
     == joined(goal, stop.spent, cost(start.position, places[result.place].position))
+  claim every j in start.first_end..result.place {
+    misses(target, goal, stop.spent, cost(start.position, places[j].position), rests[j])
+  }
 
   place = places[stop.place]
   for end in place.first_end..place.past_end {
+    invariant end == place.first_end or end <= rests.size
+    invariant every j in place.first_end..end {
+      misses(target, goal, stop.spent, cost(place.position, places[j].position), rests[j])
+    }
+
     rest = rests[end] else continue
     spent = combine(goal, stop.spent, cost(place.position, places[end].position))
     if combine(goal, spent, rest) <= target { return Stop { place: end, spent } }

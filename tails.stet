@@ -7,7 +7,8 @@
 import ./convex
 import ./costs { Cost, Goal, Shape, combine, neutral }
 import ./growing
-import ./rules { Place }
+import ./known { joined }
+import ./rules { Place, are_ordered }
 
 // For one piece count, the lowest cost from each place on, or none if that can't be done.
 pub type Layer = List<Cost?>
@@ -20,15 +21,42 @@ pub fn fill(
   goal: Goal,
   shape: Shape,
 ) -> List<Layer> {
-  proved require places.size > 0
-  claim result.size == most + 1 and starts_right(places, result, goal)
+  proved require are_ordered(places)
+  claim result.size == most + 1 and starts_right(places, result, goal) and is_full(places, result)
+  claim if is_general(goal, shape) {
+    every k in 1..result.size {
+      every i in 0..places.size {
+        every j in places[i].first_end..places[i].past_end {
+          is_at_most(
+            result[k][i],
+            goal,
+            cost(places[i].position, places[j].position),
+            result[k - 1][j],
+          )
+        }
+      }
+    }
+  }
 
   match (goal, shape) {
-    (:total, :convex) =>
-      fill_by_layer(places, most, goal, rests => convex.next_layer(places, rests, cost))
-    (:worst, :growing) =>
-      fill_by_layer(places, most, goal, rests => growing.next_layer(places, rests, cost))
+    (:total, :convex) | (:worst, :growing) => fill_by_layer(places, most, cost, goal)
     else => fill_by_place(places, most, cost, goal)
+  }
+}
+
+// Whether the general method is used, which relies on no declaration.
+pub spec fn is_general(goal: Goal, shape: Shape) -> Bool {
+  not (goal is :total and shape is :convex) and not (goal is :worst and shape is :growing)
+}
+
+pub spec fn is_full(places: [Place], layers: [Layer]) -> Bool {
+  every layer in layers { layer.size == places.size }
+}
+
+// Whether an entry is no worse than one way to go on, which is a piece and then the rest.
+pub spec fn is_at_most(entry: Cost?, goal: Goal, piece: Int, rest: Cost?) -> Bool {
+  if rest is some(after) {
+    entry is some(lowest) and lowest <= joined(goal, piece, after)
   }
 }
 
@@ -47,16 +75,23 @@ fn first_layer(places: [Place], goal: Goal) -> Layer {
   })
 }
 
+// The faster methods, one for each goal.
 fn fill_by_layer(
   places: [Place],
   most: Size,
+  cost: pure fn(Int, Int) -> Int,
   goal: Goal,
-  next_layer: fn([Cost?]) -> Layer,
 ) -> List<Layer> {
-  claim result.size == most + 1 and starts_right(places, result, goal)
+  claim result.size == most + 1 and starts_right(places, result, goal) and is_full(places, result)
 
   var layers: List<Layer> = [first_layer(places, goal)]
-  for count in 0..most { layers.push(next_layer(layers[count])) }
+  for count in 0..most {
+    layers.push(match goal {
+      :total => convex.next_layer(places, layers[count], cost)
+      :worst => growing.next_layer(places, layers[count], cost)
+    })
+  }
+
   layers
 }
 
@@ -68,28 +103,108 @@ fn fill_by_place(
   cost: pure fn(Int, Int) -> Int,
   goal: Goal,
 ) -> List<Layer> {
-  claim result.size == most + 1 and starts_right(places, result, goal)
+  proved require are_ordered(places)
+  claim result.size == most + 1 and starts_right(places, result, goal) and is_full(places, result)
+  claim every k in 1..result.size {
+    every i in 0..places.size {
+      every j in places[i].first_end..places[i].past_end {
+        is_at_most(
+          result[k][i],
+          goal,
+          cost(places[i].position, places[j].position),
+          result[k - 1][j],
+        )
+      }
+    }
+  }
 
   var layers: List<Layer> = [first_layer(places, goal)]
   layers.grow_by(most, List.filled<Cost?>(places.size, none))
   for start, place in reverse places {
+    invariant layers.size == most + 1
+      and starts_right(places, layers, goal)
+      and is_full(places, layers)
+    invariant leaves_room(layers)
+    invariant every k in 1..layers.size {
+      every i in start..places.size {
+        every j in places[i].first_end..places[i].past_end {
+          is_at_most(
+            layers[k][i],
+            goal,
+            cost(places[i].position, places[j].position),
+            layers[k - 1][j],
+          )
+        }
+      }
+    }
+
     ends = places[place.first_end..place.past_end]
     firsts = ends.map(end => cost(place.position, end.position))
-    for count in 1..layers.size {
-      // Each of the other pieces needs a later place to end at.
-      past_end = min(place.past_end, places.size - (count - 1))
-      if past_end <= place.first_end { continue }
-      layers[count][start] = cheapest(firsts, layers[count - 1][place.first_end..past_end], goal)
+    fill_place(edit layers, start, place.first_end, firsts, goal)
+    prove every k in 1..layers.size {
+      every j in place.first_end..place.past_end {
+        is_at_most(layers[k][start], goal, firsts[j - place.first_end], layers[k - 1][j])
+      }
     }
   }
 
   layers
 }
 
+// Fills in one place's entry in each layer, given the costs of the pieces that may start there.
+fn fill_place(edit layers: List<Layer>, start: Size, first_end: Size, firsts: [Int], goal: Goal) {
+  proved require layers.size > 0 and start < first_end and leaves_room(layers)
+  proved require every layer in layers {
+    layer.size == layers[0].size and first_end + firsts.size <= layer.size
+  }
+
+  claim leaves_room(layers) and differs_only_at(old layers, layers, start)
+  claim every k in 1..layers.size {
+    every j in first_end..first_end + firsts.size {
+      is_at_most(layers[k][start], goal, firsts[j - first_end], layers[k - 1][j])
+    }
+  }
+
+  for count in 1..layers.size {
+    invariant leaves_room(layers) and differs_only_at(old layers, layers, start)
+    invariant every k in 1..count {
+      every j in first_end..first_end + firsts.size {
+        is_at_most(layers[k][start], goal, firsts[j - first_end], layers[k - 1][j])
+      }
+    }
+
+    // Each of the other pieces needs a later place to end at.
+    past_end = min(first_end + firsts.size, layers[0].size - (count - 1))
+    if past_end <= first_end { continue }
+    layers[count][start] = cheapest(firsts, layers[count - 1][first_end..past_end], goal)
+  }
+}
+
+// No tail has more pieces than there are places after its start.
+spec fn leaves_room(layers: [Layer]) -> Bool {
+  every k, layer in layers {
+    every i, entry in layer { entry is none or i + k < layer.size }
+  }
+}
+
+spec fn differs_only_at(before: [Layer], after: [Layer], start: Int) -> Bool {
+  after.size == before.size and every k, layer in after {
+    layer.size == before[k].size
+      and every i, entry in layer { (k > 0 and i == start) or entry == before[k][i] }
+  }
+}
+
 // Returns the lowest cost of a first piece together with the rest that follows it.
 fn cheapest(firsts: [Int], rests: [Cost?], goal: Goal) -> Cost? {
+  proved require rests.size <= firsts.size
+  claim every i, rest in rests { is_at_most(result, goal, firsts[i], rest) }
+  claim result is none or any rest in rests { rest is not none }
+
   var lowest: Cost? = none
   for i in 0..rests.size {
+    invariant every j in 0..i { is_at_most(lowest, goal, firsts[j], rests[j]) }
+    invariant lowest is none or any j in 0..i { rests[j] is not none }
+
     rest = rests[i] else continue
     both = combine(goal, firsts[i], rest)
     if lowest is some(known) and known <= both { continue }

@@ -13,14 +13,267 @@ spec fn is_route(places: [Place], route: [Stop], goal: Goal) -> Bool {
     }
 }
 
-proof fn route_adds_up(listed: Known, route: [Stop], bounds: [Int], goal: Goal, last: Int) {
-  require 0 <= last < route.size and route.size == bounds.size and route[0].spent == neutral(goal)
-  require every i in 1..route.size {
-    route[i].spent == joined(goal, route[i - 1].spent, listed.piece(bounds[i - 1], bounds[i]))
-  }
+spec fn adds_up(listed: Known, route: [Stop], bounds: [Int], goal: Goal) -> Bool {
+  route.size > 0
+    and route.size == bounds.size
+    and route[0].spent == neutral(goal)
+    and every i in 1..route.size {
+      route[i].spent == joined(goal, route[i - 1].spent, listed.piece(bounds[i - 1], bounds[i]))
+    }
+}
 
+proof fn route_adds_up(listed: Known, route: [Stop], bounds: [Int], goal: Goal, last: Int) {
+  require 0 <= last < route.size and adds_up(listed, route, bounds, goal)
   decreases last
   claim route[last].spent == listed.so_far(bounds[..last + 1], goal)
 
   if last > 0 { route_adds_up(listed, route, bounds, goal, last - 1) }
+}
+
+// The table's cost of the whole sequence in some number of pieces.
+spec fn whole(layers: [Layer], count: Int) -> Cost? {
+  if 0 <= count < layers.size and layers[count].size > 0 { layers[count][0] } else { none }
+}
+
+// Whether this is the first of the cheapest counts in fewest..past.
+spec fn is_winner(layers: [Layer], fewest: Int, past: Int, winner: (Int, Cost)?) -> Bool {
+  (count, lowest) = winner else return every k in fewest..past { whole(layers, k) is none }
+  fewest <= count < past and whole(layers, count) == lowest and every k in fewest..past {
+    if whole(layers, k) is some(cost) { lowest < cost or (lowest == cost and count <= k) }
+  }
+}
+
+// Whether the target can't be met by going on with a piece and then the rest.
+spec fn misses(target: Int, goal: Goal, spent: Int, piece: Int, rest: Cost?) -> Bool {
+  if rest is some(after) { joined(goal, joined(goal, spent, piece), after) > target }
+}
+
+spec fn index_of(places: [Place], position: Int) -> Int {
+  places.find_where(place => place.position == position) else 0
+}
+
+// Each piece of a division goes from one place to another that it offers.
+proof fn is_offered(places: [Place], size: Int, limits: Limits, other: [Int], i: Int) {
+  require are_places_of(places, size, limits)
+    and is_division(size, limits, other)
+    and 0 < i < other.size
+
+  spec start = index_of(places, other[i - 1])
+  spec end = index_of(places, other[i])
+  claim places[start].position == other[i - 1] and places[end].position == other[i]
+  claim start < places[start].first_end <= end < places[start].past_end
+
+  prove rules.is_piece(size, limits, other[i - 1], other[i])
+  prove i == 1 or rules.is_piece(size, limits, other[i - 2], other[i - 1])
+  prove any place in places { place.position == other[i - 1] }
+  prove any place in places { place.position == other[i] }
+}
+
+// Each piece takes up a place, and at least the shortest length.
+proof fn needs_room(places: [Place], size: Int, limits: Limits, other: [Int], i: Int) {
+  require are_places_of(places, size, limits)
+    and is_division(size, limits, other)
+    and 0 <= i < other.size
+  decreases i
+  claim i <= index_of(places, other[i]) < places.size and i * max(limits.min_length, 1) <= other[i]
+
+  if i > 0 {
+    needs_room(places, size, limits, other, i - 1)
+    is_offered(places, size, limits, other, i)
+  }
+}
+
+// Whether each entry is no worse than any way to go on from its place.
+spec fn is_table(listed: Known, places: [Place], layers: [Layer], goal: Goal) -> Bool {
+  are_ordered(places)
+    and starts_right(places, layers, goal)
+    and is_full(places, layers)
+    and every k in 1..layers.size {
+      every i, place in places {
+        every j in place.first_end..place.past_end {
+          is_at_most(
+            layers[k][i],
+            goal,
+            listed.piece(place.position, places[j].position),
+            layers[k - 1][j],
+          )
+        }
+      }
+    }
+}
+
+// A division can't do better, from its i-th bound on, than the table says.
+proof fn tail_is_covered(
+  listed: Known,
+  places: [Place],
+  size: Int,
+  limits: Limits,
+  layers: [Layer],
+  goal: Goal,
+  other: [Int],
+  i: Int,
+) {
+  require are_places_of(places, size, limits) and is_table(listed, places, layers, goal)
+  require is_division(size, limits, other) and 0 <= i < other.size <= layers.size
+  decreases other.size - i
+  claim layers[other.size - 1 - i][index_of(places, other[i])] is some(rest)
+    and joined(goal, listed.so_far(other[..i + 1], goal), rest) <= listed.so_far(other, goal)
+
+  if i + 1 < other.size {
+    tail_is_covered(listed, places, size, limits, layers, goal, other, i + 1)
+    is_offered(places, size, limits, other, i + 1)
+    spec left = other.size - 1 - i
+    spec piece = listed.piece(other[i], other[i + 1])
+    prove is_at_most(
+      layers[left][index_of(places, other[i])],
+      goal,
+      piece,
+      layers[left - 1][index_of(places, other[i + 1])],
+    )
+    prove listed.so_far(other[..i + 2], goal)
+      == joined(goal, listed.so_far(other[..i + 1], goal), piece)
+  } else {
+    prove index_of(places, size) == places.size - 1
+  }
+}
+
+// Whether no division costs less than the table says for its count.
+spec fn covers_all(listed: Known, size: Int, limits: Limits, layers: [Layer], goal: Goal) -> Bool {
+  every other: List<Int> {
+    if is_division(size, limits, other) {
+      whole(layers, other.size - 1) is some(best) and best <= listed.division(other, goal)
+    }
+  }
+}
+
+proof fn table_covers_all(
+  listed: Known,
+  places: [Place],
+  size: Int,
+  limits: Limits,
+  layers: [Layer],
+  goal: Goal,
+) {
+  require size > 0
+    and are_places_of(places, size, limits)
+    and is_table(listed, places, layers, goal)
+  require every other: List<Int> {
+    if is_division(size, limits, other) { other.size <= layers.size }
+  }
+
+  claim covers_all(listed, size, limits, layers, goal)
+
+  prove every other: List<Int> {
+    if is_division(size, limits, other) {
+      whole(layers, other.size - 1) is some(best) and best <= listed.division(other, goal)
+    }
+  } by {
+    tail_is_covered(listed, places, size, limits, layers, goal, other, 0)
+    prove index_of(places, 0) == 0
+  }
+}
+
+// Whether the route passes over a place only if the target can't be met from there.
+spec fn is_earliest(
+  listed: Known,
+  places: [Place],
+  layers: [Layer],
+  route: [Stop],
+  target: Int,
+  goal: Goal,
+) -> Bool {
+  route.size <= layers.size
+    and is_full(places, layers)
+    and are_ordered(places)
+    and is_route(places, route, goal)
+    and every i in 1..route.size {
+      every j in places[route[i - 1].place].first_end..route[i].place {
+        misses(
+          target,
+          goal,
+          route[i - 1].spent,
+          listed.piece(places[route[i - 1].place].position, places[j].position),
+          layers[route.size - 1 - i][j],
+        )
+      }
+    }
+}
+
+// If a division that meets the target had an earlier cut, the route would have stopped there.
+proof fn no_earlier_cut(
+  listed: Known,
+  places: [Place],
+  size: Int,
+  limits: Limits,
+  layers: [Layer],
+  route: [Stop],
+  bounds: [Int],
+  target: Int,
+  goal: Goal,
+  other: [Int],
+  i: Int,
+) {
+  require are_places_of(places, size, limits) and is_table(listed, places, layers, goal)
+  require is_earliest(listed, places, layers, route, target, goal)
+    and adds_up(listed, route, bounds, goal)
+  require every at, stop in route { bounds[at] == places[stop.place].position }
+  require is_division(size, limits, other)
+    and other.size == bounds.size
+    and listed.so_far(other, goal) <= target
+  require 0 <= i < bounds.size
+  claim bounds[..i] != other[..i] or bounds[i] <= other[i]
+
+  if i > 0 and bounds[..i] == other[..i] {
+    is_offered(places, size, limits, other, i)
+    tail_is_covered(listed, places, size, limits, layers, goal, other, i)
+    route_adds_up(listed, route, bounds, goal, i - 1)
+    spec piece = listed.piece(other[i - 1], other[i])
+    spec end = index_of(places, other[i])
+    prove bounds[i - 1] == other[i - 1]
+    prove index_of(places, other[i - 1]) == route[i - 1].place
+    prove listed.so_far(other[..i + 1], goal) == joined(goal, route[i - 1].spent, piece)
+    prove not misses(target, goal, route[i - 1].spent, piece, layers[route.size - 1 - i][end])
+    prove route[i].place <= end
+  }
+}
+
+proof fn route_is_best(
+  listed: Known,
+  places: [Place],
+  size: Int,
+  limits: Limits,
+  layers: [Layer],
+  route: [Stop],
+  bounds: [Int],
+  target: Cost,
+  best_costs: Map<Int, Cost>,
+  goal: Goal,
+) {
+  require size > 0
+    and are_places_of(places, size, limits)
+    and is_table(listed, places, layers, goal)
+  require covers_all(listed, size, limits, layers, goal)
+  require is_earliest(listed, places, layers, route, target, goal)
+    and adds_up(listed, route, bounds, goal)
+  require every at, stop in route { bounds[at] == places[stop.place].position }
+  require listed.division(bounds, goal) <= target
+  require (every k in max(limits.min_pieces, 0)..layers.size {
+    if whole(layers, k) is some(cost) {
+      (target < cost or (target == cost and bounds.size - 1 <= k))
+        and best_costs.get(k) is some(best)
+        and best <= cost
+    }
+  })
+
+  claim listed.is_best(size, limits, goal, bounds, best_costs)
+
+  prove every other: List<Int> {
+    if is_division(size, limits, other) { listed.prefers(bounds, other, goal) }
+  } by {
+    if other.size == bounds.size and listed.division(other, goal) <= target {
+      prove every i in 0..bounds.size { bounds[..i] != other[..i] or bounds[i] <= other[i] } by {
+        no_earlier_cut(listed, places, size, limits, layers, route, bounds, target, goal, other, i)
+      }
+    }
+  }
 }
