@@ -65,3 +65,29 @@ pub spec fn Known.is_best(
     }
   }
 }
+
+// Whether each listed cost is that of some division within the limits that has so many pieces.
+pub spec fn Known.are_real(
+  self,
+  size: Int,
+  limits: Limits,
+  goal: Goal,
+  best_costs: Map<Int, Cost>,
+) -> Bool {
+  every count, cost in best_costs { @is_real(size, limits, goal, count, cost) }
+}
+
+pub spec fn Known.is_real(
+  self,
+  size: Int,
+  limits: Limits,
+  goal: Goal,
+  count: Int,
+  cost: Int,
+) -> Bool {
+  any bounds: List<Int> {
+    is_division(size, limits, bounds)
+      and bounds.size == count + 1
+      and @division(bounds, goal) == cost
+  }
+}

@@ -42,6 +42,10 @@ pub fn divide(
     listed.is_best(items.size, limits, goal, bounds_of(items.size, result.cuts), result.best_costs)
   }
 
+  claim if succeeds and shape == :unknown {
+    listed.are_real(items.size, limits, goal, result.best_costs)
+  }
+
   claim if fails and shape == :unknown {
     rules.has_bad_cut(items.size, limits) or rules.has_no_division(items.size, limits)
   }

@@ -5,7 +5,7 @@ part proofs/search
 import ./costs { Cost, Goal, Shape, combine, neutral }
 import ./known { Known, joined }
 import ./rules { Limits, Place, Problem, are_ordered, are_places_of, is_division }
-import ./tails { Layer, is_at_most, is_full, is_general, starts_right }
+import ./tails { Layer, is_at_most, is_exactly, is_full, is_general, starts_right }
 
 // The bounds are 0, the cuts and the sequence's size. An empty sequence has just the 0.
 pub data Plan { bounds: List<Int>, cost: Cost, best_costs: Map<Int, Cost> }
@@ -23,7 +23,10 @@ pub spec fn is_answer(
 ) -> Bool {
   cost == listed.division(bounds, goal)
     and best_costs.get(bounds.size - 1) == cost
-    and if is_general(goal, shape) { listed.is_best(size, limits, goal, bounds, best_costs) }
+    and if is_general(goal, shape) {
+      listed.is_best(size, limits, goal, bounds, best_costs)
+        and listed.are_real(size, limits, goal, best_costs)
+    }
 }
 
 pub spec fn may_refuse(size: Int, limits: Limits, goal: Goal, shape: Shape) -> Bool {
@@ -66,7 +69,9 @@ pub fn best_plan(
 
   // No pieces cost 0 under either goal, where the table would give `neutral`.
   if size == 0 {
-    return Plan { bounds: [0], cost: 0, best_costs: Map.of_pairs([(0, Cost(0))]) }
+    plan = Plan { bounds: [0], cost: 0, best_costs: Map.of_pairs([(0, Cost(0))]) }
+    prove is_division(size, limits, plan.bounds)
+    return plan
   }
 
   layers = tails.fill(places, most, cost, goal, shape)
@@ -103,6 +108,10 @@ pub fn best_plan(
     if is_general(goal, shape) {
       prove is_earliest(listed, places, layers, route, target, goal)
       route_is_best(listed, places, size, limits, layers, route, bounds, target, best_costs, goal)
+      prove is_attained(listed, places, layers, goal)
+      prove listed.is_real(size, limits, goal, count, spent)
+      table_is_real(listed, places, size, limits, layers, goal)
+      prove listed.are_real(size, limits, goal, best_costs)
     }
   }
 

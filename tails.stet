@@ -38,6 +38,21 @@ pub fn fill(
     }
   }
 
+  claim if is_general(goal, shape) {
+    every k in 1..result.size {
+      every i in 0..places.size {
+        result[k][i] is none or any j in places[i].first_end..places[i].past_end {
+          is_exactly(
+            result[k][i],
+            goal,
+            cost(places[i].position, places[j].position),
+            result[k - 1][j],
+          )
+        }
+      }
+    }
+  }
+
   match (goal, shape) {
     (:total, :convex) | (:worst, :growing) => fill_by_layer(places, most, cost, goal)
     else => fill_by_place(places, most, cost, goal)
@@ -58,6 +73,11 @@ pub spec fn is_at_most(entry: Cost?, goal: Goal, piece: Int, rest: Cost?) -> Boo
   if rest is some(after) {
     entry is some(lowest) and lowest <= joined(goal, piece, after)
   }
+}
+
+// Whether an entry is the cost of going on with this piece and then the rest.
+pub spec fn is_exactly(entry: Cost?, goal: Goal, piece: Int, rest: Cost?) -> Bool {
+  rest is some(after) and entry is some(lowest) and lowest == joined(goal, piece, after)
 }
 
 pub spec fn starts_right(places: [Place], layers: [Layer], goal: Goal) -> Bool {
@@ -118,6 +138,19 @@ fn fill_by_place(
     }
   }
 
+  claim every k in 1..result.size {
+    every i in 0..places.size {
+      result[k][i] is none or any j in places[i].first_end..places[i].past_end {
+        is_exactly(
+          result[k][i],
+          goal,
+          cost(places[i].position, places[j].position),
+          result[k - 1][j],
+        )
+      }
+    }
+  }
+
   var layers: List<Layer> = [first_layer(places, goal)]
   layers.grow_by(most, List.filled<Cost?>(places.size, none))
   for start, place in reverse places {
@@ -138,12 +171,40 @@ fn fill_by_place(
       }
     }
 
+    invariant every k in 1..layers.size {
+      every i in start..places.size {
+        layers[k][i] is none or any j in places[i].first_end..places[i].past_end {
+          is_exactly(
+            layers[k][i],
+            goal,
+            cost(places[i].position, places[j].position),
+            layers[k - 1][j],
+          )
+        }
+      }
+    }
+
+    invariant every k in 1..layers.size {
+      every i in 0..start { layers[k][i] is none }
+    }
+
     ends = places[place.first_end..place.past_end]
     firsts = ends.map(end => cost(place.position, end.position))
     fill_place(edit layers, start, place.first_end, firsts, goal)
     prove every k in 1..layers.size {
       every j in place.first_end..place.past_end {
         is_at_most(layers[k][start], goal, firsts[j - place.first_end], layers[k - 1][j])
+      }
+    }
+
+    prove every k in 1..layers.size {
+      layers[k][start] is none or any j in place.first_end..place.past_end {
+        is_exactly(
+          layers[k][start],
+          goal,
+          cost(place.position, places[j].position),
+          layers[k - 1][j],
+        )
       }
     }
   }
@@ -158,10 +219,17 @@ fn fill_place(edit layers: List<Layer>, start: Size, first_end: Size, firsts: [I
     layer.size == layers[0].size and first_end + firsts.size <= layer.size
   }
 
+  proved require every k in 1..layers.size { layers[k][start] is none }
   claim leaves_room(layers) and differs_only_at(old layers, layers, start)
   claim every k in 1..layers.size {
     every j in first_end..first_end + firsts.size {
       is_at_most(layers[k][start], goal, firsts[j - first_end], layers[k - 1][j])
+    }
+  }
+
+  claim every k in 1..layers.size {
+    layers[k][start] is none or any j in first_end..first_end + firsts.size {
+      is_exactly(layers[k][start], goal, firsts[j - first_end], layers[k - 1][j])
     }
   }
 
@@ -172,6 +240,14 @@ fn fill_place(edit layers: List<Layer>, start: Size, first_end: Size, firsts: [I
         is_at_most(layers[k][start], goal, firsts[j - first_end], layers[k - 1][j])
       }
     }
+
+    invariant every k in 1..count {
+      layers[k][start] is none or any j in first_end..first_end + firsts.size {
+        is_exactly(layers[k][start], goal, firsts[j - first_end], layers[k - 1][j])
+      }
+    }
+
+    invariant every k in count..layers.size { layers[k][start] is none }
 
     // Each of the other pieces needs a later place to end at.
     past_end = min(first_end + firsts.size, layers[0].size - (count - 1))
@@ -198,12 +274,12 @@ spec fn differs_only_at(before: [Layer], after: [Layer], start: Int) -> Bool {
 fn cheapest(firsts: [Int], rests: [Cost?], goal: Goal) -> Cost? {
   proved require rests.size <= firsts.size
   claim every i, rest in rests { is_at_most(result, goal, firsts[i], rest) }
-  claim result is none or any rest in rests { rest is not none }
+  claim result is none or any i, rest in rests { is_exactly(result, goal, firsts[i], rest) }
 
   var lowest: Cost? = none
   for i in 0..rests.size {
     invariant every j in 0..i { is_at_most(lowest, goal, firsts[j], rests[j]) }
-    invariant lowest is none or any j in 0..i { rests[j] is not none }
+    invariant lowest is none or any j in 0..i { is_exactly(lowest, goal, firsts[j], rests[j]) }
 
     rest = rests[i] else continue
     both = combine(goal, firsts[i], rest)

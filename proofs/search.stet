@@ -277,3 +277,93 @@ proof fn route_is_best(
     }
   }
 }
+
+// Whether each entry is the cost of some way to go on from its place.
+spec fn is_attained(listed: Known, places: [Place], layers: [Layer], goal: Goal) -> Bool {
+  are_ordered(places)
+    and starts_right(places, layers, goal)
+    and is_full(places, layers)
+    and every k in 1..layers.size {
+      every i, place in places {
+        layers[k][i] is none or any j in place.first_end..place.past_end {
+          is_exactly(
+            layers[k][i],
+            goal,
+            listed.piece(place.position, places[j].position),
+            layers[k - 1][j],
+          )
+        }
+      }
+    }
+}
+
+// Following the table from the end of some first pieces completes them to a division, at the cost
+// that the table says.
+proof fn can_finish(
+  listed: Known,
+  places: [Place],
+  size: Int,
+  limits: Limits,
+  layers: [Layer],
+  goal: Goal,
+  head: List<Int>,
+  at: Int,
+  left: Int,
+  cost: Int,
+) {
+  require size > 0
+    and are_places_of(places, size, limits)
+    and is_attained(listed, places, layers, goal)
+  require places.size <= Size.max_items()
+  require 0 <= at < places.size and 0 <= left < layers.size and 0 < head.size <= at + 1
+  require head[0] == 0 and head[head.size - 1] == places[at].position
+  require every i in 1..head.size { rules.is_piece(size, limits, head[i - 1], head[i]) }
+  require limits.min_pieces <= head.size - 1 + left <= limits.max_pieces
+  require layers[left][at] is some(rest) and joined(goal, listed.so_far(head, goal), rest) == cost
+  decreases left
+  claim listed.is_real(size, limits, goal, head.size - 1 + left, cost)
+
+  spec place = places[at]
+  if left == 0 {
+    prove is_division(size, limits, head)
+  } else {
+    prove every end in place.first_end..place.past_end {
+      if is_exactly(
+        layers[left][at],
+        goal,
+        listed.piece(place.position, places[end].position),
+        layers[left - 1][end],
+      ) {
+        listed.is_real(size, limits, goal, head.size - 1 + left, cost)
+      }
+    } by {
+      spec piece = listed.piece(place.position, places[end].position)
+      spec longer = head + [Int(places[end].position)]
+      prove rules.is_piece(size, limits, place.position, places[end].position)
+      prove listed.so_far(longer, goal) == joined(goal, listed.so_far(head, goal), piece)
+      can_finish(listed, places, size, limits, layers, goal, longer, end, left - 1, cost)
+    }
+  }
+}
+
+proof fn table_is_real(
+  listed: Known,
+  places: [Place],
+  size: Int,
+  limits: Limits,
+  layers: [Layer],
+  goal: Goal,
+) {
+  require size > 0
+    and are_places_of(places, size, limits)
+    and is_attained(listed, places, layers, goal)
+  require layers.size - 1 <= limits.max_pieces and places.size <= Size.max_items()
+  claim every k in max(limits.min_pieces, 0)..layers.size {
+    if whole(layers, k) is some(cost) { listed.is_real(size, limits, goal, k, cost) }
+  } by {
+    if whole(layers, k) is some(entry) {
+      prove goal is :total or entry >= Int.min_value()
+      can_finish(listed, places, size, limits, layers, goal, [0], 0, k, entry)
+    }
+  }
+}
