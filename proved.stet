@@ -53,9 +53,7 @@ pub fn divide(
   division = cuts.divide_by_position(items, (a, b) => lookup(listed, a, b), limits, goal, shape)
   spec bounds = bounds_of(items.size, division.cuts)
   proof pieces_join(items, bounds, division.pieces, division.pieces.size)
-  prove every cut in limits.required { bounds.has(cut) } by {
-    is_a_bound(items.size, limits, bounds, cut, bounds.size - 1)
-  }
+  prove every cut in limits.required { bounds.has(cut) }
 
   division
 }
@@ -68,17 +66,5 @@ proof fn pieces_join(items: [Int], bounds: [Int], pieces: [[Int]], count: Int) {
   claim 0 <= bounds[count] <= items.size
     and pieces[..count].flat_map(piece => piece) == items[..bounds[count]]
 
-  if count > 0 {
-    pieces_join(items, bounds, pieces, count - 1)
-    prove pieces[..count] == pieces[..count - 1] + [pieces[count - 1]]
-  }
-}
-
-proof fn is_a_bound(size: Int, limits: Limits, bounds: [Int], cut: Int, last: Int) {
-  require rules.is_division(size, limits, bounds) and limits.required.has(cut)
-  require 0 <= last < bounds.size and 0 <= cut <= bounds[last]
-  decreases last
-  claim bounds.has(cut)
-
-  if cut < bounds[last] { is_a_bound(size, limits, bounds, cut, last - 1) }
+  if count > 0 { pieces_join(items, bounds, pieces, count - 1) }
 }

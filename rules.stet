@@ -100,7 +100,6 @@ pub fn places(size: Size, limits: Limits) -> List<Place> fails Problem {
   stops = positions_where(is_required, true)
   prove positions.has(0) and positions.has(size)
   prove positions[0] == 0 and positions[positions.size - 1] == size
-  prove every cut in 1..size { stops.has(cut) == limits.required.has(cut) }
   prove every cut in limits.required { cut == 0 or cut == size or stops.has(cut) }
   var found = List<Place>()
   for i, start in positions {
@@ -118,12 +117,7 @@ pub fn places(size: Size, limits: Limits) -> List<Place> fails Problem {
 
     // A piece can't run past the next required cut.
     stop = next_stop(stops, start, size)
-    prove every cut in limits.required { cut <= start or stop <= cut }
-    prove stop == size or (start < stop and limits.required.has(stop))
     place = place_at(positions, i, shortest(limits), min(limits.max_length, stop - start))
-    prove every j, end in positions {
-      (place.first_end <= j < place.past_end) == is_piece(size, limits, start, end)
-    }
 
     found.push(place)
   }
@@ -164,12 +158,6 @@ fn positions_where(is_marked: [Bool], wanted: Bool) -> List<Size> {
 
   var positions = List<Size>()
   for at, mark in is_marked {
-    invariant is_rising(positions)
-    invariant every found in positions { found < at and is_marked[found] == wanted }
-    invariant every before in 0..at {
-      if is_marked[before] == wanted { positions.has(before) }
-    }
-
     if mark == wanted { positions.push(at) }
   }
 

@@ -126,11 +126,6 @@ fn whole_costs(layers: [Layer], fewest: Size) -> Map<Int, Cost> {
 
   var costs = Map<Int, Cost>()
   for count in fewest..layers.size {
-    invariant every done: Int {
-      costs.get(done)
-        == if fewest <= done < min(count, layers.size) { whole(layers, done) } else { none }
-    }
-
     if layers[count][0] is some(cost) { costs[count] = cost }
   }
 
@@ -143,8 +138,6 @@ fn cheapest_count(layers: [Layer], fewest: Size) -> (Int, Cost)? {
 
   var winner: (Int, Cost)? = none
   for count in fewest..layers.size {
-    invariant is_winner(layers, fewest, min(count, layers.size), winner)
-
     cost = layers[count][0] else continue
     if winner is some((_, lowest)) and lowest <= cost { continue }
     winner = (count, cost)

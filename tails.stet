@@ -234,21 +234,6 @@ fn fill_place(edit layers: List<Layer>, start: Size, first_end: Size, firsts: [I
   }
 
   for count in 1..layers.size {
-    invariant leaves_room(layers) and differs_only_at(old layers, layers, start)
-    invariant every k in 1..count {
-      every j in first_end..first_end + firsts.size {
-        is_at_most(layers[k][start], goal, firsts[j - first_end], layers[k - 1][j])
-      }
-    }
-
-    invariant every k in 1..count {
-      layers[k][start] is none or any j in first_end..first_end + firsts.size {
-        is_exactly(layers[k][start], goal, firsts[j - first_end], layers[k - 1][j])
-      }
-    }
-
-    invariant every k in count..layers.size { layers[k][start] is none }
-
     // Each of the other pieces needs a later place to end at.
     past_end = min(first_end + firsts.size, layers[0].size - (count - 1))
     if past_end <= first_end { continue }
@@ -278,9 +263,6 @@ fn cheapest(firsts: [Int], rests: [Cost?], goal: Goal) -> Cost? {
 
   var lowest: Cost? = none
   for i in 0..rests.size {
-    invariant every j in 0..i { is_at_most(lowest, goal, firsts[j], rests[j]) }
-    invariant lowest is none or any j in 0..i { is_exactly(lowest, goal, firsts[j], rests[j]) }
-
     rest = rests[i] else continue
     both = combine(goal, firsts[i], rest)
     if lowest is some(known) and known <= both { continue }

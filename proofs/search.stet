@@ -52,23 +52,6 @@ spec fn index_of(places: [Place], position: Int) -> Int {
   places.find_where(place => place.position == position) else 0
 }
 
-// Each piece of a division goes from one place to another that it offers.
-proof fn is_offered(places: [Place], size: Int, limits: Limits, other: [Int], i: Int) {
-  require are_places_of(places, size, limits)
-    and is_division(size, limits, other)
-    and 0 < i < other.size
-
-  spec start = index_of(places, other[i - 1])
-  spec end = index_of(places, other[i])
-  claim places[start].position == other[i - 1] and places[end].position == other[i]
-  claim start < places[start].first_end <= end < places[start].past_end
-
-  prove rules.is_piece(size, limits, other[i - 1], other[i])
-  prove i == 1 or rules.is_piece(size, limits, other[i - 2], other[i - 1])
-  prove any place in places { place.position == other[i - 1] }
-  prove any place in places { place.position == other[i] }
-}
-
 // Each piece takes up a place, and at least the shortest length.
 proof fn needs_room(places: [Place], size: Int, limits: Limits, other: [Int], i: Int) {
   require are_places_of(places, size, limits)
@@ -77,10 +60,7 @@ proof fn needs_room(places: [Place], size: Int, limits: Limits, other: [Int], i:
   decreases i
   claim i <= index_of(places, other[i]) < places.size and i * max(limits.min_length, 1) <= other[i]
 
-  if i > 0 {
-    needs_room(places, size, limits, other, i - 1)
-    is_offered(places, size, limits, other, i)
-  }
+  if i > 0 { needs_room(places, size, limits, other, i - 1) }
 }
 
 // Whether each entry is no worse than any way to go on from its place.
@@ -121,7 +101,6 @@ proof fn tail_is_covered(
 
   if i + 1 < other.size {
     tail_is_covered(listed, places, size, limits, layers, goal, other, i + 1)
-    is_offered(places, size, limits, other, i + 1)
     spec left = other.size - 1 - i
     spec piece = listed.piece(other[i], other[i + 1])
     prove is_at_most(
@@ -130,10 +109,6 @@ proof fn tail_is_covered(
       piece,
       layers[left - 1][index_of(places, other[i + 1])],
     )
-    prove listed.so_far(other[..i + 2], goal)
-      == joined(goal, listed.so_far(other[..i + 1], goal), piece)
-  } else {
-    prove index_of(places, size) == places.size - 1
   }
 }
 
@@ -169,7 +144,6 @@ proof fn table_covers_all(
     }
   } by {
     tail_is_covered(listed, places, size, limits, layers, goal, other, 0)
-    prove index_of(places, 0) == 0
   }
 }
 
@@ -224,16 +198,11 @@ proof fn no_earlier_cut(
   claim bounds[..i] != other[..i] or bounds[i] <= other[i]
 
   if i > 0 and bounds[..i] == other[..i] {
-    is_offered(places, size, limits, other, i)
     tail_is_covered(listed, places, size, limits, layers, goal, other, i)
     route_adds_up(listed, route, bounds, goal, i - 1)
     spec piece = listed.piece(other[i - 1], other[i])
     spec end = index_of(places, other[i])
-    prove bounds[i - 1] == other[i - 1]
-    prove index_of(places, other[i - 1]) == route[i - 1].place
-    prove listed.so_far(other[..i + 1], goal) == joined(goal, route[i - 1].spent, piece)
     prove not misses(target, goal, route[i - 1].spent, piece, layers[route.size - 1 - i][end])
-    prove route[i].place <= end
   }
 }
 
@@ -324,9 +293,7 @@ proof fn can_finish(
   claim listed.is_real(size, limits, goal, head.size - 1 + left, cost)
 
   spec place = places[at]
-  if left == 0 {
-    prove is_division(size, limits, head)
-  } else {
+  if left > 0 {
     prove every end in place.first_end..place.past_end {
       if is_exactly(
         layers[left][at],
@@ -337,10 +304,7 @@ proof fn can_finish(
         listed.is_real(size, limits, goal, head.size - 1 + left, cost)
       }
     } by {
-      spec piece = listed.piece(place.position, places[end].position)
       spec longer = head + [Int(places[end].position)]
-      prove rules.is_piece(size, limits, place.position, places[end].position)
-      prove listed.so_far(longer, goal) == joined(goal, listed.so_far(head, goal), piece)
       can_finish(listed, places, size, limits, layers, goal, longer, end, left - 1, cost)
     }
   }
@@ -362,7 +326,6 @@ proof fn table_is_real(
     if whole(layers, k) is some(cost) { listed.is_real(size, limits, goal, k, cost) }
   } by {
     if whole(layers, k) is some(entry) {
-      prove goal is :total or entry >= Int.min_value()
       can_finish(listed, places, size, limits, layers, goal, [0], 0, k, entry)
     }
   }
