@@ -143,3 +143,29 @@ test "a false declaration keeps the limits and an exact cost, and loses no count
   expect found.best_costs.has((pieces.size, found.cost))
   expect found.best_costs.map(entry => entry.0) == (try general).best_costs.map(entry => entry.0)
 }
+
+test "no method asks for the cost of a piece that the limits rule out" (
+  size: Longer,
+  goal: Goal,
+  shape: Shape,
+  seed: u64,
+) {
+  var rng = random.new(seed)
+  costs = any_costs(size, edit rng)
+  limits = some_limits(size, edit rng)
+  _ = cuts.divide_by_position(
+    List.filled(size, 0),
+    limits: limits,
+    goal: goal,
+    shape: shape,
+    cost: (start, end) => {
+      if not model.is_allowed_piece(size, start, end, limits) {
+        panic("asked about {start}..{end}")
+      }
+
+      costs[start][end]
+    },
+  ) catch :no_division | :required_and_forbidden(_) {
+    return
+  }
+}

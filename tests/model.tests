@@ -33,6 +33,12 @@ pub fn overall(costs: [Int], goal: Goal) -> i128 {
   total
 }
 
+pub fn is_allowed_piece(size: Int, start: Int, end: Int, limits: Limits) -> Bool {
+  max(limits.min_length, 1) <= end - start <= limits.max_length
+    and not limits.required.any(cut => start < cut < end)
+    and not [start, end].any(cut => 0 < cut < size and limits.forbidden.has(cut))
+}
+
 pub fn is_allowed(size: Int, cuts: [Int], limits: Limits) -> Bool {
   lengths = stretches(size, cuts).map(((start, end)) => end - start)
   limits.min_pieces <= lengths.size <= limits.max_pieces
