@@ -13,17 +13,13 @@ data Span { first: Int, past: Int }
 
 // Given the lowest totals for some piece count, returns those for one piece more.
 pub fn next_layer(places: [Place], rests: [Cost?], cost: pure fn(Int, Int) -> Int) -> List<Cost?> {
-  require places.size > 0
   claim result.size == places.size
 
   var layer = List.filled<Cost?>(places.size, none)
   whole = Span { first: 0, past: places.size }
   var pending: List<(Span, Span)> = [(whole, whole)]
-  loop {
-    invariant every (starts, _) in pending { starts.first < starts.past }
-    decreases pending.sum(((starts, _)) => starts.past - starts.first)
-
-    (starts, ends) = pending.pop() else return layer
+  for _ in places {
+    (starts, ends) = pending.pop() else panic("each start is in one pending span until it's done")
     start = (starts.first + starts.past) / 2
     (lowest, split) = best_end(places, rests, places[start], ends, cost)
     layer[start] = lowest
@@ -35,6 +31,8 @@ pub fn next_layer(places: [Place], rests: [Cost?], cost: pure fn(Int, Int) -> In
       pending.push((Span { ..starts, past: start }, Span { ..ends, past: split + 1 }))
     }
   }
+
+  layer
 }
 
 // Returns the lowest total from a place, and the first of the ends that gives it. If no end will
