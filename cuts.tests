@@ -25,8 +25,10 @@ test "a tie between as many pieces goes to the earlier cuts" {
 }
 
 test "a total may be beyond an Int" {
-  expect divide([1, 2, 3], _ => Int.min_value()).cost == i128(Int.min_value()) * 3
-  expect divide([1, 2, 3], _ => Int.max_value()).best_costs.get(3) == i128(Int.max_value()) * 3
+  shape = each(Shape.all)
+  expect divide([1, 2, 3], _ => Int.min_value(), shape: shape).cost == i128(Int.min_value()) * 3
+  dearest = divide([1, 2, 3], _ => Int.max_value(), shape: shape)
+  expect dearest.best_costs.get(3) == i128(Int.max_value()) * 3
 }
 
 test "only the counts within the limits are tried and listed" {

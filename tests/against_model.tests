@@ -53,6 +53,23 @@ fn costs_of(shape: Shape, size: Int, edit rng: random.Rng) -> List<List<Int>> {
   }
 }
 
+// Where costs lie among the Ints. All but the small ones soon add up to more than an Int holds.
+type Scale = small | highest | lowest | widest
+
+// Shifts and stretches the costs, which keeps their shape and the ties between equal counts.
+fn scaled(costs: [List<Int>], scale: Scale) -> List<List<Int>> {
+  every_cost = costs.flat_map(row => row)
+  low = i128(every_cost.min() else 0)
+  high = i128(every_cost.max() else 0)
+  step = (i128(Int.max_value()) - Int.min_value()) / max(high - low, 1)
+  costs.map(row => row.map(cost => match scale {
+    :small => cost
+    :highest => Int(cost - high + Int.max_value())
+    :lowest => Int(cost - low + Int.min_value())
+    :widest => Int((cost - low) * step + Int.min_value())
+  }))
+}
+
 // Each limit is left out of most draws, so that most of them have a division.
 fn some_limits(size: Int, edit rng: random.Rng) -> Limits {
   var limits = Limits {}
@@ -109,6 +126,18 @@ test "a true declaration gives the model's answer" (
   expect answer(size, costs, limits, goal, shape) == expected
 }
 
+test "costs at the ends of an Int's range give the model's answer" {
+  (goal, shape, scale) = (each(Goal.all), each(Shape.all), each(Scale.all))
+  var rng = random.new(1)
+  for round in 0..80 {
+    size = round % 8
+    costs = scaled(costs_of(shape, size, edit rng), scale)
+    limits = some_limits(size, edit rng)
+    expected = model.best(size, (start, end) => costs[start][end], limits, goal)
+    expect answer(size, costs, limits, goal, shape) == expected
+  }
+}
+
 test "a faster method gives the general one's answer" {
   (goal, shape) = each((Goal.total, Shape.convex), (Goal.worst, Shape.growing))
   var rng = random.new(1), divided = 0
@@ -128,10 +157,11 @@ test "a false declaration keeps the limits and an exact cost, and loses no count
   size: Longer,
   goal: Goal,
   shape: Shape,
+  scale: Scale,
   seed: u64,
 ) {
   var rng = random.new(seed)
-  costs = any_costs(size, edit rng)
+  costs = scaled(any_costs(size, edit rng), scale)
   limits = some_limits(size, edit rng)
   declared = answer(size, costs, limits, goal, shape)
   general = answer(size, costs, limits, goal)
