@@ -53,6 +53,33 @@ fn costs_of(shape: Shape, size: Int, edit rng: random.Rng) -> List<List<Int>> {
   }
 }
 
+// Returns costs that have the shape among the pieces that the limits allow, and are noise
+// elsewhere. From the shortest up, each piece costs at least what the shape asks, given those
+// inside it.
+fn barely_shaped_costs(
+  shape: Shape,
+  size: Int,
+  limits: Limits,
+  edit rng: random.Rng,
+) -> List<List<Int>> {
+  is_allowed = List.filled_by(size + 1, start => {
+    List.filled_by(size + 1, end => model.is_allowed_piece(size, start, end, limits))
+  })
+
+  var costs = any_costs(size, edit rng)
+  for length in 2..=size {
+    for a in 0..=size - length {
+      d = a + length
+      if not is_allowed[a][d] { continue }
+      if model.least_cost(shape, costs, is_allowed, a, d) is some(least) {
+        costs[a][d] = least + rng.below(2) * rng.below(3)
+      }
+    }
+  }
+
+  costs
+}
+
 // Where costs lie among the Ints. All but the small ones soon add up to more than an Int holds.
 type Scale = small | highest | lowest | widest
 
@@ -151,6 +178,21 @@ test "a faster method gives the general one's answer" {
   }
 
   expect divided > 400  // Otherwise this would mostly compare refusals.
+}
+
+test "a shape has to hold only among the pieces that the limits allow" {
+  (goal, shape) = each((Goal.total, Shape.convex), (Goal.worst, Shape.growing))
+  var rng = random.new(1), telling = 0
+  for round in 0..600 {
+    size = 4 + round % 12
+    limits = some_limits(size, edit rng)
+    costs = barely_shaped_costs(shape, size, limits, edit rng)
+    expected = answer(size, costs, limits, goal)
+    expect answer(size, costs, limits, goal, shape) == expected
+    if expected is not none and not model.has_shape_everywhere(shape, costs) { telling += 1 }
+  }
+
+  expect telling > 150  // Otherwise this would show no more than the test above.
 }
 
 test "a false declaration keeps the limits and an exact cost, and loses no count" (

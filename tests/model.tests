@@ -1,7 +1,7 @@
 // A model that's written from the spec's words. It lists every division, and calls none of the
 // package's functions.
 
-import cuts { Goal, Limits }
+import cuts { Goal, Limits, Shape }
 
 pub data Answer { cuts: List<Int>, cost: i128, best_costs: List<(Int, i128)> }
 
@@ -45,6 +45,41 @@ pub fn is_allowed(size: Int, cuts: [Int], limits: Limits) -> Bool {
     and lengths.all(length => length > 0 and limits.min_length <= length <= limits.max_length)
     and limits.required.all(cut => cut == 0 or cut == size or cuts.has(cut))
     and not limits.forbidden.any(cut => cuts.has(cut))
+}
+
+// Returns the least that a shape lets the stretch a..d cost, given the allowed ones inside it.
+pub fn least_cost(
+  shape: Shape,
+  costs: [List<Int>],
+  is_allowed: [List<Bool>],
+  a: Int,
+  d: Int,
+) -> Int? {
+  var floors = List<Int>()
+  for b in a..d {
+    for c in b + 1..=d {
+      if not is_allowed[b][c] or (b, c) == (a, d) { continue }
+      if shape is :growing { floors.push(costs[b][c]) }
+      if shape is :convex and a < b and c < d and is_allowed[a][c] and is_allowed[b][d] {
+        floors.push(costs[a][c] + costs[b][d] - costs[b][c])
+      }
+    }
+  }
+
+  floors.max()
+}
+
+pub fn has_shape_everywhere(shape: Shape, costs: [List<Int>]) -> Bool {
+  is_allowed = costs.map(row => row.map(_ => true))
+  for d in 0..costs.size {
+    for a in 0..d {
+      if least_cost(shape, costs, is_allowed, a, d) is some(least) and costs[a][d] < least {
+        return false
+      }
+    }
+  }
+
+  true
 }
 
 fn every_set_of_cuts(size: Int) -> List<List<Int>> {
