@@ -113,7 +113,10 @@ fn some_positions(size: Int, edit rng: random.Rng) -> List<Int> {
   List.filled_by(rng.below(size / 3 + 2), _ => rng.below(size + 1))
 }
 
-// Returns the package's answer in the model's terms, and checks its pieces on the way.
+// Each item is its own position, so a slice shows which stretch it is.
+fn cost_of(piece: [Int], costs: [List<Int>]) -> Int { costs[piece[0]][piece[0] + piece.size] }
+
+// Returns the package's answer in the model's terms, and checks that both of its calls give it.
 fn answer(
   size: Int,
   costs: [List<Int>],
@@ -124,9 +127,16 @@ fn answer(
   items = List.filled_by(size, i => i)
   division = cuts.divide_by_position(items, (a, b) => costs[a][b], limits, goal, shape) catch e {
     expect e is :no_division | :required_and_forbidden(_)
+    expect cuts.divide(items, piece => cost_of(piece, costs), limits, goal, shape) fails same
+      and same == e
     return none
   }
 
+  by_slice = cuts.divide(items, piece => cost_of(piece, costs), limits, goal, shape) catch e {
+    panic("only `divide` failed: {e}")
+  }
+
+  expect by_slice == division and by_slice.best_costs.keys() == division.best_costs.keys()
   expect division.pieces == model.stretches(size, division.cuts).map(((a, b)) => items[a..b])
   best_costs = division.best_costs.map((count, cost) => (count, cost))
   Answer { cuts: division.cuts, cost: division.cost, best_costs }
