@@ -9,6 +9,6 @@
 2. Every cut that I require is made, no cut that I forbid is, and my limits on count and length are kept, even if I declared the wrong thing about my costs.
 3. No division within my limits costs less than the one I get, and the cost that I'm told is what my pieces cost.
 4. When divisions tie, I get the one with fewer pieces, and then the one with earlier cuts.
-5. The cost listed for each piece count is the best that the count can do.
-6. I'm told that there's no division only when there really is none.
+5. The cost listed for each piece count is the best that the count can do. If I declared the wrong thing, the same counts are listed, each with a cost that a division within my limits really has.
+6. I'm told that there's no division only when there really is none, whatever I declared.
 7. A true declaration about my costs changes the speed, and never the answer.

@@ -45,7 +45,7 @@ The last three arguments are optional. A cost is any Int, so scale and round a f
 | `:convex` | `cost(a, c) + cost(b, d) <= cost(a, d) + cost(b, c)` whenever `a <= b < c <= d`, as with the squared distance of a sum of nonnegative items from a target | `:total` | k n log n | 4.5 s for n = 1,000,000 and k = 50 |
 | `:growing` | No stretch costs less than one inside it, as with a sum of nonnegative items, or the highest item minus the lowest | `:worst` | k n | 1 s for n = 1,000,000 and k = 50 |
 
-Those times are for a cost that takes constant time. A declaration isn't checked. If it's false, the pieces still keep the limits and `cost` is still what they cost, but there may be a cheaper division. The variance of an unsorted log isn't convex.
+Those times are for a cost that takes constant time. A declaration isn't checked. If it's false, the pieces still keep the limits and `cost` is still what they cost, but there may be a cheaper division. `best_costs` then has the same counts, and each cost is that of a real division, though it may not be the lowest. The variance of an unsorted log isn't convex.
 
 **Set `max_pieces` for a long sequence.** Every count gets its best cost, so without it k can be as large as n, and each method takes about 17 k n bytes.
 
@@ -56,12 +56,13 @@ Whatever shape is declared, and even if it's false:
 - The pieces are nonempty and in order, and join back into exactly the input.
 - Required cuts are made, forbidden ones aren't, and the limits on count and length are kept.
 - `cost` is what the pieces cost.
+- `best_costs` has exactly the counts that are possible. Each cost is that of some division within the limits that has so many pieces, and none is below `cost`.
+- A call fails if a list of cuts is wrong or there's no division, and never otherwise.
 
 With no shape declared:
 - No division within the limits is cheaper. None that's as cheap has fewer pieces, or as many and an earlier cut.
-- `best_costs` has exactly the counts that are possible, and each cost is the lowest for its count.
-- A call fails only if a list of cuts is wrong or there's no division.
+- Each cost in `best_costs` is the lowest for its count.
 
 ## What's only tested
-- That the two faster methods give the same answer as the general one when the declaration is true, and find a division whenever there is one. They're compared with it, and all three with a model that tries every division.
+- That the two faster methods give the same answer as the general one when the declaration is true. They're compared with it, and all three with a model that tries every division.
 - That calls end and don't panic, which failure is given, the order of `best_costs`, and which stretches the cost function is asked about.

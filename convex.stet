@@ -5,23 +5,46 @@
 // layer takes n log n steps. The limits keep this true, since the ends that they allow also only
 // move forward with the start.
 
+part proofs/convex
+
 import ./costs { Cost }
-import ./rules { Place }
+import ./entries { are_found, can_end, is_exactly, is_found }
+import ./rules { Place, are_ordered, move_forward }
 
 // The places whose indexes are in first..past.
 data Span { first: Int, past: Int }
 
 // Given the lowest totals for some piece count, returns those for one piece more.
 pub fn next_layer(places: [Place], rests: [Cost?], cost: pure fn(Int, Int) -> Int) -> List<Cost?> {
-  claim result.size == places.size
+  proved require are_ordered(places) and move_forward(places) and rests.size == places.size
+  claim result.size == places.size and are_found(places, rests, result)
+  claim every i, place in places {
+    result[i] is none or any j in place.first_end..place.past_end {
+      is_exactly(result[i], :total, cost(place.position, places[j].position), rests[j])
+    }
+  }
 
   var layer = List.filled<Cost?>(places.size, none)
   whole = Span { first: 0, past: places.size }
   var pending: List<(Span, Span)> = [(whole, whole)]
-  for _ in places {
+  for done in 0..places.size {
+    invariant layer.size == places.size and are_spans(places, pending)
+    invariant pending.sum(pair => pair.0.past - pair.0.first) == places.size - done
+    invariant every pair in pending { has_ends(places, rests, pair.0, pair.1) }
+    invariant every i, entry in layer {
+      is_pending(pending, i) or is_found(places, rests, i, entry)
+    }
+
+    invariant every i, place in places {
+      layer[i] is none or any j in place.first_end..place.past_end {
+        is_exactly(layer[i], :total, cost(place.position, places[j].position), rests[j])
+      }
+    }
+
     (starts, ends) = pending.pop() else panic("each start is in one pending span until it's done")
     start = (starts.first + starts.past) / 2
-    (lowest, split) = best_end(places, rests, places[start], ends, cost)
+    (lowest, split) = best_end(places, rests, start, ends, cost)
+    proof halves_have_ends(places, rests, starts, ends, start, lowest, split)
     layer[start] = lowest
     if start + 1 < starts.past {
       pending.push((Span { ..starts, first: start + 1 }, Span { ..ends, first: split }))
@@ -41,10 +64,22 @@ pub fn next_layer(places: [Place], rests: [Cost?], cost: pure fn(Int, Int) -> In
 fn best_end(
   places: [Place],
   rests: [Cost?],
-  place: Place,
+  start: Int,
   ends: Span,
   cost: pure fn(Int, Int) -> Int,
 ) -> (Cost?, Int) {
+  proved require are_ordered(places) and rests.size == places.size and 0 <= start < places.size
+  proved require 0 <= ends.first < ends.past <= places.size
+  claim is_split(places, rests, start, ends, result.0, result.1)
+  claim result.0 is none
+    or is_exactly(
+      result.0,
+      :total,
+      cost(places[start].position, places[result.1].position),
+      rests[result.1],
+    )
+
+  place = places[start]
   first = max(ends.first, place.first_end)
   var lowest: Cost? = none, split = min(first, ends.past - 1)
   for end in first..min(ends.past, place.past_end) {

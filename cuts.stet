@@ -6,9 +6,9 @@
 pub module
 
 import ./costs
-import ./known { Known }
+import ./known { Known, has_every_count }
 import ./rules
-import ./search { is_answer, may_refuse }
+import ./search { is_answer }
 
 // What a whole division costs. It's wider than a piece's Int, so no total can overflow.
 pub type Cost = costs.Cost
@@ -30,6 +30,7 @@ pub data Division<T> {
 //
 // A shape that suits the goal selects a faster method. If the costs don't really have that shape,
 // the pieces still keep the limits and their cost is still exact, but they may not be the cheapest.
+// The same counts are then listed, each with a cost that some division has.
 pub fn divide<T>(
   items: [T],
   cost: pure fn([T]) -> Int,
@@ -39,24 +40,24 @@ pub fn divide<T>(
 ) -> Division<T> fails Problem {
   from items
   claim if succeeds { keeps_limits(items, limits, result) }
+  claim fails
+    == (rules.has_bad_cut(items.size, limits) or rules.has_no_division(items.size, limits))
+  claim if succeeds { has_every_count(items.size, limits, result.best_costs) }
   claim every listed: Known {
-    if (every end in 0..=items.size {
-      every start in 0..end { cost(items[start..end]) == listed.piece(start, end) }
-    }) {
-      if succeeds {
-        is_answer(
-          listed,
-          items.size,
-          limits,
-          goal,
-          shape,
-          bounds_of(items.size, result.cuts),
-          result.cost,
-          result.best_costs,
-        )
-      } else {
-        may_refuse(items.size, limits, goal, shape)
-      }
+    if succeeds
+        and (every end in 0..=items.size {
+          every start in 0..end { cost(items[start..end]) == listed.piece(start, end) }
+        }) {
+      is_answer(
+        listed,
+        items.size,
+        limits,
+        goal,
+        shape,
+        bounds_of(items.size, result.cuts),
+        result.cost,
+        result.best_costs,
+      )
     }
   }
 
@@ -74,25 +75,24 @@ pub fn divide_by_position<T>(
 ) -> Division<T> fails Problem {
   from items
   claim if succeeds { keeps_limits(items, limits, result) }
-  claim if rules.has_bad_cut(items.size, limits) { fails }
+  claim fails
+    == (rules.has_bad_cut(items.size, limits) or rules.has_no_division(items.size, limits))
+  claim if succeeds { has_every_count(items.size, limits, result.best_costs) }
   claim every listed: Known {
-    if (every end in 0..=items.size {
-      every start in 0..end { cost(start, end) == listed.piece(start, end) }
-    }) {
-      if succeeds {
-        is_answer(
-          listed,
-          items.size,
-          limits,
-          goal,
-          shape,
-          bounds_of(items.size, result.cuts),
-          result.cost,
-          result.best_costs,
-        )
-      } else {
-        may_refuse(items.size, limits, goal, shape)
-      }
+    if succeeds
+        and (every end in 0..=items.size {
+          every start in 0..end { cost(start, end) == listed.piece(start, end) }
+        }) {
+      is_answer(
+        listed,
+        items.size,
+        limits,
+        goal,
+        shape,
+        bounds_of(items.size, result.cuts),
+        result.cost,
+        result.best_costs,
+      )
     }
   }
 

@@ -5,45 +5,125 @@
 // dearer. Each end joins and leaves the queue once, so a layer takes n steps. A binary search on
 // the ends won't do, since with limits a shorter tail may cost more than a longer one.
 
+part proofs/growing
+
 import ./costs { Cost }
-import ./rules { Place }
+import ./entries { are_found, is_exactly, is_found }
+import ./rules { Place, are_ordered, move_forward }
 
 // The index of a place, and the lowest worst cost from there on.
 data End { index: Int, rest: Cost }
 
 // Given the lowest worst costs for some piece count, returns those for one piece more.
 pub fn next_layer(places: [Place], rests: [Cost?], cost: pure fn(Int, Int) -> Int) -> List<Cost?> {
-  claim result.size == places.size
+  proved require are_ordered(places) and move_forward(places) and rests.size == places.size
+  claim result.size == places.size and are_found(places, rests, result)
+  claim every i, place in places {
+    result[i] is none or any j in place.first_end..place.past_end {
+      is_exactly(result[i], :worst, cost(place.position, places[j].position), rests[j])
+    }
+  }
 
   var layer = List.filled<Cost?>(places.size, none), queue = Deque<End>(), unseen = places.size
   for start, place in reverse places {
-    for index in reverse place.first_end..unseen {
-      if rests[index] is some(rest) { join(edit queue, End { index, rest }) }
+    invariant layer.size == places.size
+    invariant unseen == if start == places.size { places.size } else { places[start].first_end }
+    invariant is_queue(queue.items(), rests, unseen)
+    invariant start == places.size or reaches(queue.items(), rests, unseen, places[start].past_end)
+    invariant every i in start..places.size { is_found(places, rests, i, layer[i]) }
+    invariant every i, other in places {
+      layer[i] is none or any j in other.first_end..other.past_end {
+        is_exactly(layer[i], :worst, cost(other.position, places[j].position), rests[j])
+      }
     }
 
+    proof steps_back(places, start)
+    admit(edit queue, rests, place, unseen)
     unseen = place.first_end
-    while queue.first() is some(end) and end.index >= place.past_end { queue.pop_front() }
-    layer[start] = lowest(edit queue, index => cost(place.position, places[index].position))
+    layer[start] = lowest(edit queue, places, place, cost)
   }
 
   layer
 }
 
+// Adds the ends that a piece from this place is the first to reach, and drops those that are too
+// far.
+fn admit(edit queue: Deque<End>, rests: [Cost?], place: Place, unseen: Int) {
+  proved require place.first_end <= unseen <= rests.size and is_queue(queue.items(), rests, unseen)
+  claim is_queue(queue.items(), rests, place.first_end)
+  claim every end in queue.items() { end.index < place.past_end }
+  claim every index in place.first_end..place.past_end {
+    every bound: Cost {
+      if covers((old queue).items(), index, bound)
+          or (index < unseen and rests[index] is some(rest) and rest <= bound) {
+        covers(queue.items(), index, bound)
+      }
+    }
+  }
+
+  for index in reverse place.first_end..unseen {
+    invariant is_queue(queue.items(), rests, index)
+    invariant every later in index..place.past_end {
+      every bound: Cost {
+        if covers((old queue).items(), later, bound)
+            or (later < unseen and rests[later] is some(rest) and rest <= bound) {
+          covers(queue.items(), later, bound)
+        }
+      }
+    }
+
+    if rests[index] is some(rest) { join(edit queue, End { index, rest }) }
+  }
+
+  while queue.first() is some(end) and end.index >= place.past_end { queue.pop_front() }
+}
+
 // The new end is the earliest, so it beats every end whose rest is no cheaper.
 fn join(edit queue: Deque<End>, end: End) {
-  while queue.last() is some(later) and later.rest >= end.rest { queue.pop_back() }
+  spec before = (old queue).items()
+  claim 0 < queue.size <= before.size + 1 and queue.items() == before[..queue.size - 1] + [end]
+  claim queue.size == 1 or before[queue.size - 2].rest < end.rest
+  claim every i in queue.size - 1..before.size { before[i].rest >= end.rest }
+
+  while queue.last() is some(later) and later.rest >= end.rest {
+    invariant queue.size <= before.size and queue.items() == before[..queue.size]
+    invariant every i in queue.size..before.size { before[i].rest >= end.rest }
+
+    queue.pop_back()
+  }
+
   queue.push_back(end)
 }
 
 // Returns the lowest worst cost that any end in the queue gives. Once the piece up to the front end
 // costs as much as the next end's rest, the next end is as good for this start and for every
 // earlier one, so the front is dropped.
-fn lowest(edit queue: Deque<End>, piece_cost: fn(Int) -> Int) -> Cost? {
+fn lowest(
+  edit queue: Deque<End>,
+  places: [Place],
+  place: Place,
+  cost: pure fn(Int, Int) -> Int,
+) -> Cost? {
+  spec before = (old queue).items()
+  proved require every end in before { 0 <= end.index < places.size }
+  claim queue.size <= before.size and queue.items() == before[before.size - queue.size..]
+  claim (result is none) == (before.size == 0)
+  claim result is none
+    or (queue.size > 0
+      and is_exactly(
+        result,
+        :worst,
+        cost(place.position, places[queue[0].index].position),
+        queue[0].rest,
+      ))
+
   loop {
+    invariant queue.size <= before.size and queue.items() == before[before.size - queue.size..]
+    invariant queue.size > 0 or before.size == 0
     decreases queue.size
 
     front = copy try queue.first()
-    piece = Cost(piece_cost(front.index))
+    piece = Cost(cost(place.position, places[front.index].position))
     if not (queue.get(1) is some(next) and piece >= next.rest) { return max(piece, front.rest) }
     queue.pop_front()
   }

@@ -66,6 +66,13 @@ pub spec fn Known.is_best(
   }
 }
 
+// Whether a cost is listed for each piece count that some division within the limits has.
+pub spec fn has_every_count(size: Int, limits: Limits, best_costs: Map<Int, Cost>) -> Bool {
+  every bounds: List<Int> {
+    if is_division(size, limits, bounds) { best_costs.has(bounds.size - 1) }
+  }
+}
+
 // Whether each listed cost is that of some division within the limits that has so many pieces.
 pub spec fn Known.are_real(
   self,

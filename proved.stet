@@ -1,7 +1,7 @@
 // This file is only here for its proofs, and the package's users can't import it.
 
 import ./cuts { Goal, Limits, Shape, bounds_of }
-import ./known { Known }
+import ./known { Known, has_every_count }
 import ./rules
 
 // A function that takes a closure is proved for the closures that it's given. A table can stand for
@@ -42,13 +42,10 @@ pub fn divide(
     listed.is_best(items.size, limits, goal, bounds_of(items.size, result.cuts), result.best_costs)
   }
 
-  claim if succeeds and shape == :unknown {
-    listed.are_real(items.size, limits, goal, result.best_costs)
-  }
-
-  claim if fails and shape == :unknown {
-    rules.has_bad_cut(items.size, limits) or rules.has_no_division(items.size, limits)
-  }
+  claim if succeeds { listed.are_real(items.size, limits, goal, result.best_costs) }
+  claim if succeeds { has_every_count(items.size, limits, result.best_costs) }
+  claim fails
+    == (rules.has_bad_cut(items.size, limits) or rules.has_no_division(items.size, limits))
 
   division = cuts.divide_by_position(items, (a, b) => lookup(listed, a, b), limits, goal, shape)
   spec bounds = bounds_of(items.size, division.cuts)

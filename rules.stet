@@ -66,6 +66,18 @@ pub spec fn are_ordered(places: [Place]) -> Bool {
     }
 }
 
+// Whether the ends that a piece may have never move back as its start moves on. Both of the faster
+// methods rely on this.
+pub spec fn move_forward(places: [Place]) -> Bool {
+  opaque
+
+  every j in 0..places.size {
+    every i in 0..j {
+      places[i].first_end <= places[j].first_end and places[i].past_end <= places[j].past_end
+    }
+  }
+}
+
 // Whether the places offer exactly the pieces that the limits allow.
 pub spec fn are_places_of(places: [Place], size: Int, limits: Limits) -> Bool {
   are_ordered(places)
@@ -87,6 +99,7 @@ pub spec fn are_places_of(places: [Place], size: Int, limits: Limits) -> Bool {
 pub fn places(size: Size, limits: Limits) -> List<Place> fails Problem {
   claim fails == has_bad_cut(size, limits)
   claim if succeeds { are_places_of(result, size, limits) }
+  claim if succeeds { move_forward(result) }
 
   is_required = marks(size, limits.required)
   is_forbidden = marks(size, limits.forbidden)
@@ -115,6 +128,12 @@ pub fn places(size: Size, limits: Limits) -> List<Place> fails Problem {
       }
     }
 
+    invariant every k in 0..i {
+      every j, end in positions {
+        (j < found[k].first_end) == (end - positions[k] < shortest(limits))
+      }
+    }
+
     // A piece can't run past the next required cut.
     stop = next_stop(stops, start, size)
     place = place_at(positions, i, shortest(limits), min(limits.max_length, stop - start))
@@ -122,7 +141,36 @@ pub fn places(size: Size, limits: Limits) -> List<Place> fails Problem {
     found.push(place)
   }
 
+  proof ends_move_forward(found, positions, size, limits)
   found
+}
+
+proof fn ends_move_forward(places: [Place], positions: [Size], size: Int, limits: Limits) {
+  require are_places_of(places, size, limits) and positions.size == places.size
+  require every i, place in places { place.position == positions[i] }
+  require every i, place in places {
+    every j, end in positions {
+      (j < place.first_end) == (end - positions[i] < shortest(limits))
+    }
+  }
+
+  claim move_forward(places)
+
+  prove every j in 0..places.size {
+    every i in 0..j {
+      places[i].first_end <= places[j].first_end and places[i].past_end <= places[j].past_end
+    }
+  } by {
+    spec first = places[i].first_end - 1
+    spec last = places[i].past_end - 1
+    prove positions[first] - positions[j] < shortest(limits)
+    prove first < places[j].first_end
+    if last >= places[j].first_end {
+      prove is_piece(size, limits, places[i].position, places[last].position)
+      prove positions[last] - positions[j] >= shortest(limits)
+      prove is_piece(size, limits, places[j].position, places[last].position)
+    }
+  }
 }
 
 // Returns the place at positions[at], from which a piece may have any length in shortest..=longest.
@@ -130,6 +178,7 @@ fn place_at(positions: [Size], at: Size, shortest: Int, longest: Int) -> Place {
   proved require is_rising(positions) and at < positions.size and shortest > 0
   claim result.position == positions[at]
   claim at < result.first_end <= result.past_end <= positions.size
+  claim every j, end in positions { (j < result.first_end) == (end - positions[at] < shortest) }
   claim every j, end in positions {
     (result.first_end <= j < result.past_end) == (shortest <= end - positions[at] <= longest)
   }

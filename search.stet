@@ -3,14 +3,16 @@
 part proofs/search
 
 import ./costs { Cost, Goal, Shape, combine, neutral }
-import ./known { Known, joined }
+import ./entries { can_end, is_at_most, is_exactly, is_found }
+import ./known { Known, has_every_count, joined }
 import ./rules { Limits, Place, Problem, are_ordered, are_places_of, is_division }
-import ./tails { Layer, is_at_most, is_exactly, is_full, is_general, starts_right }
+import ./tails { Layer, is_full, is_general, misses_none, starts_right }
 
 // The bounds are 0, the cuts and the sequence's size. An empty sequence has just the 0.
 pub data Plan { bounds: List<Int>, cost: Cost, best_costs: Map<Int, Cost> }
 
-// The cost is exact whatever was declared, and the general method's division is the best.
+// Whatever was declared, the cost is exact, and is the lowest of the listed ones, which are all
+// real. The general method's division is the best.
 pub spec fn is_answer(
   listed: Known,
   size: Int,
@@ -23,16 +25,9 @@ pub spec fn is_answer(
 ) -> Bool {
   cost == listed.division(bounds, goal)
     and best_costs.get(bounds.size - 1) == cost
-    and if is_general(goal, shape) {
-      listed.is_best(size, limits, goal, bounds, best_costs)
-        and listed.are_real(size, limits, goal, best_costs)
-    }
-}
-
-pub spec fn may_refuse(size: Int, limits: Limits, goal: Goal, shape: Shape) -> Bool {
-  if is_general(goal, shape) {
-    rules.has_bad_cut(size, limits) or rules.has_no_division(size, limits)
-  }
+    and (every _, other in best_costs { cost <= other })
+    and listed.are_real(size, limits, goal, best_costs)
+    and if is_general(goal, shape) { listed.is_best(size, limits, goal, bounds, best_costs) }
 }
 
 pub fn best_plan(
@@ -43,16 +38,14 @@ pub fn best_plan(
   shape: Shape,
 ) -> Plan {
   claim if succeeds { is_division(size, limits, result.bounds) }
-  claim if rules.has_bad_cut(size, limits) { fails }
+  claim fails == (rules.has_bad_cut(size, limits) or rules.has_no_division(size, limits))
+  claim if succeeds { has_every_count(size, limits, result.best_costs) }
   claim every listed: Known {
-    if (every end in 0..=size {
-      every start in 0..end { cost(start, end) == listed.piece(start, end) }
-    }) {
-      if succeeds {
-        is_answer(listed, size, limits, goal, shape, result.bounds, result.cost, result.best_costs)
-      } else {
-        may_refuse(size, limits, goal, shape)
-      }
+    if succeeds
+        and (every end in 0..=size {
+          every start in 0..end { cost(start, end) == listed.piece(start, end) }
+        }) {
+      is_answer(listed, size, limits, goal, shape, result.bounds, result.cost, result.best_costs)
     }
   }
 
@@ -75,6 +68,7 @@ pub fn best_plan(
   }
 
   layers = tails.fill(places, most, cost, goal, shape)
+  proof table_has_every_count(places, size, limits, layers, goal)
   prove every listed: Known {
     if is_general(goal, shape)
         and (every end in 0..=size {
@@ -108,11 +102,12 @@ pub fn best_plan(
     if is_general(goal, shape) {
       prove is_earliest(listed, places, layers, route, target, goal)
       route_is_best(listed, places, size, limits, layers, route, bounds, target, best_costs, goal)
-      prove is_attained(listed, places, layers, goal)
-      prove listed.is_real(size, limits, goal, count, spent)
-      table_is_real(listed, places, size, limits, layers, goal)
-      prove listed.are_real(size, limits, goal, best_costs)
     }
+
+    prove is_attained(listed, places, layers, goal)
+    prove listed.is_real(size, limits, goal, count, spent)
+    table_is_real(listed, places, size, limits, layers, goal)
+    prove listed.are_real(size, limits, goal, best_costs)
   }
 
   Plan { bounds, cost: spent, best_costs }

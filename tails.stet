@@ -6,9 +6,9 @@
 
 import ./convex
 import ./costs { Cost, Goal, Shape, combine, neutral }
+import ./entries { are_found, is_at_most, is_exactly }
 import ./growing
-import ./known { joined }
-import ./rules { Place, are_ordered }
+import ./rules { Place, are_ordered, move_forward }
 
 // For one piece count, the lowest cost from each place on, or none if that can't be done.
 pub type Layer = List<Cost?>
@@ -21,8 +21,9 @@ pub fn fill(
   goal: Goal,
   shape: Shape,
 ) -> List<Layer> {
-  proved require are_ordered(places)
+  proved require are_ordered(places) and move_forward(places)
   claim result.size == most + 1 and starts_right(places, result, goal) and is_full(places, result)
+  claim misses_none(places, result)
   claim if is_general(goal, shape) {
     every k in 1..result.size {
       every i in 0..places.size {
@@ -38,17 +39,15 @@ pub fn fill(
     }
   }
 
-  claim if is_general(goal, shape) {
-    every k in 1..result.size {
-      every i in 0..places.size {
-        result[k][i] is none or any j in places[i].first_end..places[i].past_end {
-          is_exactly(
-            result[k][i],
-            goal,
-            cost(places[i].position, places[j].position),
-            result[k - 1][j],
-          )
-        }
+  claim every k in 1..result.size {
+    every i in 0..places.size {
+      result[k][i] is none or any j in places[i].first_end..places[i].past_end {
+        is_exactly(
+          result[k][i],
+          goal,
+          cost(places[i].position, places[j].position),
+          result[k - 1][j],
+        )
       }
     }
   }
@@ -68,16 +67,9 @@ pub spec fn is_full(places: [Place], layers: [Layer]) -> Bool {
   every layer in layers { layer.size == places.size }
 }
 
-// Whether an entry is no worse than one way to go on, which is a piece and then the rest.
-pub spec fn is_at_most(entry: Cost?, goal: Goal, piece: Int, rest: Cost?) -> Bool {
-  if rest is some(after) {
-    entry is some(lowest) and lowest <= joined(goal, piece, after)
-  }
-}
-
-// Whether an entry is the cost of going on with this piece and then the rest.
-pub spec fn is_exactly(entry: Cost?, goal: Goal, piece: Int, rest: Cost?) -> Bool {
-  rest is some(after) and entry is some(lowest) and lowest == joined(goal, piece, after)
+// Whether every tail that can be divided into some number of pieces has an entry for it.
+pub spec fn misses_none(places: [Place], layers: [Layer]) -> Bool {
+  every k in 1..layers.size { are_found(places, layers[k - 1], layers[k]) }
 }
 
 pub spec fn starts_right(places: [Place], layers: [Layer], goal: Goal) -> Bool {
@@ -102,10 +94,41 @@ fn fill_by_layer(
   cost: pure fn(Int, Int) -> Int,
   goal: Goal,
 ) -> List<Layer> {
+  proved require are_ordered(places) and move_forward(places)
   claim result.size == most + 1 and starts_right(places, result, goal) and is_full(places, result)
+  claim misses_none(places, result)
+  claim every k in 1..result.size {
+    every i in 0..places.size {
+      result[k][i] is none or any j in places[i].first_end..places[i].past_end {
+        is_exactly(
+          result[k][i],
+          goal,
+          cost(places[i].position, places[j].position),
+          result[k - 1][j],
+        )
+      }
+    }
+  }
 
   var layers: List<Layer> = [first_layer(places, goal)]
   for count in 0..most {
+    invariant layers.size == count + 1
+      and starts_right(places, layers, goal)
+      and is_full(places, layers)
+    invariant misses_none(places, layers)
+    invariant every k in 1..layers.size {
+      every i in 0..places.size {
+        layers[k][i] is none or any j in places[i].first_end..places[i].past_end {
+          is_exactly(
+            layers[k][i],
+            goal,
+            cost(places[i].position, places[j].position),
+            layers[k - 1][j],
+          )
+        }
+      }
+    }
+
     layers.push(match goal {
       :total => convex.next_layer(places, layers[count], cost)
       :worst => growing.next_layer(places, layers[count], cost)

@@ -63,6 +63,51 @@ proof fn needs_room(places: [Place], size: Int, limits: Limits, other: [Int], i:
   if i > 0 { needs_room(places, size, limits, other, i - 1) }
 }
 
+// Each tail of a division has an entry, whatever the costs are.
+proof fn tail_is_found(
+  places: [Place],
+  size: Int,
+  limits: Limits,
+  layers: [Layer],
+  goal: Goal,
+  other: [Int],
+  i: Int,
+) {
+  require are_places_of(places, size, limits) and starts_right(places, layers, goal)
+  require is_full(places, layers) and misses_none(places, layers)
+  require is_division(size, limits, other) and 0 <= i < other.size <= layers.size
+  decreases other.size - i
+  claim layers[other.size - 1 - i][index_of(places, other[i])] is not none
+
+  if i + 1 < other.size {
+    tail_is_found(places, size, limits, layers, goal, other, i + 1)
+    spec left = other.size - 1 - i
+    spec start = index_of(places, other[i])
+    prove can_end(places, layers[left - 1], start, index_of(places, other[i + 1]))
+    prove is_found(places, layers[left - 1], start, layers[left][start])
+  }
+}
+
+proof fn table_has_every_count(
+  places: [Place],
+  size: Int,
+  limits: Limits,
+  layers: [Layer],
+  goal: Goal,
+) {
+  require are_places_of(places, size, limits) and starts_right(places, layers, goal)
+  require is_full(places, layers) and misses_none(places, layers)
+  require every other: List<Int> {
+    if is_division(size, limits, other) { other.size <= layers.size }
+  }
+
+  claim every other: List<Int> {
+    if is_division(size, limits, other) { whole(layers, other.size - 1) is not none }
+  } by {
+    tail_is_found(places, size, limits, layers, goal, other, 0)
+  }
+}
+
 // Whether each entry is no worse than any way to go on from its place.
 spec fn is_table(listed: Known, places: [Place], layers: [Layer], goal: Goal) -> Bool {
   are_ordered(places)

@@ -1,0 +1,38 @@
+// The terms in which the claims speak of the table's entries. None of this is compiled.
+//
+// In each of them, `rests` is the layer for one piece fewer, and a start or an end is the index of
+// a place.
+
+import ./costs { Cost, Goal }
+import ./known { joined }
+import ./rules { Place }
+
+// Whether an entry is no worse than one way to go on, which is a piece and then the rest.
+pub spec fn is_at_most(entry: Cost?, goal: Goal, piece: Int, rest: Cost?) -> Bool {
+  if rest is some(after) {
+    entry is some(lowest) and lowest <= joined(goal, piece, after)
+  }
+}
+
+// Whether an entry is the cost of going on with this piece and then the rest.
+pub spec fn is_exactly(entry: Cost?, goal: Goal, piece: Int, rest: Cost?) -> Bool {
+  rest is some(after) and entry is some(lowest) and lowest == joined(goal, piece, after)
+}
+
+// Whether the limits allow a piece, and what's left after it can be divided.
+pub spec fn can_end(places: [Place], rests: [Cost?], start: Int, end: Int) -> Bool {
+  0 <= start < places.size
+    and places[start].first_end <= end < places[start].past_end
+    and end < places.size
+    and end < rests.size
+    and rests[end] is not none
+}
+
+// Whether a start has an entry if there's any way to go on from it.
+pub spec fn is_found(places: [Place], rests: [Cost?], start: Int, entry: Cost?) -> Bool {
+  entry is not none or every end in 0..places.size { not can_end(places, rests, start, end) }
+}
+
+pub spec fn are_found(places: [Place], rests: [Cost?], layer: [Cost?]) -> Bool {
+  every start, entry in layer { is_found(places, rests, start, entry) }
+}
