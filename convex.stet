@@ -8,11 +8,30 @@
 part proofs/convex
 
 import ./costs { Cost }
-import ./entries { are_found, can_end, is_exactly, is_found }
+import ./entries {
+  are_found, are_lowest, can_end, is_at_most, is_exactly, is_found, is_lowest, piece_cost,
+}
+import ./known { Known }
 import ./rules { Place, are_ordered, move_forward }
 
 // The places whose indexes are in first..past.
 data Span { first: Int, past: Int }
+
+// Whether the pieces that the places offer have convex costs.
+pub spec fn suits(listed: Known, places: [Place]) -> Bool {
+  opaque
+
+  every b in 0..places.size {
+    every a in 0..b {
+      every d in places[b].first_end..places[a].past_end {
+        every c in places[b].first_end..d {
+          piece_cost(listed, places, a, c) + piece_cost(listed, places, b, d)
+            <= piece_cost(listed, places, a, d) + piece_cost(listed, places, b, c)
+        }
+      }
+    }
+  }
+}
 
 // Given the lowest totals for some piece count, returns those for one piece more.
 pub fn next_layer(places: [Place], rests: [Cost?], cost: pure fn(Int, Int) -> Int) -> List<Cost?> {
@@ -21,6 +40,17 @@ pub fn next_layer(places: [Place], rests: [Cost?], cost: pure fn(Int, Int) -> In
   claim every i, place in places {
     result[i] is none or any j in place.first_end..place.past_end {
       is_exactly(result[i], :total, cost(place.position, places[j].position), rests[j])
+    }
+  }
+
+  claim every listed: Known {
+    if suits(listed, places)
+        and (every i, place in places {
+          every j in place.first_end..place.past_end {
+            cost(place.position, places[j].position) == piece_cost(listed, places, i, j)
+          }
+        }) {
+      are_lowest(listed, places, rests, :total, result)
     }
   }
 
@@ -41,6 +71,19 @@ pub fn next_layer(places: [Place], rests: [Cost?], cost: pure fn(Int, Int) -> In
       }
     }
 
+    invariant every listed: Known {
+      if suits(listed, places)
+          and (every i, place in places {
+            every j in place.first_end..place.past_end {
+              cost(place.position, places[j].position) == piece_cost(listed, places, i, j)
+            }
+          }) {
+        is_on_course(listed, places, rests, pending, layer)
+      }
+    }
+
+    spec before = pending
+    spec earlier = layer
     (starts, ends) = pending.pop() else panic("each start is in one pending span until it's done")
     start = (starts.first + starts.past) / 2
     (lowest, split) = best_end(places, rests, start, ends, cost)
@@ -52,6 +95,21 @@ pub fn next_layer(places: [Place], rests: [Cost?], cost: pure fn(Int, Int) -> In
 
     if starts.first < start {
       pending.push((Span { ..starts, past: start }, Span { ..ends, past: split + 1 }))
+    }
+
+    prove every listed: Known {
+      if suits(listed, places)
+          and (every i, place in places {
+            every j in place.first_end..place.past_end {
+              cost(place.position, places[j].position) == piece_cost(listed, places, i, j)
+            }
+          }) {
+        is_on_course(listed, places, rests, pending, layer)
+      }
+    } by {
+      prove is_on_course(listed, places, rests, before, earlier)
+      prove is_best_split(listed, places, rests, start, ends, lowest, split)
+      halves_have_best_ends(listed, places, rests, starts, ends, start, lowest, split)
     }
   }
 
@@ -78,6 +136,12 @@ fn best_end(
       cost(places[start].position, places[result.1].position),
       rests[result.1],
     )
+
+  claim every end in ends.first..ends.past {
+    if can_end(places, rests, start, end) {
+      is_at_most(result.0, :total, cost(places[start].position, places[end].position), rests[end])
+    }
+  }
 
   place = places[start]
   first = max(ends.first, place.first_end)

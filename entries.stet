@@ -4,7 +4,7 @@
 // a place.
 
 import ./costs { Cost, Goal }
-import ./known { joined }
+import ./known { Known, joined }
 import ./rules { Place }
 
 // Whether an entry is no worse than one way to go on, which is a piece and then the rest.
@@ -35,4 +35,39 @@ pub spec fn is_found(places: [Place], rests: [Cost?], start: Int, entry: Cost?) 
 
 pub spec fn are_found(places: [Place], rests: [Cost?], layer: [Cost?]) -> Bool {
   every start, entry in layer { is_found(places, rests, start, entry) }
+}
+
+// What the table says that a piece between two places costs.
+pub spec fn piece_cost(listed: Known, places: [Place], start: Int, end: Int) -> Int {
+  if 0 <= start < places.size and 0 <= end < places.size {
+    listed.piece(places[start].position, places[end].position)
+  } else {
+    0
+  }
+}
+
+// Whether a start's entry is no worse than any way to go on from it.
+pub spec fn is_lowest(
+  listed: Known,
+  places: [Place],
+  rests: [Cost?],
+  goal: Goal,
+  start: Int,
+  entry: Cost?,
+) -> Bool {
+  every end in 0..places.size {
+    if can_end(places, rests, start, end) {
+      is_at_most(entry, goal, piece_cost(listed, places, start, end), rests[end])
+    }
+  }
+}
+
+pub spec fn are_lowest(
+  listed: Known,
+  places: [Place],
+  rests: [Cost?],
+  goal: Goal,
+  layer: [Cost?],
+) -> Bool {
+  every start, entry in layer { is_lowest(listed, places, rests, goal, start, entry) }
 }

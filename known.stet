@@ -5,8 +5,8 @@
 // would be too much to ask of a caller's cost function. So the claims are about any table that
 // lists that function's answers.
 
-import ./costs { Cost, Goal }
-import ./rules { Limits, is_division }
+import ./costs { Cost, Goal, Shape }
+import ./rules { Limits, is_allowed, is_division }
 
 // rows[start][end] is the cost of a stretch.
 pub data Known { rows: List<List<Int>> }
@@ -15,6 +15,35 @@ pub spec fn Known.piece(self, start: Int, end: Int) -> Int {
   claim Int.min_value() <= result <= Int.max_value()
 
   if 0 <= start < @rows.size and 0 <= end < @rows[start].size { @rows[start][end] } else { 0 }
+}
+
+// Whether :convex is a true declaration.
+pub spec fn Known.is_convex(self, size: Int, limits: Limits) -> Bool {
+  opaque
+
+  every a in 0..size {
+    every b in a..size {
+      every c in b + 1..=size {
+        every d in c..=size {
+          if is_allowed(size, limits, a, c)
+              and is_allowed(size, limits, b, d)
+              and is_allowed(size, limits, a, d)
+              and is_allowed(size, limits, b, c) {
+            @piece(a, c) + @piece(b, d) <= @piece(a, d) + @piece(b, c)
+          }
+        }
+      }
+    }
+  }
+}
+
+// Whether the declaration is true, or else isn't one that this goal relies on.
+pub spec fn Known.bears_out(self, size: Int, limits: Limits, goal: Goal, shape: Shape) -> Bool {
+  match (goal, shape) {
+    (:total, :convex) => @is_convex(size, limits)
+    (:worst, :growing) => false
+    else => true
+  }
 }
 
 pub spec fn joined(goal: Goal, a: Int, b: Int) -> Int {

@@ -38,7 +38,7 @@ pub fn divide(
     result.cost == listed.division(bounds_of(items.size, result.cuts), goal)
   }
 
-  claim if succeeds and shape == :unknown {
+  claim if succeeds and listed.bears_out(items.size, limits, goal, shape) {
     listed.is_best(items.size, limits, goal, bounds_of(items.size, result.cuts), result.best_costs)
   }
 

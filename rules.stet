@@ -34,6 +34,11 @@ pub spec fn is_piece(size: Int, limits: Limits, start: Int, end: Int) -> Bool {
     and (end == size or not limits.forbidden.has(end))
 }
 
+// Whether the limits allow items[start..end] as a piece, and a piece to begin at `start`.
+pub spec fn is_allowed(size: Int, limits: Limits, start: Int, end: Int) -> Bool {
+  is_piece(size, limits, start, end) and (start == 0 or not limits.forbidden.has(start))
+}
+
 // Whether a division keeps all the limits. Its bounds are 0 and then the end of each piece.
 pub spec fn is_division(size: Int, limits: Limits, bounds: [Int]) -> Bool {
   bounds.size > 0
@@ -94,12 +99,19 @@ pub spec fn are_places_of(places: [Place], size: Int, limits: Limits) -> Bool {
     }
 }
 
+// Whether no place is at a forbidden cut.
+pub spec fn are_open(places: [Place], size: Int, limits: Limits) -> Bool {
+  every place in places {
+    not (0 < place.position < size and limits.forbidden.has(place.position))
+  }
+}
+
 // Returns the places in order, from 0 to the sequence's size. A forbidden cut has no place, so it
 // costs the search no time or memory.
 pub fn places(size: Size, limits: Limits) -> List<Place> fails Problem {
   claim fails == has_bad_cut(size, limits)
   claim if succeeds { are_places_of(result, size, limits) }
-  claim if succeeds { move_forward(result) }
+  claim if succeeds { move_forward(result) and are_open(result, size, limits) }
 
   is_required = marks(size, limits.required)
   is_forbidden = marks(size, limits.forbidden)

@@ -2,17 +2,18 @@
 
 part proofs/search
 
+import ./convex
 import ./costs { Cost, Goal, Shape, combine, neutral }
-import ./entries { can_end, is_at_most, is_exactly, is_found }
+import ./entries { can_end, is_at_most, is_exactly, is_found, is_lowest, piece_cost }
 import ./known { Known, has_every_count, joined }
 import ./rules { Limits, Place, Problem, are_ordered, are_places_of, is_division }
-import ./tails { Layer, is_full, is_general, misses_none, starts_right }
+import ./tails { Layer, is_full, has_lowest, misses_none, starts_right }
 
 // The bounds are 0, the cuts and the sequence's size. An empty sequence has just the 0.
 pub data Plan { bounds: List<Int>, cost: Cost, best_costs: Map<Int, Cost> }
 
 // Whatever was declared, the cost is exact, and is the lowest of the listed ones, which are all
-// real. The general method's division is the best.
+// real. Unless a false declaration is relied on, the division is the best.
 pub spec fn is_answer(
   listed: Known,
   size: Int,
@@ -27,7 +28,9 @@ pub spec fn is_answer(
     and best_costs.get(bounds.size - 1) == cost
     and (every _, other in best_costs { cost <= other })
     and listed.are_real(size, limits, goal, best_costs)
-    and if is_general(goal, shape) { listed.is_best(size, limits, goal, bounds, best_costs) }
+    and if listed.bears_out(size, limits, goal, shape) {
+      listed.is_best(size, limits, goal, bounds, best_costs)
+    }
 }
 
 pub fn best_plan(
@@ -70,14 +73,22 @@ pub fn best_plan(
   layers = tails.fill(places, most, cost, goal, shape)
   proof table_has_every_count(places, size, limits, layers, goal)
   prove every listed: Known {
-    if is_general(goal, shape)
+    if listed.bears_out(size, limits, goal, shape)
         and (every end in 0..=size {
           every start in 0..end { cost(start, end) == listed.piece(start, end) }
         }) {
       is_table(listed, places, layers, goal) and covers_all(listed, size, limits, layers, goal)
     }
   } by {
-    prove is_table(listed, places, layers, goal)
+    shape_suits(listed, places, size, limits, goal, shape)
+    prove every i, place in places {
+      every j in place.first_end..place.past_end {
+        cost(place.position, places[j].position) == piece_cost(listed, places, i, j)
+      }
+    }
+
+    prove has_lowest(listed, places, layers, goal)
+    lowest_is_table(listed, places, layers, goal)
     table_covers_all(listed, places, size, limits, layers, goal)
   }
 
@@ -99,7 +110,7 @@ pub fn best_plan(
   } by {
     prove adds_up(listed, route, bounds, goal)
     route_adds_up(listed, route, bounds, goal, count)
-    if is_general(goal, shape) {
+    if listed.bears_out(size, limits, goal, shape) {
       prove is_earliest(listed, places, layers, route, target, goal)
       route_is_best(listed, places, size, limits, layers, route, bounds, target, best_costs, goal)
     }

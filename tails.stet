@@ -6,8 +6,9 @@
 
 import ./convex
 import ./costs { Cost, Goal, Shape, combine, neutral }
-import ./entries { are_found, is_at_most, is_exactly }
+import ./entries { are_found, are_lowest, is_at_most, is_exactly, piece_cost }
 import ./growing
+import ./known { Known }
 import ./rules { Place, are_ordered, move_forward }
 
 // For one piece count, the lowest cost from each place on, or none if that can't be done.
@@ -24,18 +25,14 @@ pub fn fill(
   proved require are_ordered(places) and move_forward(places)
   claim result.size == most + 1 and starts_right(places, result, goal) and is_full(places, result)
   claim misses_none(places, result)
-  claim if is_general(goal, shape) {
-    every k in 1..result.size {
-      every i in 0..places.size {
-        every j in places[i].first_end..places[i].past_end {
-          is_at_most(
-            result[k][i],
-            goal,
-            cost(places[i].position, places[j].position),
-            result[k - 1][j],
-          )
-        }
-      }
+  claim every listed: Known {
+    if suits(listed, places, goal, shape)
+        and (every i, place in places {
+          every j in place.first_end..place.past_end {
+            cost(place.position, places[j].position) == piece_cost(listed, places, i, j)
+          }
+        }) {
+      has_lowest(listed, places, result, goal)
     }
   }
 
@@ -58,9 +55,18 @@ pub fn fill(
   }
 }
 
-// Whether the general method is used, which relies on no declaration.
-pub spec fn is_general(goal: Goal, shape: Shape) -> Bool {
-  not (goal is :total and shape is :convex) and not (goal is :worst and shape is :growing)
+// Whether the pieces that the places offer have the shape that the method relies on, if any.
+pub spec fn suits(listed: Known, places: [Place], goal: Goal, shape: Shape) -> Bool {
+  match (goal, shape) {
+    (:total, :convex) => convex.suits(listed, places)
+    (:worst, :growing) => false
+    else => true
+  }
+}
+
+// Whether each entry is no worse than any way to go on from its place.
+pub spec fn has_lowest(listed: Known, places: [Place], layers: [Layer], goal: Goal) -> Bool {
+  every k in 1..layers.size { are_lowest(listed, places, layers[k - 1], goal, layers[k]) }
 }
 
 pub spec fn is_full(places: [Place], layers: [Layer]) -> Bool {
@@ -110,6 +116,18 @@ fn fill_by_layer(
     }
   }
 
+  claim every listed: Known {
+    if goal is :total
+        and convex.suits(listed, places)
+        and (every i, place in places {
+          every j in place.first_end..place.past_end {
+            cost(place.position, places[j].position) == piece_cost(listed, places, i, j)
+          }
+        }) {
+      has_lowest(listed, places, result, goal)
+    }
+  }
+
   var layers: List<Layer> = [first_layer(places, goal)]
   for count in 0..most {
     invariant layers.size == count + 1
@@ -126,6 +144,18 @@ fn fill_by_layer(
             layers[k - 1][j],
           )
         }
+      }
+    }
+
+    invariant every listed: Known {
+      if goal is :total
+          and convex.suits(listed, places)
+          and (every i, place in places {
+            every j in place.first_end..place.past_end {
+              cost(place.position, places[j].position) == piece_cost(listed, places, i, j)
+            }
+          }) {
+        has_lowest(listed, places, layers, goal)
       }
     }
 

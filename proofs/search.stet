@@ -127,6 +127,57 @@ spec fn is_table(listed: Known, places: [Place], layers: [Layer], goal: Goal) ->
     }
 }
 
+proof fn lowest_is_table(listed: Known, places: [Place], layers: [Layer], goal: Goal) {
+  require are_ordered(places) and starts_right(places, layers, goal) and is_full(places, layers)
+  require has_lowest(listed, places, layers, goal)
+  claim is_table(listed, places, layers, goal)
+}
+
+// The places offer only pieces that the limits allow, so a true declaration holds among them.
+proof fn shape_suits(
+  listed: Known,
+  places: [Place],
+  size: Int,
+  limits: Limits,
+  goal: Goal,
+  shape: Shape,
+) {
+  require are_places_of(places, size, limits) and rules.are_open(places, size, limits)
+  require rules.move_forward(places) and listed.bears_out(size, limits, goal, shape)
+  claim tails.suits(listed, places, goal, shape)
+
+  if goal is :total and shape is :convex { convex_suits(listed, places, size, limits) }
+}
+
+proof fn convex_suits(listed: Known, places: [Place], size: Int, limits: Limits) {
+  require are_places_of(places, size, limits) and rules.are_open(places, size, limits)
+  require rules.move_forward(places) and listed.is_convex(size, limits)
+  claim convex.suits(listed, places)
+
+  prove every b in 0..places.size {
+    every a in 0..b {
+      every d in places[b].first_end..places[a].past_end {
+        every c in places[b].first_end..d {
+          piece_cost(listed, places, a, c) + piece_cost(listed, places, b, d)
+            <= piece_cost(listed, places, a, d) + piece_cost(listed, places, b, c)
+        }
+      }
+    }
+  } by {
+    prove places[a].first_end <= places[b].first_end and places[a].past_end <= places[b].past_end
+    is_offered(places, size, limits, a, c)
+    is_offered(places, size, limits, a, d)
+    is_offered(places, size, limits, b, c)
+    is_offered(places, size, limits, b, d)
+  }
+}
+
+proof fn is_offered(places: [Place], size: Int, limits: Limits, start: Int, end: Int) {
+  require are_places_of(places, size, limits) and rules.are_open(places, size, limits)
+  require 0 <= start < places.size and places[start].first_end <= end < places[start].past_end
+  claim rules.is_allowed(size, limits, places[start].position, places[end].position)
+}
+
 // A division can't do better, from its i-th bound on, than the table says.
 proof fn tail_is_covered(
   listed: Known,
