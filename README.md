@@ -59,10 +59,9 @@ Whatever shape is declared, and even if it's false:
 - `best_costs` has exactly the counts that are possible. Each cost is that of some division within the limits that has so many pieces, and none is below `cost`.
 - A call fails if a list of cuts is wrong or there's no division, and never otherwise.
 
-With no shape declared, or with `:convex` when that's true:
+With no shape declared, or one that's true:
 - No division within the limits is cheaper. None that's as cheap has fewer pieces, or as many and an earlier cut.
 - Each cost in `best_costs` is the lowest for its count.
 
 ## What's only tested
-- That the `:growing` method gives the same answer as the general one when the declaration is true. All three methods are compared with a model that tries every division.
 - That calls end and don't panic, which failure is given, the order of `best_costs`, and which stretches the cost function is asked about.

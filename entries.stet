@@ -39,6 +39,8 @@ pub spec fn are_found(places: [Place], rests: [Cost?], layer: [Cost?]) -> Bool {
 
 // What the table says that a piece between two places costs.
 pub spec fn piece_cost(listed: Known, places: [Place], start: Int, end: Int) -> Int {
+  claim Int.min_value() <= result <= Int.max_value()
+
   if 0 <= start < places.size and 0 <= end < places.size {
     listed.piece(places[start].position, places[end].position)
   } else {

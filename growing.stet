@@ -8,11 +8,30 @@
 part proofs/growing
 
 import ./costs { Cost }
-import ./entries { are_found, is_exactly, is_found }
+import ./entries { are_found, are_lowest, can_end, is_exactly, is_found, is_lowest, piece_cost }
+import ./known { Known }
 import ./rules { Place, are_ordered, move_forward }
 
 // The index of a place, and the lowest worst cost from there on.
 data End { index: Int, rest: Cost }
+
+// Whether the pieces that the places offer get no cheaper with a later end or an earlier start.
+pub spec fn suits(listed: Known, places: [Place]) -> Bool {
+  opaque
+
+  (every start, place in places {
+    every later in place.first_end..place.past_end {
+      every end in place.first_end..later {
+        piece_cost(listed, places, start, end) <= piece_cost(listed, places, start, later)
+      }
+    }
+  })
+    and every start in 1..places.size {
+      every end in places[start].first_end..places[start - 1].past_end {
+        piece_cost(listed, places, start, end) <= piece_cost(listed, places, start - 1, end)
+      }
+    }
+}
 
 // Given the lowest worst costs for some piece count, returns those for one piece more.
 pub fn next_layer(places: [Place], rests: [Cost?], cost: pure fn(Int, Int) -> Int) -> List<Cost?> {
@@ -21,6 +40,17 @@ pub fn next_layer(places: [Place], rests: [Cost?], cost: pure fn(Int, Int) -> In
   claim every i, place in places {
     result[i] is none or any j in place.first_end..place.past_end {
       is_exactly(result[i], :worst, cost(place.position, places[j].position), rests[j])
+    }
+  }
+
+  claim every listed: Known {
+    if suits(listed, places)
+        and (every i, place in places {
+          every j in place.first_end..place.past_end {
+            cost(place.position, places[j].position) == piece_cost(listed, places, i, j)
+          }
+        }) {
+      are_lowest(listed, places, rests, :worst, result)
     }
   }
 
@@ -37,10 +67,41 @@ pub fn next_layer(places: [Place], rests: [Cost?], cost: pure fn(Int, Int) -> In
       }
     }
 
+    invariant every listed: Known {
+      if suits(listed, places)
+          and (every i, other in places {
+            every j in other.first_end..other.past_end {
+              cost(other.position, places[j].position) == piece_cost(listed, places, i, j)
+            }
+          }) {
+        is_on_course(listed, places, rests, queue.items(), start, layer)
+      }
+    }
+
     proof steps_back(places, start)
+    spec before = queue.items()
+    spec earlier = layer
     admit(edit queue, rests, place, unseen)
+    spec admitted = queue.items()
+    prove takes_in(before, admitted, rests, place, unseen)
     unseen = place.first_end
     layer[start] = lowest(edit queue, places, place, cost)
+    prove every listed: Known {
+      if suits(listed, places)
+          and (every i, other in places {
+            every j in other.first_end..other.past_end {
+              cost(other.position, places[j].position) == piece_cost(listed, places, i, j)
+            }
+          }) {
+        is_on_course(listed, places, rests, queue.items(), start, layer)
+      }
+    } by {
+      prove is_on_course(listed, places, rests, before, start + 1, earlier)
+      admitted_stand_in(listed, places, rests, before, admitted, start)
+      spec dropped = admitted.size - queue.size
+      prove is_trimmed(listed, places, admitted, start, dropped, layer[start])
+      front_is_lowest(listed, places, rests, admitted, start, dropped, layer[start])
+    }
   }
 
   layer
@@ -52,14 +113,7 @@ fn admit(edit queue: Deque<End>, rests: [Cost?], place: Place, unseen: Int) {
   proved require place.first_end <= unseen <= rests.size and is_queue(queue.items(), rests, unseen)
   claim is_queue(queue.items(), rests, place.first_end)
   claim every end in queue.items() { end.index < place.past_end }
-  claim every index in place.first_end..place.past_end {
-    every bound: Cost {
-      if covers((old queue).items(), index, bound)
-          or (index < unseen and rests[index] is some(rest) and rest <= bound) {
-        covers(queue.items(), index, bound)
-      }
-    }
-  }
+  claim takes_in((old queue).items(), queue.items(), rests, place, unseen)
 
   for index in reverse place.first_end..unseen {
     invariant is_queue(queue.items(), rests, index)
@@ -117,9 +171,19 @@ fn lowest(
         queue[0].rest,
       ))
 
+  claim every i in 0..before.size - queue.size {
+    cost(place.position, places[before[i].index].position) >= before[i + 1].rest
+  }
+
+  claim queue.size < 2 or cost(place.position, places[queue[0].index].position) < queue[1].rest
+
   loop {
     invariant queue.size <= before.size and queue.items() == before[before.size - queue.size..]
     invariant queue.size > 0 or before.size == 0
+    invariant every i in 0..before.size - queue.size {
+      cost(place.position, places[before[i].index].position) >= before[i + 1].rest
+    }
+
     decreases queue.size
 
     front = copy try queue.first()

@@ -37,11 +37,28 @@ pub spec fn Known.is_convex(self, size: Int, limits: Limits) -> Bool {
   }
 }
 
+// Whether :growing is a true declaration.
+pub spec fn Known.is_growing(self, size: Int, limits: Limits) -> Bool {
+  opaque
+
+  every a in 0..size {
+    every b in a..size {
+      every c in b + 1..=size {
+        every d in c..=size {
+          if is_allowed(size, limits, a, d) and is_allowed(size, limits, b, c) {
+            @piece(b, c) <= @piece(a, d)
+          }
+        }
+      }
+    }
+  }
+}
+
 // Whether the declaration is true, or else isn't one that this goal relies on.
 pub spec fn Known.bears_out(self, size: Int, limits: Limits, goal: Goal, shape: Shape) -> Bool {
   match (goal, shape) {
     (:total, :convex) => @is_convex(size, limits)
-    (:worst, :growing) => false
+    (:worst, :growing) => @is_growing(size, limits)
     else => true
   }
 }

@@ -5,6 +5,7 @@ part proofs/search
 import ./convex
 import ./costs { Cost, Goal, Shape, combine, neutral }
 import ./entries { can_end, is_at_most, is_exactly, is_found, is_lowest, piece_cost }
+import ./growing
 import ./known { Known, has_every_count, joined }
 import ./rules { Limits, Place, Problem, are_ordered, are_places_of, is_division }
 import ./tails { Layer, is_full, has_lowest, misses_none, starts_right }
@@ -72,25 +73,6 @@ pub fn best_plan(
 
   layers = tails.fill(places, most, cost, goal, shape)
   proof table_has_every_count(places, size, limits, layers, goal)
-  prove every listed: Known {
-    if listed.bears_out(size, limits, goal, shape)
-        and (every end in 0..=size {
-          every start in 0..end { cost(start, end) == listed.piece(start, end) }
-        }) {
-      is_table(listed, places, layers, goal) and covers_all(listed, size, limits, layers, goal)
-    }
-  } by {
-    shape_suits(listed, places, size, limits, goal, shape)
-    prove every i, place in places {
-      every j in place.first_end..place.past_end {
-        cost(place.position, places[j].position) == piece_cost(listed, places, i, j)
-      }
-    }
-
-    prove has_lowest(listed, places, layers, goal)
-    lowest_is_table(listed, places, layers, goal)
-    table_covers_all(listed, places, size, limits, layers, goal)
-  }
 
   var best_costs = whole_costs(layers, fewest)
   (count, target) = cheapest_count(layers, fewest) else fail Problem.no_division
@@ -108,17 +90,19 @@ pub fn best_plan(
       is_answer(listed, size, limits, goal, shape, bounds, spent, best_costs)
     }
   } by {
-    prove adds_up(listed, route, bounds, goal)
-    route_adds_up(listed, route, bounds, goal, count)
-    if listed.bears_out(size, limits, goal, shape) {
-      prove is_earliest(listed, places, layers, route, target, goal)
-      route_is_best(listed, places, size, limits, layers, route, bounds, target, best_costs, goal)
+    prove every i, place in places {
+      every j in place.first_end..place.past_end {
+        cost(place.position, places[j].position) == piece_cost(listed, places, i, j)
+      }
     }
 
+    prove if tails.suits(listed, places, goal, shape) { has_lowest(listed, places, layers, goal) }
+    prove adds_up(listed, route, bounds, goal)
+    prove is_earliest(listed, places, layers, route, target, goal)
     prove is_attained(listed, places, layers, goal)
-    prove listed.is_real(size, limits, goal, count, spent)
-    table_is_real(listed, places, size, limits, layers, goal)
-    prove listed.are_real(size, limits, goal, best_costs)
+    route_is_answer(
+      listed, places, size, limits, layers, route, bounds, target, best_costs, goal, shape,
+    )
   }
 
   Plan { bounds, cost: spent, best_costs }

@@ -58,9 +58,15 @@ pub fn fill(
 // Whether the pieces that the places offer have the shape that the method relies on, if any.
 pub spec fn suits(listed: Known, places: [Place], goal: Goal, shape: Shape) -> Bool {
   match (goal, shape) {
-    (:total, :convex) => convex.suits(listed, places)
-    (:worst, :growing) => false
+    (:total, :convex) | (:worst, :growing) => suits_faster(listed, places, goal)
     else => true
+  }
+}
+
+pub spec fn suits_faster(listed: Known, places: [Place], goal: Goal) -> Bool {
+  match goal {
+    :total => convex.suits(listed, places)
+    :worst => growing.suits(listed, places)
   }
 }
 
@@ -117,8 +123,7 @@ fn fill_by_layer(
   }
 
   claim every listed: Known {
-    if goal is :total
-        and convex.suits(listed, places)
+    if suits_faster(listed, places, goal)
         and (every i, place in places {
           every j in place.first_end..place.past_end {
             cost(place.position, places[j].position) == piece_cost(listed, places, i, j)
@@ -148,8 +153,7 @@ fn fill_by_layer(
     }
 
     invariant every listed: Known {
-      if goal is :total
-          and convex.suits(listed, places)
+      if suits_faster(listed, places, goal)
           and (every i, place in places {
             every j in place.first_end..place.past_end {
               cost(place.position, places[j].position) == piece_cost(listed, places, i, j)

@@ -26,10 +26,149 @@ spec fn reaches(queue: [End], rests: [Cost?], first: Int, past: Int) -> Bool {
   }
 }
 
+// Whether the queue still covers each of the place's ends that it did, and also the unseen ones.
+spec fn takes_in(before: [End], after: [End], rests: [Cost?], place: Place, unseen: Int) -> Bool {
+  unseen <= rests.size and every index in place.first_end..place.past_end {
+    every bound: Cost {
+      if covers(before, index, bound)
+          or (index < unseen and rests[index] is some(rest) and rest <= bound) {
+        covers(after, index, bound)
+      }
+    }
+  }
+}
+
 proof fn steps_back(places: [Place], start: Int) {
   require move_forward(places) and 0 <= start < places.size
   claim if start + 1 < places.size {
     places[start].first_end <= places[start + 1].first_end
       and places[start].past_end <= places[start + 1].past_end
+  }
+}
+
+spec fn worst(listed: Known, places: [Place], rests: [Cost?], start: Int, end: Int) -> Cost {
+  max(
+    Cost(piece_cost(listed, places, start, end)),
+    if 0 <= end < rests.size { rests[end] else 0 } else { 0 },
+  )
+}
+
+// Whether the queue has, for each way to go on from this start, an end that's as good.
+spec fn stands_in(
+  listed: Known,
+  places: [Place],
+  rests: [Cost?],
+  queue: [End],
+  start: Int,
+) -> Bool {
+  every end in 0..places.size {
+    if can_end(places, rests, start, end) {
+      covers(queue, end, worst(listed, places, rests, start, end))
+    }
+  }
+}
+
+spec fn is_on_course(
+  listed: Known,
+  places: [Place],
+  rests: [Cost?],
+  queue: [End],
+  start: Int,
+  layer: [Cost?],
+) -> Bool {
+  stands_in(listed, places, rests, queue, start) and every i, entry in layer {
+    i < start or is_lowest(listed, places, rests, :worst, i, entry)
+  }
+}
+
+// An earlier start makes each piece dearer, so what stood in for an end still does.
+proof fn admitted_stand_in(
+  listed: Known,
+  places: [Place],
+  rests: [Cost?],
+  before: [End],
+  after: [End],
+  start: Int,
+) {
+  require move_forward(places) and suits(listed, places) and 0 <= start < places.size
+  require stands_in(listed, places, rests, before, start + 1)
+  require takes_in(
+    before,
+    after,
+    rests,
+    places[start],
+    if start + 1 == places.size { places.size } else { places[start + 1].first_end },
+  )
+  claim stands_in(listed, places, rests, after, start)
+
+  steps_back(places, start)
+  prove every end in 0..places.size {
+    if can_end(places, rests, start, end) {
+      covers(after, end, worst(listed, places, rests, start, end))
+    }
+  } by {
+    if start + 1 < places.size and end >= places[start + 1].first_end {
+      prove can_end(places, rests, start + 1, end)
+      prove piece_cost(listed, places, start + 1, end) <= piece_cost(listed, places, start, end)
+      prove covers(before, end, worst(listed, places, rests, start, end))
+    }
+  }
+}
+
+// Whether just those ends were dropped whose piece costs as much as the next one's rest, and the
+// entry is what the first of the others gives.
+spec fn is_trimmed(
+  listed: Known,
+  places: [Place],
+  queue: [End],
+  start: Int,
+  dropped: Int,
+  entry: Cost?,
+) -> Bool {
+  if queue.size == 0 { return dropped == 0 }
+  0 <= dropped < queue.size
+    and (dropped == 0
+      or piece_cost(listed, places, start, queue[dropped - 1].index) >= queue[dropped].rest)
+    and (dropped + 1 == queue.size
+      or piece_cost(listed, places, start, queue[dropped].index) < queue[dropped + 1].rest)
+    and is_exactly(
+      entry,
+      :worst,
+      piece_cost(listed, places, start, queue[dropped].index),
+      queue[dropped].rest,
+    )
+}
+
+proof fn front_is_lowest(
+  listed: Known,
+  places: [Place],
+  rests: [Cost?],
+  queue: [End],
+  start: Int,
+  dropped: Int,
+  entry: Cost?,
+) {
+  require suits(listed, places) and 0 <= start < places.size
+  require is_queue(queue, rests, places[start].first_end)
+    and stands_in(listed, places, rests, queue, start)
+  require is_trimmed(listed, places, queue, start, dropped, entry)
+  claim stands_in(listed, places, rests, queue[dropped..], start)
+  claim is_lowest(listed, places, rests, :worst, start, entry)
+
+  prove every end in 0..places.size {
+    if can_end(places, rests, start, end) {
+      covers(queue[dropped..], end, worst(listed, places, rests, start, end))
+        and entry is some(lowest)
+        and lowest <= worst(listed, places, rests, start, end)
+    }
+  } by {
+    prove every i in 0..queue.size {
+      if queue[i].index <= end {
+        piece_cost(listed, places, start, queue[i].index) <= piece_cost(listed, places, start, end)
+      }
+    }
+
+    prove covers(queue, end, worst(listed, places, rests, start, end))
+    prove queue[dropped..][0] == queue[dropped]
   }
 }

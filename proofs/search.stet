@@ -147,6 +147,7 @@ proof fn shape_suits(
   claim tails.suits(listed, places, goal, shape)
 
   if goal is :total and shape is :convex { convex_suits(listed, places, size, limits) }
+  if goal is :worst and shape is :growing { growing_suits(listed, places, size, limits) }
 }
 
 proof fn convex_suits(listed: Known, places: [Place], size: Int, limits: Limits) {
@@ -169,6 +170,32 @@ proof fn convex_suits(listed: Known, places: [Place], size: Int, limits: Limits)
     is_offered(places, size, limits, a, d)
     is_offered(places, size, limits, b, c)
     is_offered(places, size, limits, b, d)
+  }
+}
+
+proof fn growing_suits(listed: Known, places: [Place], size: Int, limits: Limits) {
+  require are_places_of(places, size, limits) and rules.are_open(places, size, limits)
+  require rules.move_forward(places) and listed.is_growing(size, limits)
+  claim growing.suits(listed, places)
+
+  prove every start, place in places {
+    every later in place.first_end..place.past_end {
+      every end in place.first_end..later {
+        piece_cost(listed, places, start, end) <= piece_cost(listed, places, start, later)
+      }
+    }
+  } by {
+    is_offered(places, size, limits, start, end)
+    is_offered(places, size, limits, start, later)
+  }
+
+  prove every start in 1..places.size {
+    every end in places[start].first_end..places[start - 1].past_end {
+      piece_cost(listed, places, start, end) <= piece_cost(listed, places, start - 1, end)
+    }
+  } by {
+    is_offered(places, size, limits, start, end)
+    is_offered(places, size, limits, start - 1, end)
   }
 }
 
@@ -424,5 +451,58 @@ proof fn table_is_real(
     if whole(layers, k) is some(entry) {
       can_finish(listed, places, size, limits, layers, goal, [0], 0, k, entry)
     }
+  }
+}
+
+proof fn route_is_answer(
+  listed: Known,
+  places: [Place],
+  size: Int,
+  limits: Limits,
+  layers: [Layer],
+  route: [Stop],
+  bounds: [Int],
+  target: Cost,
+  best_costs: Map<Int, Cost>,
+  goal: Goal,
+  shape: Shape,
+) {
+  spec count = route.size - 1
+  spec fewest = max(limits.min_pieces, 0)
+
+  require size > 0 and are_places_of(places, size, limits) and rules.are_open(places, size, limits)
+  require rules.move_forward(places) and places.size <= Size.max_items()
+  require layers.size - 1 <= limits.max_pieces and every other: List<Int> {
+    if is_division(size, limits, other) { other.size <= layers.size }
+  }
+
+  require is_attained(listed, places, layers, goal)
+  require if tails.suits(listed, places, goal, shape) { has_lowest(listed, places, layers, goal) }
+  require is_earliest(listed, places, layers, route, target, goal)
+    and adds_up(listed, route, bounds, goal)
+  require every at, stop in route { bounds[at] == places[stop.place].position }
+  require is_division(size, limits, bounds)
+    and bounds.size <= Size.max_items()
+    and route[count].spent <= target
+  require fewest <= count and every k in fewest..layers.size {
+    if whole(layers, k) is some(cost) { target < cost or (target == cost and count <= k) }
+  }
+
+  require best_costs.get(count) == route[count].spent and every k: Int {
+    k == count
+      or best_costs.get(k) == if fewest <= k < layers.size { whole(layers, k) } else { none }
+  }
+
+  claim is_answer(listed, size, limits, goal, shape, bounds, route[count].spent, best_costs)
+
+  route_adds_up(listed, route, bounds, goal, count)
+  prove listed.is_real(size, limits, goal, count, route[count].spent)
+  table_is_real(listed, places, size, limits, layers, goal)
+  prove listed.are_real(size, limits, goal, best_costs)
+  if listed.bears_out(size, limits, goal, shape) {
+    shape_suits(listed, places, size, limits, goal, shape)
+    lowest_is_table(listed, places, layers, goal)
+    table_covers_all(listed, places, size, limits, layers, goal)
+    route_is_best(listed, places, size, limits, layers, route, bounds, target, best_costs, goal)
   }
 }
