@@ -9,7 +9,8 @@ part proofs/convex
 
 import ./costs { Cost }
 import ./entries {
-  are_found, are_lowest, can_end, is_at_most, is_exactly, is_found, is_lowest, piece_cost,
+  are_found, are_lowest, can_end, have_headroom, is_at_most, is_exactly, is_found, is_lowest,
+  piece_cost,
 }
 import ./known { Known }
 import ./rules { Place, are_ordered, move_forward }
@@ -36,6 +37,7 @@ pub spec fn suits(listed: Known, places: [Place]) -> Bool {
 // Given the lowest totals for some piece count, returns those for one piece more.
 pub fn next_layer(places: [Place], rests: [Cost?], cost: pure fn(Int, Int) -> Int) -> List<Cost?> {
   proved require are_ordered(places) and move_forward(places) and rests.size == places.size
+  proved require have_headroom(rests)
   claim result.size == places.size and are_found(places, rests, result)
   claim every i, place in places {
     result[i] is none or any j in place.first_end..place.past_end {
@@ -84,6 +86,7 @@ pub fn next_layer(places: [Place], rests: [Cost?], cost: pure fn(Int, Int) -> In
 
     spec before = pending
     spec earlier = layer
+    prove pending.size > 0
     (starts, ends) = pending.pop() else panic("each start is in one pending span until it's done")
     start = (starts.first + starts.past) / 2
     (lowest, split) = best_end(places, rests, start, ends, cost)
@@ -127,7 +130,7 @@ fn best_end(
   cost: pure fn(Int, Int) -> Int,
 ) -> (Cost?, Int) {
   proved require are_ordered(places) and rests.size == places.size and 0 <= start < places.size
-  proved require 0 <= ends.first < ends.past <= places.size
+  proved require 0 <= ends.first < ends.past <= places.size and have_headroom(rests)
   claim is_split(places, rests, start, ends, result.0, result.1)
   claim result.0 is none
     or is_exactly(

@@ -14,9 +14,23 @@ pub spec fn is_at_most(entry: Cost?, goal: Goal, piece: Int, rest: Cost?) -> Boo
   }
 }
 
-// Whether an entry is the cost of going on with this piece and then the rest.
+// Whether an entry is the cost of going on with this piece and then the rest. It gives the piece's
+// range too, which a proof doesn't otherwise know of a cost function that may panic.
 pub spec fn is_exactly(entry: Cost?, goal: Goal, piece: Int, rest: Cost?) -> Bool {
-  rest is some(after) and entry is some(lowest) and lowest == joined(goal, piece, after)
+  Int.min_value() <= piece <= Int.max_value()
+    and rest is some(after)
+    and entry is some(lowest)
+    and lowest == joined(goal, piece, after)
+}
+
+// Whether a cost is no further from 0 than so many Ints can add up to.
+pub spec fn is_sum_of(ints: Int, cost: Cost?) -> Bool {
+  if cost is some(sum) { -ints * (1 << 63) <= sum <= ints * (1 << 63) }
+}
+
+// Whether the rests are far enough from a Cost's limits for a whole division to be added to one.
+pub spec fn have_headroom(rests: [Cost?]) -> Bool {
+  every rest in rests { is_sum_of(1 << 60, rest) }
 }
 
 // Whether the limits allow a piece, and what's left after it can be divided.

@@ -21,6 +21,8 @@ pub fn divide(
   shape: Shape,
 ) -> cuts.Division<Int> {
   from items
+  claim never panics
+  claim terminates
   claim if succeeds { identical(result.pieces.flat_map(piece => piece), items) }
   claim if succeeds {
     every piece in result.pieces { piece.size > 0 }

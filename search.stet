@@ -4,11 +4,11 @@ part proofs/search
 
 import ./convex
 import ./costs { Cost, Goal, Shape, combine, neutral }
-import ./entries { can_end, is_at_most, is_exactly, is_found, is_lowest, piece_cost }
+import ./entries { can_end, have_headroom, is_at_most, is_exactly, is_found, is_sum_of, piece_cost }
 import ./growing
 import ./known { Known, has_every_count, joined }
 import ./rules { Limits, Place, Problem, are_ordered, are_places_of, is_division }
-import ./tails { Layer, is_full, has_lowest, misses_none, starts_right }
+import ./tails { Layer, are_bounded, is_full, has_lowest, misses_none, starts_right }
 
 // The bounds are 0, the cuts and the sequence's size. An empty sequence has just the 0.
 pub data Plan { bounds: List<Int>, cost: Cost, best_costs: Map<Int, Cost> }
@@ -154,6 +154,15 @@ fn earliest_route(
     and starts_right(places, layers, goal)
     and are_ordered(places)
     and is_full(places, layers)
+  proved require are_bounded(layers) and layers[count][0] == target
+  proved require every k in 1..layers.size {
+    every i, place in places {
+      layers[k][i] is none or any j in place.first_end..place.past_end {
+        is_exactly(layers[k][i], goal, cost(place.position, places[j].position), layers[k - 1][j])
+      }
+    }
+  }
+
   claim result.size == count + 1 and is_route(places, result, goal)
   claim result[count].place == places.size - 1 and result[count].spent <= target
   claim every i in 1..result.size {
@@ -179,6 +188,9 @@ fn earliest_route(
   var route: List<Stop> = [Stop { place: 0, spent: neutral(goal) }]
   for left in reverse 0..count {
     invariant route.size == count - left + 1 and is_route(places, route, goal)
+    invariant is_sum_of(route.size, route[route.size - 1].spent)
+    invariant layers[left][route[route.size - 1].place] is some(rest)
+      and joined(goal, route[route.size - 1].spent, rest) <= target
     invariant left > 0 or (route[count].place == places.size - 1 and route[count].spent <= target)
     invariant every i in 1..route.size {
       route[i].spent == joined(
@@ -215,7 +227,14 @@ fn next_stop(
   goal: Goal,
 ) -> Stop {
   proved require stop.place < places.size and are_ordered(places)
+  proved require rests.size == places.size
+    and have_headroom(rests)
+    and is_sum_of(1 << 60, stop.spent)
   spec start = places[stop.place]
+  proved require any j in start.first_end..start.past_end {
+    not misses(target, goal, stop.spent, cost(start.position, places[j].position), rests[j])
+  }
+
   claim start.first_end <= result.place < start.past_end and result.place < rests.size
   claim rests[result.place] is some(rest) and joined(goal, result.spent, rest) <= target
   claim result.spent

@@ -6,7 +6,9 @@
 
 import ./convex
 import ./costs { Cost, Goal, Shape, combine, neutral }
-import ./entries { are_found, are_lowest, is_at_most, is_exactly, piece_cost }
+import ./entries {
+  are_found, are_lowest, have_headroom, is_at_most, is_exactly, is_sum_of, piece_cost,
+}
 import ./growing
 import ./known { Known }
 import ./rules { Place, are_ordered, move_forward }
@@ -24,7 +26,7 @@ pub fn fill(
 ) -> List<Layer> {
   proved require are_ordered(places) and move_forward(places)
   claim result.size == most + 1 and starts_right(places, result, goal) and is_full(places, result)
-  claim misses_none(places, result)
+  claim misses_none(places, result) and are_bounded(result)
   claim every listed: Known {
     if suits(listed, places, goal, shape)
         and (every i, place in places {
@@ -84,6 +86,13 @@ pub spec fn misses_none(places: [Place], layers: [Layer]) -> Bool {
   every k in 1..layers.size { are_found(places, layers[k - 1], layers[k]) }
 }
 
+// Whether each entry is within what its pieces and `neutral` can add up to.
+pub spec fn are_bounded(layers: [Layer]) -> Bool {
+  every k, layer in layers {
+    every entry in layer { is_sum_of(k + 1, entry) }
+  }
+}
+
 pub spec fn starts_right(places: [Place], layers: [Layer], goal: Goal) -> Bool {
   layers.size > 0 and layers[0].size == places.size and every i in 0..places.size {
     layers[0][i] == if i == places.size - 1 { some(neutral(goal)) } else { none }
@@ -108,7 +117,7 @@ fn fill_by_layer(
 ) -> List<Layer> {
   proved require are_ordered(places) and move_forward(places)
   claim result.size == most + 1 and starts_right(places, result, goal) and is_full(places, result)
-  claim misses_none(places, result)
+  claim misses_none(places, result) and are_bounded(result)
   claim every k in 1..result.size {
     every i in 0..places.size {
       result[k][i] is none or any j in places[i].first_end..places[i].past_end {
@@ -138,7 +147,7 @@ fn fill_by_layer(
     invariant layers.size == count + 1
       and starts_right(places, layers, goal)
       and is_full(places, layers)
-    invariant misses_none(places, layers)
+    invariant misses_none(places, layers) and are_bounded(layers)
     invariant every k in 1..layers.size {
       every i in 0..places.size {
         layers[k][i] is none or any j in places[i].first_end..places[i].past_end {
@@ -163,10 +172,22 @@ fn fill_by_layer(
       }
     }
 
-    layers.push(match goal {
+    prove layers[count].size == places.size
+    prove every rest in layers[count] { is_sum_of(count + 1, rest) }
+    prove have_headroom(layers[count])
+    layer = match goal {
       :total => convex.next_layer(places, layers[count], cost)
       :worst => growing.next_layer(places, layers[count], cost)
-    })
+    }
+
+    prove every i, place in places {
+      layer[i] is none or any j in place.first_end..place.past_end {
+        is_exactly(layer[i], goal, cost(place.position, places[j].position), layers[count][j])
+      }
+    }
+
+    prove every i in 0..places.size { is_sum_of(count + 2, layer[i]) }
+    layers.push(layer)
   }
 
   layers
@@ -182,6 +203,7 @@ fn fill_by_place(
 ) -> List<Layer> {
   proved require are_ordered(places)
   claim result.size == most + 1 and starts_right(places, result, goal) and is_full(places, result)
+  claim are_bounded(result)
   claim every k in 1..result.size {
     every i in 0..places.size {
       every j in places[i].first_end..places[i].past_end {
@@ -214,7 +236,7 @@ fn fill_by_place(
     invariant layers.size == most + 1
       and starts_right(places, layers, goal)
       and is_full(places, layers)
-    invariant leaves_room(layers)
+    invariant leaves_room(layers) and are_bounded(layers)
     invariant every k in 1..layers.size {
       every i in start..places.size {
         every j in places[i].first_end..places[i].past_end {
@@ -277,7 +299,8 @@ fn fill_place(edit layers: List<Layer>, start: Size, first_end: Size, firsts: [I
   }
 
   proved require every k in 1..layers.size { layers[k][start] is none }
-  claim leaves_room(layers) and differs_only_at(old layers, layers, start)
+  proved require are_bounded(layers)
+  claim are_bounded(layers) and leaves_room(layers) and differs_only_at(old layers, layers, start)
   claim every k in 1..layers.size {
     every j in first_end..first_end + firsts.size {
       is_at_most(layers[k][start], goal, firsts[j - first_end], layers[k - 1][j])
@@ -314,7 +337,7 @@ spec fn differs_only_at(before: [Layer], after: [Layer], start: Int) -> Bool {
 
 // Returns the lowest cost of a first piece together with the rest that follows it.
 fn cheapest(firsts: [Int], rests: [Cost?], goal: Goal) -> Cost? {
-  proved require rests.size <= firsts.size
+  proved require rests.size <= firsts.size and have_headroom(rests)
   claim every i, rest in rests { is_at_most(result, goal, firsts[i], rest) }
   claim result is none or any i, rest in rests { is_exactly(result, goal, firsts[i], rest) }
 
