@@ -50,10 +50,10 @@ Those times are for a cost that takes constant time. A declaration isn't checked
 **Set `max_pieces` for a long sequence.** Every count gets its best cost, so without it k can be as large as n, and each method takes about 17 k n bytes.
 
 ## What's proved
-These are proved for a sequence of Ints whose costs come from any table, and the code never looks at an item.
+These are proved of both calls, for a sequence of Ints whose costs are looked up in any table: by position for `divide_by_position`, and by a stretch's items for `divide`. The code never looks at an item.
 
 Whatever shape is declared, and even if it's false:
-- `divide_by_position` ends and doesn't panic, unless memory runs out. So no total overflows.
+- A call ends and doesn't panic, unless memory runs out. So no total overflows.
 - The pieces are nonempty and in order, and join back into exactly the input.
 - Required cuts are made, forbidden ones aren't, and the limits on count and length are kept.
 - `cost` is what the pieces cost.
@@ -65,4 +65,4 @@ With no shape declared, or one that's true:
 - Each cost in `best_costs` is the lowest for its count.
 
 ## What's only tested
-- That `divide` ends and doesn't panic, which failure is given, the order of `best_costs`, and which stretches the cost function is asked about.
+- That the slice which `divide` passes to the cost function is in range, which failure is given, the order of `best_costs`, and which stretches the cost function is asked about.

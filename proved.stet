@@ -1,6 +1,6 @@
 // This file is only here for its proofs, and the package's users can't import it.
 
-import ./cuts { Goal, Limits, Shape, bounds_of }
+import ./cuts { Division, Goal, Limits, Shape, bounds_of }
 import ./known { Known, has_every_count }
 import ./rules
 
@@ -13,48 +13,100 @@ fn lookup(listed: Known, start: Int, end: Int) -> Int {
   row.get(end) else 0
 }
 
-pub fn divide(
+// Whether the pieces are nonempty, join back into the input, and keep every limit.
+pub spec fn has_right_pieces(items: [Int], limits: Limits, division: Division<Int>) -> Bool {
+  identical(division.pieces.flat_map(piece => piece), items)
+    and limits.min_pieces <= division.pieces.size <= limits.max_pieces
+    and (every piece in division.pieces {
+      piece.size > 0 and limits.min_length <= piece.size <= limits.max_length
+    })
+    and (every cut in limits.required { cut == 0 or cut == items.size or division.cuts.has(cut) })
+    and every cut in division.cuts { not limits.forbidden.has(cut) }
+}
+
+// Whether the cost is exact and the listed ones are real, and the division is the best one unless
+// the declaration is false.
+pub spec fn has_right_costs(
+  listed: Known,
+  size: Int,
+  limits: Limits,
+  goal: Goal,
+  shape: Shape,
+  division: Division<Int>,
+) -> Bool {
+  bounds = bounds_of(size, division.cuts)
+  division.cost == listed.division(bounds, goal)
+    and listed.are_real(size, limits, goal, division.best_costs)
+    and if listed.bears_out(size, limits, goal, shape) {
+      listed.is_best(size, limits, goal, bounds, division.best_costs)
+    }
+}
+
+pub fn divide_by_position(
   items: [Int],
   listed: Known,
   limits: Limits,
   goal: Goal,
   shape: Shape,
-) -> cuts.Division<Int> {
+) -> Division<Int> {
   from items
   claim never panics
   claim terminates
-  claim if succeeds { identical(result.pieces.flat_map(piece => piece), items) }
+  claim if succeeds { has_right_pieces(items, limits, result) }
   claim if succeeds {
-    every piece in result.pieces { piece.size > 0 }
+    has_right_costs(listed, items.size, limits, goal, shape, result)
   }
 
-  claim if succeeds {
-    every cut in limits.required { cut == 0 or cut == items.size or result.cuts.has(cut) }
-  }
-
-  claim if succeeds {
-    every cut in result.cuts { not limits.forbidden.has(cut) }
-  }
-
-  claim if succeeds {
-    result.cost == listed.division(bounds_of(items.size, result.cuts), goal)
-  }
-
-  claim if succeeds and listed.bears_out(items.size, limits, goal, shape) {
-    listed.is_best(items.size, limits, goal, bounds_of(items.size, result.cuts), result.best_costs)
-  }
-
-  claim if succeeds { listed.are_real(items.size, limits, goal, result.best_costs) }
   claim if succeeds { has_every_count(items.size, limits, result.best_costs) }
   claim fails
     == (rules.has_bad_cut(items.size, limits) or rules.has_no_division(items.size, limits))
 
   division = cuts.divide_by_position(items, (a, b) => lookup(listed, a, b), limits, goal, shape)
-  spec bounds = bounds_of(items.size, division.cuts)
-  proof pieces_join(items, bounds, division.pieces, division.pieces.size)
-  prove every cut in limits.required { bounds.has(cut) }
-
+  proof pieces_are_right(items, limits, division)
   division
+}
+
+// What each stretch costs, by its items. This can stand for any cost function that `divide` takes.
+pub data Prices { by_items: Map<List<Int>, Int> }
+
+fn Prices.of(self, piece: [Int]) -> Int { @by_items.get(piece) else 0 }
+
+pub fn divide(
+  items: [Int],
+  prices: Prices,
+  limits: Limits,
+  goal: Goal,
+  shape: Shape,
+) -> Division<Int> {
+  from items
+  claim never panics except [cuts.divide]  // That leaves out only its slice, items[start..end].
+  claim terminates
+  claim if succeeds { has_right_pieces(items, limits, result) }
+  claim every listed: Known {
+    if succeeds
+        and (every end in 0..=items.size {
+          every start in 0..end { prices.of(items[start..end]) == listed.piece(start, end) }
+        }) {
+      has_right_costs(listed, items.size, limits, goal, shape, result)
+    }
+  }
+
+  claim if succeeds { has_every_count(items.size, limits, result.best_costs) }
+  claim fails
+    == (rules.has_bad_cut(items.size, limits) or rules.has_no_division(items.size, limits))
+
+  division = cuts.divide(items, piece => prices.of(piece), limits, goal, shape)
+  proof pieces_are_right(items, limits, division)
+  division
+}
+
+proof fn pieces_are_right(items: [Int], limits: Limits, division: Division<Int>) {
+  require cuts.keeps_limits(items, limits, division) and not rules.has_bad_cut(items.size, limits)
+  claim has_right_pieces(items, limits, division)
+
+  spec bounds = bounds_of(items.size, division.cuts)
+  pieces_join(items, bounds, division.pieces, division.pieces.size)
+  prove every cut in limits.required { bounds.has(cut) }
 }
 
 proof fn pieces_join(items: [Int], bounds: [Int], pieces: [[Int]], count: Int) {
