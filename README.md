@@ -54,6 +54,7 @@ These are proved of both calls, for a sequence of Ints whose costs are looked up
 
 Whatever shape is declared, and even if it's false:
 - A call ends and doesn't panic, unless memory runs out. So no total overflows.
+- The cost function is only asked about stretches that the limits on length and cuts allow.
 - The pieces are nonempty and in order, and join back into exactly the input.
 - Required cuts are made, forbidden ones aren't, and the limits on count and length are kept.
 - `cost` is what the pieces cost.
@@ -65,4 +66,4 @@ With no shape declared, or one that's true:
 - Each cost in `best_costs` is the lowest for its count.
 
 ## What's only tested
-- That the slice which `divide` passes to the cost function is in range, which failure is given, the order of `best_costs`, and which stretches the cost function is asked about.
+- Which failure is given, and the order of `best_costs`.

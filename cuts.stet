@@ -61,8 +61,11 @@ pub fn divide<T>(
     }
   }
 
-  divide_by_position(items, (start, end) => cost(items[start..end]), limits, goal, shape)
+  divide_by_position(items, (start, end) => cost(stretch(items, start, end)), limits, goal, shape)
 }
+
+// It has a name so that proved.stet can say which stretches `divide` takes.
+internal fn stretch<T>(items: [T], start: Int, end: Int) -> [T] { items[start..end] }
 
 // The same as `divide`, but asks for the cost of items[start..end] by its two positions, so that
 // the caller can look it up in running totals.

@@ -52,6 +52,7 @@ pub fn divide_by_position(
   from items
   claim never panics
   claim terminates
+  claim before lookup(_, start, end) { rules.is_allowed(items.size, limits, start, end) }
   claim if succeeds { has_right_pieces(items, limits, result) }
   claim if succeeds {
     has_right_costs(listed, items.size, limits, goal, shape, result)
@@ -79,8 +80,14 @@ pub fn divide(
   shape: Shape,
 ) -> Division<Int> {
   from items
-  claim never panics except [cuts.divide]  // That leaves out only its slice, items[start..end].
   claim terminates
+
+  // Only taking a stretch could panic, and an allowed one is within the sequence.
+  claim never panics except [cuts.stretch]
+  claim before cuts.stretch<Int>(whole, start, end) {
+    whole.size == items.size and rules.is_allowed(items.size, limits, start, end)
+  }
+
   claim if succeeds { has_right_pieces(items, limits, result) }
   claim every listed: Known {
     if succeeds
