@@ -42,6 +42,7 @@ pub fn divide<T>(
   claim if succeeds { keeps_limits(items, limits, result) }
   claim fails
     == (rules.has_bad_cut(items.size, limits) or rules.has_no_division(items.size, limits))
+  claim if fails problem { rules.is_true(problem, items.size, limits) }
   claim if succeeds { has_every_count(items.size, limits, result.best_costs) }
   claim every listed: Known {
     if succeeds
@@ -80,6 +81,7 @@ pub fn divide_by_position<T>(
   claim if succeeds { keeps_limits(items, limits, result) }
   claim fails
     == (rules.has_bad_cut(items.size, limits) or rules.has_no_division(items.size, limits))
+  claim if fails problem { rules.is_true(problem, items.size, limits) }
   claim if succeeds { has_every_count(items.size, limits, result.best_costs) }
   claim every listed: Known {
     if succeeds

@@ -61,6 +61,7 @@ pub fn divide_by_position(
   claim if succeeds { has_every_count(items.size, limits, result.best_costs) }
   claim fails
     == (rules.has_bad_cut(items.size, limits) or rules.has_no_division(items.size, limits))
+  claim if fails problem { rules.is_true(problem, items.size, limits) }
 
   division = cuts.divide_by_position(items, (a, b) => lookup(listed, a, b), limits, goal, shape)
   proof pieces_are_right(items, limits, division)
@@ -101,6 +102,7 @@ pub fn divide(
   claim if succeeds { has_every_count(items.size, limits, result.best_costs) }
   claim fails
     == (rules.has_bad_cut(items.size, limits) or rules.has_no_division(items.size, limits))
+  claim if fails problem { rules.is_true(problem, items.size, limits) }
 
   division = cuts.divide(items, piece => prices.of(piece), limits, goal, shape)
   proof pieces_are_right(items, limits, division)

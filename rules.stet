@@ -59,6 +59,17 @@ pub spec fn has_bad_cut(size: Int, limits: Limits) -> Bool {
     or any cut in limits.required { 0 < cut < size and limits.forbidden.has(cut) }
 }
 
+// Whether what a failure says is so.
+pub spec fn is_true(problem: Problem, size: Int, limits: Limits) -> Bool {
+  match problem {
+    :out_of_range(cut) =>
+      (cut < 0 or cut > size) and (limits.required.has(cut) or limits.forbidden.has(cut))
+    :required_and_forbidden(cut) =>
+      0 < cut < size and limits.required.has(cut) and limits.forbidden.has(cut)
+    :no_division => has_no_division(size, limits)
+  }
+}
+
 // A position where a piece may start or end. A piece that starts here may end at the places whose
 // indexes are in first_end..past_end. Neither index ever falls from one place to the next.
 pub data Place { position: Size, first_end: Size, past_end: Size }
@@ -110,6 +121,7 @@ pub spec fn are_open(places: [Place], size: Int, limits: Limits) -> Bool {
 // costs the search no time or memory.
 pub fn places(size: Size, limits: Limits) -> List<Place> fails Problem {
   claim fails == has_bad_cut(size, limits)
+  claim if fails problem { is_true(problem, size, limits) }
   claim if succeeds { are_places_of(result, size, limits) }
   claim if succeeds { move_forward(result) and are_open(result, size, limits) }
 
@@ -234,6 +246,10 @@ spec fn is_rising(positions: [Size]) -> Bool {
 // Returns whether each position from 0 to the sequence's size is one of the cuts.
 fn marks(size: Size, cuts: [Int]) -> List<Bool> fails Problem {
   claim fails == any cut in cuts { cut < 0 or cut > size }
+  claim if fails problem {
+    problem is :out_of_range(cut) and (cut < 0 or cut > size) and cuts.has(cut)
+  }
+
   claim if succeeds {
     result.size == size + 1
       and every at in 0..=size { result[at] == (0 < at < size and cuts.has(at)) }

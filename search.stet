@@ -43,6 +43,7 @@ pub fn best_plan(
 ) -> Plan {
   claim if succeeds { is_division(size, limits, result.bounds) }
   claim fails == (rules.has_bad_cut(size, limits) or rules.has_no_division(size, limits))
+  claim if fails problem { rules.is_true(problem, size, limits) }
   claim if succeeds { has_every_count(size, limits, result.best_costs) }
   claim every listed: Known {
     if succeeds
