@@ -64,6 +64,7 @@ Whatever shape is declared, and even if it's false:
 With no shape declared, or one that's true:
 - No division within the limits is cheaper. None that's as cheap has fewer pieces, or as many and an earlier cut.
 - Each cost in `best_costs` is the lowest for its count.
+- So a true declaration gives the same cuts and costs as no declaration.
 
 ## What's only tested
 - The order of `best_costs`.

@@ -109,6 +109,63 @@ pub fn divide(
   division
 }
 
+// Only one answer is right, so a true declaration gives the same one as no declaration.
+pub proof fn shape_changes_nothing(
+  items: [Int],
+  listed: Known,
+  limits: Limits,
+  goal: Goal,
+  shape: Shape,
+  declared: Division<Int>,
+  general: Division<Int>,
+) {
+  spec size = items.size
+
+  require max(declared.pieces.size, general.pieces.size) < Size.max_items()  // Bounds fit a List.
+  require listed.bears_out(size, limits, goal, shape)
+  require cuts.keeps_limits(items, limits, declared) and cuts.keeps_limits(items, limits, general)
+  require has_right_costs(listed, size, limits, goal, shape, declared)
+  require has_right_costs(listed, size, limits, goal, :unknown, general)
+
+  claim declared.cuts == general.cuts and declared.cost == general.cost
+  claim every count: Int {
+    declared.best_costs.get(count) == general.best_costs.get(count)
+  }
+
+  spec ours = bounds_of(size, declared.cuts)
+  spec theirs = bounds_of(size, general.cuts)
+  best_beats(listed, size, limits, goal, ours, declared.best_costs, theirs)
+  best_beats(listed, size, limits, goal, theirs, general.best_costs, ours)
+  prove ours.size == theirs.size
+  start_alike(ours, theirs, ours.size)
+  prove ours == theirs
+  prove every i, cut in declared.cuts { cut == ours[i + 1] and general.cuts[i] == theirs[i + 1] }
+}
+
+proof fn best_beats(
+  listed: Known,
+  size: Int,
+  limits: Limits,
+  goal: Goal,
+  bounds: [Int],
+  best_costs: Map<Int, cuts.Cost>,
+  other: [Int],
+) {
+  require listed.is_best(size, limits, goal, bounds, best_costs)
+  require rules.is_division(size, limits, other) and other.size <= Size.max_items()
+  claim listed.prefers(bounds, other, goal)
+}
+
+// If neither has the later cut where they first differ, they don't differ.
+proof fn start_alike(ours: [Int], theirs: [Int], count: Int) {
+  require 0 <= count <= ours.size and ours.size == theirs.size
+  require every i in 0..ours.size { ours[..i] != theirs[..i] or ours[i] == theirs[i] }
+  decreases count
+  claim ours[..count] == theirs[..count]
+
+  if count > 0 { start_alike(ours, theirs, count - 1) }
+}
+
 proof fn pieces_are_right(items: [Int], limits: Limits, division: Division<Int>) {
   require cuts.keeps_limits(items, limits, division) and not rules.has_bad_cut(items.size, limits)
   claim has_right_pieces(items, limits, division)
