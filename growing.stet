@@ -139,12 +139,7 @@ fn join(edit queue: Deque<End>, end: End) {
   claim queue.size == 1 or before[queue.size - 2].rest < end.rest
   claim every i in queue.size - 1..before.size { before[i].rest >= end.rest }
 
-  while queue.last() is some(later) and later.rest >= end.rest {
-    invariant queue.size <= before.size and queue.items() == before[..queue.size]
-    invariant every i in queue.size..before.size { before[i].rest >= end.rest }
-
-    queue.pop_back()
-  }
+  while queue.last() is some(later) and later.rest >= end.rest { queue.pop_back() }
 
   queue.push_back(end)
 }

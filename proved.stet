@@ -134,26 +134,7 @@ pub proof fn shape_changes_nothing(
 
   spec ours = bounds_of(size, declared.cuts)
   spec theirs = bounds_of(size, general.cuts)
-  best_beats(listed, size, limits, goal, ours, declared.best_costs, theirs)
-  best_beats(listed, size, limits, goal, theirs, general.best_costs, ours)
-  prove ours.size == theirs.size
   start_alike(ours, theirs, ours.size)
-  prove ours == theirs
-  prove every i, cut in declared.cuts { cut == ours[i + 1] and general.cuts[i] == theirs[i + 1] }
-}
-
-proof fn best_beats(
-  listed: Known,
-  size: Int,
-  limits: Limits,
-  goal: Goal,
-  bounds: [Int],
-  best_costs: Map<Int, cuts.Cost>,
-  other: [Int],
-) {
-  require listed.is_best(size, limits, goal, bounds, best_costs)
-  require rules.is_division(size, limits, other) and other.size <= Size.max_items()
-  claim listed.prefers(bounds, other, goal)
 }
 
 // If neither has the later cut where they first differ, they don't differ.

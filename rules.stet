@@ -136,7 +136,6 @@ pub fn places(size: Size, limits: Limits) -> List<Place> fails Problem {
   positions = positions_where(is_forbidden, false)
   stops = positions_where(is_required, true)
   prove positions.has(0) and positions.has(size)
-  prove positions[0] == 0 and positions[positions.size - 1] == size
   prove every cut in limits.required { cut == 0 or cut == size or stops.has(cut) }
   var found = List<Place>()
   for i, start in positions {
@@ -149,12 +148,6 @@ pub fn places(size: Size, limits: Limits) -> List<Place> fails Problem {
     invariant every k in 0..i {
       every j, end in positions {
         (found[k].first_end <= j < found[k].past_end) == is_piece(size, limits, positions[k], end)
-      }
-    }
-
-    invariant every k in 0..i {
-      every j, end in positions {
-        (j < found[k].first_end) == (end - positions[k] < shortest(limits))
       }
     }
 
@@ -188,11 +181,8 @@ proof fn ends_move_forward(places: [Place], positions: [Size], size: Int, limits
     spec first = places[i].first_end - 1
     spec last = places[i].past_end - 1
     prove positions[first] - positions[j] < shortest(limits)
-    prove first < places[j].first_end
     if last >= places[j].first_end {
       prove is_piece(size, limits, places[i].position, places[last].position)
-      prove positions[last] - positions[j] >= shortest(limits)
-      prove is_piece(size, limits, places[j].position, places[last].position)
     }
   }
 }

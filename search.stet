@@ -2,7 +2,6 @@
 
 part proofs/search
 
-import ./convex
 import ./costs { Cost, Goal, Shape, combine, neutral }
 import ./entries { can_end, have_headroom, is_at_most, is_exactly, is_found, is_sum_of, piece_cost }
 import ./growing

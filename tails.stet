@@ -236,7 +236,6 @@ fn fill_by_place(
     invariant layers.size == most + 1
       and starts_right(places, layers, goal)
       and is_full(places, layers)
-    invariant leaves_room(layers) and are_bounded(layers)
     invariant every k in 1..layers.size {
       every i in start..places.size {
         every j in places[i].first_end..places[i].past_end {
@@ -270,11 +269,6 @@ fn fill_by_place(
     ends = places[place.first_end..place.past_end]
     firsts = ends.map(end => cost(place.position, end.position))
     fill_place(edit layers, start, place.first_end, firsts, goal)
-    prove every k in 1..layers.size {
-      every j in place.first_end..place.past_end {
-        is_at_most(layers[k][start], goal, firsts[j - place.first_end], layers[k - 1][j])
-      }
-    }
 
     prove every k in 1..layers.size {
       layers[k][start] is none or any j in place.first_end..place.past_end {

@@ -186,6 +186,7 @@ proof fn halves_have_best_ends(
     Span { ..ends, past: split + 1 },
   )
 
+  // This is where convexity is used: each half loses only ends that are no better than the split.
   prove every start in starts.first..starts.past {
     every end in ends.first..ends.past {
       if can_end(places, rests, start, end)

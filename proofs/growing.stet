@@ -100,19 +100,6 @@ proof fn admitted_stand_in(
     if start + 1 == places.size { places.size } else { places[start + 1].first_end },
   )
   claim stands_in(listed, places, rests, after, start)
-
-  steps_back(places, start)
-  prove every end in 0..places.size {
-    if can_end(places, rests, start, end) {
-      covers(after, end, worst(listed, places, rests, start, end))
-    }
-  } by {
-    if start + 1 < places.size and end >= places[start + 1].first_end {
-      prove can_end(places, rests, start + 1, end)
-      prove piece_cost(listed, places, start + 1, end) <= piece_cost(listed, places, start, end)
-      prove covers(before, end, worst(listed, places, rests, start, end))
-    }
-  }
 }
 
 // Whether just those ends were dropped whose piece costs as much as the next one's rest, and the
@@ -154,21 +141,4 @@ proof fn front_is_lowest(
   require is_trimmed(listed, places, queue, start, dropped, entry)
   claim stands_in(listed, places, rests, queue[dropped..], start)
   claim is_lowest(listed, places, rests, :worst, start, entry)
-
-  prove every end in 0..places.size {
-    if can_end(places, rests, start, end) {
-      covers(queue[dropped..], end, worst(listed, places, rests, start, end))
-        and entry is some(lowest)
-        and lowest <= worst(listed, places, rests, start, end)
-    }
-  } by {
-    prove every i in 0..queue.size {
-      if queue[i].index <= end {
-        piece_cost(listed, places, start, queue[i].index) <= piece_cost(listed, places, start, end)
-      }
-    }
-
-    prove covers(queue, end, worst(listed, places, rests, start, end))
-    prove queue[dropped..][0] == queue[dropped]
-  }
 }

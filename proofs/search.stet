@@ -81,10 +81,6 @@ proof fn tail_is_found(
 
   if i + 1 < other.size {
     tail_is_found(places, size, limits, layers, goal, other, i + 1)
-    spec left = other.size - 1 - i
-    spec start = index_of(places, other[i])
-    prove can_end(places, layers[left - 1], start, index_of(places, other[i + 1]))
-    prove is_found(places, layers[left - 1], start, layers[left][start])
   }
 }
 
@@ -146,31 +142,7 @@ proof fn shape_suits(
   require rules.move_forward(places) and listed.bears_out(size, limits, goal, shape)
   claim tails.suits(listed, places, goal, shape)
 
-  if goal is :total and shape is :convex { convex_suits(listed, places, size, limits) }
   if goal is :worst and shape is :growing { growing_suits(listed, places, size, limits) }
-}
-
-proof fn convex_suits(listed: Known, places: [Place], size: Int, limits: Limits) {
-  require are_places_of(places, size, limits) and rules.are_open(places, size, limits)
-  require rules.move_forward(places) and listed.is_convex(size, limits)
-  claim convex.suits(listed, places)
-
-  prove every b in 0..places.size {
-    every a in 0..b {
-      every d in places[b].first_end..places[a].past_end {
-        every c in places[b].first_end..d {
-          piece_cost(listed, places, a, c) + piece_cost(listed, places, b, d)
-            <= piece_cost(listed, places, a, d) + piece_cost(listed, places, b, c)
-        }
-      }
-    }
-  } by {
-    prove places[a].first_end <= places[b].first_end and places[a].past_end <= places[b].past_end
-    is_offered(places, size, limits, a, c)
-    is_offered(places, size, limits, a, d)
-    is_offered(places, size, limits, b, c)
-    is_offered(places, size, limits, b, d)
-  }
 }
 
 proof fn growing_suits(listed: Known, places: [Place], size: Int, limits: Limits) {
@@ -184,25 +156,7 @@ proof fn growing_suits(listed: Known, places: [Place], size: Int, limits: Limits
         piece_cost(listed, places, start, end) <= piece_cost(listed, places, start, later)
       }
     }
-  } by {
-    is_offered(places, size, limits, start, end)
-    is_offered(places, size, limits, start, later)
   }
-
-  prove every start in 1..places.size {
-    every end in places[start].first_end..places[start - 1].past_end {
-      piece_cost(listed, places, start, end) <= piece_cost(listed, places, start - 1, end)
-    }
-  } by {
-    is_offered(places, size, limits, start, end)
-    is_offered(places, size, limits, start - 1, end)
-  }
-}
-
-proof fn is_offered(places: [Place], size: Int, limits: Limits, start: Int, end: Int) {
-  require are_places_of(places, size, limits) and rules.are_open(places, size, limits)
-  require 0 <= start < places.size and places[start].first_end <= end < places[start].past_end
-  claim rules.is_allowed(size, limits, places[start].position, places[end].position)
 }
 
 // A division can't do better, from its i-th bound on, than the table says.
@@ -496,7 +450,6 @@ proof fn route_is_answer(
   claim is_answer(listed, size, limits, goal, shape, bounds, route[count].spent, best_costs)
 
   route_adds_up(listed, route, bounds, goal, count)
-  prove listed.is_real(size, limits, goal, count, route[count].spent)
   table_is_real(listed, places, size, limits, layers, goal)
   prove listed.are_real(size, limits, goal, best_costs)
   if listed.bears_out(size, limits, goal, shape) {
