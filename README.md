@@ -50,7 +50,7 @@ Those times are for a cost that takes constant time. A declaration isn't checked
 **Set `max_pieces` for a long sequence.** Every count gets its best cost, so without it k can be as large as n, and each method takes about 17 k n bytes.
 
 ## What's proved
-These are proved of both calls, for a sequence of Ints whose costs are looked up in any table: by position for `divide_by_position`, and by a stretch's items for `divide`. The code never looks at an item.
+These are proved of both calls, for a sequence of Ints whose costs are looked up in any table: by position for `divide_by_position`, and by a stretch's items for `divide`. The code never looks at an item. The proofs stop at your cost function: if it panics or never ends, so does the call. And nothing checks a declaration, at run time or before.
 
 Whatever shape is declared, and even if it's false:
 - A call ends and doesn't panic, unless memory runs out. So no total overflows.
@@ -67,4 +67,5 @@ With no shape declared, or one that's true:
 - So a true declaration gives the same cuts and costs as no declaration.
 
 ## What's only tested
-- The order of `best_costs`.
+- The order of `best_costs`, and the wording of each failure's message.
+- That a declaration selects a faster method. The steps and times under Speed aren't proved.
