@@ -43,6 +43,7 @@ pub fn best_plan(
   claim if succeeds { is_division(size, limits, result.bounds) }
   claim fails == (rules.has_bad_cut(size, limits) or rules.has_no_division(size, limits))
   claim if fails problem { rules.is_true(problem, size, limits) }
+  claim if fails { tails.fill never called }  // A refusal never waits for a search.
   claim if succeeds { has_every_count(size, limits, result.best_costs) }
   claim every listed: Known {
     if succeeds
