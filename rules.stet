@@ -254,9 +254,4 @@ fn marks(size: Size, cuts: [Int]) -> List<Bool> fails Problem {
   is_marked
 }
 
-// Returns a piece count that no division goes over, so that the search needn't try more.
-pub fn most_pieces(size: Size, limits: Limits) -> Int {
-  min(limits.max_pieces, size / shortest(limits))
-}
-
 fn shortest(limits: Limits) -> Int { max(limits.min_length, 1) }

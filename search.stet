@@ -3,6 +3,7 @@
 part proofs/search
 
 import ./costs { Cost, Goal, Shape, combine, neutral }
+import ./counts
 import ./entries { can_end, have_headroom, is_at_most, is_exactly, is_found, is_sum_of, piece_cost }
 import ./growing
 import ./known { Known, has_every_count, joined }
@@ -55,15 +56,11 @@ pub fn best_plan(
   }
 
   places = rules.places(size, limits)
+  proof divisions_are_possible(places, size, limits)
+  possible = counts.possible(places) else fail Problem.no_division
   fewest = max(limits.min_pieces, 0)
-  most = min(rules.most_pieces(size, limits), places.size - 1)
-  prove every other: List<Int> {
-    if is_division(size, limits, other) { other.size - 1 <= most }
-  } by {
-    needs_room(places, size, limits, other, other.size - 1)
-  }
-
-  if most < fewest { fail Problem.no_division }
+  most = min(limits.max_pieces, possible.most)
+  if most < max(fewest, possible.fewest) { fail Problem.no_division }
 
   // No pieces cost 0 under either goal, where the table would give `neutral`.
   if size == 0 {
@@ -73,10 +70,12 @@ pub fn best_plan(
   }
 
   layers = tails.fill(places, most, cost, goal, shape)
-  proof table_has_every_count(places, size, limits, layers, goal)
+  proof table_has_every_count(places, layers, goal)
+  prove counts.is_possible(places, most)
+  prove whole(layers, most) is not none
 
   var best_costs = whole_costs(layers, fewest)
-  (count, target) = cheapest_count(layers, fewest) else fail Problem.no_division
+  (count, target) = cheapest_count(layers, fewest)
   route = earliest_route(places, layers, count, target, cost, goal)
   bounds = route.map(stop => Int(places[stop.place].position))
   spent = route[count].spent
@@ -124,17 +123,20 @@ fn whole_costs(layers: [Layer], fewest: Size) -> Map<Int, Cost> {
 }
 
 // Returns the count with the lowest cost, and that cost. A tie goes to the lower count.
-fn cheapest_count(layers: [Layer], fewest: Size) -> (Int, Cost)? {
+fn cheapest_count(layers: [Layer], fewest: Size) -> (Int, Cost) {
+  proved require fewest < layers.size and whole(layers, layers.size - 1) is not none
   claim is_winner(layers, fewest, layers.size, result)
 
   var winner: (Int, Cost)? = none
   for count in fewest..layers.size {
+    invariant is_winner(layers, fewest, count, winner)
+
     cost = layers[count][0] else continue
     if winner is some((_, lowest)) and lowest <= cost { continue }
     winner = (count, cost)
   }
 
-  winner
+  winner else panic("the table's last layer is for a possible count")
 }
 
 // The index of a place that a division passes, and the cost of its pieces up to there.
@@ -213,6 +215,9 @@ fn earliest_route(
       }
     }
 
+    // A layer's costs are sums of few enough pieces that one more can't overflow.
+    prove every rest in layers[left] { is_sum_of(left + 1, rest) }
+    prove have_headroom(layers[left])
     route.push(next_stop(places, layers[left], route[route.size - 1], target, cost, goal))
   }
 

@@ -52,55 +52,59 @@ spec fn index_of(places: [Place], position: Int) -> Int {
   places.find_where(place => place.position == position) else 0
 }
 
-// Each piece takes up a place, and at least the shortest length.
+// Each piece takes up a place.
 proof fn needs_room(places: [Place], size: Int, limits: Limits, other: [Int], i: Int) {
   require are_places_of(places, size, limits)
     and is_division(size, limits, other)
     and 0 <= i < other.size
   decreases i
-  claim i <= index_of(places, other[i]) < places.size and i * max(limits.min_length, 1) <= other[i]
+  claim i <= index_of(places, other[i]) < places.size
+    and places[index_of(places, other[i])].position == other[i]
 
   if i > 0 { needs_room(places, size, limits, other, i - 1) }
 }
 
-// Each tail of a division has an entry, whatever the costs are.
-proof fn tail_is_found(
-  places: [Place],
-  size: Int,
-  limits: Limits,
-  layers: [Layer],
-  goal: Goal,
-  other: [Int],
-  i: Int,
-) {
-  require are_places_of(places, size, limits) and starts_right(places, layers, goal)
-  require is_full(places, layers) and misses_none(places, layers)
-  require is_division(size, limits, other) and 0 <= i < other.size <= layers.size
-  decreases other.size - i
-  claim layers[other.size - 1 - i][index_of(places, other[i])] is not none
+// The places at a division's bounds are a path.
+proof fn divisions_are_possible(places: [Place], size: Int, limits: Limits) {
+  require are_places_of(places, size, limits) and places.size <= Size.max_items()
+  claim every other: List<Int> {
+    if is_division(size, limits, other) { counts.is_possible(places, other.size - 1) }
+  } by {
+    spec path = other.map(bound => index_of(places, bound))
+    prove every i in 0..other.size {
+      0 <= path[i] < places.size and places[path[i]].position == other[i]
+    } by {
+      needs_room(places, size, limits, other, i)
+    }
 
-  if i + 1 < other.size {
-    tail_is_found(places, size, limits, layers, goal, other, i + 1)
+    counts.path_is_possible(places, path)
   }
 }
 
-proof fn table_has_every_count(
-  places: [Place],
-  size: Int,
-  limits: Limits,
-  layers: [Layer],
-  goal: Goal,
-) {
-  require are_places_of(places, size, limits) and starts_right(places, layers, goal)
+// Each tail of a path has an entry, whatever the costs are.
+proof fn tail_is_found(places: [Place], layers: [Layer], goal: Goal, path: [Int], i: Int) {
+  require starts_right(places, layers, goal)
   require is_full(places, layers) and misses_none(places, layers)
-  require every other: List<Int> {
-    if is_division(size, limits, other) { other.size <= layers.size }
+  require counts.is_path(places, path) and 0 <= i < path.size <= layers.size
+  decreases path.size - i
+  claim layers[path.size - 1 - i][path[i]] is not none
+
+  if i + 1 < path.size { tail_is_found(places, layers, goal, path, i + 1) }
+}
+
+proof fn table_has_every_count(places: [Place], layers: [Layer], goal: Goal) {
+  require starts_right(places, layers, goal)
+  require is_full(places, layers) and misses_none(places, layers)
+  claim every count in 0..layers.size {
+    if counts.is_possible(places, count) { whole(layers, count) is not none }
   }
 
-  claim every other: List<Int> {
-    if is_division(size, limits, other) { whole(layers, other.size - 1) is not none }
+  prove every path: List<Int> {
+    if counts.is_path(places, path) and path.size <= layers.size {
+      whole(layers, path.size - 1) is not none
+    }
   } by {
-    tail_is_found(places, size, limits, layers, goal, other, 0)
+    tail_is_found(places, layers, goal, path, 0)
   }
 }
 

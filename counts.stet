@@ -1,0 +1,110 @@
+// Which piece counts the limits on length and cuts make possible. It takes a few passes over the
+// places and asks for no costs, so limits that can't be met are refused before any search.
+//
+// A place is live if the rest of the sequence can be divided from there. Going from one live place
+// to another by the longest pieces takes the fewest, and by the shortest takes the most. Every
+// count between those two is possible as well.
+
+part proofs/counts
+
+import ./rules { Place, are_ordered, move_forward }
+
+// Both are inclusive.
+pub data Counts { fewest: Size, most: Size }
+
+type Stride = shortest | longest
+
+// Whether these indexes go from the first place to the last, with an allowed piece between each
+// two.
+pub spec fn is_path(places: [Place], path: [Int]) -> Bool {
+  is_start_of_path(places, path) and path[path.size - 1] == places.size - 1
+}
+
+spec fn is_start_of_path(places: [Place], path: [Int]) -> Bool {
+  path.size > 0
+    and path[0] == 0
+    and (every at in path { 0 <= at < places.size })
+    and every i in 1..path.size {
+      places[path[i - 1]].first_end <= path[i] < places[path[i - 1]].past_end
+    }
+}
+
+pub spec fn is_possible(places: [Place], count: Int) -> Bool {
+  any path: List<Int> { is_path(places, path) and path.size == count + 1 }
+}
+
+// Returns none if no count is possible.
+pub fn possible(places: [Place]) -> Counts? {
+  proved require are_ordered(places) and move_forward(places)
+  claim every count: Int {
+    is_possible(places, count) == (result is some(counts) and counts.fewest <= count <= counts.most)
+  }
+
+  is_live = live_places(places)
+  prove every path: List<Int> {
+    if is_path(places, path) { is_live[0] }
+  } by {
+    path_is_live(places, is_live, path, 0)
+  }
+
+  if not is_live[0] { return none }
+  sparse = walk(places, is_live, :longest)
+  dense = walk(places, is_live, :shortest)
+  proof walks_give_counts(places, is_live, sparse, dense)
+  Counts { fewest: sparse.size - 1, most: dense.size - 1 }
+}
+
+fn live_places(places: [Place]) -> List<Bool> {
+  proved require are_ordered(places)
+  claim are_live(places, result)
+
+  // The first live place at or after each one, so that no place has to look through its ends.
+  last = places.size - 1
+  var next_live = List.filled(places.size, last)
+  for at in reverse 0..last {
+    invariant next_live.size == places.size
+    invariant every i in at..places.size {
+      i <= next_live[i] <= last and next_live[next_live[i]] == next_live[i]
+    }
+
+    invariant every i in at..places.size {
+      every j in i..next_live[i] { next_live[j] != j }
+    }
+
+    invariant every i in at..last {
+      (next_live[i] == i)
+        == (places[i].first_end <= last and next_live[places[i].first_end] < places[i].past_end)
+    }
+
+    place = places[at]
+    is_live = place.first_end <= last and next_live[place.first_end] < place.past_end
+    next_live[at] = if is_live { at } else { next_live[at + 1] }
+  }
+
+  List.filled_by(places.size, at => next_live[at] == at)
+}
+
+// Returns the path that always takes the shortest, or the longest, piece that ends at a live place.
+fn walk(places: [Place], is_live: [Bool], stride: Stride) -> List<Int> {
+  proved require are_ordered(places) and are_live(places, is_live) and is_live[0]
+  claim is_path(places, result) and is_greedy(places, is_live, stride, result)
+
+  var path: List<Int> = [0], at = 0
+  while at < places.size - 1 {
+    invariant is_start_of_path(places, path) and is_greedy(places, is_live, stride, path)
+    invariant at == path[path.size - 1] and is_live[at]
+    decreases places.size - at
+
+    place = places[at]
+    ends = is_live[place.first_end..place.past_end]
+    found = match stride {
+      :shortest => ends.find_where(live => live)
+      :longest => ends.find_last_where(live => live)
+    }
+
+    at = place.first_end + (found else panic("a live place has a live end"))
+    path.push(at)
+  }
+
+  path
+}
