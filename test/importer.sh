@@ -13,9 +13,36 @@ fail() {
   exit 1
 }
 
+# Takes the program's source as input, and what it should print as an argument.
+release_and_run() {
+  cat > src/main.stet
+  timeout 120 stet release > log.txt 2>&1 || fail "the program wasn't released"
+
+  # These programs claim nothing, so any proof is the package's, made again for their cost
+  # functions, and might fail for someone else's. A `proved require` on a `pub fn` causes that, even
+  # in a private module, so such functions are `internal`.
+  if grep -q '^Proved' log.txt; then fail "the release had to prove the package's claims"; fi
+
+  out/main > log.txt 2>&1 || fail "the program failed"
+  [ "$(cat log.txt)" = "$1" ] || fail "the program should have printed $1"
+}
+
 stet new . tool empty > log.txt 2>&1 || fail "couldn't create a program"
 stet add "$package" local/cuts > log.txt 2>&1 || fail "couldn't add the package"
-cat > src/main.stet <<'END'
+
+release_and_run "[2] [1]" <<'END'
+import local/cuts { Limits }
+
+fn main() {
+  words = ["so", "it", "goes"]
+  halves = Limits { max_pieces: 2 }
+  by_letters = cuts.divide(words, line => line.sum(word => word.size), halves, :worst)
+  by_words = cuts.divide_by_position(words, (start, end) => end - start, halves, :worst)
+  Console.print("{by_letters.cuts} {by_words.cuts}")
+}
+END
+
+release_and_run "[4] costs 42" <<'END'
 import local/cuts { Limits }
 
 // Splits a book into two volumes of two installments each, so one division's cost is another's.
@@ -33,7 +60,3 @@ fn main() {
   Console.print("{volumes.cuts} costs {volumes.cost}")
 }
 END
-
-timeout 120 stet release > log.txt 2>&1 || fail "the program wasn't released"
-out/main > log.txt 2>&1 || fail "the program failed"
-[ "$(cat log.txt)" = "[4] costs 42" ] || fail "the program gave the wrong answer"
