@@ -12,3 +12,4 @@
 5. The cost listed for each piece count is the best that the count can do. If I declared the wrong thing, the same counts are listed, each with a cost that a division within my limits really has.
 6. I'm told that there's no division only when there really is none, whatever I declared.
 7. A true declaration about my costs changes the speed, and never the answer.
+8. My program's release doesn't wait for this package's proofs, or fail on them, unless my own proofs rely on them.

@@ -35,7 +35,11 @@ pub spec fn suits(listed: Known, places: [Place]) -> Bool {
 }
 
 // Given the lowest totals for some piece count, returns those for one piece more.
-pub fn next_layer(places: [Place], rests: [Cost?], cost: pure fn(Int, Int) -> Int) -> List<Cost?> {
+internal fn next_layer(
+  places: [Place],
+  rests: [Cost?],
+  cost: pure fn(Int, Int) -> Int,
+) -> List<Cost?> {
   proved require are_ordered(places) and move_forward(places) and rests.size == places.size
   proved require have_headroom(rests)
   claim result.size == places.size and are_found(places, rests, result)

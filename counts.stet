@@ -34,7 +34,7 @@ pub spec fn is_possible(places: [Place], count: Int) -> Bool {
 }
 
 // Returns none if no count is possible.
-pub fn possible(places: [Place]) -> Counts? {
+internal fn possible(places: [Place]) -> Counts? {
   proved require are_ordered(places) and move_forward(places)
   claim every count: Int {
     is_possible(places, count) == (result is some(counts) and counts.fewest <= count <= counts.most)

@@ -34,7 +34,11 @@ pub spec fn suits(listed: Known, places: [Place]) -> Bool {
 }
 
 // Given the lowest worst costs for some piece count, returns those for one piece more.
-pub fn next_layer(places: [Place], rests: [Cost?], cost: pure fn(Int, Int) -> Int) -> List<Cost?> {
+internal fn next_layer(
+  places: [Place],
+  rests: [Cost?],
+  cost: pure fn(Int, Int) -> Int,
+) -> List<Cost?> {
   proved require are_ordered(places) and move_forward(places) and rests.size == places.size
   claim result.size == places.size and are_found(places, rests, result)
   claim every i, place in places {

@@ -17,7 +17,7 @@ import ./rules { Place, are_ordered, move_forward }
 pub type Layer = List<Cost?>
 
 // Returns a layer for each count from 0 to `most`.
-pub fn fill(
+internal fn fill(
   places: [Place],
   most: Size,
   cost: pure fn(Int, Int) -> Int,
