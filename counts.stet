@@ -89,12 +89,12 @@ fn walk(places: [Place], is_live: [Bool], stride: Stride) -> List<Int> {
   proved require are_ordered(places) and are_live(places, is_live) and is_live[0]
   claim is_path(places, result) and is_greedy(places, is_live, stride, result)
 
-  var path: List<Int> = [0], at = 0
-  while at < places.size - 1 {
+  var path: List<Int> = [0]
+  for at in 0..places.size - 1 {
     invariant is_start_of_path(places, path) and is_greedy(places, is_live, stride, path)
-    invariant at == path[path.size - 1] and is_live[at]
-    decreases places.size - at
+    invariant at <= path[path.size - 1] and is_live[path[path.size - 1]]
 
+    if at < path[path.size - 1] { continue }
     place = places[at]
     ends = is_live[place.first_end..place.past_end]
     found = match stride {
@@ -102,8 +102,7 @@ fn walk(places: [Place], is_live: [Bool], stride: Stride) -> List<Int> {
       :longest => ends.find_last_where(live => live)
     }
 
-    at = place.first_end + (found else panic("a live place has a live end"))
-    path.push(at)
+    path.push(place.first_end + (found else panic("a live place has a live end")))
   }
 
   path
