@@ -89,6 +89,14 @@ pub fn divide(
     whole.size == items.size and rules.is_allowed(items.size, limits, start, end)
   }
 
+  claim before Prices.of(_, piece) {
+    any start in 0..items.size {
+      any end in start + 1..=items.size {
+        piece == items[start..end] and rules.is_allowed(items.size, limits, start, end)
+      }
+    }
+  }
+
   claim if succeeds { has_right_pieces(items, limits, result) }
   claim every listed: Known {
     if succeeds
@@ -107,6 +115,14 @@ pub fn divide(
   division = cuts.divide(items, piece => prices.of(piece), limits, goal, shape)
   proof pieces_are_right(items, limits, division)
   division
+}
+
+// The one function that `divide` excepts doesn't panic on a stretch that's within the sequence.
+pub fn stretch(items: [Int], start: Int, end: Int) -> [Int] {
+  require 0 <= start < end <= items.size
+  claim never panics
+
+  cuts.stretch(items, start, end)
 }
 
 // Only one answer is right, so a true declaration gives the same one as no declaration.
