@@ -58,7 +58,7 @@ Whatever shape is declared, and even if it's false:
 - The pieces are nonempty and in order, and join back into exactly the input.
 - Required cuts are made, forbidden ones aren't, and the limits on count and length are kept.
 - `cost` is what the pieces cost.
-- `best_costs` has exactly the counts that are possible. Each cost is that of some division within the limits that has so many pieces, and none is below `cost`.
+- `best_costs` has exactly the counts that are possible, fewest first. Each cost is that of some division within the limits that has so many pieces, and none is below `cost`.
 - A call fails if a list of cuts is wrong or there's no division, and never otherwise. What the failure says is true.
 
 With no shape declared, or one that's true:
@@ -67,5 +67,5 @@ With no shape declared, or one that's true:
 - So a true declaration gives the same cuts and costs as no declaration.
 
 ## What's only tested
-- The order of `best_costs`, and the wording of each failure's message.
+- The wording of each failure's message.
 - That a declaration selects a faster method. The steps and times under Speed aren't proved.

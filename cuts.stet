@@ -44,6 +44,7 @@ pub fn divide<T>(
     == (rules.has_bad_cut(items.size, limits) or rules.has_no_division(items.size, limits))
   claim if fails problem { rules.is_true(problem, items.size, limits) }
   claim if succeeds { has_every_count(items.size, limits, result.best_costs) }
+  claim if succeeds { result.best_costs.keys().is_sorted() }
   claim every listed: Known {
     if succeeds
         and (every end in 0..=items.size {
@@ -83,6 +84,7 @@ pub fn divide_by_position<T>(
     == (rules.has_bad_cut(items.size, limits) or rules.has_no_division(items.size, limits))
   claim if fails problem { rules.is_true(problem, items.size, limits) }
   claim if succeeds { has_every_count(items.size, limits, result.best_costs) }
+  claim if succeeds { result.best_costs.keys().is_sorted() }
   claim every listed: Known {
     if succeeds
         and (every end in 0..=items.size {

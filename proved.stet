@@ -59,6 +59,7 @@ pub fn divide_by_position(
   }
 
   claim if succeeds { has_every_count(items.size, limits, result.best_costs) }
+  claim if succeeds { result.best_costs.keys().is_sorted() }
   claim fails
     == (rules.has_bad_cut(items.size, limits) or rules.has_no_division(items.size, limits))
   claim if fails problem { rules.is_true(problem, items.size, limits) }
@@ -108,6 +109,7 @@ pub fn divide(
   }
 
   claim if succeeds { has_every_count(items.size, limits, result.best_costs) }
+  claim if succeeds { result.best_costs.keys().is_sorted() }
   claim fails
     == (rules.has_bad_cut(items.size, limits) or rules.has_no_division(items.size, limits))
   claim if fails problem { rules.is_true(problem, items.size, limits) }

@@ -46,6 +46,7 @@ pub fn best_plan(
   claim if fails problem { rules.is_true(problem, size, limits) }
   claim if fails { tails.fill never called }  // A refusal never waits for a search.
   claim if succeeds { has_every_count(size, limits, result.best_costs) }
+  claim if succeeds { result.best_costs.keys().is_sorted() }
   claim every listed: Known {
     if succeeds
         and (every end in 0..=size {
@@ -110,12 +111,15 @@ pub fn best_plan(
 
 // Returns the table's cost of the whole sequence for each count, from `fewest` up, that has one.
 fn whole_costs(layers: [Layer], fewest: Size) -> Map<Int, Cost> {
+  claim result.keys().is_sorted()
   claim every count: Int {
     result.get(count) == if fewest <= count < layers.size { whole(layers, count) } else { none }
   }
 
   var costs = Map<Int, Cost>()
   for count in fewest..layers.size {
+    invariant costs.keys().is_sorted() and every key in costs.keys() { key < count }
+
     if layers[count][0] is some(cost) { costs[count] = cost }
   }
 
