@@ -62,7 +62,6 @@ fn live_places(places: [Place]) -> List<Bool> {
   last = places.size - 1
   var next_live = List.filled(places.size, last)
   for at in reverse 0..last {
-    invariant next_live.size == places.size
     invariant every i in at..places.size {
       i <= next_live[i] <= last and next_live[next_live[i]] == next_live[i]
     }
@@ -91,7 +90,6 @@ fn walk(places: [Place], is_live: [Bool], stride: Stride) -> List<Int> {
 
   var path: List<Int> = [0]
   for at in 0..places.size - 1 {
-    invariant is_start_of_path(places, path) and is_greedy(places, is_live, stride, path)
     invariant at <= path[path.size - 1] and is_live[path[path.size - 1]]
 
     if at < path[path.size - 1] { continue }

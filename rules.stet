@@ -128,8 +128,6 @@ pub fn places(size: Size, limits: Limits) -> List<Place> fails Problem {
   is_required = marks(size, limits.required)
   is_forbidden = marks(size, limits.forbidden)
   for at in 0..size {
-    invariant every before in 0..at { not (is_required[before] and is_forbidden[before]) }
-
     if is_required[at] and is_forbidden[at] { fail :required_and_forbidden(at) }
   }
 

@@ -153,6 +153,7 @@ proof fn split_is_as_good(
   claim can_end(places, rests, start, split)
   claim total(listed, places, rests, start, split) <= total(listed, places, rests, start, end)
 
+  // The middle start tried this end too, and did no better there than at the split.
   prove can_end(places, rests, middle, end)
 }
 
@@ -196,6 +197,7 @@ proof fn halves_have_best_ends(
       }
     }
   } by {
+    // This is where the costs have to be convex.
     split_is_as_good(listed, places, rests, ends, middle, lowest, split, start, end)
   }
 }

@@ -49,13 +49,7 @@ proof fn none_overtakes(
   if i > 0 {
     none_overtakes(places, is_live, stride, greedy, path, i - 1)
     path_is_live(places, is_live, path, i)
-    ends_keep_order(places, min(greedy[i - 1], path[i - 1]), max(greedy[i - 1], path[i - 1]))
   }
-}
-
-proof fn ends_keep_order(places: [Place], i: Int, j: Int) {
-  require move_forward(places) and 0 <= i <= j < places.size
-  claim places[i].first_end <= places[j].first_end and places[i].past_end <= places[j].past_end
 }
 
 // Follows the dense path, `extra` pieces ahead of the sparse one, until the sparse one would pass
@@ -72,7 +66,6 @@ proof fn can_cross_over(places: [Place], sparse: [Int], dense: [Int], extra: Int
   if sparse[i + 1] < dense[i + extra + 1] {
     can_cross_over(places, sparse, dense, extra, i + 1)
   } else {
-    ends_keep_order(places, sparse[i], dense[i + extra])
     spec crossed = dense[..i + extra + 1] + sparse[i + 1..]
     path_is_possible(places, crossed)
   }
@@ -101,7 +94,6 @@ proof fn walks_give_counts(places: [Place], is_live: [Bool], sparse: [Int], dens
     none_overtakes(places, is_live, :shortest, dense, path, min(dense.size, path.size) - 1)
   }
 
-  path_is_possible(places, dense)
   prove every count in sparse.size - 1..dense.size - 1 { is_possible(places, count) } by {
     can_cross_over(places, sparse, dense, count + 1 - sparse.size, 0)
   }

@@ -52,18 +52,6 @@ spec fn index_of(places: [Place], position: Int) -> Int {
   places.find_where(place => place.position == position) else 0
 }
 
-// Each piece takes up a place.
-proof fn needs_room(places: [Place], size: Int, limits: Limits, other: [Int], i: Int) {
-  require are_places_of(places, size, limits)
-    and is_division(size, limits, other)
-    and 0 <= i < other.size
-  decreases i
-  claim i <= index_of(places, other[i]) < places.size
-    and places[index_of(places, other[i])].position == other[i]
-
-  if i > 0 { needs_room(places, size, limits, other, i - 1) }
-}
-
 // The places at a division's bounds are a path.
 proof fn divisions_are_possible(places: [Place], size: Int, limits: Limits) {
   require are_places_of(places, size, limits) and places.size <= Size.max_items()
@@ -73,8 +61,6 @@ proof fn divisions_are_possible(places: [Place], size: Int, limits: Limits) {
     spec path = other.map(bound => index_of(places, bound))
     prove every i in 0..other.size {
       0 <= path[i] < places.size and places[path[i]].position == other[i]
-    } by {
-      needs_room(places, size, limits, other, i)
     }
 
     counts.path_is_possible(places, path)
