@@ -47,7 +47,9 @@ The last three arguments are optional. A cost is any Int, so scale and round a f
 
 Those times are for a cost that takes constant time. A declaration isn't checked. If it's false, the pieces still keep the limits and `cost` is still what they cost, but there may be a cheaper division. `best_costs` then has the same counts, and each cost is that of a real division, though it may not be the lowest. The variance of an unsorted log isn't convex.
 
-**Set `max_pieces` for a long sequence.** Every count gets its best cost, so without it k can be as large as n, and each method takes about 17 k n bytes.
+**Set `max_pieces` for a long sequence.** Every count gets its best cost, so without it k can be as large as n, and each method takes about 17 k n bytes. With no limits and no shape, 4,000 items take 35 s, and the time grows as n³.
+
+`max_pieces` doesn't help if your limits force many pieces, since k is at least the size divided by `max_length`, and more than the number of required cuts. 30,000 items in pieces of exactly 10 take 1.5 GB, though only one division is possible.
 
 ## What's proved
 These are proved of both calls, for a sequence of Ints whose costs are looked up in any table: by position for `divide_by_position`, and by a stretch's items for `divide`. The code never looks at an item. The proofs stop at your cost function: if it panics or never ends, so does the call. And nothing checks a declaration, at run time or before.
@@ -59,7 +61,7 @@ Whatever shape is declared, and even if it's false:
 - Required cuts are made, forbidden ones aren't, and the limits on count and length are kept.
 - `cost` is what the pieces cost.
 - `best_costs` has exactly the counts that are possible, fewest first. Each cost is that of some division within the limits that has so many pieces, and none is below `cost`.
-- A call fails if a list of cuts is wrong or there's no division, and never otherwise. What the failure says is true.
+- A call fails if a list of cuts is wrong or there's no division, and never otherwise. What the failure says is true. It fails before the search for the best division begins.
 
 With no shape declared, or one that's true:
 - No division within the limits is cheaper. None that's as cheap has fewer pieces, or as many and an earlier cut.
@@ -68,4 +70,6 @@ With no shape declared, or one that's true:
 
 ## What's only tested
 - The wording of each failure's message.
+- That the checks before the search take little memory.
+- That a program which adds the package is released without proving the package's claims again.
 - That a declaration selects a faster method. The steps and times under Speed aren't proved.
