@@ -61,7 +61,7 @@ Whatever shape is declared, and even if it's false:
 - Required cuts are made, forbidden ones aren't, and the limits on count and length are kept.
 - `cost` is what the pieces cost.
 - `best_costs` has exactly the counts that are possible, fewest first. Each cost is that of some division within the limits that has so many pieces, and none is below `cost`.
-- A call fails if a list of cuts is wrong or there's no division, and never otherwise. What the failure says is true. It fails before the search for the best division begins.
+- A call fails if a list of cuts is wrong or there's no division, and never otherwise. What the failure says is true. It fails before the search begins, and without asking for any cost.
 
 With no shape declared, or one that's true:
 - No division within the limits is cheaper. None that's as cheap has fewer pieces, or as many and an earlier cut.

@@ -3,6 +3,7 @@
 import ./cuts { Division, Goal, Limits, Shape, bounds_of }
 import ./known { Known, has_every_count }
 import ./rules
+import ./tails
 
 // A function that takes a closure is proved for the closures that it's given. A table can stand for
 // any cost function, so these proofs are about all of them.
@@ -63,6 +64,7 @@ pub fn divide_by_position(
   claim fails
     == (rules.has_bad_cut(items.size, limits) or rules.has_no_division(items.size, limits))
   claim if fails problem { rules.is_true(problem, items.size, limits) }
+  claim if fails { tails.fill never called and lookup never called }
 
   division = cuts.divide_by_position(items, (a, b) => lookup(listed, a, b), limits, goal, shape)
   proof pieces_are_right(items, limits, division)
@@ -113,6 +115,7 @@ pub fn divide(
   claim fails
     == (rules.has_bad_cut(items.size, limits) or rules.has_no_division(items.size, limits))
   claim if fails problem { rules.is_true(problem, items.size, limits) }
+  claim if fails { tails.fill never called and Prices.of never called }
 
   division = cuts.divide(items, piece => prices.of(piece), limits, goal, shape)
   proof pieces_are_right(items, limits, division)
