@@ -122,3 +122,15 @@ test "growing costs divide a sequence that's far too long for the general method
   even = divide(items, piece => piece.size, Limits { max_pieces: 4 }, :worst, :growing)
   expect even.cuts == [24_998, 49_999, 75_000] and even.cost == 25_001
 }
+
+test "limits on count, length and cuts narrow the choice together" {
+  items = [4, 9, 2, 7, 7, 1, 8, 3, 5, 6, 2, 6]
+  limits = Limits { max_pieces: 5, min_length: 2, max_length: 4, forbidden: [4, 8] }
+  (goal, best) = each((Goal.total, [Cost(902), 762]), (Goal.worst, [Cost(256), 225]))
+  shape = each(Shape.all)
+  division = divide(items, piece => piece.sum().pow(2), limits, goal, shape)
+  expect division.cuts == [3, 5, 7, 9] and division.cost == best[1]
+  expect division.best_costs.keys() == [4, 5] and division.best_costs.values() == best
+  expect divide_by_position(items, (a, b) => items[a..b].sum().pow(2), limits, goal, shape)
+    == division
+}
