@@ -251,3 +251,28 @@ test "no method asks for the cost of a piece that the limits rule out" (
     return
   }
 }
+
+test "every method works only on pieces that some division within all the limits has" {
+  (goal, shape) = (each(Goal.all), each(Shape.all))
+  var rng = random.new(1), divided = 0
+  for round in 0..600 {
+    size = 1 + round % 11
+    costs = any_costs(size, edit rng)
+    limits = some_limits(size, edit rng)
+    in_play = model.pieces_in_play(size, limits)
+    if in_play.is_empty() { continue }
+    divided += 1
+    _ = cuts.divide_by_position(
+      List.filled(size, 0),
+      limits: limits,
+      goal: goal,
+      shape: shape,
+      cost: (start, end) => {
+        if not in_play.has((start, end)) { panic("asked about {start}..{end} of {size}") }
+        costs[start][end]
+      },
+    )
+  }
+
+  expect divided > 200  // Otherwise this would mostly skip refusals.
+}

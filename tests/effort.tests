@@ -1,6 +1,7 @@
 // Checks that a call spends no time or memory on a search that its limits rule out.
 
 import cuts { Goal, Limits, Shape }
+import random
 import tasks
 
 // A table for every count would take gigabytes here.
@@ -20,4 +21,99 @@ test "limits that can't be met are refused in little memory, however long the se
   tasks.isolated(limits: tasks.Limits { memory: 64 << 20 }, () => {
     expect cuts.divide(items, piece => piece.size, limits, goal, shape) fails :no_division
   })
+}
+
+// The fewest and the most pieces that a part of the sequence can be divided into.
+data Counts { fewest: Int, most: Int }
+
+// Returns the counts for each head of the sequence, by trying every piece.
+fn head_counts(size: Int, limits: Limits) -> List<Counts?> {
+  (required, forbidden) = (Set.of(limits.required), Set.of(limits.forbidden))
+  var heads = List.filled<Counts?>(size + 1, none)
+  heads[0] = Counts { fewest: 0, most: 0 }
+  for start in 0..size {
+    before = heads[start] else continue
+    for length in 1..=min(limits.max_length, size - start) {
+      end = start + length
+      if length >= limits.min_length and not forbidden.has(end) {
+        other = heads[end] else Counts { fewest: size, most: 0 }
+        heads[end] = Counts {
+          fewest: min(other.fewest, before.fewest + 1),
+          most: max(other.most, before.most + 1),
+        }
+      }
+
+      if required.has(end) { break }
+    }
+  }
+
+  heads
+}
+
+// Counts the pairs of a position and a number of pieces to come that some division has.
+fn pairs_in_play(size: Int, limits: Limits) -> Int {
+  mirrored = Limits {
+    ..limits,
+    required: limits.required.map(cut => size - cut),
+    forbidden: limits.forbidden.map(cut => size - cut),
+  }
+
+  (heads, tails) = (head_counts(size, limits), head_counts(size, mirrored))
+  var pairs = 0
+  for position in 0..=size {
+    head = heads[position] else continue
+    tail = tails[size - position] else continue
+    fewest = max(tail.fewest, limits.min_pieces - head.most)
+    most = min(tail.most, limits.max_pieces - head.fewest)
+    pairs += max(most - fewest + 1, 0)
+  }
+
+  pairs
+}
+
+// Returns a size, and limits that hug one of its divisions into 1,000 short pieces. Each kind of
+// limit is left out of some draws, so that the others have to narrow the choice without it.
+fn hugging_limits(edit rng: random.Rng) -> (Int, Limits) {
+  (shortest, spread) = (1 + rng.below(4), rng.below(3))
+  var limits = Limits {}, size = 0
+  if rng.below(3) > 0 { limits.min_length = shortest }
+  if rng.below(3) > 0 { limits.max_length = shortest + spread }
+  (required_rate, forbidden_rate) = ([0, 0, 10, 95][rng.below(4)], [0, 0, 30, 90][rng.below(4)])
+  for _ in 0..1000 {
+    length = shortest + rng.below(spread + 1)
+    for inside in size + 1..size + length {
+      if rng.below(100) < forbidden_rate { limits.forbidden.push(inside) }
+    }
+
+    size += length
+    if rng.below(100) < required_rate { limits.required.push(size) }
+  }
+
+  possible = head_counts(size, limits)[size] else panic("the limits allow the drawn division")
+  match rng.below(4) {
+    0 => limits.max_pieces = possible.fewest + rng.below(4)
+    1 => limits.min_pieces = possible.most - rng.below(4)
+    2 => (limits.min_pieces, limits.max_pieces) = (1000, 1000 + rng.below(2))
+    else => {}
+  }
+
+  (size, limits)
+}
+
+test "a call's memory grows only with the sequence and the pairs in play, whatever the limits" {
+  var rng = random.new(each(0..4)), tight = 0
+  for _ in 0..25 {
+    (size, limits) = hugging_limits(edit rng)
+    pairs = pairs_in_play(size, limits)
+    if pairs > 20 * size { continue }  // Loose limits may take what they need.
+    tight += 1
+    budget = tasks.Limits { memory: (1 << 20) + 256 * size + 20 * pairs }
+    for (goal, shape) in [(Goal.total, Shape.unknown), (:total, :convex), (:worst, :growing)] {
+      tasks.isolated(limits: budget, () => {
+        _ = cuts.divide(List.filled(size, 0), piece => piece.size, limits, goal, shape)
+      })
+    }
+  }
+
+  expect tight > 10  // Otherwise this would mostly skip.
 }

@@ -47,6 +47,12 @@ pub fn is_allowed(size: Int, cuts: [Int], limits: Limits) -> Bool {
     and not limits.forbidden.any(cut => cuts.has(cut))
 }
 
+// Returns the start and end of each piece that some division within all the limits has.
+pub fn pieces_in_play(size: Int, limits: Limits) -> Set<(Int, Int)> {
+  divisions = every_set_of_cuts(size).filter(cuts => is_allowed(size, cuts, limits))
+  Set.of(divisions.flat_map(cuts => stretches(size, cuts)))
+}
+
 // Returns the least that a shape lets the stretch a..d cost, given the allowed ones inside it.
 pub fn least_cost(
   shape: Shape,
