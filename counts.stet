@@ -8,6 +8,7 @@
 part proofs/counts
 
 import ./rules { Place, are_ordered, move_forward }
+import ./usable { are_live, live_places }
 
 // Both are inclusive.
 pub data Counts { fewest: Size, most: Size }
@@ -52,35 +53,6 @@ internal fn possible(places: [Place]) -> Counts? {
   dense = walk(places, is_live, :shortest)
   proof walks_give_counts(places, is_live, sparse, dense)
   Counts { fewest: sparse.size - 1, most: dense.size - 1 }
-}
-
-fn live_places(places: [Place]) -> List<Bool> {
-  proved require are_ordered(places)
-  claim are_live(places, result)
-
-  // The first live place at or after each one, so that no place has to look through its ends.
-  last = places.size - 1
-  var next_live = List.filled(places.size, last)
-  for at in reverse 0..last {
-    invariant every i in at..places.size {
-      i <= next_live[i] <= last and next_live[next_live[i]] == next_live[i]
-    }
-
-    invariant every i in at..places.size {
-      every j in i..next_live[i] { next_live[j] != j }
-    }
-
-    invariant every i in at..last {
-      (next_live[i] == i)
-        == (places[i].first_end <= last and next_live[places[i].first_end] < places[i].past_end)
-    }
-
-    place = places[at]
-    is_live = place.first_end <= last and next_live[place.first_end] < place.past_end
-    next_live[at] = if is_live { at } else { next_live[at + 1] }
-  }
-
-  List.filled_by(places.size, at => next_live[at] == at)
 }
 
 // Returns the path that always takes the shortest, or the longest, piece that ends at a live place.

@@ -94,20 +94,24 @@ pub spec fn move_forward(places: [Place]) -> Bool {
   }
 }
 
-// Whether the places offer exactly the pieces that the limits allow.
+// Whether the places offer exactly those pieces between them that the limits allow.
 pub spec fn are_places_of(places: [Place], size: Int, limits: Limits) -> Bool {
   are_ordered(places)
     and places[0].position == 0
     and places[places.size - 1].position == size
-    and (every position in 0..=size {
-      limits.forbidden.has(position) or any place in places { place.position == position }
-    })
     and every start in places {
       every j, end in places {
         (start.first_end <= j < start.past_end)
           == is_piece(size, limits, start.position, end.position)
       }
     }
+}
+
+// Whether there's a place wherever a cut isn't forbidden.
+pub spec fn have_every_position(places: [Place], size: Int, limits: Limits) -> Bool {
+  every position in 0..=size {
+    limits.forbidden.has(position) or any place in places { place.position == position }
+  }
 }
 
 // Whether no place is at a forbidden cut.
@@ -123,6 +127,7 @@ pub fn places(size: Size, limits: Limits) -> List<Place> fails Problem {
   claim fails == has_bad_cut(size, limits)
   claim if fails problem { is_true(problem, size, limits) }
   claim if succeeds { are_places_of(result, size, limits) }
+  claim if succeeds { have_every_position(result, size, limits) }
   claim if succeeds { move_forward(result) and are_open(result, size, limits) }
 
   is_required = marks(size, limits.required)

@@ -9,6 +9,7 @@ import ./growing
 import ./known { Known, has_every_count, joined }
 import ./rules { Limits, Place, Problem, are_ordered, are_places_of, is_division }
 import ./tails { Layer, are_bounded, is_full, has_lowest, misses_none, starts_right }
+import ./usable
 
 // The bounds are 0, the cuts and the sequence's size. An empty sequence has just the 0.
 pub data Plan { bounds: List<Int>, cost: Cost, best_costs: Map<Int, Cost> }
@@ -56,7 +57,7 @@ pub fn best_plan(
     }
   }
 
-  places = rules.places(size, limits)
+  places = usable.places(size, limits)
   proof divisions_are_possible(places, size, limits)
   possible = counts.possible(places) else fail Problem.no_division
   fewest = max(limits.min_pieces, 0)
