@@ -13,10 +13,7 @@ import ./entries {
   piece_cost,
 }
 import ./known { Known }
-import ./rules { Place, are_ordered, move_forward }
-
-// The places whose indexes are in first..past.
-data Span { first: Int, past: Int }
+import ./rules { Place, Span, are_ordered, is_span, move_forward }
 
 // Whether the pieces that the places offer have convex costs.
 pub spec fn suits(listed: Known, places: [Place]) -> Bool {

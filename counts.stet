@@ -1,79 +1,96 @@
-// Which piece counts the limits on length and cuts make possible. It takes a few passes over the
-// places and asks for no costs, so limits that can't be met are refused before any search.
+// Which places are in play with each count. One is if some division within all the limits cuts
+// there, with that many pieces still to come. It asks for no costs, so limits that can't be met are
+// refused before any search.
 //
-// A place is live if the rest of the sequence can be divided from there. Going from one live place
-// to another by the longest pieces takes the fewest, and by the shortest takes the most. Every
-// count between those two is possible as well.
+// Ends only move forward, and the places are all usable, so those in play with a count are
+// consecutive, and one span gives them all.
 
 part proofs/counts
 
-import ./rules { Place, are_ordered, move_forward }
-import ./usable { are_live, live_places }
-
-// Both are inclusive.
-pub data Counts { fewest: Size, most: Size }
-
-type Stride = shortest | longest
+import ./rules { Place, Span, are_ordered, move_forward }
+import ./usable { are_linked }
 
 // Whether these indexes go from the first place to the last, with an allowed piece between each
 // two.
 pub spec fn is_path(places: [Place], path: [Int]) -> Bool {
-  is_start_of_path(places, path) and path[path.size - 1] == places.size - 1
-}
-
-spec fn is_start_of_path(places: [Place], path: [Int]) -> Bool {
   path.size > 0
     and path[0] == 0
+    and path[path.size - 1] == places.size - 1
     and (every at in path { 0 <= at < places.size })
     and every i in 1..path.size {
       places[path[i - 1]].first_end <= path[i] < places[path[i - 1]].past_end
     }
 }
 
-pub spec fn is_possible(places: [Place], count: Int) -> Bool {
-  any path: List<Int> { is_path(places, path) and path.size == count + 1 }
+// Whether each of a path's places is in the span for the number of pieces that follow it.
+pub spec fn holds(spans: [Span], path: [Int]) -> Bool {
+  path.size <= spans.size and every i, at in path { spans[path.size - 1 - i].has(at) }
 }
 
-// Returns none if no count is possible.
-internal fn possible(places: [Place]) -> Counts? {
-  proved require are_ordered(places) and move_forward(places)
-  claim every count: Int {
-    is_possible(places, count) == (result is some(counts) and counts.fewest <= count <= counts.most)
-  }
-
-  is_live = live_places(places)
-  prove every path: List<Int> {
-    if is_path(places, path) { is_live[0] }
-  } by {
-    path_is_live(places, is_live, path, 0)
-  }
-
-  if not is_live[0] { return none }
-  sparse = walk(places, is_live, :longest)
-  dense = walk(places, is_live, :shortest)
-  proof walks_give_counts(places, is_live, sparse, dense)
-  Counts { fewest: sparse.size - 1, most: dense.size - 1 }
+// Whether the span for no pieces is the last place, and each other one leads to the one below it.
+pub spec fn lead_down(places: [Place], spans: [Span]) -> Bool {
+  spans.size > 0
+    and spans[0] == Span { first: places.size - 1, past: places.size }
+    and (every span in spans { rules.is_span(places, span) })
+    and every k in 1..spans.size { rules.lead_to(places, spans[k], spans[k - 1]) }
 }
 
-// Returns the path that always takes the shortest, or the longest, piece that ends at a live place.
-fn walk(places: [Place], is_live: [Bool], stride: Stride) -> List<Int> {
-  proved require are_ordered(places) and are_live(places, is_live) and is_live[0]
-  claim is_path(places, result) and is_greedy(places, is_live, stride, result)
+// Whether neither edge of the span moves forward as the count goes up.
+pub spec fn move_back(spans: [Span]) -> Bool {
+  opaque
 
-  var path: List<Int> = [0]
-  for at in 0..places.size - 1 {
-    invariant at <= path[path.size - 1] and is_live[path[path.size - 1]]
-
-    if at < path[path.size - 1] { continue }
-    place = places[at]
-    ends = is_live[place.first_end..place.past_end]
-    found = match stride {
-      :shortest => ends.find_where(live => live)
-      :longest => ends.find_last_where(live => live)
+  every j in 0..spans.size {
+    every i in 0..j {
+      spans[j].first <= spans[i].first and spans[j].past <= spans[i].past
     }
+  }
+}
 
-    path.push(place.first_end + (found else panic("a live place has a live end")))
+// Returns the places in play with each count, from 0 up to the highest that's possible, or none if
+// no count in fewest..=most is.
+internal fn in_play(places: [Place], fewest: Int, most: Int) -> List<Span>? {
+  proved require are_ordered(places) and move_forward(places) and are_linked(places)
+  claim every path: List<Int> {
+    if is_path(places, path) and fewest <= path.size - 1 <= most {
+      result is some(spans) and holds(spans, path)
+    }
   }
 
-  path
+  claim if result is some(spans) {
+    fewest <= spans.size - 1 <= most
+      and spans[spans.size - 1].first == 0
+      and lead_down(places, spans)
+      and move_back(spans)
+  }
+
+  var spans = divisible_tails(places, most)
+  top = spans.size - 1
+  if top < fewest or top > most or spans[top].first > 0 { return none }
+
+  // Of those, keep the places where a division may begin, or that a piece leads to.
+  spans[top].past = 1
+  for count in reverse 0..top {
+    above = spans[count + 1]
+    first = if count >= fewest { 0 } else { places[above.first].first_end }
+    spans[count] = spans[count].overlap(Span { first, past: places[above.past - 1].past_end })
+  }
+
+  spans
+}
+
+// Returns the places from which the rest can be divided into no pieces, then into one, and so on up
+// to `most`, for as long as there are any.
+fn divisible_tails(places: [Place], most: Int) -> List<Span> {
+  proved require are_ordered(places) and move_forward(places) and are_linked(places)
+
+  var spans: List<Span> = [Span { first: places.size - 1, past: places.size }]
+  for count in 0..most {
+    below = spans[count]
+    first = places.partition_point(place => place.past_end <= below.first)
+    past = places.partition_point(place => place.first_end < below.past)
+    if first >= past { break }
+    spans.push(Span { first, past })
+  }
+
+  spans
 }

@@ -74,6 +74,28 @@ pub spec fn is_true(problem: Problem, size: Int, limits: Limits) -> Bool {
 // indexes are in first_end..past_end. Neither index ever falls from one place to the next.
 pub data Place { position: Size, first_end: Size, past_end: Size }
 
+// The indexes in first..past, usually of places.
+pub data Span { first: Int, past: Int }
+
+pub spec fn Span.has(self, index: Int) -> Bool { @first <= index < @past }
+
+pub fn Span.overlap(self, other: Span) -> Span {
+  Span { first: max(@first, other.first), past: min(@past, other.past) }
+}
+
+pub spec fn is_span(places: [Place], span: Span) -> Bool {
+  0 <= span.first < span.past <= places.size
+}
+
+// Whether a piece from each of the starts can end at one of the ends.
+pub spec fn lead_to(places: [Place], starts: Span, ends: Span) -> Bool {
+  every i, place in places {
+    if starts.has(i) {
+      max(place.first_end, ends.first) < min(place.past_end, ends.past)
+    }
+  }
+}
+
 pub spec fn are_ordered(places: [Place]) -> Bool {
   places.size > 0
     and (every i, place in places { i < place.first_end <= place.past_end <= places.size })

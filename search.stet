@@ -58,11 +58,8 @@ pub fn best_plan(
   }
 
   places = usable.places(size, limits)
-  proof divisions_are_possible(places, size, limits)
-  possible = counts.possible(places) else fail Problem.no_division
   fewest = max(limits.min_pieces, 0)
-  most = min(limits.max_pieces, possible.most)
-  if most < max(fewest, possible.fewest) { fail Problem.no_division }
+  spans = counts.in_play(places, fewest, limits.max_pieces) else fail Problem.no_division
 
   // No pieces cost 0 under either goal, where the table would give `neutral`.
   if size == 0 {
@@ -71,10 +68,7 @@ pub fn best_plan(
     return plan
   }
 
-  layers = tails.fill(places, most, cost, goal, shape)
-  proof table_has_every_count(places, layers, goal)
-  prove counts.is_possible(places, most)
-  prove whole(layers, most) is not none
+  layers = tails.fill(places, spans.size - 1, cost, goal, shape)
 
   var best_costs = whole_costs(layers, fewest)
   (count, target) = cheapest_count(layers, fewest)

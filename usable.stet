@@ -48,7 +48,7 @@ pub fn places(size: Size, limits: Limits) -> List<Place> fails Problem {
   only(all, usable_places(all, is_live))
 }
 
-internal fn live_places(places: [Place]) -> List<Bool> {
+fn live_places(places: [Place]) -> List<Bool> {
   proved require are_ordered(places)
   claim are_live(places, result)
 

@@ -2,8 +2,6 @@
 
 part of convex
 
-spec fn is_span(places: [Place], span: Span) -> Bool { 0 <= span.first < span.past <= places.size }
-
 spec fn are_spans(places: [Place], pending: [(Span, Span)]) -> Bool {
   every pair in pending { is_span(places, pair.0) and is_span(places, pair.1) }
 }

@@ -52,48 +52,6 @@ spec fn index_of(places: [Place], position: Int) -> Int {
   places.find_where(place => place.position == position) else 0
 }
 
-// The places at a division's bounds are a path.
-proof fn divisions_are_possible(places: [Place], size: Int, limits: Limits) {
-  require are_places_of(places, size, limits) and places.size <= Size.max_items()
-  claim every other: List<Int> {
-    if is_division(size, limits, other) { counts.is_possible(places, other.size - 1) }
-  } by {
-    spec path = other.map(bound => index_of(places, bound))
-    prove every i in 0..other.size {
-      0 <= path[i] < places.size and places[path[i]].position == other[i]
-    }
-
-    counts.path_is_possible(places, path)
-  }
-}
-
-// Each tail of a path has an entry, whatever the costs are.
-proof fn tail_is_found(places: [Place], layers: [Layer], goal: Goal, path: [Int], i: Int) {
-  require starts_right(places, layers, goal)
-  require is_full(places, layers) and misses_none(places, layers)
-  require counts.is_path(places, path) and 0 <= i < path.size <= layers.size
-  decreases path.size - i
-  claim layers[path.size - 1 - i][path[i]] is not none
-
-  if i + 1 < path.size { tail_is_found(places, layers, goal, path, i + 1) }
-}
-
-proof fn table_has_every_count(places: [Place], layers: [Layer], goal: Goal) {
-  require starts_right(places, layers, goal)
-  require is_full(places, layers) and misses_none(places, layers)
-  claim every count in 0..layers.size {
-    if counts.is_possible(places, count) { whole(layers, count) is not none }
-  }
-
-  prove every path: List<Int> {
-    if counts.is_path(places, path) and path.size <= layers.size {
-      whole(layers, path.size - 1) is not none
-    }
-  } by {
-    tail_is_found(places, layers, goal, path, 0)
-  }
-}
-
 // Whether each entry is no worse than any way to go on from its place.
 spec fn is_table(listed: Known, places: [Place], layers: [Layer], goal: Goal) -> Bool {
   are_ordered(places)

@@ -3,7 +3,7 @@
 part of usable
 
 // Whether the live places are the last one, and those that have a live end.
-pub spec fn are_live(places: [Place], is_live: [Bool]) -> Bool {
+spec fn are_live(places: [Place], is_live: [Bool]) -> Bool {
   are_ordered(places)
     and is_live.size == places.size
     and is_live[places.size - 1]
