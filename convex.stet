@@ -9,11 +9,11 @@ part proofs/convex
 
 import ./costs { Cost }
 import ./entries {
-  are_found, are_lowest, can_end, have_headroom, is_at_most, is_exactly, is_found, is_lowest,
-  piece_cost,
+  are_lowest, can_end, have_headroom, is_at_most, is_exactly, is_lowest, piece_cost,
 }
 import ./known { Known }
-import ./rules { Place, Span, are_ordered, is_span, move_forward }
+import ./layer { Layer }
+import ./rules { Place, Span, are_ordered, is_span, lead_to, move_forward }
 
 // Whether the pieces that the places offer have convex costs.
 pub spec fn suits(listed: Known, places: [Place]) -> Bool {
@@ -31,18 +31,21 @@ pub spec fn suits(listed: Known, places: [Place]) -> Bool {
   }
 }
 
-// Given the lowest totals for some piece count, returns those for one piece more.
+// Given the lowest totals for some piece count, returns those for one piece more, from the places
+// that are in play with that.
 internal fn next_layer(
   places: [Place],
-  rests: [Cost?],
+  in_play: Span,
+  rests: Layer,
   cost: pure fn(Int, Int) -> Int,
-) -> List<Cost?> {
-  proved require are_ordered(places) and move_forward(places) and rests.size == places.size
-  proved require have_headroom(rests)
-  claim result.size == places.size and are_found(places, rests, result)
+) -> Layer {
+  proved require are_ordered(places) and move_forward(places) and have_headroom(rests)
+  proved require is_span(places, in_play) and is_span(places, rests.span())
+  proved require lead_to(places, in_play, rests.span())
+  claim result.fits(in_play)
   claim every i, place in places {
-    result[i] is none or any j in place.first_end..place.past_end {
-      is_exactly(result[i], :total, cost(place.position, places[j].position), rests[j])
+    not in_play.has(i) or any j in place.first_end..place.past_end {
+      is_exactly(result.get(i), :total, cost(place.position, places[j].position), rests.get(j))
     }
   }
 
@@ -57,20 +60,15 @@ internal fn next_layer(
     }
   }
 
-  var layer = List.filled<Cost?>(places.size, none)
-  whole = Span { first: 0, past: places.size }
-  var pending: List<(Span, Span)> = [(whole, whole)]
-  for done in 0..places.size {
-    invariant layer.size == places.size and are_spans(places, pending)
-    invariant pending.sum(pair => pair.0.past - pair.0.first) == places.size - done
-    invariant every pair in pending { has_ends(places, rests, pair.0, pair.1) }
-    invariant every i, entry in layer {
-      is_pending(pending, i) or is_found(places, rests, i, entry)
-    }
-
+  var layer = Layer.filled(in_play, 0)
+  var pending: List<(Span, Span)> = [(in_play, rests.span())]
+  for done in 0..in_play.past - in_play.first {
+    invariant layer.fits(in_play) and are_within(pending, in_play, rests.span())
+    invariant pending.sum(pair => pair.0.past - pair.0.first) == in_play.past - in_play.first - done
+    invariant every pair in pending { lead_to(places, pair.0, pair.1) }
     invariant every i, place in places {
-      layer[i] is none or any j in place.first_end..place.past_end {
-        is_exactly(layer[i], :total, cost(place.position, places[j].position), rests[j])
+      not in_play.has(i) or is_pending(pending, i) or any j in place.first_end..place.past_end {
+        is_exactly(layer.get(i), :total, cost(place.position, places[j].position), rests.get(j))
       }
     }
 
@@ -91,8 +89,8 @@ internal fn next_layer(
     (starts, ends) = pending.pop() else panic("each start is in one pending span until it's done")
     start = (starts.first + starts.past) / 2
     (lowest, split) = best_end(places, rests, start, ends, cost)
-    proof halves_have_ends(places, rests, starts, ends, start, lowest, split)
-    layer[start] = lowest
+    proof halves_have_ends(places, starts, ends, start, split)
+    layer.set(start, lowest)
     if start + 1 < starts.past {
       pending.push((Span { ..starts, first: start + 1 }, Span { ..ends, first: split }))
     }
@@ -120,41 +118,42 @@ internal fn next_layer(
   layer
 }
 
-// Returns the lowest total from a place, and the first of the ends that gives it. If no end will
-// do, it returns the one that's nearest to those allowed, which splits the other starts' ends just
-// as well.
+// Returns the lowest total from a place, and the first of the ends that gives it.
 fn best_end(
   places: [Place],
-  rests: [Cost?],
+  rests: Layer,
   start: Int,
   ends: Span,
   cost: pure fn(Int, Int) -> Int,
-) -> (Cost?, Int) {
-  proved require are_ordered(places) and rests.size == places.size and 0 <= start < places.size
-  proved require 0 <= ends.first < ends.past <= places.size and have_headroom(rests)
-  claim is_split(places, rests, start, ends, result.0, result.1)
-  claim result.0 is none
-    or is_exactly(
-      result.0,
-      :total,
-      cost(places[start].position, places[result.1].position),
-      rests[result.1],
-    )
+) -> (Cost, Int) {
+  proved require are_ordered(places) and 0 <= start < places.size and have_headroom(rests)
+  proved require is_within(ends, rests.span())
+  proved require max(places[start].first_end, ends.first) < min(places[start].past_end, ends.past)
+  claim ends.has(result.1) and can_end(places, rests, start, result.1)
+  claim is_exactly(
+    result.0,
+    :total,
+    cost(places[start].position, places[result.1].position),
+    rests.get(result.1),
+  )
 
   claim every end in ends.first..ends.past {
     if can_end(places, rests, start, end) {
-      is_at_most(result.0, :total, cost(places[start].position, places[end].position), rests[end])
+      is_at_most(
+        result.0,
+        :total,
+        cost(places[start].position, places[end].position),
+        rests.get(end),
+      )
     }
   }
 
   place = places[start]
-  first = max(ends.first, place.first_end)
-  var lowest: Cost? = none, split = min(first, ends.past - 1)
-  for end in first..min(ends.past, place.past_end) {
-    rest = rests[end] else continue
-    total = cost(place.position, places[end].position) + rest
-    if lowest is some(known) and known <= total { continue }
-    (lowest, split) = (total, end)
+  allowed = place.ends().overlap(ends)
+  var lowest = Cost.max_value(), split = allowed.first
+  for end in allowed.first..allowed.past {
+    total = cost(place.position, places[end].position) + rests.at(end)
+    if total < lowest { (lowest, split) = (total, end) }
   }
 
   (lowest, split)

@@ -94,3 +94,15 @@ fn divisible_tails(places: [Place], most: Int) -> List<Span> {
 
   spans
 }
+
+// Returns the counts that a place is in play with.
+internal fn at(spans: [Span], place: Int) -> Span {
+  proved require move_back(spans)
+  claim 0 <= result.first <= spans.size and 0 <= result.past <= spans.size
+  claim every count, span in spans { result.has(count) == span.has(place) }
+
+  Span {
+    first: spans.partition_point(span => span.first > place),
+    past: spans.partition_point(span => span.past > place),
+  }
+}

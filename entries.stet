@@ -5,6 +5,7 @@
 
 import ./costs { Cost, Goal }
 import ./known { Known, joined }
+import ./layer { Layer }
 import ./rules { Place }
 
 // Whether an entry is no worse than one way to go on, which is a piece and then the rest.
@@ -29,26 +30,16 @@ pub spec fn is_sum_of(ints: Int, cost: Cost?) -> Bool {
 }
 
 // Whether the rests are far enough from a Cost's limits for a whole division to be added to one.
-pub spec fn have_headroom(rests: [Cost?]) -> Bool {
-  every rest in rests { is_sum_of(1 << 60, rest) }
+pub spec fn have_headroom(rests: Layer) -> Bool {
+  every rest in rests.costs { is_sum_of(1 << 60, rest) }
 }
 
-// Whether the limits allow a piece, and what's left after it can be divided.
-pub spec fn can_end(places: [Place], rests: [Cost?], start: Int, end: Int) -> Bool {
+// Whether the limits allow a piece, and its end is in play with the rest's count.
+pub spec fn can_end(places: [Place], rests: Layer, start: Int, end: Int) -> Bool {
   0 <= start < places.size
     and places[start].first_end <= end < places[start].past_end
     and end < places.size
-    and end < rests.size
-    and rests[end] is not none
-}
-
-// Whether a start has an entry if there's any way to go on from it.
-pub spec fn is_found(places: [Place], rests: [Cost?], start: Int, entry: Cost?) -> Bool {
-  entry is not none or every end in 0..places.size { not can_end(places, rests, start, end) }
-}
-
-pub spec fn are_found(places: [Place], rests: [Cost?], layer: [Cost?]) -> Bool {
-  every start, entry in layer { is_found(places, rests, start, entry) }
+    and rests.has(end)
 }
 
 // What the table says that a piece between two places costs.
@@ -66,14 +57,14 @@ pub spec fn piece_cost(listed: Known, places: [Place], start: Int, end: Int) -> 
 pub spec fn is_lowest(
   listed: Known,
   places: [Place],
-  rests: [Cost?],
+  rests: Layer,
   goal: Goal,
   start: Int,
   entry: Cost?,
 ) -> Bool {
   every end in 0..places.size {
     if can_end(places, rests, start, end) {
-      is_at_most(entry, goal, piece_cost(listed, places, start, end), rests[end])
+      is_at_most(entry, goal, piece_cost(listed, places, start, end), rests.get(end))
     }
   }
 }
@@ -81,9 +72,13 @@ pub spec fn is_lowest(
 pub spec fn are_lowest(
   listed: Known,
   places: [Place],
-  rests: [Cost?],
+  rests: Layer,
   goal: Goal,
-  layer: [Cost?],
+  layer: Layer,
 ) -> Bool {
-  every start, entry in layer { is_lowest(listed, places, rests, goal, start, entry) }
+  every start in 0..places.size {
+    if layer.has(start) {
+      is_lowest(listed, places, rests, goal, start, layer.get(start))
+    }
+  }
 }

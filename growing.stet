@@ -8,9 +8,10 @@
 part proofs/growing
 
 import ./costs { Cost }
-import ./entries { are_found, are_lowest, can_end, is_exactly, is_found, is_lowest, piece_cost }
+import ./entries { are_lowest, can_end, is_exactly, is_lowest, piece_cost }
 import ./known { Known }
-import ./rules { Place, are_ordered, move_forward }
+import ./layer { Layer }
+import ./rules { Place, Span, are_ordered, is_span, lead_to, move_forward }
 
 // The index of a place, and the lowest worst cost from there on.
 data End { index: Int, rest: Cost }
@@ -33,17 +34,21 @@ pub spec fn suits(listed: Known, places: [Place]) -> Bool {
     }
 }
 
-// Given the lowest worst costs for some piece count, returns those for one piece more.
+// Given the lowest worst costs for some piece count, returns those for one piece more, from the
+// places that are in play with that.
 internal fn next_layer(
   places: [Place],
-  rests: [Cost?],
+  in_play: Span,
+  rests: Layer,
   cost: pure fn(Int, Int) -> Int,
-) -> List<Cost?> {
-  proved require are_ordered(places) and move_forward(places) and rests.size == places.size
-  claim result.size == places.size and are_found(places, rests, result)
+) -> Layer {
+  proved require are_ordered(places) and move_forward(places)
+  proved require is_span(places, in_play) and is_span(places, rests.span())
+  proved require lead_to(places, in_play, rests.span())
+  claim result.fits(in_play)
   claim every i, place in places {
-    result[i] is none or any j in place.first_end..place.past_end {
-      is_exactly(result[i], :worst, cost(place.position, places[j].position), rests[j])
+    not in_play.has(i) or any j in place.first_end..place.past_end {
+      is_exactly(result.get(i), :worst, cost(place.position, places[j].position), rests.get(j))
     }
   }
 
@@ -58,16 +63,15 @@ internal fn next_layer(
     }
   }
 
-  var layer = List.filled<Cost?>(places.size, none), queue = Deque<End>(), unseen = places.size
-  for start, place in reverse places {
-    invariant layer.size == places.size
-    invariant unseen == if start == places.size { places.size } else { places[start].first_end }
+  var layer = Layer.filled(in_play, 0), queue = Deque<End>(), unseen = rests.span().past
+  for start in reverse in_play.first..in_play.past {
+    invariant layer.fits(in_play)
+    invariant unseen == first_seen(places, rests, start, start == in_play.past)
     invariant is_queue(queue.items(), rests, unseen)
-    invariant start == places.size or reaches(queue.items(), rests, unseen, places[start].past_end)
-    invariant every i in start..places.size { is_found(places, rests, i, layer[i]) }
+    invariant start == in_play.past or reaches(queue.items(), rests, unseen, places[start].past_end)
     invariant every i, other in places {
-      layer[i] is none or any j in other.first_end..other.past_end {
-        is_exactly(layer[i], :worst, cost(other.position, places[j].position), rests[j])
+      i < start or i >= in_play.past or any j in other.first_end..other.past_end {
+        is_exactly(layer.get(i), :worst, cost(other.position, places[j].position), rests.get(j))
       }
     }
 
@@ -85,11 +89,13 @@ internal fn next_layer(
     proof steps_back(places, start)
     spec before = queue.items()
     spec earlier = layer
-    admit(edit queue, rests, place, unseen)
+    place = places[start]
+    ends = place.ends().overlap(rests.span())
+    admit(edit queue, rests, ends, unseen)
     spec admitted = queue.items()
-    prove takes_in(before, admitted, rests, place, unseen)
-    unseen = place.first_end
-    layer[start] = lowest(edit queue, places, place, cost)
+    prove takes_in(before, admitted, rests, ends, unseen)
+    unseen = ends.first
+    layer.set(start, lowest(edit queue, places, place, cost))
     prove every listed: Known {
       if suits(listed, places)
           and (every i, other in places {
@@ -101,39 +107,39 @@ internal fn next_layer(
       }
     } by {
       prove is_on_course(listed, places, rests, before, start + 1, earlier)
-      admitted_stand_in(listed, places, rests, before, admitted, start)
+      admitted_stand_in(listed, places, rests, before, admitted, start, start + 1 == in_play.past)
       spec dropped = admitted.size - queue.size
-      prove is_trimmed(listed, places, admitted, start, dropped, layer[start])
-      front_is_lowest(listed, places, rests, admitted, start, dropped, layer[start])
+      prove is_trimmed(listed, places, admitted, start, dropped, layer.get(start))
+      front_is_lowest(listed, places, rests, admitted, start, dropped, layer.get(start))
     }
   }
 
   layer
 }
 
-// Adds the ends that a piece from this place is the first to reach, and drops those that are too
-// far.
-fn admit(edit queue: Deque<End>, rests: [Cost?], place: Place, unseen: Int) {
-  proved require place.first_end <= unseen <= rests.size and is_queue(queue.items(), rests, unseen)
-  claim is_queue(queue.items(), rests, place.first_end)
-  claim every end in queue.items() { end.index < place.past_end }
-  claim takes_in((old queue).items(), queue.items(), rests, place, unseen)
+// Adds those of a start's ends that it's the first to reach, and drops the ends that are too far.
+fn admit(edit queue: Deque<End>, rests: Layer, ends: Span, unseen: Int) {
+  proved require rests.first <= ends.first <= unseen <= rests.span().past
+  proved require is_queue(queue.items(), rests, unseen)
+  claim is_queue(queue.items(), rests, ends.first)
+  claim every end in queue.items() { end.index < ends.past }
+  claim takes_in((old queue).items(), queue.items(), rests, ends, unseen)
 
-  for index in reverse place.first_end..unseen {
+  for index in reverse ends.first..unseen {
     invariant is_queue(queue.items(), rests, index)
-    invariant every later in index..place.past_end {
+    invariant every later in index..ends.past {
       every bound: Cost {
         if covers((old queue).items(), later, bound)
-            or (later < unseen and rests[later] is some(rest) and rest <= bound) {
+            or (later < unseen and rests.get(later) is some(rest) and rest <= bound) {
           covers(queue.items(), later, bound)
         }
       }
     }
 
-    if rests[index] is some(rest) { join(edit queue, End { index, rest }) }
+    join(edit queue, End { index, rest: rests.at(index) })
   }
 
-  while queue.first() is some(end) and end.index >= place.past_end { queue.pop_front() }
+  while queue.first() is some(end) and end.index >= ends.past { queue.pop_front() }
 }
 
 // The new end is the earliest, so it beats every end whose rest is no cheaper.
@@ -156,19 +162,16 @@ fn lowest(
   places: [Place],
   place: Place,
   cost: pure fn(Int, Int) -> Int,
-) -> Cost? {
+) -> Cost {
   spec before = (old queue).items()
-  proved require every end in before { 0 <= end.index < places.size }
-  claim queue.size <= before.size and queue.items() == before[before.size - queue.size..]
-  claim (result is none) == (before.size == 0)
-  claim result is none
-    or (queue.size > 0
-      and is_exactly(
-        result,
-        :worst,
-        cost(place.position, places[queue[0].index].position),
-        queue[0].rest,
-      ))
+  proved require before.size > 0 and every end in before { 0 <= end.index < places.size }
+  claim 0 < queue.size <= before.size and queue.items() == before[before.size - queue.size..]
+  claim is_exactly(
+    result,
+    :worst,
+    cost(place.position, places[queue[0].index].position),
+    queue[0].rest,
+  )
 
   claim every i in 0..before.size - queue.size {
     cost(place.position, places[before[i].index].position) >= before[i + 1].rest
@@ -177,15 +180,14 @@ fn lowest(
   claim queue.size < 2 or cost(place.position, places[queue[0].index].position) < queue[1].rest
 
   loop {
-    invariant queue.size <= before.size and queue.items() == before[before.size - queue.size..]
-    invariant queue.size > 0 or before.size == 0
+    invariant 0 < queue.size <= before.size and queue.items() == before[before.size - queue.size..]
     invariant every i in 0..before.size - queue.size {
       cost(place.position, places[before[i].index].position) >= before[i + 1].rest
     }
 
     decreases queue.size
 
-    front = copy try queue.first()
+    front = copy queue[0]
     piece = Cost(cost(place.position, places[front.index].position))
     if not (queue.get(1) is some(next) and piece >= next.rest) { return max(piece, front.rest) }
     queue.pop_front()

@@ -74,6 +74,8 @@ pub spec fn is_true(problem: Problem, size: Int, limits: Limits) -> Bool {
 // indexes are in first_end..past_end. Neither index ever falls from one place to the next.
 pub data Place { position: Size, first_end: Size, past_end: Size }
 
+pub fn Place.ends(self) -> Span { Span { first: @first_end, past: @past_end } }
+
 // The indexes in first..past, usually of places.
 pub data Span { first: Int, past: Int }
 

@@ -4,11 +4,12 @@ part proofs/search
 
 import ./costs { Cost, Goal, Shape, combine, neutral }
 import ./counts
-import ./entries { can_end, have_headroom, is_at_most, is_exactly, is_found, is_sum_of, piece_cost }
+import ./entries { have_headroom, is_at_most, is_exactly, is_sum_of, piece_cost }
 import ./growing
 import ./known { Known, has_every_count, joined }
-import ./rules { Limits, Place, Problem, are_ordered, are_places_of, is_division }
-import ./tails { Layer, are_bounded, is_full, has_lowest, misses_none, starts_right }
+import ./layer { Layer }
+import ./rules { Limits, Place, Problem, Span, are_ordered, are_places_of, is_division }
+import ./tails { are_bounded, has_lowest, starts_right }
 import ./usable
 
 // The bounds are 0, the cuts and the sequence's size. An empty sequence has just the 0.
@@ -68,7 +69,8 @@ pub fn best_plan(
     return plan
   }
 
-  layers = tails.fill(places, spans.size - 1, cost, goal, shape)
+  layers = tails.fill(places, spans, cost, goal, shape)
+  prove has_every_division(places, size, limits, layers)
 
   var best_costs = whole_costs(layers, fewest)
   (count, target) = cheapest_count(layers, fewest)
@@ -115,7 +117,7 @@ fn whole_costs(layers: [Layer], fewest: Size) -> Map<Int, Cost> {
   for count in fewest..layers.size {
     invariant costs.keys().is_sorted() and every key in costs.keys() { key < count }
 
-    if layers[count][0] is some(cost) { costs[count] = cost }
+    if layers[count].whole() is some(cost) { costs[count] = cost }
   }
 
   costs
@@ -130,7 +132,7 @@ fn cheapest_count(layers: [Layer], fewest: Size) -> (Int, Cost) {
   for count in fewest..layers.size {
     invariant is_winner(layers, fewest, count, winner)
 
-    cost = layers[count][0] else continue
+    cost = layers[count].whole() else continue
     if winner is some((_, lowest)) and lowest <= cost { continue }
     winner = (count, cost)
   }
@@ -155,12 +157,16 @@ fn earliest_route(
   proved require 0 < count < layers.size
     and starts_right(places, layers, goal)
     and are_ordered(places)
-    and is_full(places, layers)
-  proved require are_bounded(layers) and layers[count][0] == target
+  proved require are_bounded(layers) and layers[count].get(0) == target
   proved require every k in 1..layers.size {
     every i, place in places {
-      layers[k][i] is none or any j in place.first_end..place.past_end {
-        is_exactly(layers[k][i], goal, cost(place.position, places[j].position), layers[k - 1][j])
+      not layers[k].has(i) or any j in place.first_end..place.past_end {
+        is_exactly(
+          layers[k].get(i),
+          goal,
+          cost(place.position, places[j].position),
+          layers[k - 1].get(j),
+        )
       }
     }
   }
@@ -182,7 +188,7 @@ fn earliest_route(
         goal,
         result[i - 1].spent,
         cost(places[result[i - 1].place].position, places[j].position),
-        layers[count - i][j],
+        layers[count - i].get(j),
       )
     }
   }
@@ -191,7 +197,7 @@ fn earliest_route(
   for left in reverse 0..count {
     invariant route.size == count - left + 1 and is_route(places, route, goal)
     invariant is_sum_of(route.size, route[route.size - 1].spent)
-    invariant layers[left][route[route.size - 1].place] is some(rest)
+    invariant layers[left].get(route[route.size - 1].place) is some(rest)
       and joined(goal, route[route.size - 1].spent, rest) <= target
     invariant left > 0 or (route[count].place == places.size - 1 and route[count].spent <= target)
     invariant every i in 1..route.size {
@@ -209,13 +215,13 @@ fn earliest_route(
           goal,
           route[i - 1].spent,
           cost(places[route[i - 1].place].position, places[j].position),
-          layers[count - i][j],
+          layers[count - i].get(j),
         )
       }
     }
 
     // A layer's costs are sums of few enough pieces that one more can't overflow.
-    prove every rest in layers[left] { is_sum_of(left + 1, rest) }
+    prove every rest in layers[left].costs { is_sum_of(left + 1, rest) }
     prove have_headroom(layers[left])
     route.push(next_stop(places, layers[left], route[route.size - 1], target, cost, goal))
   }
@@ -225,39 +231,36 @@ fn earliest_route(
 
 fn next_stop(
   places: [Place],
-  rests: [Cost?],
+  rests: Layer,
   stop: Stop,
   target: Cost,
   cost: pure fn(Int, Int) -> Int,
   goal: Goal,
 ) -> Stop {
   proved require stop.place < places.size and are_ordered(places)
-  proved require rests.size == places.size
-    and have_headroom(rests)
-    and is_sum_of(1 << 60, stop.spent)
+  proved require have_headroom(rests) and is_sum_of(1 << 60, stop.spent)
   spec start = places[stop.place]
   proved require any j in start.first_end..start.past_end {
-    not misses(target, goal, stop.spent, cost(start.position, places[j].position), rests[j])
+    not misses(target, goal, stop.spent, cost(start.position, places[j].position), rests.get(j))
   }
 
-  claim start.first_end <= result.place < start.past_end and result.place < rests.size
-  claim rests[result.place] is some(rest) and joined(goal, result.spent, rest) <= target
+  claim start.first_end <= result.place < start.past_end
+  claim rests.get(result.place) is some(rest) and joined(goal, result.spent, rest) <= target
   claim result.spent
     == joined(goal, stop.spent, cost(start.position, places[result.place].position))
   claim every j in start.first_end..result.place {
-    misses(target, goal, stop.spent, cost(start.position, places[j].position), rests[j])
+    misses(target, goal, stop.spent, cost(start.position, places[j].position), rests.get(j))
   }
 
   place = places[stop.place]
-  for end in place.first_end..place.past_end {
-    invariant end == place.first_end or end <= rests.size
+  ends = place.ends().overlap(rests.span())
+  for end in ends.first..ends.past {
     invariant every j in place.first_end..end {
-      misses(target, goal, stop.spent, cost(place.position, places[j].position), rests[j])
+      misses(target, goal, stop.spent, cost(place.position, places[j].position), rests.get(j))
     }
 
-    rest = rests[end] else continue
     spent = combine(goal, stop.spent, cost(place.position, places[end].position))
-    if combine(goal, spent, rest) <= target { return Stop { place: end, spent } }
+    if combine(goal, spent, rests.at(end)) <= target { return Stop { place: end, spent } }
   }
 
   panic("each cost in the table comes from a piece and a cost in the layer below")

@@ -1,32 +1,29 @@
 // The table of the dynamic program, which holds the lowest cost of dividing each tail of the
-// sequence into each number of pieces.
+// sequence into each number of pieces that it's in play with.
 //
 // It's about tails and not heads so that the cuts can be read off from the first to the last, which
 // is the order in which they break ties.
 
 import ./convex
 import ./costs { Cost, Goal, Shape, combine, neutral }
-import ./entries {
-  are_found, are_lowest, have_headroom, is_at_most, is_exactly, is_sum_of, piece_cost,
-}
+import ./counts { lead_down, move_back }
+import ./entries { are_lowest, have_headroom, is_at_most, is_exactly, is_sum_of, piece_cost }
 import ./growing
 import ./known { Known }
-import ./rules { Place, are_ordered, move_forward }
+import ./layer { Layer }
+import ./rules { Place, Span, are_ordered, move_forward }
 
-// For one piece count, the lowest cost from each place on, or none if that can't be done.
-pub type Layer = List<Cost?>
-
-// Returns a layer for each count from 0 to `most`.
+// Returns a layer for each count, given the places that are in play with it.
 internal fn fill(
   places: [Place],
-  most: Size,
+  spans: [Span],
   cost: pure fn(Int, Int) -> Int,
   goal: Goal,
   shape: Shape,
 ) -> List<Layer> {
   proved require are_ordered(places) and move_forward(places)
-  claim result.size == most + 1 and starts_right(places, result, goal) and is_full(places, result)
-  claim misses_none(places, result) and are_bounded(result)
+  proved require lead_down(places, spans) and move_back(spans)
+  claim fit(result, spans) and starts_right(places, result, goal) and are_bounded(result)
   claim every listed: Known {
     if suits(listed, places, goal, shape)
         and (every i, place in places {
@@ -39,21 +36,21 @@ internal fn fill(
   }
 
   claim every k in 1..result.size {
-    every i in 0..places.size {
-      result[k][i] is none or any j in places[i].first_end..places[i].past_end {
+    every i, place in places {
+      not result[k].has(i) or any j in place.first_end..place.past_end {
         is_exactly(
-          result[k][i],
+          result[k].get(i),
           goal,
-          cost(places[i].position, places[j].position),
-          result[k - 1][j],
+          cost(place.position, places[j].position),
+          result[k - 1].get(j),
         )
       }
     }
   }
 
   match (goal, shape) {
-    (:total, :convex) | (:worst, :growing) => fill_by_layer(places, most, cost, goal)
-    else => fill_by_place(places, most, cost, goal)
+    (:total, :convex) | (:worst, :growing) => fill_by_layer(places, spans, cost, goal)
+    else => fill_by_place(places, spans, cost, goal)
   }
 }
 
@@ -77,55 +74,43 @@ pub spec fn has_lowest(listed: Known, places: [Place], layers: [Layer], goal: Go
   every k in 1..layers.size { are_lowest(listed, places, layers[k - 1], goal, layers[k]) }
 }
 
-pub spec fn is_full(places: [Place], layers: [Layer]) -> Bool {
-  every layer in layers { layer.size == places.size }
-}
-
-// Whether every tail that can be divided into some number of pieces has an entry for it.
-pub spec fn misses_none(places: [Place], layers: [Layer]) -> Bool {
-  every k in 1..layers.size { are_found(places, layers[k - 1], layers[k]) }
+// Whether the table has an entry for each place in each span, and no others.
+pub spec fn fit(layers: [Layer], spans: [Span]) -> Bool {
+  layers.size == spans.size and every k, layer in layers { layer.fits(spans[k]) }
 }
 
 // Whether each entry is within what its pieces and `neutral` can add up to.
 pub spec fn are_bounded(layers: [Layer]) -> Bool {
   every k, layer in layers {
-    every entry in layer { is_sum_of(k + 1, entry) }
-  }
-}
-
-pub spec fn starts_right(places: [Place], layers: [Layer], goal: Goal) -> Bool {
-  layers.size > 0 and layers[0].size == places.size and every i in 0..places.size {
-    layers[0][i] == if i == places.size - 1 { some(neutral(goal)) } else { none }
+    every entry in layer.costs { is_sum_of(k + 1, entry) }
   }
 }
 
 // With no pieces, only the empty tail can be divided.
-fn first_layer(places: [Place], goal: Goal) -> Layer {
-  List.filled_by(places.size, start => if start == places.size - 1 {
-    some(neutral(goal))
-  } else {
-    none
-  })
+pub spec fn starts_right(places: [Place], layers: [Layer], goal: Goal) -> Bool {
+  layers.size > 0
+    and layers[0].first == places.size - 1
+    and layers[0].costs.size == 1
+    and layers[0].costs[0] == neutral(goal)
 }
 
 // The faster methods, one for each goal.
 fn fill_by_layer(
   places: [Place],
-  most: Size,
+  spans: [Span],
   cost: pure fn(Int, Int) -> Int,
   goal: Goal,
 ) -> List<Layer> {
-  proved require are_ordered(places) and move_forward(places)
-  claim result.size == most + 1 and starts_right(places, result, goal) and is_full(places, result)
-  claim misses_none(places, result) and are_bounded(result)
+  proved require are_ordered(places) and move_forward(places) and lead_down(places, spans)
+  claim fit(result, spans) and starts_right(places, result, goal) and are_bounded(result)
   claim every k in 1..result.size {
-    every i in 0..places.size {
-      result[k][i] is none or any j in places[i].first_end..places[i].past_end {
+    every i, place in places {
+      not result[k].has(i) or any j in place.first_end..place.past_end {
         is_exactly(
-          result[k][i],
+          result[k].get(i),
           goal,
-          cost(places[i].position, places[j].position),
-          result[k - 1][j],
+          cost(place.position, places[j].position),
+          result[k - 1].get(j),
         )
       }
     }
@@ -142,20 +127,18 @@ fn fill_by_layer(
     }
   }
 
-  var layers: List<Layer> = [first_layer(places, goal)]
-  for count in 0..most {
-    invariant layers.size == count + 1
-      and starts_right(places, layers, goal)
-      and is_full(places, layers)
-    invariant misses_none(places, layers) and are_bounded(layers)
+  var layers: List<Layer> = [Layer.filled(spans[0], neutral(goal))]
+  for count in 1..spans.size {
+    invariant fit(layers, spans[..count]) and starts_right(places, layers, goal)
+    invariant are_bounded(layers)
     invariant every k in 1..layers.size {
-      every i in 0..places.size {
-        layers[k][i] is none or any j in places[i].first_end..places[i].past_end {
+      every i, place in places {
+        not layers[k].has(i) or any j in place.first_end..place.past_end {
           is_exactly(
-            layers[k][i],
+            layers[k].get(i),
             goal,
-            cost(places[i].position, places[j].position),
-            layers[k - 1][j],
+            cost(place.position, places[j].position),
+            layers[k - 1].get(j),
           )
         }
       }
@@ -172,175 +155,176 @@ fn fill_by_layer(
       }
     }
 
-    prove layers[count].size == places.size
-    prove every rest in layers[count] { is_sum_of(count + 1, rest) }
-    prove have_headroom(layers[count])
-    layer = match goal {
-      :total => convex.next_layer(places, layers[count], cost)
-      :worst => growing.next_layer(places, layers[count], cost)
+    prove layers[count - 1].fits(spans[count - 1])
+    prove every rest in layers[count - 1].costs { is_sum_of(count, rest) }
+    prove have_headroom(layers[count - 1])
+    next = match goal {
+      :total => convex.next_layer(places, spans[count], layers[count - 1], cost)
+      :worst => growing.next_layer(places, spans[count], layers[count - 1], cost)
     }
 
     prove every i, place in places {
-      layer[i] is none or any j in place.first_end..place.past_end {
-        is_exactly(layer[i], goal, cost(place.position, places[j].position), layers[count][j])
+      not next.has(i) or any j in place.first_end..place.past_end {
+        is_exactly(
+          next.get(i),
+          goal,
+          cost(place.position, places[j].position),
+          layers[count - 1].get(j),
+        )
       }
     }
 
-    prove every i in 0..places.size { is_sum_of(count + 2, layer[i]) }
-    layers.push(layer)
+    prove every i in 0..places.size { is_sum_of(count + 1, next.get(i)) }
+    layers.push(next)
   }
 
   layers
 }
 
-// The general method, which tries every piece. It goes by place and not by layer so that it asks
-// for each piece's cost only once.
+// The general method, which tries every piece that's in play. It goes by place and not by layer so
+// that it asks for each piece's cost only once.
 fn fill_by_place(
   places: [Place],
-  most: Size,
+  spans: [Span],
   cost: pure fn(Int, Int) -> Int,
   goal: Goal,
 ) -> List<Layer> {
-  proved require are_ordered(places)
-  claim result.size == most + 1 and starts_right(places, result, goal) and is_full(places, result)
-  claim are_bounded(result)
+  proved require are_ordered(places) and lead_down(places, spans) and move_back(spans)
+  claim fit(result, spans) and starts_right(places, result, goal) and are_bounded(result)
   claim every k in 1..result.size {
-    every i in 0..places.size {
-      every j in places[i].first_end..places[i].past_end {
+    every i, place in places {
+      not result[k].has(i) or every j in place.first_end..place.past_end {
         is_at_most(
-          result[k][i],
-          goal,
-          cost(places[i].position, places[j].position),
-          result[k - 1][j],
-        )
-      }
-    }
-  }
-
-  claim every k in 1..result.size {
-    every i in 0..places.size {
-      result[k][i] is none or any j in places[i].first_end..places[i].past_end {
-        is_exactly(
-          result[k][i],
-          goal,
-          cost(places[i].position, places[j].position),
-          result[k - 1][j],
-        )
-      }
-    }
-  }
-
-  var layers: List<Layer> = [first_layer(places, goal)]
-  layers.grow_by(most, List.filled<Cost?>(places.size, none))
-  for start, place in reverse places {
-    invariant layers.size == most + 1
-      and starts_right(places, layers, goal)
-      and is_full(places, layers)
-    invariant every k in 1..layers.size {
-      every i in start..places.size {
-        every j in places[i].first_end..places[i].past_end {
-          is_at_most(
-            layers[k][i],
-            goal,
-            cost(places[i].position, places[j].position),
-            layers[k - 1][j],
-          )
-        }
-      }
-    }
-
-    invariant every k in 1..layers.size {
-      every i in start..places.size {
-        layers[k][i] is none or any j in places[i].first_end..places[i].past_end {
-          is_exactly(
-            layers[k][i],
-            goal,
-            cost(places[i].position, places[j].position),
-            layers[k - 1][j],
-          )
-        }
-      }
-    }
-
-    invariant every k in 1..layers.size {
-      every i in 0..start { layers[k][i] is none }
-    }
-
-    ends = places[place.first_end..place.past_end]
-    firsts = ends.map(end => cost(place.position, end.position))
-    fill_place(edit layers, start, place.first_end, firsts, goal)
-
-    prove every k in 1..layers.size {
-      layers[k][start] is none or any j in place.first_end..place.past_end {
-        is_exactly(
-          layers[k][start],
+          result[k].get(i),
           goal,
           cost(place.position, places[j].position),
-          layers[k - 1][j],
+          result[k - 1].get(j),
         )
       }
     }
+  }
+
+  claim every k in 1..result.size {
+    every i, place in places {
+      not result[k].has(i) or any j in place.first_end..place.past_end {
+        is_exactly(
+          result[k].get(i),
+          goal,
+          cost(place.position, places[j].position),
+          result[k - 1].get(j),
+        )
+      }
+    }
+  }
+
+  // The first layer is right as it is, and each entry of the others is replaced.
+  var layers = spans.map(span => Layer.filled(span, neutral(goal)))
+  for start in reverse 0..places.size - 1 {
+    invariant fit(layers, spans) and starts_right(places, layers, goal) and are_bounded(layers)
+    invariant every k in 1..layers.size {
+      every i in start..places.size {
+        not layers[k].has(i) or every j in places[i].first_end..places[i].past_end {
+          is_at_most(
+            layers[k].get(i),
+            goal,
+            cost(places[i].position, places[j].position),
+            layers[k - 1].get(j),
+          )
+        }
+      }
+    }
+
+    invariant every k in 1..layers.size {
+      every i in start..places.size {
+        not layers[k].has(i) or any j in places[i].first_end..places[i].past_end {
+          is_exactly(
+            layers[k].get(i),
+            goal,
+            cost(places[i].position, places[j].position),
+            layers[k - 1].get(j),
+          )
+        }
+      }
+    }
+
+    place = places[start]
+    in_play = counts.at(spans, start)
+    if in_play.first >= in_play.past { continue }
+
+    // The piece ends at a place that's in play with one fewer than some count of these.
+    below = Span { first: spans[in_play.past - 2].first, past: spans[in_play.first - 1].past }
+    ends = place.ends().overlap(below)
+    firsts = places[ends.first..ends.past].map(end => cost(place.position, end.position))
+    fill_place(edit layers, start, in_play, ends, firsts, goal)
   }
 
   layers
 }
 
-// Fills in one place's entry in each layer, given the costs of the pieces that may start there.
-fn fill_place(edit layers: List<Layer>, start: Size, first_end: Size, firsts: [Int], goal: Goal) {
-  proved require layers.size > 0 and start < first_end and leaves_room(layers)
-  proved require every layer in layers {
-    layer.size == layers[0].size and first_end + firsts.size <= layer.size
+// Fills in one place's entry for each count that it's in play with, given the costs of the pieces
+// from there to each of the ends.
+fn fill_place(
+  edit layers: List<Layer>,
+  start: Size,
+  in_play: Span,
+  ends: Span,
+  firsts: [Int],
+  goal: Goal,
+) {
+  proved require 0 < in_play.first and in_play.past <= layers.size and are_bounded(layers)
+  proved require start < ends.first and firsts.size == ends.past - ends.first
+  proved require every k in in_play.first..in_play.past {
+    layers[k].has(start) and meets(ends, layers[k - 1])
   }
 
-  proved require every k in 1..layers.size { layers[k][start] is none }
-  proved require are_bounded(layers)
-  claim are_bounded(layers) and leaves_room(layers) and differs_only_at(old layers, layers, start)
-  claim every k in 1..layers.size {
-    every j in first_end..first_end + firsts.size {
-      is_at_most(layers[k][start], goal, firsts[j - first_end], layers[k - 1][j])
+  claim are_bounded(layers) and differs_only_at(old layers, layers, start)
+  claim every k in in_play.first..in_play.past {
+    every j in ends.first..ends.past {
+      is_at_most(layers[k].get(start), goal, firsts[j - ends.first], layers[k - 1].get(j))
     }
   }
 
-  claim every k in 1..layers.size {
-    layers[k][start] is none or any j in first_end..first_end + firsts.size {
-      is_exactly(layers[k][start], goal, firsts[j - first_end], layers[k - 1][j])
+  claim every k in in_play.first..in_play.past {
+    any j in ends.first..ends.past {
+      is_exactly(layers[k].get(start), goal, firsts[j - ends.first], layers[k - 1].get(j))
     }
   }
 
-  for count in 1..layers.size {
-    // Each of the other pieces needs a later place to end at.
-    past_end = min(first_end + firsts.size, layers[0].size - (count - 1))
-    if past_end <= first_end { continue }
-    layers[count][start] = cheapest(firsts, layers[count - 1][first_end..past_end], goal)
+  for count in in_play.first..in_play.past {
+    lowest = cheapest(ends, firsts, layers[count - 1], goal)
+    layers[count].set(start, lowest)
   }
 }
 
-// No tail has more pieces than there are places after its start.
-spec fn leaves_room(layers: [Layer]) -> Bool {
-  every k, layer in layers {
-    every i, entry in layer { entry is none or i + k < layer.size }
-  }
+// Whether a layer has one of the ends.
+spec fn meets(ends: Span, rests: Layer) -> Bool {
+  max(ends.first, rests.first) < min(ends.past, rests.first + rests.costs.size)
 }
 
 spec fn differs_only_at(before: [Layer], after: [Layer], start: Int) -> Bool {
   after.size == before.size and every k, layer in after {
-    layer.size == before[k].size
-      and every i, entry in layer { (k > 0 and i == start) or entry == before[k][i] }
+    layer.first == before[k].first
+      and layer.costs.size == before[k].costs.size
+      and every i, entry in layer.costs { layer.first + i == start or entry == before[k].costs[i] }
   }
 }
 
 // Returns the lowest cost of a first piece together with the rest that follows it.
-fn cheapest(firsts: [Int], rests: [Cost?], goal: Goal) -> Cost? {
-  proved require rests.size <= firsts.size and have_headroom(rests)
-  claim every i, rest in rests { is_at_most(result, goal, firsts[i], rest) }
-  claim result is none or any i, rest in rests { is_exactly(result, goal, firsts[i], rest) }
+fn cheapest(ends: Span, firsts: [Int], rests: Layer, goal: Goal) -> Cost {
+  proved require 0 <= ends.first and firsts.size == ends.past - ends.first
+  proved require meets(ends, rests) and have_headroom(rests)
+  claim every j in ends.first..ends.past {
+    is_at_most(result, goal, firsts[j - ends.first], rests.get(j))
+  }
 
-  var lowest: Cost? = none
-  for i in 0..rests.size {
-    rest = rests[i] else continue
-    both = combine(goal, firsts[i], rest)
-    if lowest is some(known) and known <= both { continue }
-    lowest = both
+  claim any j in ends.first..ends.past {
+    is_exactly(result, goal, firsts[j - ends.first], rests.get(j))
+  }
+
+  both = ends.overlap(rests.span())
+  var lowest = Cost.max_value()
+  for end in both.first..both.past {
+    lowest = min(lowest, combine(goal, firsts[end - ends.first], rests.at(end)))
   }
 
   lowest

@@ -2,76 +2,37 @@
 
 part of convex
 
-spec fn are_spans(places: [Place], pending: [(Span, Span)]) -> Bool {
-  every pair in pending { is_span(places, pair.0) and is_span(places, pair.1) }
+spec fn is_within(inner: Span, outer: Span) -> Bool {
+  outer.first <= inner.first < inner.past <= outer.past
+}
+
+spec fn are_within(pending: [(Span, Span)], starts: Span, ends: Span) -> Bool {
+  every pair in pending { is_within(pair.0, starts) and is_within(pair.1, ends) }
 }
 
 spec fn is_pending(pending: [(Span, Span)], start: Int) -> Bool {
   any pair in pending { pair.0.first <= start < pair.0.past }
 }
 
-spec fn has_end(places: [Place], rests: [Cost?], start: Int, ends: Span) -> Bool {
-  any end in ends.first..ends.past { can_end(places, rests, start, end) }
-}
-
-// Whether each of the starts that can go on at all can do so at one of the ends.
-spec fn has_ends(places: [Place], rests: [Cost?], starts: Span, ends: Span) -> Bool {
-  opaque
-
-  every start in starts.first..starts.past {
-    every end in 0..places.size {
-      if can_end(places, rests, start, end) { has_end(places, rests, start, ends) }
-    }
-  }
-}
-
-// Whether the split is an end that will do for the start, or else none will and it's the nearest.
-spec fn is_split(
-  places: [Place],
-  rests: [Cost?],
-  start: Int,
-  ends: Span,
-  lowest: Cost?,
-  split: Int,
-) -> Bool {
-  0 <= start < places.size
-    and ends.first <= split < ends.past
-    and if lowest is none {
-      not has_end(places, rests, start, ends)
-        and split == min(max(ends.first, places[start].first_end), ends.past - 1)
-    } else {
-      can_end(places, rests, start, split)
-    }
-}
-
 // A start that could end on the wrong side of the split can end at the split too, whatever the
 // costs are.
-proof fn halves_have_ends(
-  places: [Place],
-  rests: [Cost?],
-  starts: Span,
-  ends: Span,
-  middle: Int,
-  lowest: Cost?,
-  split: Int,
-) {
-  require move_forward(places) and is_span(places, starts) and starts.first <= middle < starts.past
-  require has_ends(places, rests, starts, ends)
-    and is_split(places, rests, middle, ends, lowest, split)
-  claim is_found(places, rests, middle, lowest)
-  claim has_ends(places, rests, Span { ..starts, first: middle + 1 }, Span { ..ends, first: split })
-  claim has_ends(places, rests, Span { ..starts, past: middle }, Span { ..ends, past: split + 1 })
+proof fn halves_have_ends(places: [Place], starts: Span, ends: Span, middle: Int, split: Int) {
+  require move_forward(places) and is_span(places, starts) and starts.has(middle)
+  require lead_to(places, starts, ends) and ends.has(split)
+  require places[middle].first_end <= split < places[middle].past_end
+  claim lead_to(places, Span { ..starts, first: middle + 1 }, Span { ..ends, first: split })
+  claim lead_to(places, Span { ..starts, past: middle }, Span { ..ends, past: split + 1 })
 }
 
-spec fn total(listed: Known, places: [Place], rests: [Cost?], start: Int, end: Int) -> Int {
-  piece_cost(listed, places, start, end) + if 0 <= end < rests.size { rests[end] else 0 } else { 0 }
+spec fn total(listed: Known, places: [Place], rests: Layer, start: Int, end: Int) -> Int {
+  piece_cost(listed, places, start, end) + (rests.get(end) else 0)
 }
 
 // Whether one of the ends is as good for this start as the other end is.
 spec fn can_match(
   listed: Known,
   places: [Place],
-  rests: [Cost?],
+  rests: Layer,
   start: Int,
   ends: Span,
   other: Int,
@@ -86,7 +47,7 @@ spec fn can_match(
 spec fn has_best_ends(
   listed: Known,
   places: [Place],
-  rests: [Cost?],
+  rests: Layer,
   starts: Span,
   ends: Span,
 ) -> Bool {
@@ -105,30 +66,32 @@ spec fn has_best_ends(
 spec fn is_on_course(
   listed: Known,
   places: [Place],
-  rests: [Cost?],
+  rests: Layer,
   pending: [(Span, Span)],
-  layer: [Cost?],
+  layer: Layer,
 ) -> Bool {
   (every pair in pending { has_best_ends(listed, places, rests, pair.0, pair.1) })
-    and every start, entry in layer {
-      is_pending(pending, start) or is_lowest(listed, places, rests, :total, start, entry)
+    and every start in 0..places.size {
+      not layer.has(start)
+        or is_pending(pending, start)
+        or is_lowest(listed, places, rests, :total, start, layer.get(start))
     }
 }
 
 spec fn is_best_split(
   listed: Known,
   places: [Place],
-  rests: [Cost?],
+  rests: Layer,
   start: Int,
   ends: Span,
-  lowest: Cost?,
+  lowest: Cost,
   split: Int,
 ) -> Bool {
-  is_split(places, rests, start, ends, lowest, split)
-    and if lowest is some(best) {
-      best == total(listed, places, rests, start, split) and every end in ends.first..ends.past {
-        if can_end(places, rests, start, end) { best <= total(listed, places, rests, start, end) }
-      }
+  ends.has(split)
+    and can_end(places, rests, start, split)
+    and lowest == total(listed, places, rests, start, split)
+    and every end in ends.first..ends.past {
+      if can_end(places, rests, start, end) { lowest <= total(listed, places, rests, start, end) }
     }
 }
 
@@ -136,10 +99,10 @@ spec fn is_best_split(
 proof fn split_is_as_good(
   listed: Known,
   places: [Place],
-  rests: [Cost?],
+  rests: Layer,
   ends: Span,
   middle: Int,
-  lowest: Cost?,
+  lowest: Cost,
   split: Int,
   start: Int,
   end: Int,
@@ -158,11 +121,11 @@ proof fn split_is_as_good(
 proof fn halves_have_best_ends(
   listed: Known,
   places: [Place],
-  rests: [Cost?],
+  rests: Layer,
   starts: Span,
   ends: Span,
   middle: Int,
-  lowest: Cost?,
+  lowest: Cost,
   split: Int,
 ) {
   require move_forward(places) and suits(listed, places)

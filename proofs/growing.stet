@@ -3,10 +3,8 @@
 part of growing
 
 // Whether the queue holds real ends from `first` on, which get earlier and dearer toward its back.
-spec fn is_queue(queue: [End], rests: [Cost?], first: Int) -> Bool {
-  (every end in queue {
-    0 <= first <= end.index < rests.size and rests[end.index] == end.rest
-  })
+spec fn is_queue(queue: [End], rests: Layer, first: Int) -> Bool {
+  (every end in queue { first <= end.index and rests.get(end.index) == end.rest })
     and every j in 0..queue.size {
       every i in 0..j {
         queue[i].index > queue[j].index and queue[i].rest < queue[j].rest
@@ -20,18 +18,24 @@ spec fn covers(queue: [End], index: Int, bound: Int) -> Bool {
 }
 
 // Whether the queue has something to offer in place of each end in first..past that has a rest.
-spec fn reaches(queue: [End], rests: [Cost?], first: Int, past: Int) -> Bool {
-  every index, rest in rests {
-    if first <= index < past and rest is not none { covers(queue, index, Cost.max_value()) }
+spec fn reaches(queue: [End], rests: Layer, first: Int, past: Int) -> Bool {
+  every index in first..past {
+    if rests.has(index) { covers(queue, index, Cost.max_value()) }
   }
 }
 
-// Whether the queue still covers each of the place's ends that it did, and also the unseen ones.
-spec fn takes_in(before: [End], after: [End], rests: [Cost?], place: Place, unseen: Int) -> Bool {
-  unseen <= rests.size and every index in place.first_end..place.past_end {
+// The earliest end that has been offered to the queue once a start is done, or before any is.
+spec fn first_seen(places: [Place], rests: Layer, start: Int, is_fresh: Bool) -> Int {
+  if is_fresh or not (0 <= start < places.size) { return rests.first + rests.costs.size }
+  max(places[start].first_end, rests.first)
+}
+
+// Whether the queue still covers each of the ends that it did, and also the unseen ones.
+spec fn takes_in(before: [End], after: [End], rests: Layer, ends: Span, unseen: Int) -> Bool {
+  every index in ends.first..ends.past {
     every bound: Cost {
       if covers(before, index, bound)
-          or (index < unseen and rests[index] is some(rest) and rest <= bound) {
+          or (index < unseen and rests.get(index) is some(rest) and rest <= bound) {
         covers(after, index, bound)
       }
     }
@@ -46,21 +50,12 @@ proof fn steps_back(places: [Place], start: Int) {
   }
 }
 
-spec fn worst(listed: Known, places: [Place], rests: [Cost?], start: Int, end: Int) -> Cost {
-  max(
-    Cost(piece_cost(listed, places, start, end)),
-    if 0 <= end < rests.size { rests[end] else 0 } else { 0 },
-  )
+spec fn worst(listed: Known, places: [Place], rests: Layer, start: Int, end: Int) -> Cost {
+  max(Cost(piece_cost(listed, places, start, end)), rests.get(end) else 0)
 }
 
 // Whether the queue has, for each way to go on from this start, an end that's as good.
-spec fn stands_in(
-  listed: Known,
-  places: [Place],
-  rests: [Cost?],
-  queue: [End],
-  start: Int,
-) -> Bool {
+spec fn stands_in(listed: Known, places: [Place], rests: Layer, queue: [End], start: Int) -> Bool {
   every end in 0..places.size {
     if can_end(places, rests, start, end) {
       covers(queue, end, worst(listed, places, rests, start, end))
@@ -71,33 +66,35 @@ spec fn stands_in(
 spec fn is_on_course(
   listed: Known,
   places: [Place],
-  rests: [Cost?],
+  rests: Layer,
   queue: [End],
   start: Int,
-  layer: [Cost?],
+  layer: Layer,
 ) -> Bool {
-  stands_in(listed, places, rests, queue, start) and every i, entry in layer {
-    i < start or is_lowest(listed, places, rests, :worst, i, entry)
-  }
+  (not layer.has(start) or stands_in(listed, places, rests, queue, start))
+    and every i in start..places.size {
+      not layer.has(i) or is_lowest(listed, places, rests, :worst, i, layer.get(i))
+    }
 }
 
 // An earlier start makes each piece dearer, so what stood in for an end still does.
 proof fn admitted_stand_in(
   listed: Known,
   places: [Place],
-  rests: [Cost?],
+  rests: Layer,
   before: [End],
   after: [End],
   start: Int,
+  is_fresh: Bool,
 ) {
   require move_forward(places) and suits(listed, places) and 0 <= start < places.size
-  require stands_in(listed, places, rests, before, start + 1)
+  require is_fresh or stands_in(listed, places, rests, before, start + 1)
   require takes_in(
     before,
     after,
     rests,
-    places[start],
-    if start + 1 == places.size { places.size } else { places[start + 1].first_end },
+    places[start].ends().overlap(rests.span()),
+    first_seen(places, rests, start + 1, is_fresh),
   )
   claim stands_in(listed, places, rests, after, start)
 }
@@ -112,7 +109,6 @@ spec fn is_trimmed(
   dropped: Int,
   entry: Cost?,
 ) -> Bool {
-  if queue.size == 0 { return dropped == 0 }
   0 <= dropped < queue.size
     and (dropped == 0
       or piece_cost(listed, places, start, queue[dropped - 1].index) >= queue[dropped].rest)
@@ -129,7 +125,7 @@ spec fn is_trimmed(
 proof fn front_is_lowest(
   listed: Known,
   places: [Place],
-  rests: [Cost?],
+  rests: Layer,
   queue: [End],
   start: Int,
   dropped: Int,

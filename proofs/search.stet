@@ -32,7 +32,7 @@ proof fn route_adds_up(listed: Known, route: [Stop], bounds: [Int], goal: Goal, 
 
 // The table's cost of the whole sequence in some number of pieces.
 spec fn whole(layers: [Layer], count: Int) -> Cost? {
-  if 0 <= count < layers.size and layers[count].size > 0 { layers[count][0] } else { none }
+  if 0 <= count < layers.size { layers[count].get(0) } else { none }
 }
 
 // Whether this is the first of the cheapest counts in fewest..past.
@@ -52,27 +52,39 @@ spec fn index_of(places: [Place], position: Int) -> Int {
   places.find_where(place => place.position == position) else 0
 }
 
+// Whether each bound of a division has a place, with an entry for the number of pieces after it.
+spec fn has_division(places: [Place], layers: [Layer], bounds: [Int]) -> Bool {
+  bounds.size <= layers.size and every i, bound in bounds {
+    0 <= index_of(places, bound) < places.size
+      and places[index_of(places, bound)].position == bound
+      and layers[bounds.size - 1 - i].has(index_of(places, bound))
+  }
+}
+
+spec fn has_every_division(places: [Place], size: Int, limits: Limits, layers: [Layer]) -> Bool {
+  every other: List<Int> {
+    if is_division(size, limits, other) { has_division(places, layers, other) }
+  }
+}
+
 // Whether each entry is no worse than any way to go on from its place.
 spec fn is_table(listed: Known, places: [Place], layers: [Layer], goal: Goal) -> Bool {
-  are_ordered(places)
-    and starts_right(places, layers, goal)
-    and is_full(places, layers)
-    and every k in 1..layers.size {
-      every i, place in places {
-        every j in place.first_end..place.past_end {
-          is_at_most(
-            layers[k][i],
-            goal,
-            listed.piece(place.position, places[j].position),
-            layers[k - 1][j],
-          )
-        }
+  are_ordered(places) and starts_right(places, layers, goal) and every k in 1..layers.size {
+    every i, place in places {
+      not layers[k].has(i) or every j in place.first_end..place.past_end {
+        is_at_most(
+          layers[k].get(i),
+          goal,
+          listed.piece(place.position, places[j].position),
+          layers[k - 1].get(j),
+        )
       }
     }
+  }
 }
 
 proof fn lowest_is_table(listed: Known, places: [Place], layers: [Layer], goal: Goal) {
-  require are_ordered(places) and starts_right(places, layers, goal) and is_full(places, layers)
+  require are_ordered(places) and starts_right(places, layers, goal)
   require has_lowest(listed, places, layers, goal)
   claim is_table(listed, places, layers, goal)
 }
@@ -119,9 +131,10 @@ proof fn tail_is_covered(
   i: Int,
 ) {
   require are_places_of(places, size, limits) and is_table(listed, places, layers, goal)
-  require is_division(size, limits, other) and 0 <= i < other.size <= layers.size
+  require is_division(size, limits, other) and has_division(places, layers, other)
+  require 0 <= i < other.size
   decreases other.size - i
-  claim layers[other.size - 1 - i][index_of(places, other[i])] is some(rest)
+  claim layers[other.size - 1 - i].get(index_of(places, other[i])) is some(rest)
     and joined(goal, listed.so_far(other[..i + 1], goal), rest) <= listed.so_far(other, goal)
 
   if i + 1 < other.size {
@@ -129,10 +142,10 @@ proof fn tail_is_covered(
     spec left = other.size - 1 - i
     spec piece = listed.piece(other[i], other[i + 1])
     prove is_at_most(
-      layers[left][index_of(places, other[i])],
+      layers[left].get(index_of(places, other[i])),
       goal,
       piece,
-      layers[left - 1][index_of(places, other[i + 1])],
+      layers[left - 1].get(index_of(places, other[i + 1])),
     )
   }
 }
@@ -157,10 +170,7 @@ proof fn table_covers_all(
   require size > 0
     and are_places_of(places, size, limits)
     and is_table(listed, places, layers, goal)
-  require every other: List<Int> {
-    if is_division(size, limits, other) { other.size <= layers.size }
-  }
-
+  require has_every_division(places, size, limits, layers)
   claim covers_all(listed, size, limits, layers, goal)
 
   prove every other: List<Int> {
@@ -182,7 +192,6 @@ spec fn is_earliest(
   goal: Goal,
 ) -> Bool {
   route.size <= layers.size
-    and is_full(places, layers)
     and are_ordered(places)
     and is_route(places, route, goal)
     and every i in 1..route.size {
@@ -192,7 +201,7 @@ spec fn is_earliest(
           goal,
           route[i - 1].spent,
           listed.piece(places[route[i - 1].place].position, places[j].position),
-          layers[route.size - 1 - i][j],
+          layers[route.size - 1 - i].get(j),
         )
       }
     }
@@ -217,6 +226,7 @@ proof fn no_earlier_cut(
     and adds_up(listed, route, bounds, goal)
   require every at, stop in route { bounds[at] == places[stop.place].position }
   require is_division(size, limits, other)
+    and has_division(places, layers, other)
     and other.size == bounds.size
     and listed.so_far(other, goal) <= target
   require 0 <= i < bounds.size
@@ -227,7 +237,7 @@ proof fn no_earlier_cut(
     route_adds_up(listed, route, bounds, goal, i - 1)
     spec piece = listed.piece(other[i - 1], other[i])
     spec end = index_of(places, other[i])
-    prove not misses(target, goal, route[i - 1].spent, piece, layers[route.size - 1 - i][end])
+    prove not misses(target, goal, route[i - 1].spent, piece, layers[route.size - 1 - i].get(end))
   }
 }
 
@@ -247,6 +257,7 @@ proof fn route_is_best(
     and are_places_of(places, size, limits)
     and is_table(listed, places, layers, goal)
   require covers_all(listed, size, limits, layers, goal)
+  require has_every_division(places, size, limits, layers)
   require is_earliest(listed, places, layers, route, target, goal)
     and adds_up(listed, route, bounds, goal)
   require every at, stop in route { bounds[at] == places[stop.place].position }
@@ -274,21 +285,18 @@ proof fn route_is_best(
 
 // Whether each entry is the cost of some way to go on from its place.
 spec fn is_attained(listed: Known, places: [Place], layers: [Layer], goal: Goal) -> Bool {
-  are_ordered(places)
-    and starts_right(places, layers, goal)
-    and is_full(places, layers)
-    and every k in 1..layers.size {
-      every i, place in places {
-        layers[k][i] is none or any j in place.first_end..place.past_end {
-          is_exactly(
-            layers[k][i],
-            goal,
-            listed.piece(place.position, places[j].position),
-            layers[k - 1][j],
-          )
-        }
+  are_ordered(places) and starts_right(places, layers, goal) and every k in 1..layers.size {
+    every i, place in places {
+      not layers[k].has(i) or any j in place.first_end..place.past_end {
+        is_exactly(
+          layers[k].get(i),
+          goal,
+          listed.piece(place.position, places[j].position),
+          layers[k - 1].get(j),
+        )
       }
     }
+  }
 }
 
 // Following the table from the end of some first pieces completes them to a division, at the cost
@@ -313,7 +321,8 @@ proof fn can_finish(
   require head[0] == 0 and head[head.size - 1] == places[at].position
   require every i in 1..head.size { rules.is_piece(size, limits, head[i - 1], head[i]) }
   require limits.min_pieces <= head.size - 1 + left <= limits.max_pieces
-  require layers[left][at] is some(rest) and joined(goal, listed.so_far(head, goal), rest) == cost
+  require layers[left].get(at) is some(rest)
+    and joined(goal, listed.so_far(head, goal), rest) == cost
   decreases left
   claim listed.is_real(size, limits, goal, head.size - 1 + left, cost)
 
@@ -321,10 +330,10 @@ proof fn can_finish(
   if left > 0 {
     prove every end in place.first_end..place.past_end {
       if is_exactly(
-        layers[left][at],
+        layers[left].get(at),
         goal,
         listed.piece(place.position, places[end].position),
-        layers[left - 1][end],
+        layers[left - 1].get(end),
       ) {
         listed.is_real(size, limits, goal, head.size - 1 + left, cost)
       }
@@ -374,10 +383,7 @@ proof fn route_is_answer(
 
   require size > 0 and are_places_of(places, size, limits) and rules.are_open(places, size, limits)
   require rules.move_forward(places) and places.size <= Size.max_items()
-  require layers.size - 1 <= limits.max_pieces and every other: List<Int> {
-    if is_division(size, limits, other) { other.size <= layers.size }
-  }
-
+  require layers.size - 1 <= limits.max_pieces and has_every_division(places, size, limits, layers)
   require is_attained(listed, places, layers, goal)
   require if tails.suits(listed, places, goal, shape) { has_lowest(listed, places, layers, goal) }
   require is_earliest(listed, places, layers, route, target, goal)
