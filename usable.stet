@@ -42,10 +42,12 @@ pub fn places(size: Size, limits: Limits) -> List<Place> fails Problem {
   claim if succeeds { move_forward(result) and are_linked(result) }
   claim if succeeds { have_every_bound(result, size, limits) }
 
-  all = rules.places(size, limits)
-  is_live = live_places(all)
+  var found = rules.places(size, limits)
+  is_live = live_places(found)
   if not is_live[0] { fail :no_division }
-  only(all, usable_places(all, is_live))
+  is_usable = usable_places(found, is_live)
+  keep_only(edit found, is_usable)
+  found
 }
 
 fn live_places(places: [Place]) -> List<Bool> {
@@ -92,19 +94,24 @@ fn usable_places(places: [Place], is_live: [Bool]) -> List<Bool> {
   is_usable
 }
 
-// Returns the places that are kept, with their ends counted among those alone.
-fn only(places: [Place], is_kept: [Bool]) -> List<Place> {
+// Drops the places that aren't kept, and counts each one's ends among those that are left.
+fn keep_only(edit places: List<Place>, is_kept: [Bool]) {
   proved require are_ordered(places) and is_kept.size == places.size
 
-  var kept = List<Size>(), kept_before: List<Size> = [0]
+  var kept_before = List.filled<Size>(places.size + 1, 0)
   for at, keep in is_kept {
-    if keep { kept.push(at) }
-    kept_before.push(kept.size)
+    kept_before[at + 1] = kept_before[at] + if keep { 1 } else { 0 }
   }
 
-  kept.map(at => Place {
-    position: places[at].position,
-    first_end: kept_before[places[at].first_end],
-    past_end: kept_before[places[at].past_end],
-  })
+  for at, keep in is_kept {
+    if not keep { continue }
+    place = places[at]
+    places[kept_before[at]] = Place {
+      position: place.position,
+      first_end: kept_before[place.first_end],
+      past_end: kept_before[place.past_end],
+    }
+  }
+
+  places.truncate(kept_before[is_kept.size])
 }
