@@ -13,8 +13,13 @@ import ./known { Known }
 import ./layer { Layer }
 import ./rules { Place, Span, are_ordered, is_span, lead_to, move_forward }
 
-// The index of a place, and the lowest worst cost from there on.
-data End { index: Int, rest: Cost }
+// The index of a place, and the lowest worst cost from there on. That's some piece's cost, so it
+// fits in an Int, which makes the queue faster.
+data End { index: Int, rest: Int }
+
+pub spec fn are_ints(layer: Layer) -> Bool {
+  every entry in layer.costs { Int.min_value() <= entry <= Int.max_value() }
+}
 
 // Whether the pieces that the places offer get no cheaper with a later end or an earlier start.
 pub spec fn suits(listed: Known, places: [Place]) -> Bool {
@@ -42,10 +47,10 @@ internal fn next_layer(
   rests: Layer,
   cost: pure fn(Int, Int) -> Int,
 ) -> Layer {
-  proved require are_ordered(places) and move_forward(places)
+  proved require are_ordered(places) and move_forward(places) and are_ints(rests)
   proved require is_span(places, in_play) and is_span(places, rests.span())
   proved require lead_to(places, in_play, rests.span())
-  claim result.fits(in_play)
+  claim result.fits(in_play) and are_ints(result)
   claim every i, place in places {
     not in_play.has(i) or any j in place.first_end..place.past_end {
       is_exactly(result.get(i), :worst, cost(place.position, places[j].position), rests.get(j))
@@ -65,7 +70,7 @@ internal fn next_layer(
 
   var layer = Layer.filled(in_play, 0), queue = Deque<End>(), unseen = rests.span().past
   for start in reverse in_play.first..in_play.past {
-    invariant layer.fits(in_play)
+    invariant layer.fits(in_play) and are_ints(layer)
     invariant unseen == first_seen(places, rests, start, start == in_play.past)
     invariant is_queue(queue.items(), rests, unseen)
     invariant start == in_play.past or reaches(queue.items(), rests, unseen, places[start].past_end)
@@ -120,7 +125,7 @@ internal fn next_layer(
 // Adds those of a start's ends that it's the first to reach, and drops the ends that are too far.
 fn admit(edit queue: Deque<End>, rests: Layer, ends: Span, unseen: Int) {
   proved require rests.first <= ends.first <= unseen <= rests.span().past
-  proved require is_queue(queue.items(), rests, unseen)
+  proved require is_queue(queue.items(), rests, unseen) and are_ints(rests)
   claim is_queue(queue.items(), rests, ends.first)
   claim every end in queue.items() { end.index < ends.past }
   claim takes_in((old queue).items(), queue.items(), rests, ends, unseen)
@@ -136,7 +141,7 @@ fn admit(edit queue: Deque<End>, rests: Layer, ends: Span, unseen: Int) {
       }
     }
 
-    join(edit queue, End { index, rest: rests.at(index) })
+    join(edit queue, End { index, rest: Int(rests.at(index)) })
   }
 
   while queue.first() is some(end) and end.index >= ends.past { queue.pop_front() }
@@ -162,7 +167,7 @@ fn lowest(
   places: [Place],
   place: Place,
   cost: pure fn(Int, Int) -> Int,
-) -> Cost {
+) -> Int {
   spec before = (old queue).items()
   proved require before.size > 0 and every end in before { 0 <= end.index < places.size }
   claim 0 < queue.size <= before.size and queue.items() == before[before.size - queue.size..]
@@ -188,7 +193,7 @@ fn lowest(
     decreases queue.size
 
     front = copy queue[0]
-    piece = Cost(cost(place.position, places[front.index].position))
+    piece = cost(place.position, places[front.index].position)
     if not (queue.get(1) is some(next) and piece >= next.rest) { return max(piece, front.rest) }
     queue.pop_front()
   }

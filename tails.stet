@@ -130,7 +130,7 @@ fn fill_by_layer(
   var layers: List<Layer> = [Layer.filled(spans[0], neutral(goal))]
   for count in 1..spans.size {
     invariant fit(layers, spans[..count]) and starts_right(places, layers, goal)
-    invariant are_bounded(layers)
+    invariant are_bounded(layers) and (goal is :total or growing.are_ints(layers[count - 1]))
     invariant every k in 1..layers.size {
       every i, place in places {
         not layers[k].has(i) or any j in place.first_end..place.past_end {

@@ -4,7 +4,9 @@ part of growing
 
 // Whether the queue holds real ends from `first` on, which get earlier and dearer toward its back.
 spec fn is_queue(queue: [End], rests: Layer, first: Int) -> Bool {
-  (every end in queue { first <= end.index and rests.get(end.index) == end.rest })
+  (every end in queue {
+    first <= end.index and rests.get(end.index) == Cost(end.rest)
+  })
     and every j in 0..queue.size {
       every i in 0..j {
         queue[i].index > queue[j].index and queue[i].rest < queue[j].rest
