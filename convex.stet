@@ -152,6 +152,17 @@ fn best_end(
   allowed = place.ends().overlap(ends)
   var lowest = Cost.max_value(), split = allowed.first
   for end in allowed.first..allowed.past {
+    invariant allowed.has(split)
+      and if end == allowed.first {
+        lowest == Cost.max_value()
+      } else {
+        is_exactly(lowest, :total, cost(place.position, places[split].position), rests.get(split))
+      }
+
+    invariant every j in allowed.first..end {
+      is_at_most(lowest, :total, cost(place.position, places[j].position), rests.get(j))
+    }
+
     total = cost(place.position, places[end].position) + rests.at(end)
     if total < lowest { (lowest, split) = (total, end) }
   }

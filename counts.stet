@@ -64,17 +64,38 @@ internal fn in_play(places: [Place], fewest: Int, most: Int) -> List<Span>? {
   }
 
   var spans = divisible_tails(places, most)
+  spec tails = spans
   top = spans.size - 1
+  prove every path: List<Int> {
+    if is_path(places, path) and path.size - 1 <= most {
+      path.size - 1 <= top and spans[top].first == 0
+    }
+  } by {
+    tail_is_held(places, most, tails, path, 0)
+  }
+
   if top < fewest or top > most or spans[top].first > 0 { return none }
 
   // Of those, keep the places where a division may begin, or that a piece leads to.
   spans[top].past = 1
   for count in reverse 0..top {
+    invariant are_narrowed(places, fewest, tails, spans, count)
+    invariant every k in 0..count { spans[k] == tails[k] }
+
     above = spans[count + 1]
     first = if count >= fewest { 0 } else { places[above.first].first_end }
     spans[count] = spans[count].overlap(Span { first, past: places[above.past - 1].past_end })
+    proof narrowing_keeps_ends(
+      places,
+      tails[count + 1],
+      tails[count],
+      above,
+      count >= fewest,
+      spans[count],
+    )
   }
 
+  proof narrowed_are_right(places, fewest, most, tails, spans)
   spans
 }
 
@@ -82,12 +103,17 @@ internal fn in_play(places: [Place], fewest: Int, most: Int) -> List<Span>? {
 // to `most`, for as long as there are any.
 fn divisible_tails(places: [Place], most: Int) -> List<Span> {
   proved require are_ordered(places) and move_forward(places) and are_linked(places)
+  claim are_tails(places, most, result)
 
   var spans: List<Span> = [Span { first: places.size - 1, past: places.size }]
   for count in 0..most {
+    invariant spans.size == count + 1 and lead_down(places, spans)
+    invariant move_back(spans) and miss_none(places, spans)
+
     below = spans[count]
     first = places.partition_point(place => place.past_end <= below.first)
     past = places.partition_point(place => place.first_end < below.past)
+    proof starts_lead_down(places, Span { first, past }, below)
     if first >= past { break }
     spans.push(Span { first, past })
   }

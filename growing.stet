@@ -99,6 +99,7 @@ internal fn next_layer(
     admit(edit queue, rests, ends, unseen)
     spec admitted = queue.items()
     prove takes_in(before, admitted, rests, ends, unseen)
+    prove rests.has(ends.first) and covers(admitted, ends.first, Cost.max_value())
     unseen = ends.first
     layer.set(start, lowest(edit queue, places, place, cost))
     prove every listed: Known {

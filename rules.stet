@@ -131,6 +131,15 @@ pub spec fn are_places_of(places: [Place], size: Int, limits: Limits) -> Bool {
     }
 }
 
+pub spec fn index_of(places: [Place], position: Int) -> Int {
+  places.find_where(place => place.position == position) else 0
+}
+
+pub spec fn has_position(places: [Place], position: Int) -> Bool {
+  0 <= index_of(places, position) < places.size
+    and places[index_of(places, position)].position == position
+}
+
 // Whether there's a place wherever a cut isn't forbidden.
 pub spec fn have_every_position(places: [Place], size: Int, limits: Limits) -> Bool {
   every position in 0..=size {

@@ -8,7 +8,9 @@ import ./entries { have_headroom, is_at_most, is_exactly, is_sum_of, piece_cost 
 import ./growing
 import ./known { Known, has_every_count, joined }
 import ./layer { Layer }
-import ./rules { Limits, Place, Problem, Span, are_ordered, are_places_of, is_division }
+import ./rules {
+  Limits, Place, Problem, Span, are_ordered, are_places_of, has_position, index_of, is_division,
+}
 import ./tails { are_bounded, has_lowest, starts_right }
 import ./usable
 
@@ -60,7 +62,14 @@ pub fn best_plan(
 
   places = usable.places(size, limits)
   fewest = max(limits.min_pieces, 0)
-  spans = counts.in_play(places, fewest, limits.max_pieces) else fail Problem.no_division
+  found = counts.in_play(places, fewest, limits.max_pieces)
+  prove every other: List<Int> {
+    if is_division(size, limits, other) { found is some(held) and spans_have(places, held, other) }
+  } by {
+    division_is_path(places, size, limits, other)
+  }
+
+  spans = found else fail Problem.no_division
 
   // No pieces cost 0 under either goal, where the table would give `neutral`.
   if size == 0 {

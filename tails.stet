@@ -324,6 +324,18 @@ fn cheapest(ends: Span, firsts: [Int], rests: Layer, goal: Goal) -> Cost {
   both = ends.overlap(rests.span())
   var lowest = Cost.max_value()
   for end in both.first..both.past {
+    invariant if end == both.first {
+      lowest == Cost.max_value()
+    } else {
+      any j in both.first..end {
+        is_exactly(lowest, goal, firsts[j - ends.first], rests.get(j))
+      }
+    }
+
+    invariant every j in both.first..end {
+      is_at_most(lowest, goal, firsts[j - ends.first], rests.get(j))
+    }
+
     lowest = min(lowest, combine(goal, firsts[end - ends.first], rests.at(end)))
   }
 

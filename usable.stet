@@ -6,16 +6,21 @@
 
 part proofs/usable
 
-import ./rules { Limits, Place, Problem, are_ordered, are_places_of, is_division, move_forward }
+import ./rules {
+  Limits, Place, Problem, are_ordered, are_places_of, has_position, index_of, is_division,
+  move_forward,
+}
 
 // Whether a piece can start at every place but the last, and end at every place but the first.
 pub spec fn are_linked(places: [Place]) -> Bool {
   opaque
 
   (every i in 0..places.size - 1 { places[i].first_end < places[i].past_end })
-    and every j in 1..places.size {
-      any place in places { place.first_end <= j < place.past_end }
-    }
+    and every j in 1..places.size { is_an_end(places, j) }
+}
+
+pub spec fn is_an_end(places: [Place], end: Int) -> Bool {
+  any place in places { place.first_end <= end < place.past_end }
 }
 
 // Whether there's a place wherever a division within the limits has a bound.
@@ -24,9 +29,7 @@ pub spec fn have_every_bound(places: [Place], size: Int, limits: Limits) -> Bool
 
   every bounds: List<Int> {
     if is_division(size, limits, bounds) {
-      every bound in bounds {
-        any place in places { place.position == bound }
-      }
+      every bound in bounds { has_position(places, bound) }
     }
   }
 }
@@ -44,9 +47,22 @@ pub fn places(size: Size, limits: Limits) -> List<Place> fails Problem {
 
   var found = rules.places(size, limits)
   is_live = live_places(found)
+  prove every bounds: List<Int> {
+    if is_division(size, limits, bounds) { is_live[0] }
+  } by {
+    bound_is_live(found, size, limits, is_live, bounds, 0)
+  }
+
   if not is_live[0] { fail :no_division }
   is_usable = usable_places(found, is_live)
-  keep_only(edit found, is_usable)
+  ranks = ranks_of(is_usable)
+  spec all = found
+  keep_only(edit found, is_usable, ranks)
+  proof last_is_usable(all, is_live, is_usable, 0)
+  proof order_is_left(all, found, is_usable, ranks)
+  proof pieces_are_left(all, found, size, limits, is_usable, ranks)
+  proof links_are_left(all, found, is_live, is_usable, ranks)
+  proof bounds_are_left(all, found, size, limits, is_live, is_usable, ranks)
   found
 }
 
@@ -82,36 +98,66 @@ fn live_places(places: [Place]) -> List<Bool> {
 // Returns whether each place is live, and is the first or the end of a piece from a usable one.
 fn usable_places(places: [Place], is_live: [Bool]) -> List<Bool> {
   proved require are_live(places, is_live) and move_forward(places) and is_live[0]
+  claim are_usable(places, is_live, result, places.size)
 
   // Ends only move forward, so each has to be looked at just once.
   var is_usable = List.filled_by(places.size, at => at == 0), unseen = 1
   for at, place in places {
+    invariant are_usable(places, is_live, is_usable, at)
+    invariant unseen == 1 or any i in 0..at { is_usable[i] and places[i].past_end == unseen }
+
     if not is_usable[at] { continue }
-    for end in max(place.first_end, unseen)..place.past_end { is_usable[end] = is_live[end] }
+    spec before = is_usable
+    spec first = max(place.first_end, unseen)
+    for end in max(place.first_end, unseen)..place.past_end {
+      invariant is_usable.size == before.size and every j, usable in is_usable {
+        usable == if first <= j < end { is_live[j] } else { before[j] }
+      }
+
+      is_usable[end] = is_live[end]
+    }
+
     unseen = place.past_end
   }
 
   is_usable
 }
 
-// Drops the places that aren't kept, and counts each one's ends among those that are left.
-fn keep_only(edit places: List<Place>, is_kept: [Bool]) {
-  proved require are_ordered(places) and is_kept.size == places.size
+// Returns how many places are kept before each index, and last how many there are in all.
+fn ranks_of(is_kept: [Bool]) -> List<Size> {
+  claim result.size == is_kept.size + 1 and are_ranks(is_kept, result)
 
-  var kept_before = List.filled<Size>(places.size + 1, 0)
+  var ranks: List<Size> = [0]
   for at, keep in is_kept {
-    kept_before[at + 1] = kept_before[at] + if keep { 1 } else { 0 }
+    invariant ranks.size == at + 1 and are_ranks(is_kept, ranks)
+
+    ranks.push(if keep { ranks[at] + 1 } else { ranks[at] })
   }
 
+  ranks
+}
+
+// Drops the places that aren't kept, and counts each one's ends among those that are left.
+fn keep_only(edit places: List<Place>, is_kept: [Bool], ranks: [Size]) {
+  spec before = old places
+  proved require are_ordered(before) and is_kept.size == before.size
+  proved require ranks.size == is_kept.size + 1 and are_ranks(is_kept, ranks)
+  claim are_left(before, places, is_kept, ranks)
+
   for at, keep in is_kept {
+    invariant places.size == before.size and every i in at..places.size { places[i] == before[i] }
+    invariant every i in 0..at {
+      not is_kept[i] or is_moved(before[i], places[ranks[i]], ranks)
+    }
+
     if not keep { continue }
     place = places[at]
-    places[kept_before[at]] = Place {
-      position: place.position,
-      first_end: kept_before[place.first_end],
-      past_end: kept_before[place.past_end],
+    places[ranks[at]] = Place {
+      ..place,
+      first_end: ranks[place.first_end],
+      past_end: ranks[place.past_end],
     }
   }
 
-  places.truncate(kept_before[is_kept.size])
+  places.truncate(ranks[is_kept.size])
 }

@@ -48,16 +48,10 @@ spec fn misses(target: Int, goal: Goal, spent: Int, piece: Int, rest: Cost?) -> 
   if rest is some(after) { joined(goal, joined(goal, spent, piece), after) > target }
 }
 
-spec fn index_of(places: [Place], position: Int) -> Int {
-  places.find_where(place => place.position == position) else 0
-}
-
 // Whether each bound of a division has a place, with an entry for the number of pieces after it.
 spec fn has_division(places: [Place], layers: [Layer], bounds: [Int]) -> Bool {
   bounds.size <= layers.size and every i, bound in bounds {
-    0 <= index_of(places, bound) < places.size
-      and places[index_of(places, bound)].position == bound
-      and layers[bounds.size - 1 - i].has(index_of(places, bound))
+    has_position(places, bound) and layers[bounds.size - 1 - i].has(index_of(places, bound))
   }
 }
 
@@ -65,6 +59,19 @@ spec fn has_every_division(places: [Place], size: Int, limits: Limits, layers: [
   every other: List<Int> {
     if is_division(size, limits, other) { has_division(places, layers, other) }
   }
+}
+
+spec fn spans_have(places: [Place], spans: [Span], bounds: [Int]) -> Bool {
+  (every bound in bounds { has_position(places, bound) })
+    and counts.holds(spans, bounds.map(bound => index_of(places, bound)))
+}
+
+// The places at a division's bounds are a path.
+proof fn division_is_path(places: [Place], size: Int, limits: Limits, bounds: List<Int>) {
+  require are_places_of(places, size, limits) and usable.have_every_bound(places, size, limits)
+  require is_division(size, limits, bounds) and bounds.size <= Size.max_items()
+  claim every bound in bounds { has_position(places, bound) }
+  claim counts.is_path(places, bounds.map(bound => index_of(places, bound)))
 }
 
 // Whether each entry is no worse than any way to go on from its place.
