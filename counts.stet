@@ -35,6 +35,21 @@ pub spec fn lead_down(places: [Place], spans: [Span]) -> Bool {
     and every k in 1..spans.size { rules.lead_to(places, spans[k], spans[k - 1]) }
 }
 
+// Whether each place in a span is where a division may begin, or is led to from the span above.
+pub spec fn lead_up(places: [Place], fewest: Int, spans: [Span]) -> Bool {
+  opaque
+
+  every k, span in spans {
+    every at in span.first..span.past {
+      if at == 0 { fewest <= k } else { k + 1 < spans.size and is_end_of(places, spans[k + 1], at) }
+    }
+  }
+}
+
+pub spec fn is_end_of(places: [Place], starts: Span, end: Int) -> Bool {
+  any i, place in places { starts.has(i) and place.first_end <= end < place.past_end }
+}
+
 // Whether neither edge of the span moves forward as the count goes up.
 pub spec fn move_back(spans: [Span]) -> Bool {
   opaque
@@ -60,6 +75,7 @@ internal fn in_play(places: [Place], fewest: Int, most: Int) -> List<Span>? {
     fewest <= spans.size - 1 <= most
       and spans[spans.size - 1].first == 0
       and lead_down(places, spans)
+      and lead_up(places, fewest, spans)
       and move_back(spans)
   }
 
@@ -96,6 +112,7 @@ internal fn in_play(places: [Place], fewest: Int, most: Int) -> List<Span>? {
   }
 
   proof narrowed_are_right(places, fewest, most, tails, spans)
+  proof narrowed_lead_up(places, fewest, most, tails, spans)
   spans
 }
 

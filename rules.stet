@@ -48,6 +48,16 @@ pub spec fn is_division(size: Int, limits: Limits, bounds: [Int]) -> Bool {
     and every i in 1..bounds.size { is_piece(size, limits, bounds[i - 1], bounds[i]) }
 }
 
+// Whether some division within all the limits has a bound here, with this many pieces still to
+// come.
+pub spec fn is_in_play(size: Int, limits: Limits, position: Int, count: Int) -> Bool {
+  any bounds: List<Int> {
+    is_division(size, limits, bounds)
+      and 0 <= count < bounds.size
+      and bounds[bounds.size - 1 - count] == position
+  }
+}
+
 pub spec fn has_no_division(size: Int, limits: Limits) -> Bool {
   every bounds: List<Int> { not is_division(size, limits, bounds) }
 }

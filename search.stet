@@ -38,6 +38,17 @@ pub spec fn is_answer(
     }
 }
 
+// Whether each place in each span is in play with that span's count.
+pub spec fn are_in_play(places: [Place], size: Int, limits: Limits, spans: [Span]) -> Bool {
+  opaque
+
+  every count, span in spans {
+    every at in span.first..span.past {
+      0 <= at < places.size and rules.is_in_play(size, limits, places[at].position, count)
+    }
+  }
+}
+
 pub fn best_plan(
   size: Size,
   cost: pure fn(Int, Int) -> Int,
@@ -49,6 +60,12 @@ pub fn best_plan(
   claim fails == (rules.has_bad_cut(size, limits) or rules.has_no_division(size, limits))
   claim if fails problem { rules.is_true(problem, size, limits) }
   claim if fails { tails.fill never called }  // A refusal never waits for a search.
+
+  // The table has an entry for each place in each span, so it has none that the limits rule out.
+  claim before tails.fill(table_places, table_spans, _, _, _) {
+    are_in_play(table_places, size, limits, table_spans)
+  }
+
   claim if succeeds { has_every_count(size, limits, result.best_costs) }
   claim if succeeds { result.best_costs.keys().is_sorted() }
   claim every listed: Known {
@@ -63,12 +80,7 @@ pub fn best_plan(
   places = usable.places(size, limits)
   fewest = max(limits.min_pieces, 0)
   found = counts.in_play(places, fewest, limits.max_pieces)
-  prove every other: List<Int> {
-    if is_division(size, limits, other) { found is some(held) and spans_have(places, held, other) }
-  } by {
-    division_is_path(places, size, limits, other)
-  }
-
+  proof divisions_are_held(places, size, limits, found)
   spans = found else fail Problem.no_division
 
   // No pieces cost 0 under either goal, where the table would give `neutral`.
@@ -78,8 +90,9 @@ pub fn best_plan(
     return plan
   }
 
+  proof spans_are_in_play(places, size, limits, spans)
   layers = tails.fill(places, spans, cost, goal, shape)
-  prove has_every_division(places, size, limits, layers)
+  proof table_has_every_division(places, size, limits, spans, layers)
 
   var best_costs = whole_costs(layers, fewest)
   (count, target) = cheapest_count(layers, fewest)
@@ -89,6 +102,7 @@ pub fn best_plan(
 
   // If the declared shape was false, the pieces may cost less than the table knew.
   best_costs[count] = spent
+  proof every_count_is_listed(places, size, limits, layers, best_costs)
   prove is_division(size, limits, bounds)
   prove every listed: Known {
     if (every end in 0..=size {

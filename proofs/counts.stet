@@ -165,3 +165,30 @@ proof fn narrowed_are_right(places: [Place], fewest: Int, most: Int, tails: [Spa
     steps_move_back(spans, i, j)
   }
 }
+
+// An end that's within the first start's earliest and the last one's latest has a start of its own.
+proof fn narrowed_lead_up(places: [Place], fewest: Int, most: Int, tails: [Span], spans: [Span]) {
+  require are_ordered(places) and move_forward(places) and are_linked(places)
+  require are_tails(places, most, tails) and are_narrowed(places, fewest, tails, spans, 0)
+  require fewest < spans.size
+  claim lead_up(places, fewest, spans)
+
+  prove every k in 0..spans.size - 1 {
+    every end in max(spans[k].first, 1)..spans[k].past { is_end_of(places, spans[k + 1], end) }
+  } by {
+    spec above = spans[k + 1]
+    prove is_narrowed(places, tails[k], above, k >= fewest, spans[k])
+    prove usable.is_an_end(places, end)
+    prove every i, place in places {
+      if place.first_end <= end < place.past_end { is_end_of(places, above, end) }
+    } by {
+      prove tails[k + 1].has(i)
+      spec start = min(max(i, above.first), above.past - 1)
+      prove places[start].first_end <= end < places[start].past_end
+    }
+  }
+
+  prove every k in 0..spans.size - 1 { k >= fewest or spans[k].first > 0 } by {
+    prove is_narrowed(places, tails[k], spans[k + 1], k >= fewest, spans[k])
+  }
+}

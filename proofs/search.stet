@@ -56,22 +56,77 @@ spec fn has_division(places: [Place], layers: [Layer], bounds: [Int]) -> Bool {
 }
 
 spec fn has_every_division(places: [Place], size: Int, limits: Limits, layers: [Layer]) -> Bool {
+  opaque
+
   every other: List<Int> {
     if is_division(size, limits, other) { has_division(places, layers, other) }
   }
 }
 
-spec fn spans_have(places: [Place], spans: [Span], bounds: [Int]) -> Bool {
-  (every bound in bounds { has_position(places, bound) })
-    and counts.holds(spans, bounds.map(bound => index_of(places, bound)))
+proof fn every_count_is_listed(
+  places: [Place],
+  size: Int,
+  limits: Limits,
+  layers: [Layer],
+  best_costs: Map<Int, Cost>,
+) {
+  require are_places_of(places, size, limits) and has_every_division(places, size, limits, layers)
+  require every k in max(limits.min_pieces, 0)..layers.size {
+    whole(layers, k) is none or best_costs.has(k)
+  }
+
+  claim has_every_count(size, limits, best_costs)
+
+  prove every other: List<Int> {
+    if is_division(size, limits, other) { best_costs.has(other.size - 1) }
+  } by {
+    prove has_division(places, layers, other)
+    prove index_of(places, other[0]) == 0 and layers[other.size - 1].has(0)
+    prove whole(layers, other.size - 1) is not none
+  }
+}
+
+// Whether each bound of a division has a place, in the span for the number of pieces after it.
+spec fn is_held(places: [Place], spans: [Span], bounds: [Int]) -> Bool {
+  opaque
+
+  bounds.size <= spans.size and every i, bound in bounds {
+    has_position(places, bound) and spans[bounds.size - 1 - i].has(index_of(places, bound))
+  }
 }
 
 // The places at a division's bounds are a path.
-proof fn division_is_path(places: [Place], size: Int, limits: Limits, bounds: List<Int>) {
+proof fn divisions_are_held(places: [Place], size: Int, limits: Limits, found: List<Span>?) {
   require are_places_of(places, size, limits) and usable.have_every_bound(places, size, limits)
-  require is_division(size, limits, bounds) and bounds.size <= Size.max_items()
-  claim every bound in bounds { has_position(places, bound) }
-  claim counts.is_path(places, bounds.map(bound => index_of(places, bound)))
+  require places.size <= Size.max_items()
+  require every path: List<Int> {
+    if counts.is_path(places, path)
+        and max(limits.min_pieces, 0) <= path.size - 1 <= limits.max_pieces {
+      found is some(spans) and counts.holds(spans, path)
+    }
+  }
+
+  claim every other: List<Int> {
+    if is_division(size, limits, other) { found is some(spans) and is_held(places, spans, other) }
+  } by {
+    spec path = other.map(bound => index_of(places, bound))
+    prove every bound in other { has_position(places, bound) }
+    prove counts.is_path(places, path)
+  }
+}
+
+proof fn table_has_every_division(
+  places: [Place],
+  size: Int,
+  limits: Limits,
+  spans: [Span],
+  layers: [Layer],
+) {
+  require tails.fit(layers, spans) and every other: List<Int> {
+    if is_division(size, limits, other) { is_held(places, spans, other) }
+  }
+
+  claim has_every_division(places, size, limits, layers)
 }
 
 // Whether each entry is no worse than any way to go on from its place.
@@ -418,5 +473,93 @@ proof fn route_is_answer(
     lowest_is_table(listed, places, layers, goal)
     table_covers_all(listed, places, size, limits, layers, goal)
     route_is_best(listed, places, size, limits, layers, route, bounds, target, best_costs, goal)
+  }
+}
+
+// Whether the bounds have an allowed piece between each two.
+spec fn is_run(size: Int, limits: Limits, bounds: [Int]) -> Bool {
+  bounds.size > 0
+    and every i in 1..bounds.size { rules.is_piece(size, limits, bounds[i - 1], bounds[i]) }
+}
+
+// Whether the spans lead both ways, and stop within the limit on count.
+spec fn are_tight(places: [Place], size: Int, limits: Limits, spans: [Span]) -> Bool {
+  are_places_of(places, size, limits)
+    and spans.size <= Size.max_items()
+    and spans.size - 1 <= limits.max_pieces
+    and counts.lead_down(places, spans)
+    and counts.lead_up(places, max(limits.min_pieces, 0), spans)
+}
+
+// Going up through the spans completes a tail to a division.
+proof fn can_go_back(
+  places: [Place],
+  size: Int,
+  limits: Limits,
+  spans: [Span],
+  tail: List<Int>,
+  at: Int,
+  left: Int,
+) {
+  require are_tight(places, size, limits, spans) and is_run(size, limits, tail)
+  require 0 <= left < tail.size <= spans.size
+    and 0 <= at < places.size
+    and spans[tail.size - 1].has(at)
+  require tail[0] == places[at].position and tail[tail.size - 1] == size
+  decreases spans.size - tail.size
+  claim rules.is_in_play(size, limits, tail[tail.size - 1 - left], left)
+
+  if at == 0 {
+    prove is_division(size, limits, tail)
+  } else {
+    prove tail.size < spans.size and counts.is_end_of(places, spans[tail.size], at)
+    prove every start, place in places {
+      if spans[tail.size].has(start) and place.first_end <= at < place.past_end {
+        rules.is_in_play(size, limits, tail[tail.size - 1 - left], left)
+      }
+    } by {
+      can_go_back(places, size, limits, spans, [Int(place.position)] + tail, start, left)
+    }
+  }
+}
+
+// Going down through the spans completes some pieces from a place to a tail.
+proof fn can_go_on(
+  places: [Place],
+  size: Int,
+  limits: Limits,
+  spans: [Span],
+  run: List<Int>,
+  start: Int,
+  at: Int,
+  left: Int,
+) {
+  require are_tight(places, size, limits, spans) and is_run(size, limits, run)
+  require 0 <= left and run.size + left <= spans.size
+  require 0 <= start < places.size and spans[run.size - 1 + left].has(start)
+  require 0 <= at < places.size and spans[left].has(at)
+  require run[0] == places[start].position and run[run.size - 1] == places[at].position
+  decreases left
+  claim rules.is_in_play(size, limits, run[0], run.size - 1 + left)
+
+  if left == 0 {
+    can_go_back(places, size, limits, spans, run, start, run.size - 1)
+  } else {
+    spec end = max(places[at].first_end, spans[left - 1].first)
+    prove end < places[at].past_end and spans[left - 1].has(end)
+    can_go_on(places, size, limits, spans, run + [Int(places[end].position)], start, end, left - 1)
+  }
+}
+
+proof fn spans_are_in_play(places: [Place], size: Int, limits: Limits, spans: [Span]) {
+  require are_tight(places, size, limits, spans)
+  claim are_in_play(places, size, limits, spans)
+
+  prove every count, span in spans {
+    every at in span.first..span.past {
+      0 <= at < places.size and rules.is_in_play(size, limits, places[at].position, count)
+    }
+  } by {
+    can_go_on(places, size, limits, spans, [Int(places[at].position)], at, at, count)
   }
 }
