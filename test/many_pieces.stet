@@ -73,9 +73,23 @@ fn check_year() {
   check("year", size, limits, :worst, answer(midnights, 365, [2_073_600; 3]))
 }
 
+// With no limit on length, it's only the counts that keep a piece from ending anywhere.
+fn check_counts_alone() {
+  size = 200_000
+  nearly_all = Limits { min_pieces: size - 2 }
+  totals: List<Cost> = [200_004, 200_002, 200_000]
+  check("min_pieces", size, nearly_all, :total, answer(multiples(1, size), size - 2, totals))
+  check("min_pieces", size, nearly_all, :worst, answer(multiples(1, size), size - 2, [4, 4, 1]))
+
+  (two, whole) = (Limits { max_pieces: 2 }, Cost(size * size))
+  check("max_pieces", size, two, :total, answer([size / 2], 1, [whole, whole / 2]))
+  check("max_pieces", size, two, :worst, answer([size / 2], 1, [whole, whole / 4]))
+}
+
 fn main() {
   check_one_length()
   check_batches()
   check_spare_pieces()
   check_year()
+  check_counts_alone()
 }
