@@ -26,7 +26,7 @@ demo/main.stet is a longer example, which also finds the steady periods in a log
 | `divide(items, cost, limits, goal, shape)` | A stretch, as a slice |
 | `divide_by_position(items, cost, limits, goal, shape)` | A stretch's `start` and `end`, meaning `items[start..end]`. Use this to look costs up in running totals |
 
-The last three arguments are optional. A cost is any Int, so scale and round a fractional one. The function is only asked about stretches that the limits on length and cuts allow.
+The last three arguments are optional. A cost is any Int, so scale and round a fractional one. The function is only asked about stretches that are pieces of some division within all the limits.
 
 **Goal** is `:total` (the default) or `:worst`. When divisions tie, the one with fewer pieces wins, and then the one whose first differing cut is earlier.
 
@@ -36,20 +36,31 @@ The last three arguments are optional. A cost is any Int, so scale and round a f
 
 **A call fails** with `:out_of_range(position)` or `:required_and_forbidden(position)` if a list is wrong, and with `:no_division` if the limits can't all be met.
 
-## Speed
-**Shape** is what you declare about your costs. It selects a faster method for one goal, and changes nothing for the other. With n positions that aren't forbidden, and up to k pieces:
+## Speed and memory
+A position is *in play* with a count if some division within all your limits cuts there, with that many pieces still to come. A call keeps and searches only those pairs. It takes 16 bytes for each pair, about 50 for each item, and about 100 for each piece of the highest count.
+
+So when your limits leave few choices, a long sequence is cheap, however many pieces it's cut into. These are with no shape:
+
+| Job | Pairs in play | Measured |
+|-|-|-|
+| 1,000,000 items in pieces of exactly 10 | 100,000 | 0.1 s, 55 MB |
+| 200,000 items in exactly 2,000 pieces of 98 to 102 | 4 million | 0.1 s, 75 MB |
+| 525,600 items, with a cut required every 1,440 and two more to place | 1 million | 1.4 s, 42 MB |
+
+**Shape** is what you declare about your costs. It selects a faster method for one goal, and changes nothing for the other. With p pairs in play, which is about k n for n items in up to k pieces with no other limit:
 
 | Shape | Declare it if | Goal | Steps | Measured |
 |-|-|-|-|-|
-| `:unknown` | You aren't sure. It's the default | Either | k n², or k n × `max_length` | 1.7 s for n = 10,000 and k = 20 |
-| `:convex` | `cost(a, c) + cost(b, d) <= cost(a, d) + cost(b, c)` whenever `a <= b < c <= d`, as with the squared distance of a sum of nonnegative items from a target | `:total` | k n log n | 4.5 s for n = 1,000,000 and k = 50 |
-| `:growing` | No stretch costs less than one inside it, as with a sum of nonnegative items, or the highest item minus the lowest | `:worst` | k n | 1 s for n = 1,000,000 and k = 50 |
+| `:unknown` | You aren't sure. It's the default | Either | p × the places where a piece may end | 1.3 s for n = 10,000 and k = 20 |
+| `:convex` | `cost(a, c) + cost(b, d) <= cost(a, d) + cost(b, c)` whenever `a <= b < c <= d`, as with the squared distance of a sum of nonnegative items from a target | `:total` | p log n | 4.5 s for n = 1,000,000 and k = 50 |
+| `:growing` | No stretch costs less than one inside it, as with a sum of nonnegative items, or the highest item minus the lowest | `:worst` | p | 1.4 s for n = 1,000,000 and k = 50 |
 
 Those times are for a cost that takes constant time. A declaration isn't checked. If it's false, the pieces still keep the limits and `cost` is still what they cost, but there may be a cheaper division. `best_costs` then has the same counts, and each cost is that of a real division, though it may not be the lowest. The variance of an unsorted log isn't convex.
 
-**Set `max_pieces` for a long sequence.** Every count gets its best cost, so without it k can be as large as n, and each method takes about 17 k n bytes. With no limits and no shape, 4,000 items take 35 s, and the time grows as n³.
-
-`max_pieces` doesn't help if your limits force many pieces, since k is at least the size divided by `max_length`, and more than the number of required cuts. 30,000 items in pieces of exactly 10 take 1.5 GB, though only one division is possible.
+**These limits still make a call expensive,** because they leave many choices:
+- **No `max_pieces`, or a high one.** Every possible count gets its best cost, so there can be n² / 2 pairs. With no limits and no shape, 4,000 items take 30 s, and the time grows as n³. `max_length` or required cuts alone hardly save memory, since pieces can still be short: 30,000 items in pieces of at most 100 take 7 GB. Set `max_pieces` close to the fewest pieces that will do, or `min_length` close to `max_length`.
+- **Many pieces whose lengths are free,** even if the count is exact. 30,000 items in exactly 3,000 pieces take 1.3 GB, and 1,000,000 in up to 64 take 1 GB. Limit the lengths, or require or forbid cuts. A narrow range of lengths still adds up: at 98 to 102, ten times the items in ten times the pieces have about a hundred times the pairs.
+- **Long pieces with no shape.** That takes little memory, but every possible piece is tried: 100,000 items in up to 3 pieces take 19 s. Declare a shape, narrow the lengths, or require or forbid cuts.
 
 ## What's proved
 These are proved of both calls, for a sequence of Ints whose costs are looked up in any table: by position for `divide_by_position`, and by a stretch's items for `divide`. The code never looks at an item. The proofs stop at your cost function: if it panics or never ends, so does the call. And nothing checks a declaration, at run time or before.
@@ -62,6 +73,7 @@ Whatever shape is declared, and even if it's false:
 - `cost` is what the pieces cost.
 - `best_costs` has exactly the counts that are possible, fewest first. Each cost is that of some division within the limits that has so many pieces, and none is below `cost`.
 - A call fails if a list of cuts is wrong or there's no division, and never otherwise. What the failure says is true. It fails before the search begins, and without asking for any cost.
+- The search's table has an entry for a position and a count only if they're in play.
 
 With no shape declared, or one that's true:
 - No division within the limits is cheaper. None that's as cheap has fewer pieces, or as many and an earlier cut.
@@ -70,6 +82,7 @@ With no shape declared, or one that's true:
 
 ## What's only tested
 - The wording of each failure's message.
-- That the checks before the search take little memory.
+- That a call's memory in bytes grows only with the sequence and the pairs in play, that tight limits make it fast, and that a refusal takes little memory.
+- That the limits on count narrow what the cost function is asked too, to the pieces of some division within all the limits.
 - That a program which adds the package is released without proving the package's claims again.
-- That a declaration selects a faster method. The steps and times under Speed aren't proved.
+- That a declaration selects a faster method. The steps and times under Speed and memory aren't proved.
