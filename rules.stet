@@ -181,15 +181,11 @@ pub fn places(size: Size, limits: Limits) -> List<Place> fails Problem {
 
   positions = positions_where(is_forbidden, false)
   stops = positions_where(is_required, true)
-  prove positions.has(0) and positions.has(size)
   prove every cut in limits.required { cut == 0 or cut == size or stops.has(cut) }
   var found = List<Place>()
   for i, start in positions {
     invariant found.size == i
     invariant every k in 0..i { found[k].position == positions[k] }
-    invariant every k in 0..i {
-      k < found[k].first_end <= found[k].past_end <= positions.size
-    }
 
     invariant every k in 0..i {
       every j, end in positions {

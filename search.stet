@@ -5,7 +5,6 @@ part proofs/search
 import ./costs { Cost, Goal, Shape, combine, neutral }
 import ./counts
 import ./entries { have_headroom, is_at_most, is_exactly, is_sum_of, piece_cost }
-import ./growing
 import ./known { Known, has_every_count, joined }
 import ./layer { Layer }
 import ./rules {
@@ -153,8 +152,6 @@ fn cheapest_count(layers: [Layer], fewest: Size) -> (Int, Cost) {
 
   var winner: (Int, Cost)? = none
   for count in fewest..layers.size {
-    invariant is_winner(layers, fewest, count, winner)
-
     cost = layers[count].whole() else continue
     if winner is some((_, lowest)) and lowest <= cost { continue }
     winner = (count, cost)

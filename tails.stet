@@ -332,10 +332,6 @@ fn cheapest(ends: Span, firsts: [Int], rests: Layer, goal: Goal) -> Cost {
       }
     }
 
-    invariant every j in both.first..end {
-      is_at_most(lowest, goal, firsts[j - ends.first], rests.get(j))
-    }
-
     lowest = min(lowest, combine(goal, firsts[end - ends.first], rests.at(end)))
   }
 

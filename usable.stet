@@ -103,20 +103,10 @@ fn usable_places(places: [Place], is_live: [Bool]) -> List<Bool> {
   // Ends only move forward, so each has to be looked at just once.
   var is_usable = List.filled_by(places.size, at => at == 0), unseen = 1
   for at, place in places {
-    invariant are_usable(places, is_live, is_usable, at)
     invariant unseen == 1 or any i in 0..at { is_usable[i] and places[i].past_end == unseen }
 
     if not is_usable[at] { continue }
-    spec before = is_usable
-    spec first = max(place.first_end, unseen)
-    for end in max(place.first_end, unseen)..place.past_end {
-      invariant is_usable.size == before.size and every j, usable in is_usable {
-        usable == if first <= j < end { is_live[j] } else { before[j] }
-      }
-
-      is_usable[end] = is_live[end]
-    }
-
+    for end in max(place.first_end, unseen)..place.past_end { is_usable[end] = is_live[end] }
     unseen = place.past_end
   }
 
@@ -129,8 +119,6 @@ fn ranks_of(is_kept: [Bool]) -> List<Size> {
 
   var ranks: List<Size> = [0]
   for at, keep in is_kept {
-    invariant ranks.size == at + 1 and are_ranks(is_kept, ranks)
-
     ranks.push(if keep { ranks[at] + 1 } else { ranks[at] })
   }
 
@@ -146,9 +134,6 @@ fn keep_only(edit places: List<Place>, is_kept: [Bool], ranks: [Size]) {
 
   for at, keep in is_kept {
     invariant places.size == before.size and every i in at..places.size { places[i] == before[i] }
-    invariant every i in 0..at {
-      not is_kept[i] or is_moved(before[i], places[ranks[i]], ranks)
-    }
 
     if not keep { continue }
     place = places[at]

@@ -40,14 +40,9 @@ proof fn starts_lead_down(places: [Place], starts: Span, below: Span) {
     below.past == 1
   }
 
-  prove below.past == 1 or usable.is_an_end(places, below.past - 1)
   prove below.first == 0 or usable.is_an_end(places, below.first)
 
-  if starts.first < starts.past {
-    prove places[starts.past - 1].first_end < below.past
-    prove places[starts.first].first_end < below.past
-    prove below.first > 0 or (places[0].first_end <= places[starts.first].first_end)
-  }
+  if starts.first < starts.past { prove places[starts.past - 1].first_end < below.past }
 }
 
 proof fn tail_is_held(places: [Place], most: Int, spans: [Span], path: [Int], i: Int) {
@@ -102,21 +97,6 @@ proof fn narrowing_keeps_ends(
   require is_narrowed(places, tail, above, may_begin, span)
   claim rules.lead_to(places, above, span) and span.first < span.past and above.past <= span.past
   claim may_begin or above.first <= span.first
-
-  prove max(places[above.past - 1].first_end, tail.first)
-    < min(places[above.past - 1].past_end, tail.past)
-}
-
-proof fn steps_move_back(spans: [Span], i: Int, j: Int) {
-  require every k in 1..spans.size {
-    spans[k].first <= spans[k - 1].first and spans[k].past <= spans[k - 1].past
-  }
-
-  require 0 <= i <= j < spans.size
-  decreases j
-  claim spans[j].first <= spans[i].first and spans[j].past <= spans[i].past
-
-  if i < j { steps_move_back(spans, i, j - 1) }
 }
 
 proof fn head_is_held(
@@ -137,10 +117,6 @@ proof fn head_is_held(
   tail_is_held(places, most, tails, path, i)
   if i > 0 {
     head_is_held(places, fewest, most, tails, spans, path, i - 1)
-    spec k = path.size - i
-    prove is_narrowed(places, tails[k - 1], spans[k], k > fewest, spans[k - 1])
-    prove places[spans[k].first].first_end <= places[path[i - 1]].first_end
-    prove places[path[i - 1]].past_end <= places[spans[k].past - 1].past_end
   }
 }
 
@@ -156,17 +132,9 @@ proof fn narrowed_are_right(places: [Place], fewest: Int, most: Int, tails: [Spa
       head_is_held(places, fewest, most, tails, spans, path, i)
     }
   }
-
-  prove every j in 0..spans.size {
-    every i in 0..j {
-      spans[j].first <= spans[i].first and spans[j].past <= spans[i].past
-    }
-  } by {
-    steps_move_back(spans, i, j)
-  }
 }
 
-// An end that's within the first start's earliest and the last one's latest has a start of its own.
+// Narrowing leaves no place that the span above doesn't lead to, since every place is usable.
 proof fn narrowed_lead_up(places: [Place], fewest: Int, most: Int, tails: [Span], spans: [Span]) {
   require are_ordered(places) and move_forward(places) and are_linked(places)
   require are_tails(places, most, tails) and are_narrowed(places, fewest, tails, spans, 0)
@@ -176,19 +144,14 @@ proof fn narrowed_lead_up(places: [Place], fewest: Int, most: Int, tails: [Span]
   prove every k in 0..spans.size - 1 {
     every end in max(spans[k].first, 1)..spans[k].past { is_end_of(places, spans[k + 1], end) }
   } by {
-    spec above = spans[k + 1]
-    prove is_narrowed(places, tails[k], above, k >= fewest, spans[k])
     prove usable.is_an_end(places, end)
-    prove every i, place in places {
-      if place.first_end <= end < place.past_end { is_end_of(places, above, end) }
-    } by {
-      prove tails[k + 1].has(i)
-      spec start = min(max(i, above.first), above.past - 1)
-      prove places[start].first_end <= end < places[start].past_end
-    }
-  }
 
-  prove every k in 0..spans.size - 1 { k >= fewest or spans[k].first > 0 } by {
-    prove is_narrowed(places, tails[k], spans[k + 1], k >= fewest, spans[k])
+    // Some start has this end, and so does the one in the span above that's nearest to it.
+    prove every i, place in places {
+      if place.first_end <= end < place.past_end { is_end_of(places, spans[k + 1], end) }
+    } by {
+      spec nearest = min(max(i, spans[k + 1].first), spans[k + 1].past - 1)
+      prove places[nearest].first_end <= end < places[nearest].past_end
+    }
   }
 }

@@ -76,14 +76,6 @@ proof fn every_count_is_listed(
   }
 
   claim has_every_count(size, limits, best_costs)
-
-  prove every other: List<Int> {
-    if is_division(size, limits, other) { best_costs.has(other.size - 1) }
-  } by {
-    prove has_division(places, layers, other)
-    prove index_of(places, other[0]) == 0 and layers[other.size - 1].has(0)
-    prove whole(layers, other.size - 1) is not none
-  }
 }
 
 // Whether each bound of a division has a place, in the span for the number of pieces after it.
@@ -110,7 +102,6 @@ proof fn divisions_are_held(places: [Place], size: Int, limits: Limits, found: L
     if is_division(size, limits, other) { found is some(spans) and is_held(places, spans, other) }
   } by {
     spec path = other.map(bound => index_of(places, bound))
-    prove every bound in other { has_position(places, bound) }
     prove counts.is_path(places, path)
   }
 }
@@ -163,22 +154,6 @@ proof fn shape_suits(
   require are_places_of(places, size, limits) and rules.are_open(places, size, limits)
   require rules.move_forward(places) and listed.bears_out(size, limits, goal, shape)
   claim tails.suits(listed, places, goal, shape)
-
-  if goal is :worst and shape is :growing { growing_suits(listed, places, size, limits) }
-}
-
-proof fn growing_suits(listed: Known, places: [Place], size: Int, limits: Limits) {
-  require are_places_of(places, size, limits) and rules.are_open(places, size, limits)
-  require rules.move_forward(places) and listed.is_growing(size, limits)
-  claim growing.suits(listed, places)
-
-  prove every start, place in places {
-    every later in place.first_end..place.past_end {
-      every end in place.first_end..later {
-        piece_cost(listed, places, start, end) <= piece_cost(listed, places, start, later)
-      }
-    }
-  }
 }
 
 // A division can't do better, from its i-th bound on, than the table says.
@@ -297,9 +272,6 @@ proof fn no_earlier_cut(
   if i > 0 and bounds[..i] == other[..i] {
     tail_is_covered(listed, places, size, limits, layers, goal, other, i)
     route_adds_up(listed, route, bounds, goal, i - 1)
-    spec piece = listed.piece(other[i - 1], other[i])
-    spec end = index_of(places, other[i])
-    prove not misses(target, goal, route[i - 1].spent, piece, layers[route.size - 1 - i].get(end))
   }
 }
 
@@ -509,10 +481,7 @@ proof fn can_go_back(
   decreases spans.size - tail.size
   claim rules.is_in_play(size, limits, tail[tail.size - 1 - left], left)
 
-  if at == 0 {
-    prove is_division(size, limits, tail)
-  } else {
-    prove tail.size < spans.size and counts.is_end_of(places, spans[tail.size], at)
+  if at > 0 {
     prove every start, place in places {
       if spans[tail.size].has(start) and place.first_end <= at < place.past_end {
         rules.is_in_play(size, limits, tail[tail.size - 1 - left], left)
@@ -546,7 +515,6 @@ proof fn can_go_on(
     can_go_back(places, size, limits, spans, run, start, run.size - 1)
   } else {
     spec end = max(places[at].first_end, spans[left - 1].first)
-    prove end < places[at].past_end and spans[left - 1].has(end)
     can_go_on(places, size, limits, spans, run + [Int(places[end].position)], start, end, left - 1)
   }
 }

@@ -51,13 +51,7 @@ proof fn bound_is_live(
   decreases bounds.size - i
   claim has_position(places, bounds[i]) and is_live[index_of(places, bounds[i])]
 
-  prove has_position(places, bounds[i])
-
-  if i + 1 < bounds.size {
-    bound_is_live(places, size, limits, is_live, bounds, i + 1)
-    spec start = places[index_of(places, bounds[i])]
-    prove start.first_end <= index_of(places, bounds[i + 1]) < start.past_end
-  }
+  if i + 1 < bounds.size { bound_is_live(places, size, limits, is_live, bounds, i + 1) }
 }
 
 proof fn bound_is_usable(
@@ -78,8 +72,6 @@ proof fn bound_is_usable(
   bound_is_live(places, size, limits, is_live, bounds, i)
   if i > 0 {
     bound_is_usable(places, size, limits, is_live, is_usable, bounds, i - 1)
-    spec start = places[index_of(places, bounds[i - 1])]
-    prove start.first_end <= index_of(places, bounds[i]) < start.past_end
   }
 }
 
@@ -147,27 +139,6 @@ proof fn order_is_left(before: [Place], after: [Place], is_kept: [Bool], ranks: 
   require are_ordered(before) and move_forward(before)
   require are_ranks(is_kept, ranks) and are_left(before, after, is_kept, ranks) and is_kept[0]
   claim are_ordered(after) and move_forward(after)
-
-  prove every m, place in after { m < place.first_end <= place.past_end <= after.size } by {
-    spec i = origin(is_kept, ranks, m)
-    prove is_taken(is_kept, ranks, m)
-    prove is_moved(before[i], place, ranks)
-  }
-
-  prove every n in 0..after.size {
-    every m in 0..n {
-      after[m].position < after[n].position
-        and after[m].first_end <= after[n].first_end
-        and after[m].past_end <= after[n].past_end
-    }
-  } by {
-    spec i = origin(is_kept, ranks, m)
-    spec j = origin(is_kept, ranks, n)
-    prove is_taken(is_kept, ranks, m) and is_taken(is_kept, ranks, n)
-    prove i < j
-    prove is_moved(before[i], after[m], ranks) and is_moved(before[j], after[n], ranks)
-    prove before[i].first_end <= before[j].first_end and before[i].past_end <= before[j].past_end
-  }
 }
 
 proof fn pieces_are_left(
@@ -184,29 +155,6 @@ proof fn pieces_are_left(
     and are_ordered(after)
   require is_kept[0] and is_kept[before.size - 1]
   claim are_places_of(after, size, limits) and rules.are_open(after, size, limits)
-
-  prove every m, start in after {
-    every n, end in after {
-      (start.first_end <= n < start.past_end)
-        == rules.is_piece(size, limits, start.position, end.position)
-    }
-  } by {
-    spec i = origin(is_kept, ranks, m)
-    spec j = origin(is_kept, ranks, n)
-    prove is_taken(is_kept, ranks, m) and is_taken(is_kept, ranks, n)
-    prove is_moved(before[i], start, ranks) and is_moved(before[j], end, ranks)
-    prove (start.first_end <= n < start.past_end) == (before[i].first_end <= j < before[i].past_end)
-  }
-
-  prove every m, place in after {
-    not (0 < place.position < size and limits.forbidden.has(place.position))
-  } by {
-    prove is_taken(is_kept, ranks, m)
-    prove is_moved(before[origin(is_kept, ranks, m)], place, ranks)
-  }
-
-  prove is_taken(is_kept, ranks, after.size - 1)
-  prove origin(is_kept, ranks, after.size - 1) == before.size - 1
 }
 
 proof fn links_are_left(
@@ -223,21 +171,10 @@ proof fn links_are_left(
   prove every m in 0..after.size - 1 { after[m].first_end < after[m].past_end } by {
     spec i = origin(is_kept, ranks, m)
     prove is_taken(is_kept, ranks, m) and is_taken(is_kept, ranks, m + 1)
-    prove i < origin(is_kept, ranks, m + 1)
     prove is_moved(before[i], after[m], ranks) and is_live[i]
-    prove any j in before[i].first_end..before[i].past_end { is_kept[j] }
   }
 
-  prove every n in 1..after.size { is_an_end(after, n) } by {
-    spec j = origin(is_kept, ranks, n)
-    prove is_taken(is_kept, ranks, n)
-    prove is_reached(before, is_kept, before.size, j)
-    prove every i, keep in is_kept {
-      if keep and before[i].first_end <= j < before[i].past_end { is_an_end(after, n) }
-    } by {
-      prove after[ranks[i]].first_end <= n < after[ranks[i]].past_end
-    }
-  }
+  prove every n in 1..after.size { is_an_end(after, n) }
 }
 
 proof fn bounds_are_left(
@@ -261,7 +198,6 @@ proof fn bounds_are_left(
   } by {
     prove every i in 0..bounds.size { has_position(after, bounds[i]) } by {
       bound_is_usable(before, size, limits, is_live, is_kept, bounds, i)
-      prove after[ranks[index_of(before, bounds[i])]].position == bounds[i]
     }
   }
 }
