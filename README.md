@@ -51,8 +51,8 @@ So when your limits leave few choices, a long sequence is cheap, however many pi
 
 | Shape | Declare it if | Goal | Steps | Measured |
 |-|-|-|-|-|
-| `:unknown` | You aren't sure. It's the default | Either | p × the places where a piece may end | 1.3 s for n = 10,000 and k = 20 |
-| `:convex` | `cost(a, c) + cost(b, d) <= cost(a, d) + cost(b, c)` whenever `a <= b < c <= d`, as with the squared distance of a sum of nonnegative items from a target | `:total` | p log n | 4.5 s for n = 1,000,000 and k = 50 |
+| `:unknown` | You aren't sure. It's the default | Either | p × the places where a piece may end | 1.4 s for n = 10,000 and k = 20 |
+| `:convex` | `cost(a, c) + cost(b, d) <= cost(a, d) + cost(b, c)` whenever `a <= b < c <= d`, as with the squared distance of a sum of nonnegative items from a target | `:total` | p log n | 5 s for n = 1,000,000 and k = 50 |
 | `:growing` | No stretch costs less than one inside it, as with a sum of nonnegative items, or the highest item minus the lowest | `:worst` | p | 1.4 s for n = 1,000,000 and k = 50 |
 
 Those times are for a cost that takes constant time. A declaration isn't checked. If it's false, the pieces still keep the limits and `cost` is still what they cost, but there may be a cheaper division. `best_costs` then has the same counts, and each cost is that of a real division, though it may not be the lowest. The variance of an unsorted log isn't convex.
