@@ -5,9 +5,16 @@
 2. Every cut that I require is made, no cut that I forbid is, and my limits on count and length are kept, even if I declared the wrong thing about my costs.
 3. No division within my limits costs less than the one I get, and the cost that I'm told is what my pieces cost.
 4. When divisions tie, I get the one with fewer pieces, and then the one with earlier cuts.
-5. The cost listed for each piece count is the best that the count can do. If I declared the wrong thing, the same counts are listed, each with a cost that a division within my limits really has.
+5. In a full call, the cost listed for each piece count is the best that the count can do. If I declared the wrong thing, the same counts are listed, each with a cost that a division within my limits really has.
 6. I'm told that there's no division only when there really is none, whatever I declared, and I don't wait for a search to hear it.
 7. A true declaration about my costs changes the speed, and never the answer.
 8. My program's release doesn't wait for this package's proofs, or fail on them, unless my own proofs rely on them.
 9. When my limits leave few choices, a long sequence takes little memory and time, however many pieces it's cut into. Memory grows with the sequence plus the pairs in play, and the search skips the counts that my limits rule out for a position.
-10. Loose limits cost me no extra time or memory for the sake of tight ones. Where they really allow many counts, each gets its best cost, and the call may take what that needs.
+10. Loose limits cost me no extra time or memory for the sake of tight ones. Where they really allow many counts, a full call gives each its best cost, and may take what that needs.
+11. Asking for the division alone never changes which division I get or what it costs, unless I declared something false. It fails just when the full call does, and in the same way.
+12. Unless my limits on count change the answer, the division alone takes memory in proportion to my sequence. Its time then grows with the length plus the stretches that my limits allow, or with n log n at most if I declared a shape that suits the goal.
+13. Whatever my limits, the division alone takes at most about three times the full call's time, and its memory plus a little for each item.
+14. My cost function is only asked about pieces of some division within all my limits, whichever call I make.
+
+## Other rules
+- If I declared something false, it's the division that the faster method finds that decides whether my limits on count "change the answer". If it breaks them, the call may take as much as the full call, even where the truly best division keeps them.
