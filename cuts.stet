@@ -5,6 +5,7 @@
 
 pub module
 
+import ./alone
 import ./costs
 import ./known { Known, has_every_count }
 import ./rules
@@ -24,6 +25,9 @@ pub data Division<T> {
   cost: Cost,
   best_costs: Map<Int, Cost>,  // The lowest cost for each possible piece count, fewest first.
 }
+
+// A division alone, with no list of best costs.
+pub data BestDivision<T> { pieces: List<[T]>, cuts: List<Int>, cost: Cost }
 
 // Returns the cheapest division within the limits, given what any one piece would cost. If several
 // tie, the one with the fewest pieces wins, and then the one whose first differing cut is earlier.
@@ -104,12 +108,57 @@ pub fn divide_by_position<T>(
   }
 
   plan = search.best_plan(items.size, cost, limits, goal, shape)
-  bounds = plan.bounds
+  (pieces, cuts) = cut_up(items, plan.bounds)
+  prove bounds_of(items.size, cuts) == plan.bounds
+  Division { pieces, cuts, cost: plan.cost, best_costs: plan.best_costs }
+}
+
+// Returns the division that `divide` does, without working out the best cost for each count. Unless
+// the limits on count change the answer, its memory grows only with the sequence, and its time
+// doesn't grow with the number of possible counts.
+//
+// If the costs don't really have the declared shape, the pieces still keep the limits and their
+// cost is still exact, but they may be neither the cheapest nor the ones that `divide` gives.
+pub fn best_division<T>(
+  items: [T],
+  cost: pure fn([T]) -> Int,
+  limits: Limits = Limits {},
+  goal: Goal = :total,
+  shape: Shape = :unknown,
+) -> BestDivision<T> fails Problem {
+  from items
+
+  best_division_by_position(
+    items,
+    (start, end) => cost(stretch(items, start, end)),
+    limits,
+    goal,
+    shape,
+  )
+}
+
+// The same as `best_division`, but asks for the cost of items[start..end] by its two positions.
+pub fn best_division_by_position<T>(
+  items: [T],
+  cost: pure fn(Int, Int) -> Int,
+  limits: Limits = Limits {},
+  goal: Goal = :total,
+  shape: Shape = :unknown,
+) -> BestDivision<T> fails Problem {
+  from items
+
+  route = alone.best_route(items.size, cost, limits, goal, shape)
+  (pieces, cuts) = cut_up(items, route.bounds)
+  BestDivision { pieces, cuts, cost: route.cost }
+}
+
+// Returns the pieces between a division's bounds, and the cuts between those.
+fn cut_up<T>(items: [T], bounds: [Int]) -> (List<[T]>, List<Int>) {
+  from items
+
   count = bounds.size - 1
   pieces = List.filled_by(count, i => items[bounds[i]..bounds[i + 1]])
-  cuts = List.filled_by(max(count - 1, 0), i => bounds[i + 1])
-  prove bounds_of(items.size, cuts) == bounds
-  Division { pieces, cuts, cost: plan.cost, best_costs: plan.best_costs }
+  (pieces, List.filled_by(max(count - 1, 0), i => bounds[i + 1]))
 }
 
 // Where a division's pieces start and end.

@@ -116,7 +116,8 @@ fn some_positions(size: Int, edit rng: random.Rng) -> List<Int> {
 // Each item is its own position, so a slice shows which stretch it is.
 fn cost_of(piece: [Int], costs: [List<Int>]) -> Int { costs[piece[0]][piece[0] + piece.size] }
 
-// Returns the package's answer in the model's terms, and checks that both of its calls give it.
+// Returns the full call's answer in the model's terms, and checks that both ways of giving costs
+// give it.
 fn answer(
   size: Int,
   costs: [List<Int>],
@@ -142,12 +143,47 @@ fn answer(
   Answer { cuts: division.cuts, cost: division.cost, best_costs }
 }
 
+// Returns the cuts and the cost of the division alone, and checks that both ways of giving costs
+// give them, or else fail as the full call does.
+fn answer_alone(
+  size: Int,
+  costs: [List<Int>],
+  limits: Limits,
+  goal: Goal,
+  shape: Shape,
+) -> (List<Int>, i128)? {
+  items = List.filled_by(size, i => i)
+  best = cuts.best_division_by_position(items, (a, b) => costs[a][b], limits, goal, shape) catch e {
+    expect cuts.divide(items, _ => 0, limits, goal) fails full and full == e
+    expect cuts.best_division(items, _ => panic("asked"), limits, goal, shape) fails same
+      and same == e
+    return none
+  }
+
+  by_slice = cuts.best_division(
+    items,
+    piece => cost_of(piece, costs),
+    limits,
+    goal,
+    shape,
+  ) catch e {
+    panic("only `best_division` failed: {e}")
+  }
+
+  expect by_slice == best
+  expect best.pieces == model.stretches(size, best.cuts).map(((a, b)) => items[a..b])
+  (best.cuts, best.cost)
+}
+
+fn division_of(full: Answer?) -> (List<Int>, i128)? { full.map(found => (found.cuts, found.cost)) }
+
 test "any costs give the model's answer" (size: Short, goal: Goal, seed: u64) {
   var rng = random.new(seed)
   costs = any_costs(size, edit rng)
   limits = some_limits(size, edit rng)
   expected = model.best(size, (start, end) => costs[start][end], limits, goal)
   expect answer(size, costs, limits, goal) == expected
+  expect answer_alone(size, costs, limits, goal, :unknown) == division_of(expected)
 }
 
 test "a true declaration gives the model's answer" (
@@ -161,6 +197,7 @@ test "a true declaration gives the model's answer" (
   limits = some_limits(size, edit rng)
   expected = model.best(size, (start, end) => costs[start][end], limits, goal)
   expect answer(size, costs, limits, goal, shape) == expected
+  expect answer_alone(size, costs, limits, goal, shape) == division_of(expected)
 }
 
 test "costs at the ends of an Int's range give the model's answer" {
@@ -172,6 +209,7 @@ test "costs at the ends of an Int's range give the model's answer" {
     limits = some_limits(size, edit rng)
     expected = model.best(size, (start, end) => costs[start][end], limits, goal)
     expect answer(size, costs, limits, goal, shape) == expected
+    expect answer_alone(size, costs, limits, goal, shape) == division_of(expected)
   }
 }
 
@@ -184,6 +222,7 @@ test "a faster method gives the general one's answer" {
     limits = some_limits(size, edit rng)
     expected = answer(size, costs, limits, goal)
     expect answer(size, costs, limits, goal, shape) == expected
+    expect answer_alone(size, costs, limits, goal, shape) == division_of(expected)
     if expected is not none { divided += 1 }
   }
 
@@ -199,6 +238,7 @@ test "a shape has to hold only among the pieces that the limits allow" {
     costs = barely_shaped_costs(shape, size, limits, edit rng)
     expected = answer(size, costs, limits, goal)
     expect answer(size, costs, limits, goal, shape) == expected
+    expect answer_alone(size, costs, limits, goal, shape) == division_of(expected)
     if expected is not none and not model.has_shape_everywhere(shape, costs) { telling += 1 }
   }
 
@@ -224,6 +264,22 @@ test "a false declaration keeps the limits and an exact cost, and loses no count
   expect found.cost == model.overall(pieces.map(((start, end)) => costs[start][end]), goal)
   expect found.best_costs.has((pieces.size, found.cost))
   expect found.best_costs.map(entry => entry.0) == (try general).best_costs.map(entry => entry.0)
+}
+
+test "a false declaration keeps the limits and an exact cost for the division alone" {
+  (goal, shape) = each((Goal.total, Shape.convex), (Goal.worst, Shape.growing))
+  var rng = random.new(1)
+  for round in 0..600 {
+    size = round % 50
+    costs = scaled(any_costs(size, edit rng), Scale.all[rng.below(4)])
+    limits = some_limits(size, edit rng)
+    declared = answer_alone(size, costs, limits, goal, shape)
+    expect (declared is none) == (answer(size, costs, limits, goal) is none)
+    (positions, cost) = declared else continue
+    pieces = model.stretches(size, positions)
+    expect model.is_allowed(size, positions, limits)
+    expect cost == model.overall(pieces.map(((start, end)) => costs[start][end]), goal)
+  }
 }
 
 test "no method asks for the cost of a piece that the limits rule out" (
@@ -269,6 +325,17 @@ test "every method works only on pieces that some division within all the limits
       shape: shape,
       cost: (start, end) => {
         if not in_play.has((start, end)) { panic("asked about {start}..{end} of {size}") }
+        costs[start][end]
+      },
+    )
+
+    _ = cuts.best_division_by_position(
+      List.filled(size, 0),
+      limits: limits,
+      goal: goal,
+      shape: shape,
+      cost: (start, end) => {
+        if not in_play.has((start, end)) { panic("asked about {start}..{end} of {size}, alone") }
         costs[start][end]
       },
     )

@@ -1,0 +1,67 @@
+// Examples of asking for the division alone. The long ones are in bench/alone.stet.
+
+import cuts { Cost, Goal, Limits, Shape }
+
+// Returns the cuts and the cost, and checks that both ways of giving costs give them.
+fn best(
+  items: [Int],
+  cost: pure fn([Int]) -> Int,
+  limits: Limits,
+  goal: Goal,
+  shape: Shape,
+) -> (List<Int>, Cost) {
+  division = cuts.best_division(items, cost, limits, goal, shape)
+  expect cuts.best_division_by_position(items, (a, b) => cost(items[a..b]), limits, goal, shape)
+    == division
+  (division.cuts, division.cost)
+}
+
+fn spread(piece: [Int]) -> Int { (piece.max() else 0) - (piece.min() else 0) }
+
+test "a fee for each period decides how many there are, within the limits" {
+  readings = [20, 22, 19, 21, 48, 52, 50, 49, 51, 30, 29, 31]
+  cases: List<(Limits, List<Int>, Cost)> = [
+    (Limits {}, [4, 9], 39),
+    (Limits { max_pieces: 2 }, [], 43),
+    (Limits { min_pieces: 4 }, [4, 5, 9], 48),
+    (Limits { required: [6], forbidden: [9] }, [4, 6], 59),
+  ]
+
+  for (limits, positions, cost) in cases {
+    expect best(readings, piece => spread(piece) + 10, limits, :total, :unknown)
+      == (positions, cost)
+  }
+}
+
+test "ties go to fewer pieces and then earlier cuts, under both goals" {
+  shape = each(Shape.all)
+  cases: List<(Goal, Limits, List<Int>, Cost)> = [
+    (:worst, Limits {}, [1, 4], 9),
+    (:worst, Limits { min_pieces: 4 }, [1, 2, 4], 9),
+    (:worst, Limits { max_pieces: 2 }, [3], 12),
+    (:total, Limits {}, [], 24),
+    (:total, Limits { min_pieces: 4 }, [1, 2, 3], 24),
+  ]
+
+  for (goal, limits, positions, cost) in cases {
+    expect best([9, 1, 2, 3, 4, 5], piece => piece.sum(), limits, goal, shape) == (positions, cost)
+  }
+}
+
+test "the total of a division alone may be beyond an Int" {
+  limits = Limits { min_length: 1, max_length: 1 }
+  (positions, cost) = best([1, 2, 3], _ => Int.max_value(), limits, :total, each(Shape.all))
+  expect positions == [1, 2] and "{cost}" == "27670116110564327421"
+}
+
+test "an empty sequence alone has no pieces, and costs nothing" {
+  nothing = List<Int>()
+  division = cuts.best_division(nothing, _ => 7, goal: each(Goal.all), shape: each(Shape.all))
+  expect division.pieces.is_empty() and division.cuts.is_empty() and division.cost == 0
+  expect cuts.best_division(nothing, _ => 7, Limits { min_pieces: 1 }) fails :no_division
+}
+
+test "the division alone refuses a position outside the sequence" {
+  limits = each(Limits { required: [4] }, Limits { forbidden: [4] })
+  expect cuts.best_division([1, 2, 3], _ => panic("asked"), limits) fails :out_of_range(4)
+}
