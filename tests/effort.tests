@@ -117,3 +117,13 @@ test "a call's memory grows only with the sequence and the pairs in play, whatev
 
   expect tight > 10  // Otherwise this would mostly skip.
 }
+
+// The full call's table would take gigabytes here.
+test "with no limits on count, the division alone takes little memory" {
+  goal = each(Goal.all)
+  words = List.filled(30_000, 0)
+  tasks.isolated(limits: tasks.Limits { memory: 8 << 20 }, () => {
+    lines = cuts.best_division(words, _ => 1, Limits { max_length: 20 }, goal)
+    expect lines.cuts == List.filled_by(1499, i => (i + 1) * 20)
+  })
+}
