@@ -1,9 +1,14 @@
-// Finds the best division alone, without the best cost for each count. Where it can, it sweeps the
-// places in place of filling the table.
+// Finds the best division alone, without the best cost for each count.
+//
+// A sweep finds the best way through the pieces that are in play, however many it takes. If that
+// keeps the limits on count, it's the answer. If it doesn't, those limits change the answer, and
+// the job goes to the full search.
 
 import ./choice { Choice }
 import ./costs { Cost, Goal, Shape, combine, neutral }
-import ./rules { Limits, Place }
+import ./counts
+import ./narrow
+import ./rules { Limits, Place, Problem }
 import ./search
 import ./sweep
 import ./usable
@@ -23,7 +28,7 @@ pub fn best_route(
   Route { bounds: plan.bounds, cost: plan.cost }
 }
 
-// Returns none to leave the job to the table.
+// Returns none to leave the job to the full search. Its memory is freed before that begins.
 fn swept_route(
   size: Size,
   cost: pure fn(Int, Int) -> Int,
@@ -31,10 +36,20 @@ fn swept_route(
   goal: Goal,
   shape: Shape,
 ) -> Route? {
-  if size == 0 or limits.min_pieces > 1 or limits.max_pieces < size { return none }
   if (goal, shape) is (:total, :convex) | (:worst, :growing) { return none }
-  places = usable.places(size, limits)
-  bounds = follow(places, sweep.best_choices(places, cost, goal))
+  var places = usable.places(size, limits)
+  spans = counts.in_play(places, max(limits.min_pieces, 0), limits.max_pieces)
+    else fail Problem.no_division
+  if size == 0 { return Route { bounds: [0], cost: 0 } }
+
+  // Only a limit that's at the fewest or the most pieces possible rules out a place altogether. No
+  // place is then in play with two counts, so the table is no larger than the sequence.
+  if narrow.skips_a_place(spans) { return none }
+
+  narrow.keep_ends_in_play(edit places, spans)
+  choices = sweep.best_choices(places, cost, goal)
+  if not (limits.min_pieces <= choices[0].count <= limits.max_pieces) { return none }
+  bounds = follow(places, choices)
   Route { cost: cost_of(bounds, cost, goal), bounds }
 }
 

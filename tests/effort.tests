@@ -20,6 +20,7 @@ test "limits that can't be met are refused in little memory, however long the se
   items = List.filled(100_000, 0)
   tasks.isolated(limits: tasks.Limits { memory: 64 << 20 }, () => {
     expect cuts.divide(items, piece => piece.size, limits, goal, shape) fails :no_division
+    expect cuts.best_division(items, _ => panic("asked"), limits, goal, shape) fails :no_division
   })
 }
 
@@ -127,3 +128,33 @@ test "with no limits on count, the division alone takes little memory" {
     expect lines.cuts == List.filled_by(1499, i => (i + 1) * 20)
   })
 }
+
+test "limits on count that leave the answer as it is cost the division alone no memory" {
+  (goal, shape) = each((Goal.total, Shape.unknown), (Goal.worst, Shape.unknown))
+  var rng = random.new(1)
+  for _ in 0..12 {
+    (size, hugging) = hugging_limits(edit rng)
+    items = List.filled_by(size, _ => rng.below(9))
+    free = Limits {
+      ..hugging,
+      min_pieces: 0,
+      max_pieces: size,
+      max_length: min(hugging.max_length, 12),
+    }
+
+    expected = cuts.best_division(items, piece => unevenness(piece), free, goal, shape)
+    slack = [0, 0, 1, 300, size]
+    limits = Limits {
+      ..free,
+      min_pieces: expected.pieces.size - slack[rng.below(5)],
+      max_pieces: expected.pieces.size + slack[rng.below(5)],
+    }
+
+    tasks.isolated(limits: tasks.Limits { memory: (1 << 20) + 256 * size }, () => {
+      expect cuts.best_division(items, piece => unevenness(piece), limits, goal, shape) == expected
+    })
+  }
+}
+
+// It's both convex and growing.
+fn unevenness(piece: [Int]) -> Int { piece.sum().pow(2) + 300 }
