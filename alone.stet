@@ -36,7 +36,7 @@ fn swept_route(
   goal: Goal,
   shape: Shape,
 ) -> Route? {
-  if (goal, shape) is (:total, :convex) | (:worst, :growing) { return none }
+  if (goal, shape) is (:worst, :growing) { return none }
   var places = usable.places(size, limits)
   spans = counts.in_play(places, max(limits.min_pieces, 0), limits.max_pieces)
     else fail Problem.no_division
@@ -47,7 +47,7 @@ fn swept_route(
   if narrow.skips_a_place(spans) { return none }
 
   narrow.keep_ends_in_play(edit places, spans)
-  choices = sweep.best_choices(places, cost, goal)
+  choices = sweep.best_choices(places, cost, goal, shape)
   if not (limits.min_pieces <= choices[0].count <= limits.max_pieces) { return none }
   bounds = follow(places, choices)
   Route { cost: cost_of(bounds, cost, goal), bounds }

@@ -2,7 +2,8 @@
 // many pieces that has.
 
 import ./choice { Choice, offer }
-import ./costs { Goal }
+import ./convex_sweep
+import ./costs { Goal, Shape }
 import ./rules { Place }
 
 // Returns a choice for each place. Following them from the first gives the best division.
@@ -10,19 +11,34 @@ internal fn best_choices(
   places: [Place],
   cost: pure fn(Int, Int) -> Int,
   goal: Goal,
+  shape: Shape,
 ) -> List<Choice> {
   // Under :worst, a tail has room to spare whenever the worst piece is somewhere else, and should
   // spend it on fewer pieces and earlier cuts. So one sweep finds the lowest worst cost, and a
   // second counts every tail as costing at least that, so that those which are cheap enough tie.
   floor = match goal {
     :total => 0
-    :worst => Int(try_every_piece(places, cost, goal, Int.min_value())[0].cost)
+    :worst => Int(choose(places, cost, goal, shape, Int.min_value())[0].cost)
   }
 
-  try_every_piece(places, cost, goal, floor)
+  choose(places, cost, goal, shape, floor)
 }
 
-// The general method. The floor is what the empty tail costs.
+// Sweeps once. The floor is what the empty tail costs.
+fn choose(
+  places: [Place],
+  cost: pure fn(Int, Int) -> Int,
+  goal: Goal,
+  shape: Shape,
+  floor: Int,
+) -> List<Choice> {
+  match (goal, shape) {
+    (:total, :convex) => convex_sweep.choose(places, cost, floor)
+    else => try_every_piece(places, cost, goal, floor)
+  }
+}
+
+// The general method.
 fn try_every_piece(
   places: [Place],
   cost: pure fn(Int, Int) -> Int,

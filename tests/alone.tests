@@ -65,3 +65,10 @@ test "the division alone refuses a position outside the sequence" {
   limits = each(Limits { required: [4] }, Limits { forbidden: [4] })
   expect cuts.best_division([1, 2, 3], _ => panic("asked"), limits) fails :out_of_range(4)
 }
+
+test "convex costs give the division alone of a sequence that's too long for the general method" {
+  items = List.filled(100_000, 0)
+  division = cuts.best_division(items, piece => (piece.size - 128).pow(2), shape: :convex)
+  expect division.pieces.map(piece => piece.size) == List.filled(749, 128) + List.filled(32, 129)
+  expect division.cost == 32
+}

@@ -130,7 +130,7 @@ test "with no limits on count, the division alone takes little memory" {
 }
 
 test "limits on count that leave the answer as it is cost the division alone no memory" {
-  (goal, shape) = each((Goal.total, Shape.unknown), (Goal.worst, Shape.unknown))
+  (goal, shape) = (each(Goal.all), each(Shape.unknown, Shape.convex))
   var rng = random.new(1)
   for _ in 0..12 {
     (size, hugging) = hugging_limits(edit rng)
