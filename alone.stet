@@ -36,7 +36,6 @@ fn swept_route(
   goal: Goal,
   shape: Shape,
 ) -> Route? {
-  if (goal, shape) is (:worst, :growing) { return none }
   var places = usable.places(size, limits)
   spans = counts.in_play(places, max(limits.min_pieces, 0), limits.max_pieces)
     else fail Problem.no_division
@@ -64,6 +63,7 @@ fn follow(places: [Place], choices: [Choice]) -> List<Int> {
   bounds
 }
 
+// If the declared shape was false, the pieces may cost less than the sweep's floor.
 fn cost_of(bounds: [Int], cost: pure fn(Int, Int) -> Int, goal: Goal) -> Cost {
   var spent = neutral(goal)
   for i in 1..bounds.size { spent = combine(goal, spent, cost(bounds[i - 1], bounds[i])) }

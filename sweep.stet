@@ -4,6 +4,7 @@
 import ./choice { Choice, offer }
 import ./convex_sweep
 import ./costs { Goal, Shape }
+import ./growing_sweep
 import ./rules { Place }
 
 // Returns a choice for each place. Following them from the first gives the best division.
@@ -34,6 +35,7 @@ fn choose(
 ) -> List<Choice> {
   match (goal, shape) {
     (:total, :convex) => convex_sweep.choose(places, cost, floor)
+    (:worst, :growing) => growing_sweep.choose(places, cost, floor)
     else => try_every_piece(places, cost, goal, floor)
   }
 }

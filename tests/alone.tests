@@ -72,3 +72,9 @@ test "convex costs give the division alone of a sequence that's too long for the
   expect division.pieces.map(piece => piece.size) == List.filled(749, 128) + List.filled(32, 129)
   expect division.cost == 32
 }
+
+test "growing costs give the division alone of a sequence that's too long for the general method" {
+  items = List.filled(100_000, 0)
+  division = cuts.best_division(items, piece => max(piece.size, 300), goal: :worst, shape: :growing)
+  expect division.cuts == List.filled_by(333, i => 100 + 300 * i) and division.cost == 300
+}

@@ -121,16 +121,16 @@ test "a call's memory grows only with the sequence and the pairs in play, whatev
 
 // The full call's table would take gigabytes here.
 test "with no limits on count, the division alone takes little memory" {
-  goal = each(Goal.all)
+  (goal, shape) = (each(Goal.all), each(Shape.all))
   words = List.filled(30_000, 0)
   tasks.isolated(limits: tasks.Limits { memory: 8 << 20 }, () => {
-    lines = cuts.best_division(words, _ => 1, Limits { max_length: 20 }, goal)
+    lines = cuts.best_division(words, _ => 1, Limits { max_length: 20 }, goal, shape)
     expect lines.cuts == List.filled_by(1499, i => (i + 1) * 20)
   })
 }
 
 test "limits on count that leave the answer as it is cost the division alone no memory" {
-  (goal, shape) = (each(Goal.all), each(Shape.unknown, Shape.convex))
+  (goal, shape) = (each(Goal.all), each(Shape.all))
   var rng = random.new(1)
   for _ in 0..12 {
     (size, hugging) = hugging_limits(edit rng)
