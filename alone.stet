@@ -13,6 +13,10 @@ import ./search
 import ./sweep
 import ./usable
 
+// With no more counts than this for any place, the table takes about as long as a sweep, and its
+// memory grows only with the sequence.
+const few_counts = 4
+
 // The bounds are 0, the cuts and the sequence's size. An empty sequence has just the 0.
 pub data Route { bounds: List<Int>, cost: Cost }
 
@@ -44,6 +48,10 @@ fn swept_route(
   // Only a limit that's at the fewest or the most pieces possible rules out a place altogether. No
   // place is then in play with two counts, so the table is no larger than the sequence.
   if narrow.skips_a_place(spans) { return none }
+
+  // A sweep that's then thrown away could make a short job more than three times as long.
+  is_count_limited = limits.min_pieces > 1 or limits.max_pieces < size
+  if is_count_limited and narrow.has_few_counts(spans, few_counts) { return none }
 
   narrow.keep_ends_in_play(edit places, spans)
   choices = sweep.best_choices(places, cost, goal, shape)

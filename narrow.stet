@@ -13,6 +13,15 @@ internal fn skips_a_place(spans: [Span]) -> Bool {
   false
 }
 
+// Whether no place is in play with more than so many counts.
+internal fn has_few_counts(spans: [Span], few: Size) -> Bool {
+  for count in few..spans.size {
+    if spans[count].past > spans[count - few].first { return false }
+  }
+
+  true
+}
+
 internal fn keep_ends_in_play(edit places: List<Place>, spans: [Span]) {
   for start in 0..places.size - 1 {
     // A piece ends at a place that's in play with one fewer than some count of its start's.

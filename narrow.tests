@@ -22,6 +22,11 @@ test "the fewest or the most pieces that are possible may rule out a place altog
   expect ends(6, Limits { min_pieces: 3, min_length: 2 }) is none
 }
 
+test "in at most four pieces, the first place is in play with four counts, and none with more" {
+  spans = counts.in_play(usable.places(20, Limits {}), 0, 4) else panic("no division")
+  expect has_few_counts(spans, 4) and not has_few_counts(spans, 3)
+}
+
 // alone.stet relies on this when it hands such a job to the table.
 test "if a place is out of play, no other is in play with two counts" {
   var rng = random.new(1), telling = 0
@@ -44,7 +49,7 @@ test "if a place is out of play, no other is in play with two counts" {
         spans = counts.in_play(places, fewest, most) else continue
         if not skips_a_place(spans) { continue }
         telling += 1
-        for k in 1..spans.size { expect spans[k].past <= spans[k - 1].first }
+        expect has_few_counts(spans, 1)
       }
     }
   }

@@ -229,6 +229,44 @@ test "a faster method gives the general one's answer" {
   expect divided > 400  // Otherwise this would mostly compare refusals.
 }
 
+// A short sequence under a limit on count is mostly left to the table, so these are longer. The
+// limits on count are drawn near the best division's, where they may or may not change the answer.
+test "near a limit on count, the division alone is the full call's, and asks only what's in play" {
+  (goal, shape) = (each(Goal.all), each(Shape.all))
+  var rng = random.new(1), changed = 0, unchanged = 0
+  for round in 0..300 {
+    size = 12 + round % 30
+    costs = costs_of(shape, size, edit rng)
+    free = Limits { ..some_limits(size, edit rng), min_pieces: 0, max_pieces: size }
+    best = answer(size, costs, free, goal) else continue
+    count = best.cuts.size + 1
+    limits = Limits {
+      ..free,
+      min_pieces: count + 2 - rng.below(10),
+      max_pieces: count - 2 + rng.below(12),
+    }
+
+    expected = division_of(answer(size, costs, limits, goal))
+    expect answer_alone(size, costs, limits, goal, shape) == expected
+    if expected is none { continue }
+    if expected == division_of(best) { unchanged += 1 } else { changed += 1 }
+
+    in_play = model.pieces_in_play_by_counting(size, limits)
+    _ = cuts.best_division_by_position(
+      List.filled(size, 0),
+      limits: limits,
+      goal: goal,
+      shape: shape,
+      cost: (start, end) => {
+        if not in_play.has((start, end)) { panic("asked about {start}..{end} of {size}") }
+        costs[start][end]
+      },
+    )
+  }
+
+  expect changed > 20 and unchanged > 80  // Otherwise this would mostly compare refusals.
+}
+
 test "a shape has to hold only among the pieces that the limits allow" {
   (goal, shape) = each((Goal.total, Shape.convex), (Goal.worst, Shape.growing))
   var rng = random.new(1), telling = 0

@@ -53,6 +53,35 @@ pub fn pieces_in_play(size: Int, limits: Limits) -> Set<(Int, Int)> {
   Set.of(divisions.flat_map(cuts => stretches(size, cuts)))
 }
 
+// The same, for a sequence with too many divisions to list. It lists the counts that each head and
+// each tail can be divided into.
+pub fn pieces_in_play_by_counting(size: Int, limits: Limits) -> Set<(Int, Int)> {
+  var pieces = List<(Int, Int)>()
+  for start in 0..size {
+    for end in start + 1..=size {
+      if is_allowed_piece(size, start, end, limits) { pieces.push((start, end)) }
+    }
+  }
+
+  // Bit k is set if the part can be divided into k pieces.
+  var heads = List.filled(size + 1, 0), tails = List.filled(size + 1, 0), counts = 0
+  (heads[0], tails[size]) = (1, 1)
+  for (start, end) in pieces { heads[end] |= heads[start] << 1 }
+  for (start, end) in reverse pieces { tails[start] |= tails[end] << 1 }
+  for count in max(limits.min_pieces, 0)..=min(limits.max_pieces, size) { counts |= 1 << count }
+
+  var found = Set<(Int, Int)>()
+  for (start, end) in pieces {
+    for before in 0..=start {
+      if ((heads[start] >> before) & 1) == 1 and ((tails[end] << (before + 1)) & counts) != 0 {
+        found.add((start, end))
+      }
+    }
+  }
+
+  found
+}
+
 // Returns the least that a shape lets the stretch a..d cost, given the allowed ones inside it.
 pub fn least_cost(
   shape: Shape,
