@@ -35,7 +35,8 @@ fn print_installments() {
 }
 
 // A period costs its readings' squared distances from their mean, which running totals give at
-// once. It also pays a fee, so that a new period starts only for a real change.
+// once. It also pays a fee, so that a new period starts only for a real change, and the costs
+// decide how many there are.
 fn print_periods() {
   fee = 50
   var sums: List<Int> = [0], squares: List<Int> = [0]
@@ -44,8 +45,8 @@ fn print_periods() {
     squares.push(squares[i] + time * time)
   }
 
-  limits = Limits { max_pieces: 6, min_length: 2 }
-  division = cuts.divide_by_position(response_times, limits: limits, cost: (start, end) => {
+  limits = Limits { min_length: 2 }
+  division = cuts.best_division_by_position(response_times, limits: limits, cost: (start, end) => {
     sum = sums[end] - sums[start]
     squares[end] - squares[start] - sum * sum / (end - start) + fee
   })

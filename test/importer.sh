@@ -60,3 +60,17 @@ fn main() {
   Console.print("{volumes.cuts} costs {volumes.cost}")
 }
 END
+
+release_and_run "[4, 9] costs 39, and [4, 8]" <<'END'
+import local/cuts { Limits }
+
+fn spread(period: [Int]) -> Int { (period.max() else 0) - (period.min() else 0) }
+
+fn main() {
+  readings = [20, 22, 19, 21, 48, 52, 50, 49, 51, 30, 29, 31]
+  periods = cuts.best_division(readings, period => spread(period) + 10)
+  thirds = Limits { max_pieces: 3 }
+  even = cuts.best_division_by_position(readings, (a, b) => b - a, thirds, :worst, :growing)
+  Console.print("{periods.cuts} costs {periods.cost}, and {even.cuts}")
+}
+END
