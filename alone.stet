@@ -4,11 +4,10 @@
 // keeps the limits on count, it's the answer. If it doesn't, those limits change the answer, and
 // the job goes to the full search.
 
-import ./choice { Choice }
 import ./costs { Cost, Goal, Shape, combine, neutral }
 import ./counts
 import ./narrow
-import ./rules { Limits, Place, Problem }
+import ./rules { Limits, Problem }
 import ./search
 import ./sweep
 import ./usable
@@ -54,21 +53,9 @@ fn swept_route(
   if is_count_limited and narrow.has_few_counts(spans, few_counts) { return none }
 
   narrow.keep_ends_in_play(edit places, spans)
-  choices = sweep.best_choices(places, cost, goal, shape)
-  if not (limits.min_pieces <= choices[0].count <= limits.max_pieces) { return none }
-  bounds = follow(places, choices)
+  bounds = sweep.best_bounds(places, cost, goal, shape)
+  if not (limits.min_pieces <= bounds.size - 1 <= limits.max_pieces) { return none }
   Route { cost: cost_of(bounds, cost, goal), bounds }
-}
-
-// Returns the bounds that the choices lead through.
-fn follow(places: [Place], choices: [Choice]) -> List<Int> {
-  var bounds: List<Int> = [0], at = 0
-  for _ in 0..choices[0].count {
-    at = choices[at].next
-    bounds.push(places[at].position)
-  }
-
-  bounds
 }
 
 // If the declared shape was false, the pieces may cost less than the sweep's floor.

@@ -5,28 +5,102 @@
 // the latest at the front to the earliest at the back. A binary search finds where a new end's run
 // stops, so a sweep takes n log n steps.
 
-import ./choice { Choice, offer }
+part proofs/convex_sweep
+
+import ./choice { Choice, are_best, are_sound, can_sweep, is_best, is_sound, offer, offered }
+import ./convex { suits }
+import ./entries { is_sum_of, piece_cost }
+import ./known { Known }
 import ./rules { Place }
 
 // An end is the best for the starts before `past`, down to where the next run in the queue stops.
 data Run { end: Int, past: Int }
 
 internal fn choose(places: [Place], cost: pure fn(Int, Int) -> Int, floor: Int) -> List<Choice> {
+  proved require can_sweep(places)
+  claim are_sound(places, result, :total, floor, 0)
+  claim every listed: Known {
+    if suits(listed, places)
+        and (every i, other in places {
+          every j in other.first_end..other.past_end {
+            cost(other.position, places[j].position) == piece_cost(listed, places, i, j)
+          }
+        }) {
+      are_best(listed, places, result, :total, floor, 0)
+    }
+  }
+
   var choices = choice.blank(places.size, floor), queue = Deque<Run>(), unseen = places.size
   for start in reverse 0..places.size - 1 {
+    invariant are_sound(places, choices, :total, floor, start)
+    invariant unseen == places[start].first_end
+    invariant is_queue(places, queue.items(), start - 1, unseen)
+    invariant every listed: Known {
+      if suits(listed, places)
+          and (every i, other in places {
+            every j in other.first_end..other.past_end {
+              cost(other.position, places[j].position) == piece_cost(listed, places, i, j)
+            }
+          }) {
+        is_on_course(listed, places, choices, floor, queue.items(), start)
+      }
+    }
+
+    proof steps_back(places, start)
+    spec earlier = choices
     place = places[start]
     for end in reverse place.first_end..unseen {
+      invariant is_queue(places, queue.items(), start, end)
+      invariant every listed: Known {
+        if suits(listed, places)
+            and (every i, other in places {
+              every j in other.first_end..other.past_end {
+                cost(other.position, places[j].position) == piece_cost(listed, places, i, j)
+              }
+            }) {
+          have_best_ends(listed, places, choices, queue.items(), start, end)
+        }
+      }
+
       join(edit queue, places, choices, start, end, cost)
     }
 
     unseen = place.first_end
-    while queue.get(1) is some(next) and start < next.past { queue.pop_front() }
-
-    best = queue[0].end
-    choices[start] = offer(:total, cost(place.position, places[best].position), best, choices[best])
+    spec joined = queue.items()
+    drop_finished(edit queue, start)
+    proof front_is_in_reach(places, joined, queue.items(), start)
+    end = queue[0].end
+    best = offer(:total, cost(place.position, places[end].position), end, choices[end])
+    prove is_sound(places, choices, :total, floor, start, best)
+    choices[start] = best
+    prove every listed: Known {
+      if suits(listed, places)
+          and (every i, other in places {
+            every j in other.first_end..other.past_end {
+              cost(other.position, places[j].position) == piece_cost(listed, places, i, j)
+            }
+          }) {
+        is_on_course(listed, places, choices, floor, queue.items(), start)
+      }
+    } by {
+      prove are_best(listed, places, earlier, :total, floor, start + 1)
+      prove have_best_ends(listed, places, earlier, joined, start, unseen)
+      prove best.cost == offered(listed, places, earlier, :total, start, end)
+      front_is_best(listed, places, earlier, floor, joined, queue.items(), start, best)
+      choice.best_is_added(listed, places, earlier, choices, :total, floor, start)
+      ends_are_still_best(listed, places, earlier, choices, queue.items(), start)
+    }
   }
 
   choices
+}
+
+// Drops the runs whose starts all come after this one.
+fn drop_finished(edit queue: Deque<Run>, start: Int) {
+  proved require queue.size > 0 and start < queue[0].past
+  claim is_trimmed((old queue).items(), queue.items(), start)
+
+  while queue.get(1) is some(next) and start < next.past { queue.pop_front() }
 }
 
 // Gives a new end, which is the earliest so far, its run among the starts up to `start`.
@@ -38,8 +112,40 @@ fn join(
   end: Int,
   cost: pure fn(Int, Int) -> Int,
 ) {
+  spec before = (old queue).items()
+  proved require can_compare(places, choices, start, end)
+  proved require is_queue(places, before, start, end + 1)
+  claim is_queue(places, queue.items(), start, end)
+  claim every listed: Known {
+    if suits(listed, places)
+        and have_best_ends(listed, places, choices, before, start, end + 1)
+        and (every i, other in places {
+          every j in other.first_end..other.past_end {
+            cost(other.position, places[j].position) == piece_cost(listed, places, i, j)
+          }
+        }) {
+      have_best_ends(listed, places, choices, queue.items(), start, end)
+    }
+  }
+
   var past = start + 1
   while queue.last() is some(later) {
+    invariant past == start + 1 and are_runs(places, queue.items(), start, end + 1)
+    invariant every listed: Known {
+      if suits(listed, places)
+          and have_best_ends(listed, places, choices, before, start, end + 1)
+          and (every i, other in places {
+            every j in other.first_end..other.past_end {
+              cost(other.position, places[j].position) == piece_cost(listed, places, i, j)
+            }
+          }) {
+        share_best_ends(listed, places, choices, queue.items(), start, end)
+      }
+    }
+
+    decreases queue.size
+
+    spec longer = queue.items()
     last = min(later.past - 1, start)
     if last >= 0 and not is_as_good(places, choices, last, end, later.end, cost) {
       past = first_loss(places, choices, last, end, later.end, cost)
@@ -47,9 +153,36 @@ fn join(
     }
 
     queue.pop_back()
+    prove every listed: Known {
+      if suits(listed, places)
+          and have_best_ends(listed, places, choices, before, start, end + 1)
+          and (every i, other in places {
+            every j in other.first_end..other.past_end {
+              cost(other.position, places[j].position) == piece_cost(listed, places, i, j)
+            }
+          }) {
+        share_best_ends(listed, places, choices, queue.items(), start, end)
+      }
+    } by {
+      last_run_is_lost(listed, places, choices, longer, start, end)
+    }
   }
 
+  spec kept = queue.items()
   queue.push_back(Run { end, past })
+  prove every listed: Known {
+    if suits(listed, places)
+        and have_best_ends(listed, places, choices, before, start, end + 1)
+        and (every i, other in places {
+          every j in other.first_end..other.past_end {
+            cost(other.position, places[j].position) == piece_cost(listed, places, i, j)
+          }
+        }) {
+      have_best_ends(listed, places, choices, queue.items(), start, end)
+    }
+  } by {
+    last_run_is_split(listed, places, choices, kept, queue.items(), start, end, past)
+  }
 }
 
 // Returns the first start for which an end isn't as good as a later one, given one such start.
@@ -61,8 +194,36 @@ fn first_loss(
   later: Int,
   cost: pure fn(Int, Int) -> Int,
 ) -> Int {
+  proved require can_compare(places, choices, loss, end) and end < later < places[loss].past_end
+  claim 0 <= result <= loss and later < places[result].past_end
+  claim every listed: Known {
+    if not prefers(listed, places, choices, loss, end, later)
+        and (every i, other in places {
+          every j in other.first_end..other.past_end {
+            cost(other.position, places[j].position) == piece_cost(listed, places, i, j)
+          }
+        }) {
+      is_crossing(listed, places, choices, result, end, later)
+    }
+  }
+
   var low = 0, high = loss
   while low < high {
+    invariant 0 <= low <= high <= loss and later < places[high].past_end
+    invariant every listed: Known {
+      if not prefers(listed, places, choices, loss, end, later)
+          and (every i, other in places {
+            every j in other.first_end..other.past_end {
+              cost(other.position, places[j].position) == piece_cost(listed, places, i, j)
+            }
+          }) {
+        not prefers(listed, places, choices, high, end, later)
+          and (low == 0 or prefers(listed, places, choices, low - 1, end, later))
+      }
+    }
+
+    decreases high - low
+
     middle = (low + high) / 2
     if is_as_good(places, choices, middle, end, later, cost) {
       low = middle + 1
@@ -84,6 +245,18 @@ fn is_as_good(
   later: Int,
   cost: pure fn(Int, Int) -> Int,
 ) -> Bool {
+  proved require can_compare(places, choices, start, end) and end < later < places.size
+  claim result or later < places[start].past_end
+  claim every listed: Known {
+    if (every i, other in places {
+      every j in other.first_end..other.past_end {
+        cost(other.position, places[j].position) == piece_cost(listed, places, i, j)
+      }
+    }) {
+      result == prefers(listed, places, choices, start, end, later)
+    }
+  }
+
   place = places[start]
   if later >= place.past_end { return true }
   ours = offer(:total, cost(place.position, places[end].position), end, choices[end])

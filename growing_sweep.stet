@@ -4,16 +4,78 @@
 // back these get earlier, so the piece gets cheaper, and the rest gets dearer or has more pieces.
 // Each end joins and leaves the queue once, so a sweep takes n steps.
 
-import ./choice { Choice, offer }
+part proofs/growing_sweep
+
+import ./choice { Choice, are_best, are_sound, can_sweep, is_best, is_sound, offer, offered }
+import ./entries { is_exactly, piece_cost }
+import ./growing { suits }
+import ./known { Known }
 import ./rules { Place }
 
 internal fn choose(places: [Place], cost: pure fn(Int, Int) -> Int, floor: Int) -> List<Choice> {
+  proved require can_sweep(places)
+  claim are_sound(places, result, :worst, floor, 0)
+  claim every listed: Known {
+    if suits(listed, places)
+        and (every i, other in places {
+          every j in other.first_end..other.past_end {
+            cost(other.position, places[j].position) == piece_cost(listed, places, i, j)
+          }
+        }) {
+      are_best(listed, places, result, :worst, floor, 0)
+    }
+  }
+
   var choices = choice.blank(places.size, floor), queue = Deque<Int>(), unseen = places.size
   for start in reverse 0..places.size - 1 {
+    invariant are_sound(places, choices, :worst, floor, start)
+    invariant unseen == places[start].first_end and is_queue(queue.items(), choices, unseen)
+    invariant every listed: Known {
+      if suits(listed, places)
+          and (every i, other in places {
+            every j in other.first_end..other.past_end {
+              cost(other.position, places[j].position) == piece_cost(listed, places, i, j)
+            }
+          }) {
+        is_on_course(listed, places, choices, floor, queue.items(), start)
+      }
+    }
+
+    proof steps_back(places, start)
+    spec before = queue.items()
+    spec earlier = choices
     place = places[start]
-    for end in reverse place.first_end..unseen { join(edit queue, choices, end) }
+    for end in reverse place.first_end..unseen {
+      invariant is_queue(queue.items(), choices, end)
+      invariant takes_in(choices, floor, before, queue.items(), end, unseen)
+
+      join(edit queue, choices, end)
+    }
+
+    spec admitted = queue.items()
+    prove takes_in(choices, floor, before, admitted, place.first_end, unseen)
     unseen = place.first_end
-    choices[start] = front_choice(edit queue, places, choices, place, cost)
+    best = front_choice(edit queue, places, choices, place, cost)
+    prove is_sound(places, choices, :worst, floor, start, best)
+    choices[start] = best
+    prove every listed: Known {
+      if suits(listed, places)
+          and (every i, other in places {
+            every j in other.first_end..other.past_end {
+              cost(other.position, places[j].position) == piece_cost(listed, places, i, j)
+            }
+          }) {
+        is_on_course(listed, places, choices, floor, queue.items(), start)
+      }
+    } by {
+      prove is_on_course(listed, places, earlier, floor, before, start + 1)
+      admitted_stand_in(listed, places, earlier, floor, before, admitted, start)
+      spec dropped = admitted.size - queue.size
+      prove is_trimmed(listed, places, earlier, admitted, start, dropped, best)
+      front_is_best(listed, places, earlier, floor, admitted, start, dropped, best)
+      choice.best_is_added(listed, places, earlier, choices, :worst, floor, start)
+      still_stand_in(listed, places, earlier, choices, floor, queue.items(), start)
+    }
   }
 
   choices
@@ -21,6 +83,12 @@ internal fn choose(places: [Place], cost: pure fn(Int, Int) -> Int, floor: Int) 
 
 // The new end is the earliest, so it's as good as every end whose rest doesn't beat its own.
 fn join(edit queue: Deque<Int>, choices: [Choice], end: Int) {
+  spec before = (old queue).items()
+  proved require 0 <= end < choices.size and is_queue(before, choices, end + 1)
+  claim 0 < queue.size <= before.size + 1 and queue.items() == before[..queue.size - 1] + [end]
+  claim every i in queue.size - 1..before.size { not choices[before[i]].beats(choices[end]) }
+  claim is_queue(queue.items(), choices, end)
+
   while queue.last() is some(later) and not choices[later].beats(choices[end]) { queue.pop_back() }
 
   queue.push_back(end)
@@ -36,7 +104,35 @@ fn front_choice(
   place: Place,
   cost: pure fn(Int, Int) -> Int,
 ) -> Choice {
+  spec before = (old queue).items()
+  proved require choices.size == places.size and place.first_end < place.past_end <= places.size
+  proved require is_queue(before, choices, place.first_end)
+  proved require every end in before { choices[end].count < choices.size }
+  claim 0 < queue.size <= before.size and queue.items() == before[before.size - queue.size..]
+  claim result.next == queue[0] < place.past_end and result.count == choices[queue[0]].count + 1
+  claim is_exactly(
+    result.cost,
+    :worst,
+    cost(place.position, places[queue[0]].position),
+    choices[queue[0]].cost,
+  )
+
+  claim every i in 0..before.size - queue.size {
+    before[i] >= place.past_end
+      or cost(place.position, places[before[i]].position) > choices[before[i + 1]].cost
+  }
+
+  claim queue.size < 2 or cost(place.position, places[queue[0]].position) <= choices[queue[1]].cost
+
   loop {
+    invariant 0 < queue.size <= before.size and queue.items() == before[before.size - queue.size..]
+    invariant every i in 0..before.size - queue.size {
+      before[i] >= place.past_end
+        or cost(place.position, places[before[i]].position) > choices[before[i + 1]].cost
+    }
+
+    decreases queue.size
+
     front = copy queue[0]
     if front < place.past_end {
       piece = cost(place.position, places[front].position)

@@ -1,0 +1,291 @@
+// The lemmas behind the claims in convex_sweep.stet.
+
+part of convex_sweep
+
+// Whether an end is far enough from a start, and the choices from there on can take one more piece.
+spec fn can_compare(places: [Place], choices: [Choice], start: Int, end: Int) -> Bool {
+  can_sweep(places)
+    and 0 <= start < end < places.size == choices.size
+    and places[start].first_end <= end
+    and every i in end..choices.size {
+      choices[i].count < choices.size and is_sum_of(1 << 60, choices[i].cost)
+    }
+}
+
+// Whether the runs cover the starts up to `start` in order, with ends from `first` on. Each run but
+// the last has an end that its starts can reach.
+spec fn are_runs(places: [Place], queue: [Run], start: Int, first: Int) -> Bool {
+  (queue.size == 0 or start < queue[0].past)
+    and (every run in queue {
+      first <= run.end < places.size and 0 <= run.past < places.size
+    })
+    and (every k in 1..queue.size { queue[k - 1].end < places[queue[k].past].past_end })
+    and every j in 0..queue.size {
+      every i in 0..j { queue[j].past <= queue[i].past }
+    }
+}
+
+spec fn is_queue(places: [Place], queue: [Run], start: Int, first: Int) -> Bool {
+  are_runs(places, queue, start, first)
+    and if queue.size == 0 { first == places.size } else { queue[queue.size - 1].end == first }
+}
+
+// Whether just the runs before the one that has this start were dropped.
+spec fn is_trimmed(before: [Run], after: [Run], start: Int) -> Bool {
+  0 < after.size <= before.size
+    and after == before[before.size - after.size..]
+    and is_in_run(after, 0, start)
+}
+
+spec fn is_in_run(queue: [Run], k: Int, start: Int) -> Bool {
+  0 <= k < queue.size
+    and start < queue[k].past
+    and (k + 1 == queue.size or queue[k + 1].past <= start)
+}
+
+proof fn steps_back(places: [Place], start: Int) {
+  require can_sweep(places) and 0 <= start < places.size - 1
+  claim places[start].first_end <= places[start + 1].first_end
+}
+
+proof fn front_is_in_reach(places: [Place], before: [Run], after: [Run], start: Int) {
+  require can_sweep(places) and 0 <= start < places.size - 1
+  require is_queue(places, before, start, places[start].first_end)
+  require is_trimmed(before, after, start)
+  claim is_queue(places, after, start - 1, places[start].first_end)
+  claim places[start].first_end <= after[0].end < places[start].past_end
+}
+
+// Whether one end is as good for a start as another: it's cheaper, or has fewer pieces, or else is
+// no later. Any end is as good as one that's too far.
+spec fn prefers(
+  listed: Known,
+  places: [Place],
+  choices: [Choice],
+  start: Int,
+  end: Int,
+  other: Int,
+) -> Bool {
+  if not (0 <= start < places.size and 0 <= end < choices.size and 0 <= other < choices.size) {
+    return false
+  }
+
+  if other >= places[start].past_end { return true }
+  if end >= places[start].past_end { return false }
+  ours = offered(listed, places, choices, :total, start, end)
+  theirs = offered(listed, places, choices, :total, start, other)
+  if ours != theirs { return ours < theirs }
+  if choices[end].count != choices[other].count { return choices[end].count < choices[other].count }
+  end <= other
+}
+
+// Whether an end is as good as a later one for the start just before this one, but not for this.
+spec fn is_crossing(
+  listed: Known,
+  places: [Place],
+  choices: [Choice],
+  start: Int,
+  end: Int,
+  later: Int,
+) -> Bool {
+  not prefers(listed, places, choices, start, end, later)
+    and (start == 0 or prefers(listed, places, choices, start - 1, end, later))
+}
+
+// This is where the costs have to be convex.
+proof fn stays_as_good(
+  listed: Known,
+  places: [Place],
+  choices: [Choice],
+  earlier: Int,
+  start: Int,
+  end: Int,
+  later: Int,
+) {
+  require can_sweep(places) and suits(listed, places) and choices.size == places.size
+  require 0 <= earlier <= start < places.size and places[start].first_end <= end < later
+  require prefers(listed, places, choices, start, end, later)
+  claim prefers(listed, places, choices, earlier, end, later)
+}
+
+// Whether each run's end is as good for its starts, up to `last`, as any from `first` on.
+spec fn have_best_ends(
+  listed: Known,
+  places: [Place],
+  choices: [Choice],
+  queue: [Run],
+  last: Int,
+  first: Int,
+) -> Bool {
+  opaque
+
+  every k, run in queue {
+    every start in 0..=last {
+      every other in first..places.size {
+        if is_in_run(queue, k, start) { prefers(listed, places, choices, start, run.end, other) }
+      }
+    }
+  }
+}
+
+// The same, while a new end is joining: for each start, either that or its run's end is as good.
+spec fn share_best_ends(
+  listed: Known,
+  places: [Place],
+  choices: [Choice],
+  queue: [Run],
+  last: Int,
+  end: Int,
+) -> Bool {
+  opaque
+
+  every start in 0..=last {
+    every other in end + 1..places.size {
+      prefers(listed, places, choices, start, end, other)
+        or (queue.size > 0 and every k, run in queue {
+          if is_in_run(queue, k, start) { prefers(listed, places, choices, start, run.end, other) }
+        })
+    }
+  }
+}
+
+// An end that's as good for a run's last start is as good for all of that run.
+proof fn last_run_is_lost(
+  listed: Known,
+  places: [Place],
+  choices: [Choice],
+  queue: [Run],
+  last: Int,
+  end: Int,
+) {
+  require can_compare(places, choices, last, end) and suits(listed, places)
+  require queue.size > 0 and are_runs(places, queue, last, end + 1)
+  require share_best_ends(listed, places, choices, queue, last, end)
+
+  spec lost = queue[queue.size - 1]
+  spec top = min(lost.past - 1, last)
+
+  require top < 0 or prefers(listed, places, choices, top, end, lost.end)
+
+  claim share_best_ends(listed, places, choices, queue[..queue.size - 1], last, end)
+
+  prove every start in 0..=top { prefers(listed, places, choices, start, end, lost.end) } by {
+    stays_as_good(listed, places, choices, start, top, end, lost.end)
+  }
+
+  prove every start in 0..=top {
+    every other in end + 1..places.size { prefers(listed, places, choices, start, end, other) }
+  } by {
+    prove is_in_run(queue, queue.size - 1, start)
+  }
+}
+
+// The new end is the best before the crossing, and no better than the last run's from there on.
+proof fn last_run_is_split(
+  listed: Known,
+  places: [Place],
+  choices: [Choice],
+  before: [Run],
+  after: [Run],
+  last: Int,
+  end: Int,
+  past: Int,
+) {
+  require can_compare(places, choices, last, end) and suits(listed, places)
+  require are_runs(places, before, last, end + 1)
+  require after.size == before.size + 1 and after[..before.size] == before
+  require after[before.size].end == end and after[before.size].past == past
+  require share_best_ends(listed, places, choices, before, last, end)
+  require before.size == 0
+    or (0 <= past <= last
+      and past < before[before.size - 1].past
+      and is_crossing(listed, places, choices, past, end, before[before.size - 1].end))
+  claim have_best_ends(listed, places, choices, after, last, end)
+
+  if before.size > 0 {
+    spec later = before[before.size - 1].end
+    prove every start in 0..=last {
+      prefers(listed, places, choices, start, end, later) == (start < past)
+    } by {
+      if start < past {
+        stays_as_good(listed, places, choices, start, past - 1, end, later)
+      } else if prefers(listed, places, choices, start, end, later) {
+        stays_as_good(listed, places, choices, past, start, end, later)
+      }
+    }
+
+    prove every k, run in after {
+      every start in 0..=last {
+        every other in end..places.size {
+          if is_in_run(after, k, start) { prefers(listed, places, choices, start, run.end, other) }
+        }
+      }
+    } by {
+      if k == before.size {
+        prove start < past and is_in_run(before, k - 1, start)
+      } else {
+        prove past <= start and is_in_run(before, k, start)
+        prove prefers(listed, places, choices, start, run.end, later)
+        prove prefers(listed, places, choices, start, run.end, end)
+      }
+    }
+  }
+}
+
+spec fn is_on_course(
+  listed: Known,
+  places: [Place],
+  choices: [Choice],
+  floor: Int,
+  queue: [Run],
+  start: Int,
+) -> Bool {
+  0 <= start < places.size
+    and have_best_ends(listed, places, choices, queue, start - 1, places[start].first_end)
+    and are_best(listed, places, choices, :total, floor, start)
+}
+
+proof fn front_is_best(
+  listed: Known,
+  places: [Place],
+  choices: [Choice],
+  floor: Int,
+  before: [Run],
+  after: [Run],
+  start: Int,
+  best: Choice,
+) {
+  require can_sweep(places) and is_sound(places, choices, :total, floor, start, best)
+  require have_best_ends(listed, places, choices, before, start, places[start].first_end)
+  require is_trimmed(before, after, start) and best.next == after[0].end
+  require best.cost == offered(listed, places, choices, :total, start, best.next)
+  claim is_best(listed, places, choices, :total, floor, start, best)
+  claim have_best_ends(listed, places, choices, after, start - 1, places[start].first_end)
+
+  prove is_in_run(before, before.size - after.size, start)
+  prove every other in places[start].first_end..places.size {
+    prefers(listed, places, choices, start, best.next, other)
+  }
+
+  prove every k in 0..after.size {
+    every earlier in 0..start {
+      if is_in_run(after, k, earlier) { is_in_run(before, before.size - after.size + k, earlier) }
+    }
+  }
+}
+
+// The queue holds only later places, so it doesn't matter to it what a start's choice is.
+proof fn ends_are_still_best(
+  listed: Known,
+  places: [Place],
+  before: [Choice],
+  after: [Choice],
+  queue: [Run],
+  start: Int,
+) {
+  require can_sweep(places) and 0 <= start < places.size and before.size == places.size
+  require after == before.with_item_at(start, after[start])
+    and every run in queue { start < run.end }
+  require have_best_ends(listed, places, before, queue, start - 1, places[start].first_end)
+  claim have_best_ends(listed, places, after, queue, start - 1, places[start].first_end)
+}
