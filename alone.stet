@@ -4,12 +4,18 @@
 // keeps the limits on count, it's the answer. If it doesn't, those limits change the answer, and
 // the job goes to the full search.
 
+part proofs/alone
+
+import ./choice { can_sweep }
 import ./costs { Cost, Goal, Shape, combine, neutral }
 import ./counts
+import ./entries { is_sum_of, piece_cost }
+import ./known { Known }
 import ./narrow
-import ./rules { Limits, Problem }
+import ./rules { Limits, Place, Problem, Span, are_places_of, index_of, is_allowed, is_division }
 import ./search
-import ./sweep
+import ./sweep { is_best_way, is_way }
+import ./tails
 import ./usable
 
 // With no more counts than this for any place, the table takes about as long as a sweep, and its
@@ -19,6 +25,23 @@ const few_counts = 4
 // The bounds are 0, the cuts and the sequence's size. An empty sequence has just the 0.
 pub data Route { bounds: List<Int>, cost: Cost }
 
+// Whatever was declared, the cost is exact. Unless a false declaration is relied on, the division
+// is the best.
+pub spec fn is_answer(
+  listed: Known,
+  size: Int,
+  limits: Limits,
+  goal: Goal,
+  shape: Shape,
+  bounds: [Int],
+  cost: Cost,
+) -> Bool {
+  cost == listed.division(bounds, goal)
+    and if listed.bears_out(size, limits, goal, shape) {
+      listed.is_unbeaten(size, limits, goal, bounds)
+    }
+}
+
 pub fn best_route(
   size: Size,
   cost: pure fn(Int, Int) -> Int,
@@ -26,23 +49,58 @@ pub fn best_route(
   goal: Goal,
   shape: Shape,
 ) -> Route {
-  if swept_route(size, cost, limits, goal, shape) is some(route) { return route }
+  claim if succeeds { is_division(size, limits, result.bounds) }
+  claim fails == (rules.has_bad_cut(size, limits) or rules.has_no_division(size, limits))
+  claim if fails problem { rules.is_true(problem, size, limits) }
+  claim every listed: Known {
+    if succeeds
+        and (every end in 0..=size {
+          every start in 0..end { cost(start, end) == listed.piece(start, end) }
+        }) {
+      is_answer(listed, size, limits, goal, shape, result.bounds, result.cost)
+    }
+  }
+
+  if swept_bounds(size, cost, limits, goal, shape) is some(bounds) {
+    return Route { cost: cost_of(bounds, cost, goal), bounds }
+  }
+
   plan = search.best_plan(size, cost, limits, goal, shape)
   Route { bounds: plan.bounds, cost: plan.cost }
 }
 
 // Returns none to leave the job to the full search. Its memory is freed before that begins.
-fn swept_route(
+fn swept_bounds(
   size: Size,
   cost: pure fn(Int, Int) -> Int,
   limits: Limits,
   goal: Goal,
   shape: Shape,
-) -> Route? {
+) -> List<Int>? {
+  claim if succeeds and result is some(bounds) {
+    is_division(size, limits, bounds) and bounds.size > 1
+  }
+
+  claim fails == (rules.has_bad_cut(size, limits) or rules.has_no_division(size, limits))
+  claim if fails problem { rules.is_true(problem, size, limits) }
+  claim if fails { sweep.best_bounds never called }  // A refusal never waits for a search.
+  claim every listed: Known {
+    if succeeds
+        and result is some(bounds)
+        and listed.bears_out(size, limits, goal, shape)
+        and (every end in 0..=size {
+          every start in 0..end { cost(start, end) == listed.piece(start, end) }
+        }) {
+      listed.is_unbeaten(size, limits, goal, bounds)
+    }
+  }
+
   var places = usable.places(size, limits)
-  spans = counts.in_play(places, max(limits.min_pieces, 0), limits.max_pieces)
-    else fail Problem.no_division
-  if size == 0 { return Route { bounds: [0], cost: 0 } }
+  found = counts.in_play(places, max(limits.min_pieces, 0), limits.max_pieces)
+  proof search.divisions_are_held(places, size, limits, found)
+  spans = found else fail Problem.no_division
+  proof some_division_is_left(places, size, limits, spans)
+  if size == 0 { return none }
 
   // Only a limit that's at the fewest or the most pieces possible rules out a place altogether. No
   // place is then in play with two counts, so the table is no larger than the sequence.
@@ -52,15 +110,58 @@ fn swept_route(
   is_count_limited = limits.min_pieces > 1 or limits.max_pieces < size
   if is_count_limited and narrow.has_few_counts(spans, few_counts) { return none }
 
+  spec wide = places
   narrow.keep_ends_in_play(edit places, spans)
+  proof pieces_are_allowed(wide, places, size, limits)
+  proof divisions_are_ways(wide, places, size, limits, spans)
   bounds = sweep.best_bounds(places, cost, goal, shape)
   if not (limits.min_pieces <= bounds.size - 1 <= limits.max_pieces) { return none }
-  Route { cost: cost_of(bounds, cost, goal), bounds }
+  proof way_is_division(places, size, limits, bounds)
+  prove every listed: Known {
+    if listed.bears_out(size, limits, goal, shape)
+        and (every end in 0..=size {
+          every start in 0..end { cost(start, end) == listed.piece(start, end) }
+        }) {
+      listed.is_unbeaten(size, limits, goal, bounds)
+    }
+  } by {
+    prove every i, other in places {
+      every j in other.first_end..other.past_end {
+        cost(other.position, places[j].position) == piece_cost(listed, places, i, j)
+      }
+    }
+
+    shape_suits(listed, places, size, limits, goal, shape)
+    best_way_is_unbeaten(listed, places, size, limits, goal, bounds)
+  }
+
+  bounds
 }
 
 // If the declared shape was false, the pieces may cost less than the sweep's floor.
 fn cost_of(bounds: [Int], cost: pure fn(Int, Int) -> Int, goal: Goal) -> Cost {
+  claim every listed: Known {
+    if (every i in 1..bounds.size {
+      cost(bounds[i - 1], bounds[i]) == listed.piece(bounds[i - 1], bounds[i])
+    }) {
+      result == listed.so_far(bounds, goal)
+    }
+  }
+
   var spent = neutral(goal)
-  for i in 1..bounds.size { spent = combine(goal, spent, cost(bounds[i - 1], bounds[i])) }
+  for done in 1..bounds.size {
+    invariant is_sum_of(done, spent)
+    invariant every listed: Known {
+      if bounds.size > 0
+          and (every i in 1..bounds.size {
+            cost(bounds[i - 1], bounds[i]) == listed.piece(bounds[i - 1], bounds[i])
+          }) {
+        spent == listed.so_far(bounds[..done], goal)
+      }
+    }
+
+    spent = combine(goal, spent, cost(bounds[done - 1], bounds[done]))
+  }
+
   spent
 }

@@ -127,6 +127,26 @@ pub fn best_division<T>(
   shape: Shape = :unknown,
 ) -> BestDivision<T> fails Problem {
   from items
+  claim if succeeds { is_cut_up(items, limits, result.pieces, result.cuts) }
+  claim fails
+    == (rules.has_bad_cut(items.size, limits) or rules.has_no_division(items.size, limits))
+  claim if fails problem { rules.is_true(problem, items.size, limits) }
+  claim every listed: Known {
+    if succeeds
+        and (every end in 0..=items.size {
+          every start in 0..end { cost(items[start..end]) == listed.piece(start, end) }
+        }) {
+      alone.is_answer(
+        listed,
+        items.size,
+        limits,
+        goal,
+        shape,
+        bounds_of(items.size, result.cuts),
+        result.cost,
+      )
+    }
+  }
 
   best_division_by_position(
     items,
@@ -146,9 +166,30 @@ pub fn best_division_by_position<T>(
   shape: Shape = :unknown,
 ) -> BestDivision<T> fails Problem {
   from items
+  claim if succeeds { is_cut_up(items, limits, result.pieces, result.cuts) }
+  claim fails
+    == (rules.has_bad_cut(items.size, limits) or rules.has_no_division(items.size, limits))
+  claim if fails problem { rules.is_true(problem, items.size, limits) }
+  claim every listed: Known {
+    if succeeds
+        and (every end in 0..=items.size {
+          every start in 0..end { cost(start, end) == listed.piece(start, end) }
+        }) {
+      alone.is_answer(
+        listed,
+        items.size,
+        limits,
+        goal,
+        shape,
+        bounds_of(items.size, result.cuts),
+        result.cost,
+      )
+    }
+  }
 
   route = alone.best_route(items.size, cost, limits, goal, shape)
   (pieces, cuts) = cut_up(items, route.bounds)
+  prove bounds_of(items.size, cuts) == route.bounds
   BestDivision { pieces, cuts, cost: route.cost }
 }
 
@@ -168,8 +209,12 @@ pub spec fn bounds_of(size: Int, cuts: [Int]) -> [Int] {
 
 // Whether the cuts keep all the limits, and the pieces are the stretches between them.
 pub spec fn keeps_limits<T>(items: [T], limits: Limits, division: Division<T>) -> Bool {
-  bounds = bounds_of(items.size, division.cuts)
+  is_cut_up(items, limits, division.pieces, division.cuts)
+}
+
+pub spec fn is_cut_up<T>(items: [T], limits: Limits, pieces: [[T]], cuts: [Int]) -> Bool {
+  bounds = bounds_of(items.size, cuts)
   rules.is_division(items.size, limits, bounds)
-    and division.pieces.size == bounds.size - 1
-    and every i, piece in division.pieces { identical(piece, items[bounds[i]..bounds[i + 1]]) }
+    and pieces.size == bounds.size - 1
+    and every i, piece in pieces { identical(piece, items[bounds[i]..bounds[i + 1]]) }
 }

@@ -112,6 +112,13 @@ pub spec fn Known.is_best(
   }
 }
 
+// Whether no division within the limits beats this one.
+pub spec fn Known.is_unbeaten(self, size: Int, limits: Limits, goal: Goal, bounds: [Int]) -> Bool {
+  every other: List<Int> {
+    if is_division(size, limits, other) { @prefers(bounds, other, goal) }
+  }
+}
+
 // Whether a cost is listed for each piece count that some division within the limits has.
 pub spec fn has_every_count(size: Int, limits: Limits, best_costs: Map<Int, Cost>) -> Bool {
   every bounds: List<Int> {

@@ -1,8 +1,9 @@
 // This file is only here for its proofs, and the package's users can't import it.
 
-import ./cuts { Division, Goal, Limits, Shape, bounds_of }
+import ./cuts { BestDivision, Division, Goal, Limits, Shape, bounds_of }
 import ./known { Known, has_every_count }
 import ./rules
+import ./sweep
 import ./tails
 
 // A function that takes a closure is proved for the closures that it's given. A table can stand for
@@ -16,13 +17,22 @@ fn lookup(listed: Known, start: Int, end: Int) -> Int {
 
 // Whether the pieces are nonempty, join back into the input, and keep every limit.
 pub spec fn has_right_pieces(items: [Int], limits: Limits, division: Division<Int>) -> Bool {
-  identical(division.pieces.flat_map(piece => piece), items)
-    and limits.min_pieces <= division.pieces.size <= limits.max_pieces
-    and (every piece in division.pieces {
+  are_right_pieces(items, limits, division.pieces, division.cuts)
+}
+
+pub spec fn are_right_pieces(
+  items: [Int],
+  limits: Limits,
+  pieces: [[Int]],
+  positions: [Int],
+) -> Bool {
+  identical(pieces.flat_map(piece => piece), items)
+    and limits.min_pieces <= pieces.size <= limits.max_pieces
+    and (every piece in pieces {
       piece.size > 0 and limits.min_length <= piece.size <= limits.max_length
     })
-    and (every cut in limits.required { cut == 0 or cut == items.size or division.cuts.has(cut) })
-    and every cut in division.cuts { not limits.forbidden.has(cut) }
+    and (every cut in limits.required { cut == 0 or cut == items.size or positions.has(cut) })
+    and every cut in positions { not limits.forbidden.has(cut) }
 }
 
 // Whether the cost is exact and the listed ones are real, and the division is the best one unless
@@ -67,7 +77,7 @@ pub fn divide_by_position(
   claim if fails { tails.fill never called and lookup never called }
 
   division = cuts.divide_by_position(items, (a, b) => lookup(listed, a, b), limits, goal, shape)
-  proof pieces_are_right(items, limits, division)
+  proof pieces_are_right(items, limits, division.pieces, division.cuts)
   division
 }
 
@@ -118,11 +128,100 @@ pub fn divide(
   claim if fails { tails.fill never called and Prices.of never called }
 
   division = cuts.divide(items, piece => prices.of(piece), limits, goal, shape)
-  proof pieces_are_right(items, limits, division)
+  proof pieces_are_right(items, limits, division.pieces, division.cuts)
   division
 }
 
-// The one function that `divide` excepts doesn't panic on a stretch that's within the sequence.
+// Whether the cost is exact, and the division is the best one unless the declaration is false.
+pub spec fn has_right_cost(
+  listed: Known,
+  size: Int,
+  limits: Limits,
+  goal: Goal,
+  shape: Shape,
+  division: BestDivision<Int>,
+) -> Bool {
+  bounds = bounds_of(size, division.cuts)
+  division.cost == listed.division(bounds, goal)
+    and if listed.bears_out(size, limits, goal, shape) {
+      listed.is_unbeaten(size, limits, goal, bounds)
+    }
+}
+
+pub fn best_division_by_position(
+  items: [Int],
+  listed: Known,
+  limits: Limits,
+  goal: Goal,
+  shape: Shape,
+) -> BestDivision<Int> {
+  from items
+  claim never panics
+  claim terminates
+  claim before lookup(_, start, end) { rules.is_allowed(items.size, limits, start, end) }
+  claim if succeeds { are_right_pieces(items, limits, result.pieces, result.cuts) }
+  claim if succeeds {
+    has_right_cost(listed, items.size, limits, goal, shape, result)
+  }
+
+  claim fails
+    == (rules.has_bad_cut(items.size, limits) or rules.has_no_division(items.size, limits))
+  claim if fails problem { rules.is_true(problem, items.size, limits) }
+  claim if fails {
+    sweep.best_bounds never called and tails.fill never called and lookup never called
+  }
+
+  division =
+    cuts.best_division_by_position(items, (a, b) => lookup(listed, a, b), limits, goal, shape)
+  proof pieces_are_right(items, limits, division.pieces, division.cuts)
+  division
+}
+
+pub fn best_division(
+  items: [Int],
+  prices: Prices,
+  limits: Limits,
+  goal: Goal,
+  shape: Shape,
+) -> BestDivision<Int> {
+  from items
+  claim terminates
+  claim never panics except [cuts.stretch]
+  claim before cuts.stretch<Int>(whole, start, end) {
+    whole.size == items.size and rules.is_allowed(items.size, limits, start, end)
+  }
+
+  claim before Prices.of(_, piece) {
+    any start in 0..items.size {
+      any end in start + 1..=items.size {
+        piece == items[start..end] and rules.is_allowed(items.size, limits, start, end)
+      }
+    }
+  }
+
+  claim if succeeds { are_right_pieces(items, limits, result.pieces, result.cuts) }
+  claim every listed: Known {
+    if succeeds
+        and (every end in 0..=items.size {
+          every start in 0..end { prices.of(items[start..end]) == listed.piece(start, end) }
+        }) {
+      has_right_cost(listed, items.size, limits, goal, shape, result)
+    }
+  }
+
+  claim fails
+    == (rules.has_bad_cut(items.size, limits) or rules.has_no_division(items.size, limits))
+  claim if fails problem { rules.is_true(problem, items.size, limits) }
+  claim if fails {
+    sweep.best_bounds never called and tails.fill never called and Prices.of never called
+  }
+
+  division = cuts.best_division(items, piece => prices.of(piece), limits, goal, shape)
+  proof pieces_are_right(items, limits, division.pieces, division.cuts)
+  division
+}
+
+// The one function that's excepted above doesn't panic on a stretch that's within the sequence.
 pub fn stretch(items: [Int], start: Int, end: Int) -> [Int] {
   require 0 <= start < end <= items.size
   claim never panics
@@ -158,6 +257,34 @@ pub proof fn shape_changes_nothing(
   start_alike(ours, theirs, ours.size)
 }
 
+// Nor does asking for the division alone change it, unless a declaration is false.
+pub proof fn alone_changes_nothing(
+  items: [Int],
+  listed: Known,
+  limits: Limits,
+  goal: Goal,
+  shape: Shape,
+  best: BestDivision<Int>,
+  full: Division<Int>,
+) {
+  spec size = items.size
+
+  require max(best.pieces.size, full.pieces.size) < Size.max_items()  // Bounds fit a List.
+  require listed.bears_out(size, limits, goal, shape)
+  require cuts.is_cut_up(items, limits, best.pieces, best.cuts)
+  require cuts.keeps_limits(items, limits, full)
+  require has_right_cost(listed, size, limits, goal, shape, best)
+  require has_right_costs(listed, size, limits, goal, shape, full)
+
+  claim best.cuts == full.cuts and best.cost == full.cost and best.pieces == full.pieces
+
+  spec ours = bounds_of(size, best.cuts)
+  spec theirs = bounds_of(size, full.cuts)
+  prove listed.prefers(ours, theirs, goal)
+  prove listed.prefers(theirs, ours, goal)
+  start_alike(ours, theirs, ours.size)
+}
+
 // If neither has the later cut where they first differ, they don't differ.
 proof fn start_alike(ours: [Int], theirs: [Int], count: Int) {
   require 0 <= count <= ours.size and ours.size == theirs.size
@@ -168,12 +295,13 @@ proof fn start_alike(ours: [Int], theirs: [Int], count: Int) {
   if count > 0 { start_alike(ours, theirs, count - 1) }
 }
 
-proof fn pieces_are_right(items: [Int], limits: Limits, division: Division<Int>) {
-  require cuts.keeps_limits(items, limits, division) and not rules.has_bad_cut(items.size, limits)
-  claim has_right_pieces(items, limits, division)
+proof fn pieces_are_right(items: [Int], limits: Limits, pieces: [[Int]], positions: [Int]) {
+  require cuts.is_cut_up(items, limits, pieces, positions)
+  require not rules.has_bad_cut(items.size, limits)
+  claim are_right_pieces(items, limits, pieces, positions)
 
-  spec bounds = bounds_of(items.size, division.cuts)
-  pieces_join(items, bounds, division.pieces, division.pieces.size)
+  spec bounds = bounds_of(items.size, positions)
+  pieces_join(items, bounds, pieces, pieces.size)
   prove every cut in limits.required { bounds.has(cut) }
 }
 

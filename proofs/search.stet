@@ -79,7 +79,7 @@ proof fn every_count_is_listed(
 }
 
 // Whether each bound of a division has a place, in the span for the number of pieces after it.
-spec fn is_held(places: [Place], spans: [Span], bounds: [Int]) -> Bool {
+pub spec fn is_held(places: [Place], spans: [Span], bounds: [Int]) -> Bool {
   opaque
 
   bounds.size <= spans.size and every i, bound in bounds {
@@ -88,7 +88,12 @@ spec fn is_held(places: [Place], spans: [Span], bounds: [Int]) -> Bool {
 }
 
 // The places at a division's bounds are a path.
-proof fn divisions_are_held(places: [Place], size: Int, limits: Limits, found: List<Span>?) {
+internal proof fn divisions_are_held(
+  places: [Place],
+  size: Int,
+  limits: Limits,
+  found: List<Span>?,
+) {
   require are_places_of(places, size, limits) and usable.have_every_bound(places, size, limits)
   require places.size <= Size.max_items()
   require every path: List<Int> {
@@ -455,7 +460,7 @@ spec fn is_run(size: Int, limits: Limits, bounds: [Int]) -> Bool {
 }
 
 // Whether the spans lead both ways, and stop within the limit on count.
-spec fn are_tight(places: [Place], size: Int, limits: Limits, spans: [Span]) -> Bool {
+pub spec fn are_tight(places: [Place], size: Int, limits: Limits, spans: [Span]) -> Bool {
   are_places_of(places, size, limits)
     and spans.size <= Size.max_items()
     and spans.size - 1 <= limits.max_pieces
@@ -519,7 +524,7 @@ proof fn can_go_on(
   }
 }
 
-proof fn spans_are_in_play(places: [Place], size: Int, limits: Limits, spans: [Span]) {
+internal proof fn spans_are_in_play(places: [Place], size: Int, limits: Limits, spans: [Span]) {
   require are_tight(places, size, limits, spans)
   claim are_in_play(places, size, limits, spans)
 

@@ -324,6 +324,7 @@ proof fn followed_is_best(
 ) {
   require is_swept(listed, places, choices, goal, floor) and places.size > 1
   require is_way(places, bounds) and is_followed(places, choices, bounds)
+  require max(choices.size, bounds.size) <= Size.max_items()
   require if goal is :total { floor == 0 } else { is_lowest_worst(listed, places, floor) }
   claim is_best_way(listed, places, goal, bounds)
 
