@@ -42,6 +42,16 @@ pub spec fn is_answer(
     }
 }
 
+// Whether each division within the limits is beaten by one that keeps all but those on count.
+spec fn does_count_matter(listed: Known, size: Int, limits: Limits, goal: Goal) -> Bool {
+  opaque
+
+  free = Limits { ..limits, min_pieces: 0, max_pieces: Int.max_value() }
+  every bounds: List<Int> {
+    if is_division(size, limits, bounds) { not listed.is_unbeaten(size, free, goal, bounds) }
+  }
+}
+
 pub fn best_route(
   size: Size,
   cost: pure fn(Int, Int) -> Int,
@@ -95,6 +105,19 @@ fn swept_bounds(
     }
   }
 
+  // A sweep is only thrown away if the limits on count change the answer.
+  claim every listed: Known {
+    if succeeds
+        and sweep.best_bounds called
+        and result is none
+        and listed.bears_out(size, limits, goal, shape)
+        and (every end in 0..=size {
+          every start in 0..end { cost(start, end) == listed.piece(start, end) }
+        }) {
+      does_count_matter(listed, size, limits, goal)
+    }
+  }
+
   var places = usable.places(size, limits)
   found = counts.in_play(places, max(limits.min_pieces, 0), limits.max_pieces)
   proof search.divisions_are_held(places, size, limits, found)
@@ -115,14 +138,14 @@ fn swept_bounds(
   proof pieces_are_allowed(wide, places, size, limits)
   proof divisions_are_ways(wide, places, size, limits, spans)
   bounds = sweep.best_bounds(places, cost, goal, shape)
-  if not (limits.min_pieces <= bounds.size - 1 <= limits.max_pieces) { return none }
-  proof way_is_division(places, size, limits, bounds)
   prove every listed: Known {
     if listed.bears_out(size, limits, goal, shape)
         and (every end in 0..=size {
           every start in 0..end { cost(start, end) == listed.piece(start, end) }
         }) {
       listed.is_unbeaten(size, limits, goal, bounds)
+        and (limits.min_pieces <= bounds.size - 1 <= limits.max_pieces
+          or does_count_matter(listed, size, limits, goal))
     }
   } by {
     prove every i, other in places {
@@ -133,8 +156,11 @@ fn swept_bounds(
 
     shape_suits(listed, places, size, limits, goal, shape)
     best_way_is_unbeaten(listed, places, size, limits, goal, bounds)
+    count_matters(listed, places, size, limits, goal, bounds)
   }
 
+  if not (limits.min_pieces <= bounds.size - 1 <= limits.max_pieces) { return none }
+  proof way_is_division(places, size, limits, bounds)
   bounds
 }
 

@@ -115,3 +115,28 @@ proof fn best_way_is_unbeaten(
   require offer_every_division(places, size, limits) and is_best_way(listed, places, goal, bounds)
   claim listed.is_unbeaten(size, limits, goal, bounds)
 }
+
+// If a way with another count is as good as each division within the limits, it beats them.
+proof fn count_matters(
+  listed: Known,
+  places: [Place],
+  size: Int,
+  limits: Limits,
+  goal: Goal,
+  bounds: List<Int>,
+) {
+  require offer_allowed(places, size, limits) and is_way(places, bounds)
+  require bounds.size <= Size.max_items() and listed.is_unbeaten(size, limits, goal, bounds)
+  claim limits.min_pieces <= bounds.size - 1 <= limits.max_pieces
+    or does_count_matter(listed, size, limits, goal)
+
+  spec free = Limits { ..limits, min_pieces: 0, max_pieces: Int.max_value() }
+  way_is_division(places, size, free, bounds)
+  if not (limits.min_pieces <= bounds.size - 1 <= limits.max_pieces) {
+    prove every other: List<Int> {
+      if is_division(size, limits, other) { not listed.is_unbeaten(size, free, goal, other) }
+    } by {
+      prove listed.prefers(bounds, other, goal) and not listed.prefers(other, bounds, goal)
+    }
+  }
+}
