@@ -18,26 +18,43 @@ fn main() {
   Console.print("{division.best_costs.values()}")  // [137, 72, 50, 50], for 1 to 4 pieces
 }
 ```
-demo/main.stet is a longer example, which also finds the steady periods in a log.
+If you don't need the best cost for each count, ask for the division *alone*. Then you needn't guess how many pieces there are: charge a fee for each, and let the costs decide.
+
+```stet
+import local/cuts
+
+fn spread(period: [Int]) -> Int { (period.max() else 0) - (period.min() else 0) }
+
+fn main() {
+  readings = [20, 22, 19, 21, 48, 52, 50, 49, 51, 30, 29, 31]
+  periods = cuts.best_division(readings, period => spread(period) + 10)
+
+  Console.print("{periods.pieces}")  // [[20, 22, 19, 21], [48, 52, 50, 49, 51], [30, 29, 31]]
+  Console.print("{periods.cuts} costs {periods.cost}")  // [4, 9] costs 39
+}
+```
+demo/main.stet is a longer example of both.
 
 ## Calls
-| Call | The cost function gets |
-|-|-|
-| `divide(items, cost, limits, goal, shape)` | A stretch, as a slice |
-| `divide_by_position(items, cost, limits, goal, shape)` | A stretch's `start` and `end`, meaning `items[start..end]`. Use this to look costs up in running totals |
+| The full call | The division alone | The cost function gets |
+|-|-|-|
+| `divide` | `best_division` | A stretch, as a slice |
+| `divide_by_position` | `best_division_by_position` | A stretch's `start` and `end`, meaning `items[start..end]`. Use this to look costs up in running totals |
 
-The last three arguments are optional. A cost is any Int, so scale and round a fractional one. The function is only asked about stretches that are pieces of some division within all the limits.
+**Choose the division alone unless you read `best_costs`.** It's the same division, and is far cheaper when many counts are possible. The exception is a limit on count that you expect to change the answer, such as "at most four installments". The full call is then up to three times faster.
+
+Each call takes `(items, cost, limits, goal, shape)`, and the last three are optional. A cost is any Int, so scale and round a fractional one. The function is only asked about stretches that are pieces of some division within all the limits.
 
 **Goal** is `:total` (the default) or `:worst`. When divisions tie, the one with fewer pieces wins, and then the one whose first differing cut is earlier.
 
 **Limits** has `min_pieces`, `max_pieces`, `min_length` and `max_length`, which are inclusive, and the lists `required` and `forbidden`. By default nothing is limited. A length is a number of items, and a cut at 3 falls between `items[2]` and `items[3]`. The lists can be in any order. The sequence's two ends aren't cuts, and are ignored in both.
 
-**The result** has `pieces`, which borrow the sequence, their `cuts`, their `cost`, and `best_costs`. That's a Map from each piece count that the limits make possible, fewest first, to its lowest cost. Costs in the result are i128s, so a total can't overflow. An empty sequence has no pieces, and costs 0.
+**The result** has `pieces`, which borrow the sequence, their `cuts` and their `cost`. Alone, that's a `BestDivision`. A full call's `Division` has `best_costs` too, which is a Map from each piece count that the limits make possible, fewest first, to its lowest cost. Costs in the result are i128s, so a total can't overflow. An empty sequence has no pieces, and costs 0.
 
 **A call fails** with `:out_of_range(position)` or `:required_and_forbidden(position)` if a list is wrong, and with `:no_division` if the limits can't all be met.
 
-## Speed and memory
-A position is *in play* with a count if some division within all your limits cuts there, with that many pieces still to come. A call keeps and searches only those pairs. It takes 16 bytes for each pair, about 50 for each item, and about 100 for each piece of the highest count.
+## Speed and memory of a full call
+A position is *in play* with a count if some division within all your limits cuts there, with that many pieces still to come. A full call keeps and searches only those pairs. It takes 16 bytes for each pair, about 50 for each item, and about 100 for each piece of the highest count.
 
 So when your limits leave few choices, a long sequence is cheap, however many pieces it's cut into. These are with no shape:
 
@@ -57,13 +74,31 @@ So when your limits leave few choices, a long sequence is cheap, however many pi
 
 Those times are for a cost that takes constant time. A declaration isn't checked. If it's false, the pieces still keep the limits and `cost` is still what they cost, but there may be a cheaper division. `best_costs` then has the same counts, and each cost is that of a real division, though it may not be the lowest. The variance of an unsorted log isn't convex.
 
-**These limits still make a call expensive,** because they leave many choices:
-- **No `max_pieces`, or a high one.** Every possible count gets its best cost, so there can be n² / 2 pairs. With no limits and no shape, 4,000 items take 30 s, and the time grows as n³. `max_length` or required cuts alone hardly save memory, since pieces can still be short: 30,000 items in pieces of at most 100 take 7 GB. Set `max_pieces` close to the fewest pieces that will do, or `min_length` close to `max_length`.
+**These limits still make a full call expensive,** because they leave many choices:
+- **No `max_pieces`, or a high one.** Every possible count gets its best cost, so there can be n² / 2 pairs. With no limits and no shape, 4,000 items take 30 s, and the time grows as n³. `max_length` or required cuts alone hardly save memory, since pieces can still be short: 30,000 items in pieces of at most 100 take 7 GB. Ask for the division alone, or else set `max_pieces` close to the fewest pieces that will do, or `min_length` close to `max_length`.
 - **Many pieces whose lengths are free,** even if the count is exact. 30,000 items in exactly 3,000 pieces take 1.3 GB, and 1,000,000 in up to 64 take 1 GB. Limit the lengths, or require or forbid cuts. A narrow range of lengths still adds up: at 98 to 102, ten times the items in ten times the pieces have about a hundred times the pairs.
 - **Long pieces with no shape.** That takes little memory, but every possible piece is tried: 100,000 items in up to 3 pieces take 19 s. Declare a shape, narrow the lengths, or require or forbid cuts.
 
+## Speed and memory of the division alone
+If you set no limits on count, or the answer would be the same without them, memory grows only with the sequence, and time doesn't grow with the number of possible counts. The call *sweeps* the sequence, once for `:total` and twice for `:worst`, in about 55 bytes for each item.
+
+| Shape | Steps | Job | Measured |
+|-|-|-|-|
+| None that suits the goal | One for each stretch that your limits allow, after a few binary searches for each item | 30,000 words in lines of at most 20 | 0.02 s, under 15 MB |
+| | | A month of readings (43,200) in periods of 10 to 1,440 | 0.6 s, under 15 MB |
+| | | 200,000 readings in periods of 10 to 1,000 | 2 s, 17 MB |
+| | | 30,000 items with no limits | 2.5 s, under 15 MB |
+| `:convex`, for `:total` | n log n | 1,000,000 items with no limits | 0.6 s, 56 MB |
+| `:growing`, for `:worst` | n, after those searches | 1,000,000 items with no limits | 0.4 s, 55 MB |
+
+With no shape and no `max_length` there are n² / 2 stretches, so 150,000 items take a minute.
+
+**If your limits on count change the answer,** the sweep finds that out, and the full search then runs. That takes the full call's memory, and up to about three times its time: the most that was measured is 3.0 times, for `:worst` with no shape in at most 5 pieces. 1,000,000 convex items in at most 50 pieces take 5 s and 780 MB by either call. Limits on count that leave each position at most four counts go straight to the full search, whose memory then grows only with the sequence: 1,000,000 items in at least 999,998 pieces take 0.7 s and 150 MB.
+
+A false declaration may give a dearer division, and not the same one as the full call. If that division breaks your limits on count, the full search runs.
+
 ## What's proved
-These are proved of both calls, for a sequence of Ints whose costs are looked up in any table: by position for `divide_by_position`, and by a stretch's items for `divide`. The code never looks at an item. The proofs stop at your cost function: if it panics or never ends, so does the call. And nothing checks a declaration, at run time or before.
+These are proved of all four calls, for a sequence of Ints whose costs are looked up in any table: by position for the two that ask by position, and by a stretch's items for the others. What's said of `best_costs` and the table is about the full calls. The code never looks at an item. The proofs stop at your cost function: if it panics or never ends, so does the call. And nothing checks a declaration, at run time or before.
 
 Whatever shape is declared, and even if it's false:
 - A call ends and doesn't panic, unless memory runs out. So no total overflows.
@@ -78,11 +113,14 @@ Whatever shape is declared, and even if it's false:
 With no shape declared, or one that's true:
 - No division within the limits is cheaper. None that's as cheap has fewer pieces, or as many and an earlier cut.
 - Each cost in `best_costs` is the lowest for its count.
-- So a true declaration gives the same cuts and costs as no declaration.
+- So a true declaration gives the same cuts and costs as no declaration, and the division alone has the same pieces, cuts and cost as the full call's.
+- After a sweep, the full search runs only if the limits on count change the answer.
 
 ## What's only tested
 - The wording of each failure's message.
-- That a call's memory in bytes grows only with the sequence and the pairs in play, that tight limits make it fast, and that a refusal takes little memory.
+- That the division alone gives the very same failure as the full call, where a list has several mistakes. It's proved that the two fail on the same inputs, and that what each says is true.
+- That the division alone takes memory in proportion to the sequence unless the limits on count change the answer. That includes skipping the sweep only where the table is small.
+- That a full call's memory in bytes grows only with the sequence and the pairs in play, that tight limits make it fast, and that a refusal takes little memory.
 - That the limits on count narrow what the cost function is asked too, to the pieces of some division within all the limits.
 - That a program which adds the package is released without proving the package's claims again.
-- That a declaration selects a faster method. The steps and times under Speed and memory aren't proved.
+- That a declaration selects a faster method. The steps and times above aren't proved, and the division alone's limit of three times the full call's time was only measured by hand.
