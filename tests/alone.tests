@@ -78,3 +78,11 @@ test "growing costs give the division alone of a sequence that's too long for th
   division = cuts.best_division(items, piece => max(piece.size, 300), goal: :worst, shape: :growing)
   expect division.cuts == List.filled_by(333, i => 100 + 300 * i) and division.cost == 300
 }
+
+test "of several mistakes in the lists, the division alone names the one that the full call does" {
+  required = each(List<Int>(), [2, 1], [1, 7, -1])
+  limits = Limits { required, forbidden: each([1, 2], [9, 2, -3]), max_pieces: 0 }
+  expect cuts.divide([1, 2, 3], _ => 0, limits) fails full
+    and cuts.best_division([1, 2, 3], _ => panic("asked"), limits) fails alone
+    and alone == full
+}
