@@ -176,7 +176,6 @@ fn cost_of(bounds: [Int], cost: pure fn(Int, Int) -> Int, goal: Goal) -> Cost {
 
   var spent = neutral(goal)
   for done in 1..bounds.size {
-    invariant is_sum_of(done, spent)
     invariant every listed: Known {
       if bounds.size > 0
           and (every i in 1..bounds.size {

@@ -46,7 +46,6 @@ internal fn choose(places: [Place], cost: pure fn(Int, Int) -> Int, floor: Int) 
       }
     }
 
-    proof steps_back(places, start)
     spec earlier = choices
     place = places[start]
     for end in reverse place.first_end..unseen {

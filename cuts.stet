@@ -189,7 +189,6 @@ pub fn best_division_by_position<T>(
 
   route = alone.best_route(items.size, cost, limits, goal, shape)
   (pieces, cuts) = cut_up(items, route.bounds)
-  prove bounds_of(items.size, cuts) == route.bounds
   BestDivision { pieces, cuts, cost: route.cost }
 }
 

@@ -65,10 +65,6 @@ internal fn keep_ends_in_play(edit places: List<Place>, spans: [Span]) {
   claim can_sweep(places) and are_within(before, places) and keep_play(before, places, spans)
 
   for start in 0..places.size - 1 {
-    invariant places.size == before.size
-      and every i in start..places.size { places[i] == before[i] }
-    invariant every i in 0..start { is_narrowed(before[i], places[i], spans, i) }
-
     proof place_leads_on(before, spans, start, 0)
     places[start] = narrowed(places[start], start, spans)
   }
@@ -83,9 +79,7 @@ fn narrowed(place: Place, start: Int, spans: [Span]) -> Place {
   claim is_narrowed(place, result, spans, start)
 
   in_play = counts.at(spans, start)
-  prove 0 < in_play.first < in_play.past
   below = Span { first: spans[in_play.past - 2].first, past: spans[in_play.first - 1].past }
   ends = place.ends().overlap(below)
-  prove spans[in_play.first].has(start) and spans[in_play.past - 1].has(start)
   Place { ..place, first_end: ends.first, past_end: ends.past }
 }

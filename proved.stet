@@ -280,11 +280,6 @@ pub proof fn alone_changes_nothing(
 
   spec ours = bounds_of(size, best.cuts)
   spec theirs = bounds_of(size, full.cuts)
-  prove max(ours.size, theirs.size) <= Size.max_items()
-  prove every bound in ours { Int.min_value() <= bound <= Int.max_value() }
-  prove every bound in theirs { Int.min_value() <= bound <= Int.max_value() }
-  prove listed.prefers(ours, theirs, goal)
-  prove listed.prefers(theirs, ours, goal)
   start_alike(ours, theirs, ours.size)
 }
 

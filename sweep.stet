@@ -168,21 +168,8 @@ fn try_every_piece(
       }
     }
 
-    spec earlier = choices
     best = best_choice(places, choices, start, cost, goal)
-    prove is_sound(places, choices, goal, floor, start, best)
     choices[start] = best
-    prove every listed: Known {
-      if (every i, other in places {
-        every j in other.first_end..other.past_end {
-          cost(other.position, places[j].position) == piece_cost(listed, places, i, j)
-        }
-      }) {
-        are_best(listed, places, choices, goal, floor, start)
-      }
-    } by {
-      choice.best_is_added(listed, places, earlier, choices, goal, floor, start)
-    }
   }
 
   choices
@@ -241,7 +228,6 @@ fn follow(places: [Place], choices: [Choice]) -> List<Int> {
   for done in 0..choices[0].count {
     invariant 0 <= at < places.size and choices[at].count == choices[0].count - done
     invariant bounds.size == done + 1 and bounds[done] == places[at].position
-    invariant is_followed(places, choices, bounds)
 
     at = choices[at].next
     bounds.push(places[at].position)

@@ -7,7 +7,6 @@ proof fn some_division_is_left(places: [Place], size: Int, limits: Limits, spans
   claim not rules.has_no_division(size, limits)
 
   search.spans_are_in_play(places, size, limits, spans)
-  prove rules.is_in_play(size, limits, places[spans[0].first].position, 0)
 }
 
 // Whether the places go from 0 to the sequence's size, and offer only pieces that the limits allow.
@@ -58,8 +57,6 @@ proof fn division_is_way(
   } by {
     spec count = other.size - i
     prove spans[count].has(index_of(wide, other[i - 1]))
-    prove spans[count - 1].has(index_of(wide, other[i]))
-    prove wide[index_of(wide, other[i - 1])].ends().has(index_of(wide, other[i]))
   }
 }
 
@@ -132,11 +129,4 @@ proof fn count_matters(
 
   spec free = Limits { ..limits, min_pieces: 0, max_pieces: Int.max_value() }
   way_is_division(places, size, free, bounds)
-  if not (limits.min_pieces <= bounds.size - 1 <= limits.max_pieces) {
-    prove every other: List<Int> {
-      if is_division(size, limits, other) { not listed.is_unbeaten(size, free, goal, other) }
-    } by {
-      prove listed.prefers(bounds, other, goal) and not listed.prefers(other, bounds, goal)
-    }
-  }
 }

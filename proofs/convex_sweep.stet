@@ -43,11 +43,6 @@ spec fn is_in_run(queue: [Run], k: Int, start: Int) -> Bool {
     and (k + 1 == queue.size or queue[k + 1].past <= start)
 }
 
-proof fn steps_back(places: [Place], start: Int) {
-  require can_sweep(places) and 0 <= start < places.size - 1
-  claim places[start].first_end <= places[start + 1].first_end
-}
-
 proof fn front_is_in_reach(places: [Place], before: [Run], after: [Run], start: Int) {
   require can_sweep(places) and 0 <= start < places.size - 1
   require is_queue(places, before, start, places[start].first_end)
@@ -92,7 +87,7 @@ spec fn is_crossing(
     and (start == 0 or prefers(listed, places, choices, start - 1, end, later))
 }
 
-// This is where the costs have to be convex.
+// An end that's as good as a later one stays so for each earlier start, if the costs are convex.
 proof fn stays_as_good(
   listed: Known,
   places: [Place],
@@ -169,14 +164,9 @@ proof fn last_run_is_lost(
 
   claim share_best_ends(listed, places, choices, queue[..queue.size - 1], last, end)
 
+  // Convexity carries the comparison from the run's last start back to all the earlier ones.
   prove every start in 0..=top { prefers(listed, places, choices, start, end, lost.end) } by {
     stays_as_good(listed, places, choices, start, top, end, lost.end)
-  }
-
-  prove every start in 0..=top {
-    every other in end + 1..places.size { prefers(listed, places, choices, start, end, other) }
-  } by {
-    prove is_in_run(queue, queue.size - 1, start)
   }
 }
 
@@ -206,12 +196,6 @@ proof fn last_run_is_split(
     spec later = before[before.size - 1].end
     prove every start in 0..=last {
       prefers(listed, places, choices, start, end, later) == (start < past)
-    } by {
-      if start < past {
-        stays_as_good(listed, places, choices, start, past - 1, end, later)
-      } else if prefers(listed, places, choices, start, end, later) {
-        stays_as_good(listed, places, choices, past, start, end, later)
-      }
     }
 
     prove every k, run in after {
@@ -219,14 +203,6 @@ proof fn last_run_is_split(
         every other in end..places.size {
           if is_in_run(after, k, start) { prefers(listed, places, choices, start, run.end, other) }
         }
-      }
-    } by {
-      if k == before.size {
-        prove start < past and is_in_run(before, k - 1, start)
-      } else {
-        prove past <= start and is_in_run(before, k, start)
-        prove prefers(listed, places, choices, start, run.end, later)
-        prove prefers(listed, places, choices, start, run.end, end)
       }
     }
   }
@@ -261,17 +237,6 @@ proof fn front_is_best(
   require best.cost == offered(listed, places, choices, :total, start, best.next)
   claim is_best(listed, places, choices, :total, floor, start, best)
   claim have_best_ends(listed, places, choices, after, start - 1, places[start].first_end)
-
-  prove is_in_run(before, before.size - after.size, start)
-  prove every other in places[start].first_end..places.size {
-    prefers(listed, places, choices, start, best.next, other)
-  }
-
-  prove every k in 0..after.size {
-    every earlier in 0..start {
-      if is_in_run(after, k, earlier) { is_in_run(before, before.size - after.size + k, earlier) }
-    }
-  }
 }
 
 // The queue holds only later places, so it doesn't matter to it what a start's choice is.

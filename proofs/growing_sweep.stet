@@ -97,8 +97,6 @@ proof fn admitted_stand_in(
   )
 
   claim stands_in(listed, places, choices, floor, after, start)
-
-  steps_back(places, start)
 }
 
 // Whether just those ends were dropped that are too far or too dear, and the choice is what the
@@ -142,9 +140,6 @@ proof fn front_is_best(
   require is_trimmed(listed, places, choices, queue, start, dropped, best)
   claim stands_in(listed, places, choices, floor, queue[dropped..], start)
   claim is_best(listed, places, choices, :worst, floor, start, best)
-
-  prove every end in queue { floor <= choices[end].cost }
-  prove stands_in(listed, places, choices, floor, queue[dropped..], start)
 }
 
 // The queue holds only later places, so it doesn't matter to it what a start's choice is.

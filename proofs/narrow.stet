@@ -20,11 +20,7 @@ proof fn place_leads_on(places: [Place], spans: [Span], at: Int, k: Int) {
   decreases spans.size - k
   claim leads_on(places[at], at, spans)
 
-  if at < spans[k + 1].first {
-    place_leads_on(places, spans, at, k + 1)
-  } else {
-    prove spans[k + 1].has(at)
-  }
+  if at < spans[k + 1].first { place_leads_on(places, spans, at, k + 1) }
 }
 
 // Whether a place has just those of its ends that lie among the spans below its own.
@@ -48,15 +44,4 @@ proof fn narrowed_are_right(before: [Place], after: [Place], spans: [Span]) {
   require after[after.size - 1] == before[before.size - 1]
   require every i in 0..before.size - 1 { is_narrowed(before[i], after[i], spans, i) }
   claim can_sweep(after) and are_within(before, after) and keep_play(before, after, spans)
-
-  prove are_within(before, after)
-  prove every j in 0..after.size {
-    every i in 0..j {
-      after[i].first_end <= after[j].first_end and after[i].past_end <= after[j].past_end
-    }
-  } by {
-    prove before[i].first_end <= before[j].first_end and before[i].past_end <= before[j].past_end
-    prove is_narrowed(before[i], after[i], spans, i)
-    if j < after.size - 1 { prove is_narrowed(before[j], after[j], spans, j) }
-  }
 }

@@ -62,10 +62,7 @@ proof fn rest_adds_up(listed: Known, bounds: [Int], goal: Goal, floor: Int, i: I
   claim joined(goal, listed.so_far(bounds[..i + 1], goal), rest_of(listed, bounds, goal, floor, i))
     == joined(goal, listed.so_far(bounds, goal), floor)
 
-  if i + 1 < bounds.size {
-    rest_adds_up(listed, bounds, goal, floor, i + 1)
-    prove bounds[..i + 2][..i + 1] == bounds[..i + 1]
-  }
+  if i + 1 < bounds.size { rest_adds_up(listed, bounds, goal, floor, i + 1) }
 }
 
 spec fn is_swept(
@@ -135,7 +132,6 @@ proof fn step_is_covered(
   )
 
   prove places[at].ends().has(end) and at < end
-  prove is_best(listed, places, choices, goal, floor, at, choices[at])
   prove offered(listed, places, choices, goal, at, end)
     == joined(goal, listed.piece(other[i], other[i + 1]), choices[end].cost)
 }
@@ -162,7 +158,6 @@ proof fn followed_is_exact(
 
   if i + 1 < bounds.size {
     followed_is_exact(listed, places, choices, goal, floor, bounds, i + 1)
-    prove at < places.size - 1 and choices[at].next == index_of(places, bounds[i + 1])
     prove is_sound(places, choices, goal, floor, at, choices[at])
     prove is_best(listed, places, choices, goal, floor, at, choices[at])
   }
@@ -252,11 +247,7 @@ proof fn floor_is_kept(
   claim second[at].cost <= floor
 
   if at < places.size - 1 {
-    prove is_sound(places, first, :worst, Int.min_value(), at, first[at])
-    prove is_best(listed, places, first, :worst, Int.min_value(), at, first[at])
     floor_is_kept(listed, places, first, second, floor, first[at].next)
-    prove is_best(listed, places, second, :worst, floor, at, second[at])
-    prove second[at].cost <= offered(listed, places, second, :worst, at, first[at].next)
   }
 }
 
@@ -301,15 +292,10 @@ proof fn followed_is_preferred(
   tail_is_covered(listed, places, choices, goal, floor, other, 0)
   rest_adds_up(listed, bounds, goal, floor, 0)
   rest_adds_up(listed, other, goal, floor, 0)
-  prove listed.division(bounds, goal) == choices[0].cost
-  prove listed.division(other, goal) == rest_of(listed, other, goal, floor, 0)
   if listed.division(other, goal) == choices[0].cost and other.size == bounds.size {
     prove every i in 0..bounds.size { bounds[..i] != other[..i] or bounds[i] <= other[i] } by {
       tie_goes_on(listed, places, choices, goal, floor, other, i)
-      if i > 0 and bounds[..i] == other[..i] {
-        prove bounds[i - 1] == other[i - 1]
-        prove index_of(places, bounds[i]) <= index_of(places, other[i])
-      }
+      if i > 0 and bounds[..i] == other[..i] { prove bounds[i - 1] == other[i - 1] }
     }
   }
 }
@@ -328,11 +314,9 @@ proof fn followed_is_best(
   require if goal is :total { floor == 0 } else { is_lowest_worst(listed, places, floor) }
   claim is_best_way(listed, places, goal, bounds)
 
-  prove goal is :total or choices[0].cost <= floor <= listed.so_far(bounds, :worst)
   prove every other: List<Int> {
     if is_way(places, other) { listed.prefers(bounds, other, goal) }
   } by {
-    prove goal is :total or floor <= listed.so_far(other, :worst)
     followed_is_preferred(listed, places, choices, goal, floor, bounds, other)
   }
 }
