@@ -62,7 +62,7 @@ pub fn best_route(
   claim if succeeds { is_division(size, limits, result.bounds) }
   claim fails == (rules.has_bad_cut(size, limits) or rules.has_no_division(size, limits))
   claim if fails problem { rules.is_true(problem, size, limits) }
-  claim before search.best_plan(_, _, _, _, _) { swept_bounds returned none }
+  claim before search.best_plan(_, _, _, _, _, _) { swept_bounds returned none }
   claim every listed: Known {
     if succeeds
         and (every end in 0..=size {
@@ -76,7 +76,7 @@ pub fn best_route(
     return Route { cost: cost_of(bounds, cost, goal), bounds }
   }
 
-  plan = search.best_plan(size, cost, limits, goal, shape)
+  plan = search.best_plan(size, cost, limits, goal, shape, Map())
   Route { bounds: plan.bounds, cost: plan.cost }
 }
 

@@ -3,14 +3,15 @@
 // With such costs, a piece that starts later never has an earlier best end. So once one start's
 // best end is known, the starts on each side of it need only try the ends on their own side, and a
 // layer takes n log n steps. The limits keep this true, since the ends that they allow also only
-// move forward with the start.
+// move forward with the start. So do fees, since a start pays the same one whichever end it takes.
 
 part proofs/convex
 
 import ./costs { Cost }
 import ./entries {
-  are_lowest, can_end, have_headroom, is_at_most, is_exactly, is_lowest, piece_cost,
+  are_lowest, bare_cost, can_end, have_headroom, is_at_most, is_exactly, is_lowest, piece_cost,
 }
+import ./fees { Fees }
 import ./known { Known }
 import ./layer { Layer }
 import ./rules { Place, Span, are_ordered, is_span, lead_to, move_forward }
@@ -38,6 +39,7 @@ internal fn next_layer(
   in_play: Span,
   rests: Layer,
   cost: pure fn(Int, Int) -> Int,
+  fees: Fees,
 ) -> Layer {
   proved require are_ordered(places) and move_forward(places) and have_headroom(rests)
   proved require is_span(places, in_play) and is_span(places, rests.span())
@@ -45,15 +47,21 @@ internal fn next_layer(
   claim result.fits(in_play)
   claim every i, place in places {
     not in_play.has(i) or any j in place.first_end..place.past_end {
-      is_exactly(result.get(i), :total, cost(place.position, places[j].position), rests.get(j))
+      is_exactly(
+        result.get(i),
+        :total,
+        cost(place.position, places[j].position) + fees.at(i),
+        rests.get(j),
+      )
     }
   }
 
   claim every listed: Known {
     if suits(listed, places)
+        and fees.are_listed(listed, places)
         and (every i, place in places {
           every j in place.first_end..place.past_end {
-            cost(place.position, places[j].position) == piece_cost(listed, places, i, j)
+            cost(place.position, places[j].position) == bare_cost(listed, places, i, j)
           }
         }) {
       are_lowest(listed, places, rests, :total, result)
@@ -68,15 +76,21 @@ internal fn next_layer(
     invariant every pair in pending { lead_to(places, pair.0, pair.1) }
     invariant every i, place in places {
       not in_play.has(i) or is_pending(pending, i) or any j in place.first_end..place.past_end {
-        is_exactly(layer.get(i), :total, cost(place.position, places[j].position), rests.get(j))
+        is_exactly(
+          layer.get(i),
+          :total,
+          cost(place.position, places[j].position) + fees.at(i),
+          rests.get(j),
+        )
       }
     }
 
     invariant every listed: Known {
       if suits(listed, places)
+          and fees.are_listed(listed, places)
           and (every i, place in places {
             every j in place.first_end..place.past_end {
-              cost(place.position, places[j].position) == piece_cost(listed, places, i, j)
+              cost(place.position, places[j].position) == bare_cost(listed, places, i, j)
             }
           }) {
         is_on_course(listed, places, rests, pending, layer)
@@ -88,7 +102,7 @@ internal fn next_layer(
     prove pending.size > 0
     (starts, ends) = pending.pop() else panic("each start is in one pending span until it's done")
     start = (starts.first + starts.past) / 2
-    (lowest, split) = best_end(places, rests, start, ends, cost)
+    (lowest, split) = best_end(places, rests, start, ends, cost, fees.at(start))
     proof halves_have_ends(places, starts, ends, start, split)
     layer.set(start, lowest)
     if start + 1 < starts.past {
@@ -101,9 +115,10 @@ internal fn next_layer(
 
     prove every listed: Known {
       if suits(listed, places)
+          and fees.are_listed(listed, places)
           and (every i, place in places {
             every j in place.first_end..place.past_end {
-              cost(place.position, places[j].position) == piece_cost(listed, places, i, j)
+              cost(place.position, places[j].position) == bare_cost(listed, places, i, j)
             }
           }) {
         is_on_course(listed, places, rests, pending, layer)
@@ -125,6 +140,7 @@ fn best_end(
   start: Int,
   ends: Span,
   cost: pure fn(Int, Int) -> Int,
+  fee: Int,
 ) -> (Cost, Int) {
   proved require are_ordered(places) and 0 <= start < places.size and have_headroom(rests)
   proved require is_within(ends, rests.span())
@@ -133,7 +149,7 @@ fn best_end(
   claim is_exactly(
     result.0,
     :total,
-    cost(places[start].position, places[result.1].position),
+    cost(places[start].position, places[result.1].position) + fee,
     rests.get(result.1),
   )
 
@@ -142,7 +158,7 @@ fn best_end(
       is_at_most(
         result.0,
         :total,
-        cost(places[start].position, places[end].position),
+        cost(places[start].position, places[end].position) + fee,
         rests.get(end),
       )
     }
@@ -156,7 +172,12 @@ fn best_end(
       and if end == allowed.first {
         lowest == Cost.max_value()
       } else {
-        is_exactly(lowest, :total, cost(place.position, places[split].position), rests.get(split))
+        is_exactly(
+          lowest + fee,
+          :total,
+          cost(place.position, places[split].position) + fee,
+          rests.get(split),
+        )
       }
 
     invariant every j in allowed.first..end {
@@ -167,5 +188,5 @@ fn best_end(
     if total < lowest { (lowest, split) = (total, end) }
   }
 
-  (lowest, split)
+  (lowest + fee, split)
 }

@@ -7,6 +7,7 @@ pub module
 
 import ./alone
 import ./costs
+import ./fees { has_problem, is_first_problem }
 import ./known { Known, has_every_count }
 import ./rules
 import ./search { is_answer }
@@ -35,24 +36,29 @@ pub data BestDivision<T> { pieces: List<[T]>, cuts: List<Int>, cost: Cost }
 // A shape that suits the goal selects a faster method. If the costs don't really have that shape,
 // the pieces still keep the limits and their cost is still exact, but they may not be the cheapest.
 // The same counts are then listed, each with a cost that some division has.
+//
+// `fees` maps a position to what a cut there adds to the cost of the piece that starts there. A
+// shape is declared of the costs without their fees. They aren't a field of Limits, since a program
+// that takes Limits apart, or uses it as a key, would no longer compile.
 pub fn divide<T>(
   items: [T],
   cost: pure fn([T]) -> Int,
   limits: Limits = Limits {},
   goal: Goal = :total,
   shape: Shape = :unknown,
+  fees: Map<Int, Int> = Map(),
 ) -> Division<T> fails Problem {
   from items
   claim if succeeds { keeps_limits(items, limits, result) }
-  claim fails
-    == (rules.has_bad_cut(items.size, limits) or rules.has_no_division(items.size, limits))
-  claim if fails problem { rules.is_true(problem, items.size, limits) }
+  claim fails == has_problem(items.size, limits, fees)
+  claim if fails problem { is_first_problem(problem, items.size, limits, fees) }
   claim if succeeds { has_every_count(items.size, limits, result.best_costs) }
   claim if succeeds { result.best_costs.keys().is_sorted() }
   claim every listed: Known {
     if succeeds
+        and identical(listed.fees, fees)
         and (every end in 0..=items.size {
-          every start in 0..end { cost(items[start..end]) == listed.piece(start, end) }
+          every start in 0..end { cost(items[start..end]) == listed.bare(start, end) }
         }) {
       is_answer(
         listed,
@@ -67,7 +73,14 @@ pub fn divide<T>(
     }
   }
 
-  divide_by_position(items, (start, end) => cost(stretch(items, start, end)), limits, goal, shape)
+  divide_by_position(
+    items,
+    (start, end) => cost(stretch(items, start, end)),
+    limits,
+    goal,
+    shape,
+    fees,
+  )
 }
 
 // It has a name so that proved.stet can say which stretches `divide` takes.
@@ -81,18 +94,19 @@ pub fn divide_by_position<T>(
   limits: Limits = Limits {},
   goal: Goal = :total,
   shape: Shape = :unknown,
+  fees: Map<Int, Int> = Map(),
 ) -> Division<T> fails Problem {
   from items
   claim if succeeds { keeps_limits(items, limits, result) }
-  claim fails
-    == (rules.has_bad_cut(items.size, limits) or rules.has_no_division(items.size, limits))
-  claim if fails problem { rules.is_true(problem, items.size, limits) }
+  claim fails == has_problem(items.size, limits, fees)
+  claim if fails problem { is_first_problem(problem, items.size, limits, fees) }
   claim if succeeds { has_every_count(items.size, limits, result.best_costs) }
   claim if succeeds { result.best_costs.keys().is_sorted() }
   claim every listed: Known {
     if succeeds
+        and identical(listed.fees, fees)
         and (every end in 0..=items.size {
-          every start in 0..end { cost(start, end) == listed.piece(start, end) }
+          every start in 0..end { cost(start, end) == listed.bare(start, end) }
         }) {
       is_answer(
         listed,
@@ -107,7 +121,7 @@ pub fn divide_by_position<T>(
     }
   }
 
-  plan = search.best_plan(items.size, cost, limits, goal, shape)
+  plan = search.best_plan(items.size, cost, limits, goal, shape, fees)
   (pieces, cuts) = cut_up(items, plan.bounds)
   prove bounds_of(items.size, cuts) == plan.bounds
   Division { pieces, cuts, cost: plan.cost, best_costs: plan.best_costs }

@@ -18,15 +18,18 @@ pub spec fn is_at_most(entry: Cost?, goal: Goal, piece: Int, rest: Cost?) -> Boo
 // Whether an entry is the cost of going on with this piece and then the rest. It gives the piece's
 // range too, which a proof doesn't otherwise know of a cost function that may panic.
 pub spec fn is_exactly(entry: Cost?, goal: Goal, piece: Int, rest: Cost?) -> Bool {
-  Int.min_value() <= piece <= Int.max_value()
+  is_piece_cost(piece)
     and rest is some(after)
     and entry is some(lowest)
     and lowest == joined(goal, piece, after)
 }
 
-// Whether a cost is no further from 0 than so many Ints can add up to.
-pub spec fn is_sum_of(ints: Int, cost: Cost?) -> Bool {
-  if cost is some(sum) { -ints * (1 << 63) <= sum <= ints * (1 << 63) }
+// Whether a cost is within what a piece and its fee, which are both Ints, can add up to.
+pub spec fn is_piece_cost(cost: Int) -> Bool { -(1 << 64) <= cost <= 1 << 64 }
+
+// Whether a cost is no further from 0 than so many pieces and their fees can add up to.
+pub spec fn is_sum_of(pieces: Int, cost: Cost?) -> Bool {
+  if cost is some(sum) { -pieces * (1 << 64) <= sum <= pieces * (1 << 64) }
 }
 
 // Whether the rests are far enough from a Cost's limits for a whole division to be added to one.
@@ -42,9 +45,20 @@ pub spec fn can_end(places: [Place], rests: Layer, start: Int, end: Int) -> Bool
     and rests.has(end)
 }
 
-// What the table says that a piece between two places costs.
-pub spec fn piece_cost(listed: Known, places: [Place], start: Int, end: Int) -> Int {
+// What the table says that a piece between two places costs, without its fee.
+pub spec fn bare_cost(listed: Known, places: [Place], start: Int, end: Int) -> Int {
   claim Int.min_value() <= result <= Int.max_value()
+
+  if 0 <= start < places.size and 0 <= end < places.size {
+    listed.bare(places[start].position, places[end].position)
+  } else {
+    0
+  }
+}
+
+// The same, with its fee.
+pub spec fn piece_cost(listed: Known, places: [Place], start: Int, end: Int) -> Int {
+  claim is_piece_cost(result)
 
   if 0 <= start < places.size and 0 <= end < places.size {
     listed.piece(places[start].position, places[end].position)

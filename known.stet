@@ -8,14 +8,26 @@
 import ./costs { Cost, Goal, Shape }
 import ./rules { Limits, is_allowed, is_division }
 
-// rows[start][end] is the cost of a stretch.
-pub data Known { rows: List<List<Int>> }
+// rows[start][end] is the cost of a stretch, and the fees are as the caller gave them.
+pub data Known { rows: List<List<Int>>, fees: Map<Int, Int> }
 
-pub spec fn Known.piece(self, start: Int, end: Int) -> Int {
+// What the cost function says of a stretch. A declaration is about these costs.
+pub spec fn Known.bare(self, start: Int, end: Int) -> Int {
   claim Int.min_value() <= result <= Int.max_value()
 
   if 0 <= start < @rows.size and 0 <= end < @rows[start].size { @rows[start][end] } else { 0 }
 }
+
+// The fee of a piece that starts here. The sequence's start isn't a cut, and no piece starts at its
+// end.
+pub spec fn Known.fee(self, start: Int) -> Int {
+  claim Int.min_value() <= result <= Int.max_value()
+
+  if start > 0 and @fees.get(start) is some(fee) { fee } else { 0 }
+}
+
+// What a piece costs with its fee. Divisions are compared by these costs.
+pub spec fn Known.piece(self, start: Int, end: Int) -> Int { @bare(start, end) + @fee(start) }
 
 // Whether :convex is a true declaration.
 pub spec fn Known.is_convex(self, size: Int, limits: Limits) -> Bool {
@@ -29,7 +41,7 @@ pub spec fn Known.is_convex(self, size: Int, limits: Limits) -> Bool {
               and is_allowed(size, limits, b, d)
               and is_allowed(size, limits, a, d)
               and is_allowed(size, limits, b, c) {
-            @piece(a, c) + @piece(b, d) <= @piece(a, d) + @piece(b, c)
+            @bare(a, c) + @bare(b, d) <= @bare(a, d) + @bare(b, c)
           }
         }
       }
@@ -46,7 +58,7 @@ pub spec fn Known.is_growing(self, size: Int, limits: Limits) -> Bool {
       every c in b + 1..=size {
         every d in c..=size {
           if is_allowed(size, limits, a, d) and is_allowed(size, limits, b, c) {
-            @piece(b, c) <= @piece(a, d)
+            @bare(b, c) <= @bare(a, d)
           }
         }
       }
@@ -67,7 +79,8 @@ pub spec fn joined(goal: Goal, a: Int, b: Int) -> Int {
   if goal is :total { a + b } else if a > b { a } else { b }
 }
 
-// The cost of the pieces between some bounds. With no pieces, it's one that `joined` ignores.
+// The cost of the pieces between some bounds. With no pieces, it's one that `joined` ignores beside
+// the first piece's, which has no fee.
 pub spec fn Known.so_far(self, bounds: [Int], goal: Goal) -> Int {
   claim goal is :total or result >= Int.min_value()
 

@@ -1,6 +1,7 @@
 // This file is only here for its proofs, and the package's users can't import it.
 
 import ./cuts { BestDivision, Division, Goal, Limits, Shape, bounds_of }
+import ./fees { has_problem, is_first_problem }
 import ./known { Known, has_every_count }
 import ./rules
 import ./sweep
@@ -9,7 +10,7 @@ import ./tails
 // A function that takes a closure is proved for the closures that it's given. A table can stand for
 // any cost function, so these proofs are about all of them.
 fn lookup(listed: Known, start: Int, end: Int) -> Int {
-  claim result == listed.piece(start, end)
+  claim result == listed.bare(start, end)
 
   row = listed.rows.get(start) else return 0
   row.get(end) else 0
@@ -71,12 +72,12 @@ pub fn divide_by_position(
 
   claim if succeeds { has_every_count(items.size, limits, result.best_costs) }
   claim if succeeds { result.best_costs.keys().is_sorted() }
-  claim fails
-    == (rules.has_bad_cut(items.size, limits) or rules.has_no_division(items.size, limits))
-  claim if fails problem { rules.is_true(problem, items.size, limits) }
+  claim fails == has_problem(items.size, limits, listed.fees)
+  claim if fails problem { is_first_problem(problem, items.size, limits, listed.fees) }
   claim if fails { tails.fill never called and lookup never called }
 
-  division = cuts.divide_by_position(items, (a, b) => lookup(listed, a, b), limits, goal, shape)
+  division =
+    cuts.divide_by_position(items, (a, b) => lookup(listed, a, b), limits, goal, shape, listed.fees)
   proof pieces_are_right(items, limits, division.pieces, division.cuts)
   division
 }
@@ -92,6 +93,7 @@ pub fn divide(
   limits: Limits,
   goal: Goal,
   shape: Shape,
+  fees: Map<Int, Int>,
 ) -> Division<Int> {
   from items
   claim terminates
@@ -113,8 +115,9 @@ pub fn divide(
   claim if succeeds { has_right_pieces(items, limits, result) }
   claim every listed: Known {
     if succeeds
+        and identical(listed.fees, fees)
         and (every end in 0..=items.size {
-          every start in 0..end { prices.of(items[start..end]) == listed.piece(start, end) }
+          every start in 0..end { prices.of(items[start..end]) == listed.bare(start, end) }
         }) {
       has_right_costs(listed, items.size, limits, goal, shape, result)
     }
@@ -122,12 +125,11 @@ pub fn divide(
 
   claim if succeeds { has_every_count(items.size, limits, result.best_costs) }
   claim if succeeds { result.best_costs.keys().is_sorted() }
-  claim fails
-    == (rules.has_bad_cut(items.size, limits) or rules.has_no_division(items.size, limits))
-  claim if fails problem { rules.is_true(problem, items.size, limits) }
+  claim fails == has_problem(items.size, limits, fees)
+  claim if fails problem { is_first_problem(problem, items.size, limits, fees) }
   claim if fails { tails.fill never called and Prices.of never called }
 
-  division = cuts.divide(items, piece => prices.of(piece), limits, goal, shape)
+  division = cuts.divide(items, piece => prices.of(piece), limits, goal, shape, fees)
   proof pieces_are_right(items, limits, division.pieces, division.cuts)
   division
 }

@@ -168,7 +168,10 @@ pub spec fn are_open(places: [Place], size: Int, limits: Limits) -> Bool {
 // costs the search no time or memory.
 pub fn places(size: Size, limits: Limits) -> List<Place> fails Problem {
   claim fails == has_bad_cut(size, limits)
-  claim if fails problem { is_true(problem, size, limits) }
+  claim if fails problem {
+    problem is not :no_division and is_true(problem, size, limits)
+  }
+
   claim if succeeds { are_places_of(result, size, limits) }
   claim if succeeds { have_every_position(result, size, limits) }
   claim if succeeds { move_forward(result) and are_open(result, size, limits) }

@@ -4,7 +4,8 @@ part proofs/search
 
 import ./costs { Cost, Goal, Shape, combine, neutral }
 import ./counts
-import ./entries { have_headroom, is_at_most, is_exactly, is_sum_of, piece_cost }
+import ./entries { bare_cost, have_headroom, is_at_most, is_exactly, is_sum_of }
+import ./fees { Fees, has_problem, is_first_problem }
 import ./known { Known, has_every_count, joined }
 import ./layer { Layer }
 import ./rules {
@@ -54,14 +55,15 @@ pub fn best_plan(
   limits: Limits,
   goal: Goal,
   shape: Shape,
+  fees: Map<Int, Int>,
 ) -> Plan {
   claim if succeeds { is_division(size, limits, result.bounds) }
-  claim fails == (rules.has_bad_cut(size, limits) or rules.has_no_division(size, limits))
-  claim if fails problem { rules.is_true(problem, size, limits) }
+  claim fails == has_problem(size, limits, fees)
+  claim if fails problem { is_first_problem(problem, size, limits, fees) }
   claim if fails { tails.fill never called }  // A refusal never waits for a search.
 
   // The table has an entry for each place in each span, so it has none that the limits rule out.
-  claim before tails.fill(table_places, table_spans, _, _, _) {
+  claim before tails.fill(table_places, table_spans, _, _, _, _) {
     are_in_play(table_places, size, limits, table_spans)
   }
 
@@ -69,14 +71,15 @@ pub fn best_plan(
   claim if succeeds { result.best_costs.keys().is_sorted() }
   claim every listed: Known {
     if succeeds
+        and identical(listed.fees, fees)
         and (every end in 0..=size {
-          every start in 0..end { cost(start, end) == listed.piece(start, end) }
+          every start in 0..end { cost(start, end) == listed.bare(start, end) }
         }) {
       is_answer(listed, size, limits, goal, shape, result.bounds, result.cost, result.best_costs)
     }
   }
 
-  places = usable.places(size, limits)
+  places = usable.places(size, limits, fees)
   fewest = max(limits.min_pieces, 0)
   found = counts.in_play(places, fewest, limits.max_pieces)
   proof divisions_are_held(places, size, limits, found)
@@ -90,12 +93,13 @@ pub fn best_plan(
   }
 
   proof spans_are_in_play(places, size, limits, spans)
-  layers = tails.fill(places, spans, cost, goal, shape)
+  place_fees = Fees.of(places, fees)
+  layers = tails.fill(places, spans, cost, place_fees, goal, shape)
   proof table_has_every_division(places, size, limits, spans, layers)
 
   var best_costs = whole_costs(layers, fewest)
   (count, target) = cheapest_count(layers, fewest)
-  route = earliest_route(places, layers, count, target, cost, goal)
+  route = earliest_route(places, layers, count, target, cost, place_fees, goal)
   bounds = route.map(stop => Int(places[stop.place].position))
   spent = route[count].spent
 
@@ -104,15 +108,16 @@ pub fn best_plan(
   proof every_count_is_listed(places, size, limits, layers, best_costs)
   prove is_division(size, limits, bounds)
   prove every listed: Known {
-    if (every end in 0..=size {
-      every start in 0..end { cost(start, end) == listed.piece(start, end) }
-    }) {
+    if identical(listed.fees, fees)
+        and (every end in 0..=size {
+          every start in 0..end { cost(start, end) == listed.bare(start, end) }
+        }) {
       is_answer(listed, size, limits, goal, shape, bounds, spent, best_costs)
     }
   } by {
     prove every i, place in places {
       every j in place.first_end..place.past_end {
-        cost(place.position, places[j].position) == piece_cost(listed, places, i, j)
+        cost(place.position, places[j].position) == bare_cost(listed, places, i, j)
       }
     }
 
@@ -172,6 +177,7 @@ fn earliest_route(
   count: Int,
   target: Cost,
   cost: pure fn(Int, Int) -> Int,
+  fees: Fees,
   goal: Goal,
 ) -> List<Stop> {
   proved require 0 < count < layers.size
@@ -184,7 +190,7 @@ fn earliest_route(
         is_exactly(
           layers[k].get(i),
           goal,
-          cost(place.position, places[j].position),
+          cost(place.position, places[j].position) + fees.at(i),
           layers[k - 1].get(j),
         )
       }
@@ -197,7 +203,8 @@ fn earliest_route(
     result[i].spent == joined(
       goal,
       result[i - 1].spent,
-      cost(places[result[i - 1].place].position, places[result[i].place].position),
+      cost(places[result[i - 1].place].position, places[result[i].place].position)
+        + fees.at(result[i - 1].place),
     )
   }
 
@@ -207,7 +214,8 @@ fn earliest_route(
         target,
         goal,
         result[i - 1].spent,
-        cost(places[result[i - 1].place].position, places[j].position),
+        cost(places[result[i - 1].place].position, places[j].position)
+          + fees.at(result[i - 1].place),
         layers[count - i].get(j),
       )
     }
@@ -224,7 +232,8 @@ fn earliest_route(
       route[i].spent == joined(
         goal,
         route[i - 1].spent,
-        cost(places[route[i - 1].place].position, places[route[i].place].position),
+        cost(places[route[i - 1].place].position, places[route[i].place].position)
+          + fees.at(route[i - 1].place),
       )
     }
 
@@ -234,7 +243,8 @@ fn earliest_route(
           target,
           goal,
           route[i - 1].spent,
-          cost(places[route[i - 1].place].position, places[j].position),
+          cost(places[route[i - 1].place].position, places[j].position)
+            + fees.at(route[i - 1].place),
           layers[count - i].get(j),
         )
       }
@@ -243,7 +253,7 @@ fn earliest_route(
     // A layer's costs are sums of few enough pieces that one more can't overflow.
     prove every rest in layers[left].costs { is_sum_of(left + 1, rest) }
     prove have_headroom(layers[left])
-    route.push(next_stop(places, layers[left], route[route.size - 1], target, cost, goal))
+    route.push(next_stop(places, layers[left], route[route.size - 1], target, cost, fees, goal))
   }
 
   route
@@ -255,31 +265,48 @@ fn next_stop(
   stop: Stop,
   target: Cost,
   cost: pure fn(Int, Int) -> Int,
+  fees: Fees,
   goal: Goal,
 ) -> Stop {
   proved require stop.place < places.size and are_ordered(places)
   proved require have_headroom(rests) and is_sum_of(1 << 60, stop.spent)
   spec start = places[stop.place]
   proved require any j in start.first_end..start.past_end {
-    not misses(target, goal, stop.spent, cost(start.position, places[j].position), rests.get(j))
+    not misses(
+      target,
+      goal,
+      stop.spent,
+      cost(start.position, places[j].position) + fees.at(stop.place),
+      rests.get(j),
+    )
   }
 
   claim start.first_end <= result.place < start.past_end
   claim rests.get(result.place) is some(rest) and joined(goal, result.spent, rest) <= target
-  claim result.spent
-    == joined(goal, stop.spent, cost(start.position, places[result.place].position))
+  claim result.spent == joined(
+    goal,
+    stop.spent,
+    cost(start.position, places[result.place].position) + fees.at(stop.place),
+  )
   claim every j in start.first_end..result.place {
-    misses(target, goal, stop.spent, cost(start.position, places[j].position), rests.get(j))
+    misses(
+      target,
+      goal,
+      stop.spent,
+      cost(start.position, places[j].position) + fees.at(stop.place),
+      rests.get(j),
+    )
   }
 
   place = places[stop.place]
+  fee = fees.at(stop.place)
   ends = place.ends().overlap(rests.span())
   for end in ends.first..ends.past {
     invariant every j in place.first_end..end {
-      misses(target, goal, stop.spent, cost(place.position, places[j].position), rests.get(j))
+      misses(target, goal, stop.spent, cost(place.position, places[j].position) + fee, rests.get(j))
     }
 
-    spent = combine(goal, stop.spent, cost(place.position, places[end].position))
+    spent = combine(goal, stop.spent, cost(place.position, places[end].position) + fee)
     if combine(goal, spent, rests.at(end)) <= target { return Stop { place: end, spent } }
   }
 

@@ -7,7 +7,8 @@
 import ./convex
 import ./costs { Cost, Goal, Shape, combine, neutral }
 import ./counts { lead_down, move_back }
-import ./entries { are_lowest, have_headroom, is_at_most, is_exactly, is_sum_of, piece_cost }
+import ./entries { bare_cost, are_lowest, have_headroom, is_at_most, is_exactly, is_sum_of }
+import ./fees { Fees }
 import ./growing
 import ./known { Known }
 import ./layer { Layer }
@@ -18,6 +19,7 @@ internal fn fill(
   places: [Place],
   spans: [Span],
   cost: pure fn(Int, Int) -> Int,
+  fees: Fees,
   goal: Goal,
   shape: Shape,
 ) -> List<Layer> {
@@ -26,9 +28,10 @@ internal fn fill(
   claim fit(result, spans) and starts_right(places, result, goal) and are_bounded(result)
   claim every listed: Known {
     if suits(listed, places, goal, shape)
+        and fees.are_listed(listed, places)
         and (every i, place in places {
           every j in place.first_end..place.past_end {
-            cost(place.position, places[j].position) == piece_cost(listed, places, i, j)
+            cost(place.position, places[j].position) == bare_cost(listed, places, i, j)
           }
         }) {
       has_lowest(listed, places, result, goal)
@@ -41,7 +44,7 @@ internal fn fill(
         is_exactly(
           result[k].get(i),
           goal,
-          cost(place.position, places[j].position),
+          cost(place.position, places[j].position) + fees.at(i),
           result[k - 1].get(j),
         )
       }
@@ -49,8 +52,9 @@ internal fn fill(
   }
 
   match (goal, shape) {
-    (:total, :convex) | (:worst, :growing) => fill_by_layer(places, spans, cost, goal)
-    else => fill_by_place(places, spans, cost, goal)
+    (:total, :convex) => fill_by_layer(places, spans, cost, fees, goal)
+    (:worst, :growing) if fees.is_empty() => fill_by_layer(places, spans, cost, fees, goal)
+    else => fill_by_place(places, spans, cost, fees, goal)
   }
 }
 
@@ -99,6 +103,7 @@ fn fill_by_layer(
   places: [Place],
   spans: [Span],
   cost: pure fn(Int, Int) -> Int,
+  fees: Fees,
   goal: Goal,
 ) -> List<Layer> {
   proved require are_ordered(places) and move_forward(places) and lead_down(places, spans)
@@ -109,7 +114,7 @@ fn fill_by_layer(
         is_exactly(
           result[k].get(i),
           goal,
-          cost(place.position, places[j].position),
+          cost(place.position, places[j].position) + fees.at(i),
           result[k - 1].get(j),
         )
       }
@@ -118,9 +123,10 @@ fn fill_by_layer(
 
   claim every listed: Known {
     if suits_faster(listed, places, goal)
+        and fees.are_listed(listed, places)
         and (every i, place in places {
           every j in place.first_end..place.past_end {
-            cost(place.position, places[j].position) == piece_cost(listed, places, i, j)
+            cost(place.position, places[j].position) == bare_cost(listed, places, i, j)
           }
         }) {
       has_lowest(listed, places, result, goal)
@@ -137,7 +143,7 @@ fn fill_by_layer(
           is_exactly(
             layers[k].get(i),
             goal,
-            cost(place.position, places[j].position),
+            cost(place.position, places[j].position) + fees.at(i),
             layers[k - 1].get(j),
           )
         }
@@ -146,9 +152,10 @@ fn fill_by_layer(
 
     invariant every listed: Known {
       if suits_faster(listed, places, goal)
+          and fees.are_listed(listed, places)
           and (every i, place in places {
             every j in place.first_end..place.past_end {
-              cost(place.position, places[j].position) == piece_cost(listed, places, i, j)
+              cost(place.position, places[j].position) == bare_cost(listed, places, i, j)
             }
           }) {
         has_lowest(listed, places, layers, goal)
@@ -159,7 +166,7 @@ fn fill_by_layer(
     prove every rest in layers[count - 1].costs { is_sum_of(count, rest) }
     prove have_headroom(layers[count - 1])
     next = match goal {
-      :total => convex.next_layer(places, spans[count], layers[count - 1], cost)
+      :total => convex.next_layer(places, spans[count], layers[count - 1], cost, fees)
       :worst => growing.next_layer(places, spans[count], layers[count - 1], cost)
     }
 
@@ -168,7 +175,7 @@ fn fill_by_layer(
         is_exactly(
           next.get(i),
           goal,
-          cost(place.position, places[j].position),
+          cost(place.position, places[j].position) + fees.at(i),
           layers[count - 1].get(j),
         )
       }
@@ -187,6 +194,7 @@ fn fill_by_place(
   places: [Place],
   spans: [Span],
   cost: pure fn(Int, Int) -> Int,
+  fees: Fees,
   goal: Goal,
 ) -> List<Layer> {
   proved require are_ordered(places) and lead_down(places, spans) and move_back(spans)
@@ -197,7 +205,7 @@ fn fill_by_place(
         is_at_most(
           result[k].get(i),
           goal,
-          cost(place.position, places[j].position),
+          cost(place.position, places[j].position) + fees.at(i),
           result[k - 1].get(j),
         )
       }
@@ -210,7 +218,7 @@ fn fill_by_place(
         is_exactly(
           result[k].get(i),
           goal,
-          cost(place.position, places[j].position),
+          cost(place.position, places[j].position) + fees.at(i),
           result[k - 1].get(j),
         )
       }
@@ -227,7 +235,7 @@ fn fill_by_place(
           is_at_most(
             layers[k].get(i),
             goal,
-            cost(places[i].position, places[j].position),
+            cost(places[i].position, places[j].position) + fees.at(i),
             layers[k - 1].get(j),
           )
         }
@@ -240,7 +248,7 @@ fn fill_by_place(
           is_exactly(
             layers[k].get(i),
             goal,
-            cost(places[i].position, places[j].position),
+            cost(places[i].position, places[j].position) + fees.at(i),
             layers[k - 1].get(j),
           )
         }
@@ -255,20 +263,21 @@ fn fill_by_place(
     below = Span { first: spans[in_play.past - 2].first, past: spans[in_play.first - 1].past }
     ends = place.ends().overlap(below)
     firsts = places[ends.first..ends.past].map(end => cost(place.position, end.position))
-    fill_place(edit layers, start, in_play, ends, firsts, goal)
+    fill_place(edit layers, start, in_play, ends, firsts, fees.at(start), goal)
   }
 
   layers
 }
 
 // Fills in one place's entry for each count that it's in play with, given the costs of the pieces
-// from there to each of the ends.
+// from there to each of the ends, and the fee that they all pay.
 fn fill_place(
   edit layers: List<Layer>,
   start: Size,
   in_play: Span,
   ends: Span,
   firsts: [Int],
+  fee: Int,
   goal: Goal,
 ) {
   proved require 0 < in_play.first and in_play.past <= layers.size and are_bounded(layers)
@@ -280,18 +289,24 @@ fn fill_place(
   claim are_bounded(layers) and differs_only_at(old layers, layers, start)
   claim every k in in_play.first..in_play.past {
     every j in ends.first..ends.past {
-      is_at_most(layers[k].get(start), goal, firsts[j - ends.first], layers[k - 1].get(j))
+      is_at_most(layers[k].get(start), goal, firsts[j - ends.first] + fee, layers[k - 1].get(j))
     }
   }
 
   claim every k in in_play.first..in_play.past {
     any j in ends.first..ends.past {
-      is_exactly(layers[k].get(start), goal, firsts[j - ends.first], layers[k - 1].get(j))
+      is_exactly(layers[k].get(start), goal, firsts[j - ends.first] + fee, layers[k - 1].get(j))
     }
   }
 
   for count in in_play.first..in_play.past {
-    lowest = cheapest(ends, firsts, layers[count - 1], goal)
+    // The constant gives places with no fee a loop of their own, which is a tenth faster.
+    lowest = if fee == 0 {
+      cheapest(ends, firsts, 0, layers[count - 1], goal)
+    } else {
+      cheapest(ends, firsts, fee, layers[count - 1], goal)
+    }
+
     layers[count].set(start, lowest)
   }
 }
@@ -310,15 +325,15 @@ spec fn differs_only_at(before: [Layer], after: [Layer], start: Int) -> Bool {
 }
 
 // Returns the lowest cost of a first piece together with the rest that follows it.
-fn cheapest(ends: Span, firsts: [Int], rests: Layer, goal: Goal) -> Cost {
+fn cheapest(ends: Span, firsts: [Int], fee: Int, rests: Layer, goal: Goal) -> Cost {
   proved require 0 <= ends.first and firsts.size == ends.past - ends.first
   proved require meets(ends, rests) and have_headroom(rests)
   claim every j in ends.first..ends.past {
-    is_at_most(result, goal, firsts[j - ends.first], rests.get(j))
+    is_at_most(result, goal, firsts[j - ends.first] + fee, rests.get(j))
   }
 
   claim any j in ends.first..ends.past {
-    is_exactly(result, goal, firsts[j - ends.first], rests.get(j))
+    is_exactly(result, goal, firsts[j - ends.first] + fee, rests.get(j))
   }
 
   both = ends.overlap(rests.span())
@@ -328,11 +343,11 @@ fn cheapest(ends: Span, firsts: [Int], rests: Layer, goal: Goal) -> Cost {
       lowest == Cost.max_value()
     } else {
       any j in both.first..end {
-        is_exactly(lowest, goal, firsts[j - ends.first], rests.get(j))
+        is_exactly(lowest, goal, firsts[j - ends.first] + fee, rests.get(j))
       }
     }
 
-    lowest = min(lowest, combine(goal, firsts[end - ends.first], rests.at(end)))
+    lowest = min(lowest, combine(goal, firsts[end - ends.first] + fee, rests.at(end)))
   }
 
   lowest

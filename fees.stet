@@ -1,0 +1,77 @@
+// The fees for cutting. Each is added to the cost of the piece that starts at its position.
+//
+// The methods are given the fees beside the cost function, and not added into it. A sum of the two
+// may be beyond an Int, and storing wider costs would take memory from callers who give no fees.
+
+import ./known { Known }
+import ./rules { Limits, Place, Problem }
+
+// Whether a fee is at a position outside the sequence.
+pub spec fn has_bad_fee(size: Int, fees: Map<Int, Int>) -> Bool {
+  any position, _ in fees { position < 0 or position > size }
+}
+
+pub spec fn names_bad_fee(problem: Problem, size: Int, fees: Map<Int, Int>) -> Bool {
+  problem is :out_of_range(position) and (position < 0 or position > size) and fees.has(position)
+}
+
+// Whether a call has to fail.
+pub spec fn has_problem(size: Int, limits: Limits, fees: Map<Int, Int>) -> Bool {
+  rules.has_bad_cut(size, limits) or has_bad_fee(size, fees) or rules.has_no_division(size, limits)
+}
+
+// Whether what a failure says is so. A mistake in the cuts comes first, then one in the fees, and
+// last that there's no division.
+pub spec fn is_first_problem(
+  problem: Problem,
+  size: Int,
+  limits: Limits,
+  fees: Map<Int, Int>,
+) -> Bool {
+  if rules.has_bad_cut(size, limits) {
+    problem is not :no_division and rules.is_true(problem, size, limits)
+  } else if has_bad_fee(size, fees) {
+    names_bad_fee(problem, size, fees)
+  } else {
+    rules.is_true(problem, size, limits)
+  }
+}
+
+pub fn check_fees(size: Size, fees: Map<Int, Int>) fails Problem {
+  claim fails == has_bad_fee(size, fees)
+  claim if fails problem { names_bad_fee(problem, size, fees) }
+
+  for position, _ in fees {
+    if position < 0 or position > size { fail :out_of_range(position) }
+  }
+}
+
+// Returns the fee of a piece that starts at this position. The first piece follows no cut.
+pub fn fee_from(fees: Map<Int, Int>, start: Int) -> Int {
+  if start > 0 { fees.get(start) else 0 } else { 0 }
+}
+
+// The fee of a piece that starts at each place. If none has a fee, the list is empty.
+pub data Fees { by_place: List<Int> }
+
+pub fn Fees.of(places: [Place], fees: Map<Int, Int>) -> Fees {
+  claim every listed: Known {
+    if identical(listed.fees, fees) { result.are_listed(listed, places) }
+  }
+
+  starts = places[..places.size - 1]
+  if fees.is_empty() or starts.all(start => fee_from(fees, start.position) == 0) {
+    return Fees { by_place: [] }
+  }
+
+  Fees { by_place: starts.map(start => fee_from(fees, start.position)) }
+}
+
+pub fn Fees.is_empty(self) -> Bool { @by_place.is_empty() }
+
+pub fn Fees.at(self, place: Int) -> Int { @by_place.get(place) else 0 }
+
+// Whether these are the table's fees, at each place where a piece can start.
+pub spec fn Fees.are_listed(self, listed: Known, places: [Place]) -> Bool {
+  every i in 0..places.size - 1 { @at(i) == listed.fee(places[i].position) }
+}

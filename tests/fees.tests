@@ -1,0 +1,118 @@
+// Examples of fees at cuts.
+
+import cuts { Cost, Goal, Limits, Shape }
+
+const pages: List<Int> = [12, 30, 8, 22, 15, 19, 25, 6]
+const readings: List<Int> = [20, 22, 19, 21, 48, 52, 50, 49, 51, 30, 29, 31]
+
+// Returns the cuts, the cost and the best costs, and checks that every call agrees on them.
+fn divided(
+  items: [Int],
+  cost: pure fn([Int]) -> Int,
+  limits: Limits,
+  goal: Goal,
+  shape: Shape,
+  pairs: [(Int, Int)],
+) -> (List<Int>, Cost, List<Cost>) {
+  fees = Map.of(pairs, pair => pair)
+  full = cuts.divide(items, cost, limits, goal, shape, fees)
+  expect cuts.divide_by_position(items, (a, b) => cost(items[a..b]), limits, goal, shape, fees)
+    == full
+  (full.cuts, full.cost, full.best_costs.values())
+}
+
+// A sum of pages is growing, whatever the fees are, so each shape has to give the same answer.
+fn installments(
+  fees: [(Int, Int)],
+  shape: Shape,
+  limits: Limits = Limits { max_pieces: 3 },
+) -> (List<Int>, Cost, List<Cost>) {
+  divided(pages, piece => piece.sum(), limits, :worst, shape, fees)
+}
+
+fn spread(piece: [Int]) -> Int { (piece.max() else 0) - (piece.min() else 0) }
+
+fn periods(fees: [(Int, Int)], limits: Limits = Limits {}) -> (List<Int>, Cost, List<Cost>) {
+  divided(readings, piece => spread(piece) + 10, limits, :total, :unknown, fees)
+}
+
+// Returns the failure, and checks that every call gives it without asking for a cost.
+fn refusal(limits: Limits, pairs: [(Int, Int)]) -> cuts.Problem {
+  fees = Map.of(pairs, pair => pair)
+  _ = cuts.divide(pages, _ => panic("asked"), limits, fees: fees) catch problem {
+    expect cuts.divide_by_position(pages, (_, _) => panic("asked"), limits, fees: fees) fails same
+      and same == problem
+    return problem
+  }
+
+  panic("the call didn't fail")
+}
+
+test "a fee is free while its piece isn't the worst, and moves the cut once it would be" {
+  shape = each(Shape.all)
+  expect installments([], shape) == ([2, 5], 50, [137, 72, 50])
+  expect installments([(2, 5)], shape) == ([2, 5], 50, [137, 72, 50])
+  expect installments([(2, 6)], shape) == ([3, 5], 50, [137, 72, 50])
+}
+
+test "a fee is paid by the piece that starts at the cut, if that's still the best" {
+  shape = each(Shape.all)
+  expect installments([(5, 1)], shape) == ([2, 5], 51, [137, 72, 51])
+  expect installments([(5, 20)], shape) == ([3, 6], 56, [137, 72, 56])
+}
+
+test "a required cut pays its fee, and a forbidden one never does" {
+  limits = Limits { max_pieces: 3, required: [3], forbidden: [2] }
+  expect installments([(3, 20), (2, -99)], each(Shape.all), limits) == ([3, 5], 57, [107, 57])
+}
+
+test "a total includes the fee of every cut that's made" {
+  expect periods([(4, 1), (9, 2)], Limits { max_pieces: 4 }) == ([4, 9], 42, [43, 47, 42, 51])
+  (positions, cost, _) = periods([(4, 4)])
+  expect positions.is_empty() and cost == 43
+}
+
+test "a negative fee favors a place, and a tie still goes to fewer pieces" {
+  cases: List<(Int, List<Int>, Cost)> = [(-12, [4, 9], 39), (-13, [4, 6, 9], 38)]
+  for (fee, best_cuts, best_cost) in cases {
+    (positions, cost, _) = periods([(6, fee)])
+    expect positions == best_cuts and cost == best_cost
+  }
+}
+
+test "a fee at either end is ignored" {
+  expect installments([(0, 100), (8, 100)], each(Shape.all)) == ([2, 5], 50, [137, 72, 50])
+  expect divided([], _ => 7, Limits {}, each(Goal.all), :unknown, [(0, 100)]) == ([], 0, [0])
+}
+
+test "a fee outside the sequence is refused, even if it's 0" {
+  position = each(9, -1, Int.min_value(), Int.max_value())
+  expect refusal(Limits { max_pieces: 3 }, [(2, 1), (position, each(100, 0)), (10, 1)])
+    == :out_of_range(position)
+}
+
+test "a mistake in the cuts is reported before one in the fees, and that before no division" {
+  expect refusal(Limits { max_pieces: 3, required: [-1] }, [(9, 100)]) == :out_of_range(-1)
+  expect refusal(Limits { forbidden: [11] }, [(9, 100)]) == :out_of_range(11)
+  expect refusal(Limits { required: [2], forbidden: [2] }, [(9, 100)]) == :required_and_forbidden(2)
+
+  impossible = each(Limits { max_pieces: 0 }, Limits { min_length: 3, max_length: 3 })
+  expect refusal(impossible, [(9, 100)]) == :out_of_range(9)
+  expect refusal(impossible, [(3, -100)]) == :no_division
+}
+
+test "a piece's cost with its fee may be beyond an Int" {
+  (shape, singles) = (each(Shape.all), Limits { max_length: 1 })
+  (high, low) = (Int.max_value(), Int.min_value())
+  cases: List<(Int, Goal, Cost)> = [
+    (high, :total, Cost(high) * 5),
+    (high, :worst, Cost(high) * 2),
+    (low, :total, Cost(low) * 5),
+    (low, :worst, low),
+  ]
+
+  for (amount, goal, cost) in cases {
+    expect divided([1, 2, 3], _ => amount, singles, goal, shape, [(1, amount), (2, amount)])
+      == ([1, 2], cost, [cost])
+  }
+}
