@@ -9,7 +9,8 @@ part proofs/alone
 import ./choice { can_sweep }
 import ./costs { Cost, Goal, Shape, combine, neutral }
 import ./counts
-import ./entries { is_sum_of, piece_cost }
+import ./entries { bare_cost, is_sum_of }
+import ./fees { Fees, fee_from, has_problem, is_first_problem }
 import ./known { Known }
 import ./narrow
 import ./rules { Limits, Place, Problem, Span, are_places_of, index_of, is_allowed, is_division }
@@ -58,25 +59,27 @@ pub fn best_route(
   limits: Limits,
   goal: Goal,
   shape: Shape,
+  fees: Map<Int, Int>,
 ) -> Route {
   claim if succeeds { is_division(size, limits, result.bounds) }
-  claim fails == (rules.has_bad_cut(size, limits) or rules.has_no_division(size, limits))
-  claim if fails problem { rules.is_true(problem, size, limits) }
+  claim fails == has_problem(size, limits, fees)
+  claim if fails problem { is_first_problem(problem, size, limits, fees) }
   claim before search.best_plan(_, _, _, _, _, _) { swept_bounds returned none }
   claim every listed: Known {
     if succeeds
+        and identical(listed.fees, fees)
         and (every end in 0..=size {
-          every start in 0..end { cost(start, end) == listed.piece(start, end) }
+          every start in 0..end { cost(start, end) == listed.bare(start, end) }
         }) {
       is_answer(listed, size, limits, goal, shape, result.bounds, result.cost)
     }
   }
 
-  if swept_bounds(size, cost, limits, goal, shape) is some(bounds) {
-    return Route { cost: cost_of(bounds, cost, goal), bounds }
+  if swept_bounds(size, cost, limits, goal, shape, fees) is some(bounds) {
+    return Route { cost: cost_of(bounds, cost, fees, goal), bounds }
   }
 
-  plan = search.best_plan(size, cost, limits, goal, shape, Map())
+  plan = search.best_plan(size, cost, limits, goal, shape, fees)
   Route { bounds: plan.bounds, cost: plan.cost }
 }
 
@@ -87,20 +90,22 @@ fn swept_bounds(
   limits: Limits,
   goal: Goal,
   shape: Shape,
+  fees: Map<Int, Int>,
 ) -> List<Int>? {
   claim if succeeds and result is some(bounds) {
     is_division(size, limits, bounds) and bounds.size > 1
   }
 
-  claim fails == (rules.has_bad_cut(size, limits) or rules.has_no_division(size, limits))
-  claim if fails problem { rules.is_true(problem, size, limits) }
+  claim fails == has_problem(size, limits, fees)
+  claim if fails problem { is_first_problem(problem, size, limits, fees) }
   claim if fails { sweep.best_bounds never called }  // A refusal never waits for a search.
   claim every listed: Known {
     if succeeds
         and result is some(bounds)
         and listed.bears_out(size, limits, goal, shape)
+        and identical(listed.fees, fees)
         and (every end in 0..=size {
-          every start in 0..end { cost(start, end) == listed.piece(start, end) }
+          every start in 0..end { cost(start, end) == listed.bare(start, end) }
         }) {
       listed.is_unbeaten(size, limits, goal, bounds)
     }
@@ -112,14 +117,15 @@ fn swept_bounds(
         and sweep.best_bounds called
         and result is none
         and listed.bears_out(size, limits, goal, shape)
+        and identical(listed.fees, fees)
         and (every end in 0..=size {
-          every start in 0..end { cost(start, end) == listed.piece(start, end) }
+          every start in 0..end { cost(start, end) == listed.bare(start, end) }
         }) {
       does_count_matter(listed, size, limits, goal)
     }
   }
 
-  var places = usable.places(size, limits)
+  var places = usable.places(size, limits, fees)
   found = counts.in_play(places, max(limits.min_pieces, 0), limits.max_pieces)
   proof search.divisions_are_held(places, size, limits, found)
   spans = found else fail Problem.no_division
@@ -138,11 +144,13 @@ fn swept_bounds(
   narrow.keep_ends_in_play(edit places, spans)
   proof pieces_are_allowed(wide, places, size, limits)
   proof divisions_are_ways(wide, places, size, limits, spans)
-  bounds = sweep.best_bounds(places, cost, goal, shape)
+  place_fees = Fees.of(places, fees)
+  bounds = sweep.best_bounds(places, cost, place_fees, goal, shape)
   prove every listed: Known {
     if listed.bears_out(size, limits, goal, shape)
+        and identical(listed.fees, fees)
         and (every end in 0..=size {
-          every start in 0..end { cost(start, end) == listed.piece(start, end) }
+          every start in 0..end { cost(start, end) == listed.bare(start, end) }
         }) {
       listed.is_unbeaten(size, limits, goal, bounds)
         and (limits.min_pieces <= bounds.size - 1 <= limits.max_pieces
@@ -151,7 +159,7 @@ fn swept_bounds(
   } by {
     prove every i, other in places {
       every j in other.first_end..other.past_end {
-        cost(other.position, places[j].position) == piece_cost(listed, places, i, j)
+        cost(other.position, places[j].position) == bare_cost(listed, places, i, j)
       }
     }
 
@@ -166,11 +174,12 @@ fn swept_bounds(
 }
 
 // If the declared shape was false, the pieces may cost less than the sweep's floor.
-fn cost_of(bounds: [Int], cost: pure fn(Int, Int) -> Int, goal: Goal) -> Cost {
+fn cost_of(bounds: [Int], cost: pure fn(Int, Int) -> Int, fees: Map<Int, Int>, goal: Goal) -> Cost {
   claim every listed: Known {
-    if (every i in 1..bounds.size {
-      cost(bounds[i - 1], bounds[i]) == listed.piece(bounds[i - 1], bounds[i])
-    }) {
+    if identical(listed.fees, fees)
+        and (every i in 1..bounds.size {
+          cost(bounds[i - 1], bounds[i]) == listed.bare(bounds[i - 1], bounds[i])
+        }) {
       result == listed.so_far(bounds, goal)
     }
   }
@@ -179,14 +188,16 @@ fn cost_of(bounds: [Int], cost: pure fn(Int, Int) -> Int, goal: Goal) -> Cost {
   for done in 1..bounds.size {
     invariant every listed: Known {
       if bounds.size > 0
+          and identical(listed.fees, fees)
           and (every i in 1..bounds.size {
-            cost(bounds[i - 1], bounds[i]) == listed.piece(bounds[i - 1], bounds[i])
+            cost(bounds[i - 1], bounds[i]) == listed.bare(bounds[i - 1], bounds[i])
           }) {
         spent == listed.so_far(bounds[..done], goal)
       }
     }
 
-    spent = combine(goal, spent, cost(bounds[done - 1], bounds[done]))
+    start = bounds[done - 1]
+    spent = combine(goal, spent, Cost(cost(start, bounds[done])) + fee_from(fees, start))
   }
 
   spent

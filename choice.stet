@@ -1,7 +1,7 @@
 // What a sweep keeps for each place, where the table would keep an entry for each count.
 
 import ./costs { Cost, Goal, combine }
-import ./entries { is_sum_of, piece_cost }
+import ./entries { is_piece_cost, is_sum_of, piece_cost }
 import ./known { Known, joined }
 import ./rules { Place, are_ordered, move_forward }
 
@@ -10,12 +10,12 @@ import ./rules { Place, are_ordered, move_forward }
 pub data Choice { cost: Cost, count: Int, next: Int }
 
 // Returns a choice for each place. The last is right, and a sweep replaces the others.
-pub fn blank(size: Size, floor: Int) -> List<Choice> {
+pub fn blank(size: Size, floor: Cost) -> List<Choice> {
   List.filled(size, Choice { cost: floor, count: 0, next: size - 1 })
 }
 
 // Returns the choice of a piece up to `end`, and then the rest.
-pub fn offer(goal: Goal, piece: Int, end: Int, rest: Choice) -> Choice {
+pub fn offer(goal: Goal, piece: Cost, end: Int, rest: Choice) -> Choice {
   Choice { cost: combine(goal, piece, rest.cost), count: rest.count + 1, next: end }
 }
 
@@ -45,7 +45,7 @@ pub spec fn is_sound(
     and choice.count == choices[choice.next].count + 1
     and 0 < choice.count < places.size - start
     and is_sum_of(choice.count + 1, choice.cost)
-    and (goal is :total or floor <= choice.cost <= Int.max_value())
+    and (goal is :total or (floor <= choice.cost and is_piece_cost(choice.cost)))
 }
 
 // Whether the choices from some place on are sound, and the empty tail costs the floor.
@@ -57,7 +57,7 @@ pub spec fn are_sound(
   from: Int,
 ) -> Bool {
   0 <= from < choices.size == places.size
-    and Int.min_value() <= floor <= Int.max_value()
+    and is_piece_cost(floor)
     and choices[choices.size - 1].cost == floor
     and choices[choices.size - 1].count == 0
     and every i in from..places.size - 1 { is_sound(places, choices, goal, floor, i, choices[i]) }

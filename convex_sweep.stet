@@ -3,27 +3,36 @@
 // With such costs, once an end is as good as a later one for some start, it's as good for every
 // earlier start. So each end is the best for one run of starts, and a queue holds those runs, from
 // the latest at the front to the earliest at the back. A binary search finds where a new end's run
-// stops, so a sweep takes n log n steps.
+// stops, so a sweep takes n log n steps. A start pays the same fee whichever end it takes, so ends
+// are compared without it.
 
 part proofs/convex_sweep
 
 import ./choice { Choice, are_best, are_sound, can_sweep, is_best, is_sound, offer, offered }
 import ./convex { suits }
-import ./entries { is_sum_of, piece_cost }
+import ./costs { Cost }
+import ./entries { bare_cost, is_piece_cost, is_sum_of }
+import ./fees { Fees }
 import ./known { Known }
 import ./rules { Place }
 
 // An end is the best for the starts before `past`, down to where the next run in the queue stops.
 data Run { end: Int, past: Int }
 
-internal fn choose(places: [Place], cost: pure fn(Int, Int) -> Int, floor: Int) -> List<Choice> {
-  proved require can_sweep(places)
+internal fn choose(
+  places: [Place],
+  cost: pure fn(Int, Int) -> Int,
+  fees: Fees,
+  floor: Cost,
+) -> List<Choice> {
+  proved require can_sweep(places) and is_piece_cost(floor)
   claim are_sound(places, result, :total, floor, 0)
   claim every listed: Known {
     if suits(listed, places)
+        and fees.are_listed(listed, places)
         and (every i, other in places {
           every j in other.first_end..other.past_end {
-            cost(other.position, places[j].position) == piece_cost(listed, places, i, j)
+            cost(other.position, places[j].position) == bare_cost(listed, places, i, j)
           }
         }) {
       are_best(listed, places, result, :total, floor, 0)
@@ -37,9 +46,10 @@ internal fn choose(places: [Place], cost: pure fn(Int, Int) -> Int, floor: Int) 
     invariant is_queue(places, queue.items(), start - 1, unseen)
     invariant every listed: Known {
       if suits(listed, places)
+          and fees.are_listed(listed, places)
           and (every i, other in places {
             every j in other.first_end..other.past_end {
-              cost(other.position, places[j].position) == piece_cost(listed, places, i, j)
+              cost(other.position, places[j].position) == bare_cost(listed, places, i, j)
             }
           }) {
         is_on_course(listed, places, choices, floor, queue.items(), start)
@@ -52,9 +62,10 @@ internal fn choose(places: [Place], cost: pure fn(Int, Int) -> Int, floor: Int) 
       invariant is_queue(places, queue.items(), start, end)
       invariant every listed: Known {
         if suits(listed, places)
+            and fees.are_listed(listed, places)
             and (every i, other in places {
               every j in other.first_end..other.past_end {
-                cost(other.position, places[j].position) == piece_cost(listed, places, i, j)
+                cost(other.position, places[j].position) == bare_cost(listed, places, i, j)
               }
             }) {
           have_best_ends(listed, places, choices, queue.items(), start, end)
@@ -69,14 +80,16 @@ internal fn choose(places: [Place], cost: pure fn(Int, Int) -> Int, floor: Int) 
     drop_finished(edit queue, start)
     proof front_is_in_reach(places, joined, queue.items(), start)
     end = queue[0].end
-    best = offer(:total, cost(place.position, places[end].position), end, choices[end])
+    piece = Cost(cost(place.position, places[end].position)) + fees.at(start)
+    best = offer(:total, piece, end, choices[end])
     prove is_sound(places, choices, :total, floor, start, best)
     choices[start] = best
     prove every listed: Known {
       if suits(listed, places)
+          and fees.are_listed(listed, places)
           and (every i, other in places {
             every j in other.first_end..other.past_end {
-              cost(other.position, places[j].position) == piece_cost(listed, places, i, j)
+              cost(other.position, places[j].position) == bare_cost(listed, places, i, j)
             }
           }) {
         is_on_course(listed, places, choices, floor, queue.items(), start)
@@ -120,7 +133,7 @@ fn join(
         and have_best_ends(listed, places, choices, before, start, end + 1)
         and (every i, other in places {
           every j in other.first_end..other.past_end {
-            cost(other.position, places[j].position) == piece_cost(listed, places, i, j)
+            cost(other.position, places[j].position) == bare_cost(listed, places, i, j)
           }
         }) {
       have_best_ends(listed, places, choices, queue.items(), start, end)
@@ -135,7 +148,7 @@ fn join(
           and have_best_ends(listed, places, choices, before, start, end + 1)
           and (every i, other in places {
             every j in other.first_end..other.past_end {
-              cost(other.position, places[j].position) == piece_cost(listed, places, i, j)
+              cost(other.position, places[j].position) == bare_cost(listed, places, i, j)
             }
           }) {
         share_best_ends(listed, places, choices, queue.items(), start, end)
@@ -157,7 +170,7 @@ fn join(
           and have_best_ends(listed, places, choices, before, start, end + 1)
           and (every i, other in places {
             every j in other.first_end..other.past_end {
-              cost(other.position, places[j].position) == piece_cost(listed, places, i, j)
+              cost(other.position, places[j].position) == bare_cost(listed, places, i, j)
             }
           }) {
         share_best_ends(listed, places, choices, queue.items(), start, end)
@@ -174,7 +187,7 @@ fn join(
         and have_best_ends(listed, places, choices, before, start, end + 1)
         and (every i, other in places {
           every j in other.first_end..other.past_end {
-            cost(other.position, places[j].position) == piece_cost(listed, places, i, j)
+            cost(other.position, places[j].position) == bare_cost(listed, places, i, j)
           }
         }) {
       have_best_ends(listed, places, choices, queue.items(), start, end)
@@ -199,7 +212,7 @@ fn first_loss(
     if not prefers(listed, places, choices, loss, end, later)
         and (every i, other in places {
           every j in other.first_end..other.past_end {
-            cost(other.position, places[j].position) == piece_cost(listed, places, i, j)
+            cost(other.position, places[j].position) == bare_cost(listed, places, i, j)
           }
         }) {
       is_crossing(listed, places, choices, result, end, later)
@@ -213,7 +226,7 @@ fn first_loss(
       if not prefers(listed, places, choices, loss, end, later)
           and (every i, other in places {
             every j in other.first_end..other.past_end {
-              cost(other.position, places[j].position) == piece_cost(listed, places, i, j)
+              cost(other.position, places[j].position) == bare_cost(listed, places, i, j)
             }
           }) {
         not prefers(listed, places, choices, high, end, later)
@@ -249,7 +262,7 @@ fn is_as_good(
   claim every listed: Known {
     if (every i, other in places {
       every j in other.first_end..other.past_end {
-        cost(other.position, places[j].position) == piece_cost(listed, places, i, j)
+        cost(other.position, places[j].position) == bare_cost(listed, places, i, j)
       }
     }) {
       result == prefers(listed, places, choices, start, end, later)

@@ -139,16 +139,17 @@ pub fn best_division<T>(
   limits: Limits = Limits {},
   goal: Goal = :total,
   shape: Shape = :unknown,
+  fees: Map<Int, Int> = Map(),
 ) -> BestDivision<T> fails Problem {
   from items
   claim if succeeds { is_cut_up(items, limits, result.pieces, result.cuts) }
-  claim fails
-    == (rules.has_bad_cut(items.size, limits) or rules.has_no_division(items.size, limits))
-  claim if fails problem { rules.is_true(problem, items.size, limits) }
+  claim fails == has_problem(items.size, limits, fees)
+  claim if fails problem { is_first_problem(problem, items.size, limits, fees) }
   claim every listed: Known {
     if succeeds
+        and identical(listed.fees, fees)
         and (every end in 0..=items.size {
-          every start in 0..end { cost(items[start..end]) == listed.piece(start, end) }
+          every start in 0..end { cost(items[start..end]) == listed.bare(start, end) }
         }) {
       alone.is_answer(
         listed,
@@ -168,6 +169,7 @@ pub fn best_division<T>(
     limits,
     goal,
     shape,
+    fees,
   )
 }
 
@@ -178,16 +180,17 @@ pub fn best_division_by_position<T>(
   limits: Limits = Limits {},
   goal: Goal = :total,
   shape: Shape = :unknown,
+  fees: Map<Int, Int> = Map(),
 ) -> BestDivision<T> fails Problem {
   from items
   claim if succeeds { is_cut_up(items, limits, result.pieces, result.cuts) }
-  claim fails
-    == (rules.has_bad_cut(items.size, limits) or rules.has_no_division(items.size, limits))
-  claim if fails problem { rules.is_true(problem, items.size, limits) }
+  claim fails == has_problem(items.size, limits, fees)
+  claim if fails problem { is_first_problem(problem, items.size, limits, fees) }
   claim every listed: Known {
     if succeeds
+        and identical(listed.fees, fees)
         and (every end in 0..=items.size {
-          every start in 0..end { cost(start, end) == listed.piece(start, end) }
+          every start in 0..end { cost(start, end) == listed.bare(start, end) }
         }) {
       alone.is_answer(
         listed,
@@ -201,7 +204,7 @@ pub fn best_division_by_position<T>(
     }
   }
 
-  route = alone.best_route(items.size, cost, limits, goal, shape)
+  route = alone.best_route(items.size, cost, limits, goal, shape, fees)
   (pieces, cuts) = cut_up(items, route.bounds)
   BestDivision { pieces, cuts, cost: route.cost }
 }

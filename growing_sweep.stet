@@ -7,12 +7,13 @@
 part proofs/growing_sweep
 
 import ./choice { Choice, are_best, are_sound, can_sweep, is_best, is_sound, offer, offered }
+import ./costs { Cost }
 import ./entries { is_exactly, piece_cost }
 import ./growing { suits }
 import ./known { Known }
 import ./rules { Place }
 
-internal fn choose(places: [Place], cost: pure fn(Int, Int) -> Int, floor: Int) -> List<Choice> {
+internal fn choose(places: [Place], cost: pure fn(Int, Int) -> Int, floor: Cost) -> List<Choice> {
   proved require can_sweep(places)
   claim are_sound(places, result, :worst, floor, 0)
   claim every listed: Known {

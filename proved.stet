@@ -166,15 +166,20 @@ pub fn best_division_by_position(
     has_right_cost(listed, items.size, limits, goal, shape, result)
   }
 
-  claim fails
-    == (rules.has_bad_cut(items.size, limits) or rules.has_no_division(items.size, limits))
-  claim if fails problem { rules.is_true(problem, items.size, limits) }
+  claim fails == has_problem(items.size, limits, listed.fees)
+  claim if fails problem { is_first_problem(problem, items.size, limits, listed.fees) }
   claim if fails {
     sweep.best_bounds never called and tails.fill never called and lookup never called
   }
 
-  division =
-    cuts.best_division_by_position(items, (a, b) => lookup(listed, a, b), limits, goal, shape)
+  division = cuts.best_division_by_position(
+    items,
+    (a, b) => lookup(listed, a, b),
+    limits,
+    goal,
+    shape,
+    listed.fees,
+  )
   proof pieces_are_right(items, limits, division.pieces, division.cuts)
   division
 }
@@ -185,6 +190,7 @@ pub fn best_division(
   limits: Limits,
   goal: Goal,
   shape: Shape,
+  fees: Map<Int, Int>,
 ) -> BestDivision<Int> {
   from items
   claim terminates
@@ -204,21 +210,21 @@ pub fn best_division(
   claim if succeeds { are_right_pieces(items, limits, result.pieces, result.cuts) }
   claim every listed: Known {
     if succeeds
+        and identical(listed.fees, fees)
         and (every end in 0..=items.size {
-          every start in 0..end { prices.of(items[start..end]) == listed.piece(start, end) }
+          every start in 0..end { prices.of(items[start..end]) == listed.bare(start, end) }
         }) {
       has_right_cost(listed, items.size, limits, goal, shape, result)
     }
   }
 
-  claim fails
-    == (rules.has_bad_cut(items.size, limits) or rules.has_no_division(items.size, limits))
-  claim if fails problem { rules.is_true(problem, items.size, limits) }
+  claim fails == has_problem(items.size, limits, fees)
+  claim if fails problem { is_first_problem(problem, items.size, limits, fees) }
   claim if fails {
     sweep.best_bounds never called and tails.fill never called and Prices.of never called
   }
 
-  division = cuts.best_division(items, piece => prices.of(piece), limits, goal, shape)
+  division = cuts.best_division(items, piece => prices.of(piece), limits, goal, shape, fees)
   proof pieces_are_right(items, limits, division.pieces, division.cuts)
   division
 }

@@ -7,8 +7,9 @@ import ./choice {
   Choice, are_best, are_sound, can_sweep, is_best, is_no_worse, is_sound, offer, offered,
 }
 import ./convex_sweep
-import ./costs { Goal, Shape }
-import ./entries { piece_cost }
+import ./costs { Cost, Goal, Shape }
+import ./entries { bare_cost, is_piece_cost }
+import ./fees { Fees }
 import ./growing_sweep
 import ./known { Known, joined }
 import ./rules { Place, has_position, index_of }
@@ -37,6 +38,7 @@ pub spec fn is_best_way(listed: Known, places: [Place], goal: Goal, bounds: [Int
 internal fn best_bounds(
   places: [Place],
   cost: pure fn(Int, Int) -> Int,
+  fees: Fees,
   goal: Goal,
   shape: Shape,
 ) -> List<Int> {
@@ -44,9 +46,10 @@ internal fn best_bounds(
   claim is_way(places, result)
   claim every listed: Known {
     if suits(listed, places, goal, shape)
+        and fees.are_listed(listed, places)
         and (every i, other in places {
           every j in other.first_end..other.past_end {
-            cost(other.position, places[j].position) == piece_cost(listed, places, i, j)
+            cost(other.position, places[j].position) == bare_cost(listed, places, i, j)
           }
         }) {
       is_best_way(listed, places, goal, result)
@@ -56,14 +59,15 @@ internal fn best_bounds(
   // Under :worst, a tail has room to spare whenever the worst piece is somewhere else, and should
   // spend it on fewer pieces and earlier cuts. So one sweep finds the lowest worst cost, and a
   // second counts every tail as costing at least that, so that those which are cheap enough tie.
-  floor = if goal is :total { 0 } else { lowest_worst(places, cost, shape) }
-  choices = choose(places, cost, goal, shape, floor)
+  floor = if goal is :total { 0 } else { lowest_worst(places, cost, fees, shape) }
+  choices = choose(places, cost, fees, goal, shape, floor)
   bounds = follow(places, choices)
   prove every listed: Known {
     if suits(listed, places, goal, shape)
+        and fees.are_listed(listed, places)
         and (every i, other in places {
           every j in other.first_end..other.past_end {
-            cost(other.position, places[j].position) == piece_cost(listed, places, i, j)
+            cost(other.position, places[j].position) == bare_cost(listed, places, i, j)
           }
         }) {
       is_best_way(listed, places, goal, bounds)
@@ -77,26 +81,29 @@ internal fn best_bounds(
   bounds
 }
 
-fn lowest_worst(places: [Place], cost: pure fn(Int, Int) -> Int, shape: Shape) -> Int {
+fn lowest_worst(places: [Place], cost: pure fn(Int, Int) -> Int, fees: Fees, shape: Shape) -> Cost {
   proved require can_sweep(places)
+  claim is_piece_cost(result)
   claim every listed: Known {
     if suits(listed, places, :worst, shape)
+        and fees.are_listed(listed, places)
         and (every i, other in places {
           every j in other.first_end..other.past_end {
-            cost(other.position, places[j].position) == piece_cost(listed, places, i, j)
+            cost(other.position, places[j].position) == bare_cost(listed, places, i, j)
           }
         }) {
       is_lowest_worst(listed, places, result)
     }
   }
 
-  choices = choose(places, cost, :worst, shape, Int.min_value())
-  lowest = Int(choices[0].cost)
+  choices = choose(places, cost, fees, :worst, shape, Int.min_value())
+  lowest = choices[0].cost
   prove every listed: Known {
     if suits(listed, places, :worst, shape)
+        and fees.are_listed(listed, places)
         and (every i, other in places {
           every j in other.first_end..other.past_end {
-            cost(other.position, places[j].position) == piece_cost(listed, places, i, j)
+            cost(other.position, places[j].position) == bare_cost(listed, places, i, j)
           }
         }) {
       is_lowest_worst(listed, places, lowest)
@@ -112,17 +119,19 @@ fn lowest_worst(places: [Place], cost: pure fn(Int, Int) -> Int, shape: Shape) -
 fn choose(
   places: [Place],
   cost: pure fn(Int, Int) -> Int,
+  fees: Fees,
   goal: Goal,
   shape: Shape,
-  floor: Int,
+  floor: Cost,
 ) -> List<Choice> {
-  proved require can_sweep(places)
+  proved require can_sweep(places) and is_piece_cost(floor)
   claim are_sound(places, result, goal, floor, 0)
   claim every listed: Known {
     if suits(listed, places, goal, shape)
+        and fees.are_listed(listed, places)
         and (every i, other in places {
           every j in other.first_end..other.past_end {
-            cost(other.position, places[j].position) == piece_cost(listed, places, i, j)
+            cost(other.position, places[j].position) == bare_cost(listed, places, i, j)
           }
         }) {
       are_best(listed, places, result, goal, floor, 0)
@@ -130,9 +139,9 @@ fn choose(
   }
 
   match (goal, shape) {
-    (:total, :convex) => convex_sweep.choose(places, cost, floor)
-    (:worst, :growing) => growing_sweep.choose(places, cost, floor)
-    else => try_every_piece(places, cost, goal, floor)
+    (:total, :convex) => convex_sweep.choose(places, cost, fees, floor)
+    (:worst, :growing) if fees.is_empty() => growing_sweep.choose(places, cost, floor)
+    else => try_every_piece(places, cost, fees, goal, floor)
   }
 }
 
@@ -140,17 +149,19 @@ fn choose(
 fn try_every_piece(
   places: [Place],
   cost: pure fn(Int, Int) -> Int,
+  fees: Fees,
   goal: Goal,
-  floor: Int,
+  floor: Cost,
 ) -> List<Choice> {
-  proved require can_sweep(places)
+  proved require can_sweep(places) and is_piece_cost(floor)
   claim are_sound(places, result, goal, floor, 0)
   claim every listed: Known {
-    if (every i, other in places {
-      every j in other.first_end..other.past_end {
-        cost(other.position, places[j].position) == piece_cost(listed, places, i, j)
-      }
-    }) {
+    if fees.are_listed(listed, places)
+        and (every i, other in places {
+          every j in other.first_end..other.past_end {
+            cost(other.position, places[j].position) == bare_cost(listed, places, i, j)
+          }
+        }) {
       are_best(listed, places, result, goal, floor, 0)
     }
   }
@@ -159,16 +170,17 @@ fn try_every_piece(
   for start in reverse 0..places.size - 1 {
     invariant are_sound(places, choices, goal, floor, start)
     invariant every listed: Known {
-      if (every i, other in places {
-        every j in other.first_end..other.past_end {
-          cost(other.position, places[j].position) == piece_cost(listed, places, i, j)
-        }
-      }) {
+      if fees.are_listed(listed, places)
+          and (every i, other in places {
+            every j in other.first_end..other.past_end {
+              cost(other.position, places[j].position) == bare_cost(listed, places, i, j)
+            }
+          }) {
         are_best(listed, places, choices, goal, floor, start)
       }
     }
 
-    best = best_choice(places, choices, start, cost, goal)
+    best = best_choice(places, choices, start, cost, fees, goal)
     choices[start] = best
   }
 
@@ -180,6 +192,7 @@ fn best_choice(
   choices: [Choice],
   start: Int,
   cost: pure fn(Int, Int) -> Int,
+  fees: Fees,
   goal: Goal,
 ) -> Choice {
   proved require can_sweep(places) and 0 <= start < places.size - 1 and choices.size == places.size
@@ -187,31 +200,34 @@ fn best_choice(
   proved require are_sound(places, choices, goal, floor, start + 1)
   claim is_sound(places, choices, goal, floor, start, result)
   claim every listed: Known {
-    if (every i, other in places {
-      every j in other.first_end..other.past_end {
-        cost(other.position, places[j].position) == piece_cost(listed, places, i, j)
-      }
-    }) {
+    if fees.are_listed(listed, places)
+        and (every i, other in places {
+          every j in other.first_end..other.past_end {
+            cost(other.position, places[j].position) == bare_cost(listed, places, i, j)
+          }
+        }) {
       is_best(listed, places, choices, goal, floor, start, result)
     }
   }
 
   place = places[start]
+  fee = Cost(fees.at(start))
   first = place.first_end
-  var best = offer(goal, cost(place.position, places[first].position), first, choices[first])
+  var best = offer(goal, cost(place.position, places[first].position) + fee, first, choices[first])
   for end in first + 1..place.past_end {
     invariant is_sound(places, choices, goal, floor, start, best) and best.next < end
     invariant every listed: Known {
-      if (every i, other in places {
-        every j in other.first_end..other.past_end {
-          cost(other.position, places[j].position) == piece_cost(listed, places, i, j)
-        }
-      }) {
+      if fees.are_listed(listed, places)
+          and (every i, other in places {
+            every j in other.first_end..other.past_end {
+              cost(other.position, places[j].position) == bare_cost(listed, places, i, j)
+            }
+          }) {
         is_best_so_far(listed, places, choices, goal, start, end, best)
       }
     }
 
-    rival = offer(goal, cost(place.position, places[end].position), end, choices[end])
+    rival = offer(goal, cost(place.position, places[end].position) + fee, end, choices[end])
     if rival.beats(best) { best = rival }
   }
 

@@ -18,6 +18,17 @@ fn divided(
   full = cuts.divide(items, cost, limits, goal, shape, fees)
   expect cuts.divide_by_position(items, (a, b) => cost(items[a..b]), limits, goal, shape, fees)
     == full
+
+  best = cuts.best_division(items, cost, limits, goal, shape, fees)
+  expect (best.pieces, best.cuts, best.cost) == (full.pieces, full.cuts, full.cost)
+  expect cuts.best_division_by_position(
+    items,
+    (a, b) => cost(items[a..b]),
+    limits,
+    goal,
+    shape,
+    fees,
+  ) == best
   (full.cuts, full.cost, full.best_costs.values())
 }
 
@@ -42,6 +53,14 @@ fn refusal(limits: Limits, pairs: [(Int, Int)]) -> cuts.Problem {
   _ = cuts.divide(pages, _ => panic("asked"), limits, fees: fees) catch problem {
     expect cuts.divide_by_position(pages, (_, _) => panic("asked"), limits, fees: fees) fails same
       and same == problem
+    expect cuts.best_division(pages, _ => panic("asked"), limits, fees: fees) fails alone
+      and alone == problem
+    expect cuts.best_division_by_position(
+      pages,
+      (_, _) => panic("asked"),
+      limits,
+      fees: fees,
+    ) fails by_position and by_position == problem
     return problem
   }
 
