@@ -113,6 +113,24 @@ fn some_positions(size: Int, edit rng: random.Rng) -> List<Int> {
   List.filled_by(rng.below(size / 3 + 2), _ => rng.below(size + 1))
 }
 
+// Returns fees at a few positions or at most of them, the ends included. Small ones make ties, and
+// large ones move a start's best end far from its neighbors'.
+fn some_fees(size: Int, edit rng: random.Rng, scale: Scale = :small) -> Map<Int, Int> {
+  spread = [1, 3, 10, 60][rng.below(4)]
+  var fees = Map<Int, Int>()
+  for _ in 0..=rng.below(2 * size + 1) {
+    fee = rng.below(2 * spread + 1) - spread
+    fees[rng.below(size + 1)] = match scale {
+      :small => fee
+      :highest => Int.max_value() - fee.abs()
+      :lowest => Int.min_value() + fee.abs()
+      :widest => Int.max_value() / spread * fee
+    }
+  }
+
+  fees
+}
+
 // Each item is its own position, so a slice shows which stretch it is.
 fn cost_of(piece: [Int], costs: [List<Int>]) -> Int { costs[piece[0]][piece[0] + piece.size] }
 
@@ -124,16 +142,24 @@ fn answer(
   limits: Limits,
   goal: Goal,
   shape: Shape = :unknown,
+  fees: Map<Int, Int> = Map(),
 ) -> Answer? {
   items = List.filled_by(size, i => i)
-  division = cuts.divide_by_position(items, (a, b) => costs[a][b], limits, goal, shape) catch e {
+  division = cuts.divide_by_position(
+    items,
+    (a, b) => costs[a][b],
+    limits,
+    goal,
+    shape,
+    fees,
+  ) catch e {
     expect e is :no_division | :required_and_forbidden(_)
-    expect cuts.divide(items, piece => cost_of(piece, costs), limits, goal, shape) fails same
+    expect cuts.divide(items, piece => cost_of(piece, costs), limits, goal, shape, fees) fails same
       and same == e
     return none
   }
 
-  by_slice = cuts.divide(items, piece => cost_of(piece, costs), limits, goal, shape) catch e {
+  by_slice = cuts.divide(items, piece => cost_of(piece, costs), limits, goal, shape, fees) catch e {
     panic("only `divide` failed: {e}")
   }
 
@@ -151,11 +177,19 @@ fn answer_alone(
   limits: Limits,
   goal: Goal,
   shape: Shape,
+  fees: Map<Int, Int> = Map(),
 ) -> (List<Int>, i128)? {
   items = List.filled_by(size, i => i)
-  best = cuts.best_division_by_position(items, (a, b) => costs[a][b], limits, goal, shape) catch e {
-    expect cuts.divide(items, _ => 0, limits, goal) fails full and full == e
-    expect cuts.best_division(items, _ => panic("asked"), limits, goal, shape) fails same
+  best = cuts.best_division_by_position(
+    items,
+    (a, b) => costs[a][b],
+    limits,
+    goal,
+    shape,
+    fees,
+  ) catch e {
+    expect cuts.divide(items, _ => 0, limits, goal, fees: fees) fails full and full == e
+    expect cuts.best_division(items, _ => panic("asked"), limits, goal, shape, fees) fails same
       and same == e
     return none
   }
@@ -166,6 +200,7 @@ fn answer_alone(
     limits,
     goal,
     shape,
+    fees,
   ) catch e {
     panic("only `best_division` failed: {e}")
   }
@@ -299,7 +334,8 @@ test "a false declaration keeps the limits and an exact cost, and loses no count
   found = declared else return
   pieces = model.stretches(size, found.cuts)
   expect model.is_allowed(size, found.cuts, limits)
-  expect found.cost == model.overall(pieces.map(((start, end)) => costs[start][end]), goal)
+  expect found.cost
+    == model.overall(model.piece_costs(size, found.cuts, (a, b) => costs[a][b]), goal)
   expect found.best_costs.has((pieces.size, found.cost))
   expect found.best_costs.map(entry => entry.0) == (try general).best_costs.map(entry => entry.0)
 }
@@ -314,9 +350,8 @@ test "a false declaration keeps the limits and an exact cost for the division al
     declared = answer_alone(size, costs, limits, goal, shape)
     expect (declared is none) == (answer(size, costs, limits, goal) is none)
     (positions, cost) = declared else continue
-    pieces = model.stretches(size, positions)
     expect model.is_allowed(size, positions, limits)
-    expect cost == model.overall(pieces.map(((start, end)) => costs[start][end]), goal)
+    expect cost == model.overall(model.piece_costs(size, positions, (a, b) => costs[a][b]), goal)
   }
 }
 
@@ -380,4 +415,128 @@ test "every method works only on pieces that some division within all the limits
   }
 
   expect divided > 200  // Otherwise this would mostly skip refusals.
+}
+
+test "fees give the model's answer, whatever is truly declared of the costs without them" (
+  size: Short,
+  goal: Goal,
+  shape: Shape,
+  seed: u64,
+) {
+  var rng = random.new(seed)
+  costs = costs_of(shape, size, edit rng)
+  (limits, fees) = (some_limits(size, edit rng), some_fees(size, edit rng))
+  expected = model.best(size, (start, end) => costs[start][end], limits, goal, fees)
+  expect answer(size, costs, limits, goal, shape, fees) == expected
+  expect answer_alone(size, costs, limits, goal, shape, fees) == division_of(expected)
+}
+
+test "fees and costs at the ends of an Int's range give the model's answer" {
+  (goal, shape, scale) = (each(Goal.all), each(Shape.all), each(Scale.all))
+  var rng = random.new(1)
+  for round in 0..96 {
+    size = round % 8
+    costs = scaled(costs_of(shape, size, edit rng), scale)
+    limits = some_limits(size, edit rng)
+    fees = some_fees(size, edit rng, Scale.all[rng.below(4)])
+    expected = model.best(size, (start, end) => costs[start][end], limits, goal, fees)
+    expect answer(size, costs, limits, goal, shape, fees) == expected
+    expect answer_alone(size, costs, limits, goal, shape, fees) == division_of(expected)
+  }
+}
+
+// These are too long for the model, so the general method is given the fees as part of the costs.
+test "fees give the answer that adding them into the costs does" {
+  (goal, shape) = (each(Goal.all), each(Shape.all))
+  var rng = random.new(1), divided = 0
+  for round in 0..400 {
+    size = round % 40
+    costs = costs_of(shape, size, edit rng)
+    (limits, fees) = (some_limits(size, edit rng), some_fees(size, edit rng))
+    var added = copy costs
+    for start in 1..size {
+      for edit cost in added[start] { cost += fees.get(start) else 0 }
+    }
+
+    expected = answer(size, added, limits, goal)
+    expect answer(size, costs, limits, goal, shape, fees) == expected
+    expect answer_alone(size, costs, limits, goal, shape, fees) == division_of(expected)
+    if expected is not none { divided += 1 }
+  }
+
+  expect divided > 150  // Otherwise this would mostly compare refusals.
+}
+
+test "with fees, a false declaration keeps the limits and an exact cost, and loses no count" {
+  (goal, shape) = each((Goal.total, Shape.convex), (Goal.worst, Shape.growing))
+  var rng = random.new(1)
+  for round in 0..400 {
+    size = round % 40
+    costs = scaled(any_costs(size, edit rng), Scale.all[rng.below(4)])
+    limits = some_limits(size, edit rng)
+    fees = some_fees(size, edit rng, Scale.all[rng.below(4)])
+    full = answer(size, costs, limits, goal, shape, fees)
+    alone = answer_alone(size, costs, limits, goal, shape, fees)
+    plain = answer(size, costs, limits, goal)
+    expect full.map(found => found.best_costs.map(entry => entry.0))
+      == plain.map(found => found.best_costs.map(entry => entry.0))
+    expect (alone is none) == (plain is none)
+    for division in [division_of(full), alone] {
+      (positions, cost) = division else continue
+      expect model.is_allowed(size, positions, limits)
+      paid = model.piece_costs(size, positions, (a, b) => costs[a][b], fees)
+      expect cost == model.overall(paid, goal)
+    }
+  }
+}
+
+test "a fee that can't be paid changes nothing, even under a false declaration" {
+  (goal, shape) = each((Goal.total, Shape.convex), (Goal.worst, Shape.growing))
+  var rng = random.new(1)
+  for round in 0..300 {
+    size = 1 + round % 30
+    costs = any_costs(size, edit rng)
+    limits = some_limits(size, edit rng)
+    in_play = model.pieces_in_play_by_counting(size, limits)
+    var fees = Map.of_pairs([(0, -9), (size, 9)])
+    for position in 1..size {
+      fees[position] = if in_play.any(piece => piece.0 == position) { 0 } else { -9 }
+    }
+
+    expect answer(size, costs, limits, goal, shape, fees)
+      == answer(size, costs, limits, goal, shape)
+    expect answer_alone(size, costs, limits, goal, shape, fees)
+      == answer_alone(size, costs, limits, goal, shape)
+  }
+}
+
+test "with fees, every method works only on pieces that some division within all the limits has" {
+  (goal, shape) = (each(Goal.all), each(Shape.all))
+  var rng = random.new(1), divided = 0
+  for round in 0..300 {
+    size = 1 + round % 30
+    costs = any_costs(size, edit rng)
+    (limits, fees) = (some_limits(size, edit rng), some_fees(size, edit rng))
+    in_play = model.pieces_in_play_by_counting(size, limits)
+    if in_play.is_empty() { continue }
+    divided += 1
+    items = List.filled_by(size, i => i)
+    _ = cuts.divide(items, piece => cost_in_play(piece, costs, in_play), limits, goal, shape, fees)
+    _ = cuts.best_division(
+      items,
+      piece => cost_in_play(piece, costs, in_play),
+      limits,
+      goal,
+      shape,
+      fees,
+    )
+  }
+
+  expect divided > 100  // Otherwise this would mostly skip refusals.
+}
+
+fn cost_in_play(piece: [Int], costs: [List<Int>], in_play: Set<(Int, Int)>) -> Int {
+  (start, end) = (piece[0], piece[0] + piece.size)
+  if not in_play.has((start, end)) { panic("asked about {start}..{end}") }
+  costs[start][end]
 }

@@ -7,13 +7,18 @@ pub data Answer { cuts: List<Int>, cost: i128, best_costs: List<(Int, i128)> }
 
 data Candidate { cost: i128, count: Int, cuts: List<Int> }
 
-pub fn best(size: Int, cost: fn(Int, Int) -> Int, limits: Limits, goal: Goal) -> Answer? {
+pub fn best(
+  size: Int,
+  cost: fn(Int, Int) -> Int,
+  limits: Limits,
+  goal: Goal,
+  fees: Map<Int, Int> = Map(),
+) -> Answer? {
   var candidates = List<Candidate>()
   for cuts in every_set_of_cuts(size) {
     if not is_allowed(size, cuts, limits) { continue }
-    pieces = stretches(size, cuts)
-    costs = pieces.map(((start, end)) => cost(start, end))
-    candidates.push(Candidate { cost: overall(costs, goal), count: pieces.size, cuts })
+    costs = piece_costs(size, cuts, cost, fees)
+    candidates.push(Candidate { cost: overall(costs, goal), count: costs.size, cuts })
   }
 
   candidates.sort_with((a, b) => (a.cost, a.count, a.cuts) < (b.cost, b.count, b.cuts))
@@ -26,7 +31,22 @@ pub fn best(size: Int, cost: fn(Int, Int) -> Int, limits: Limits, goal: Goal) ->
   Answer { cuts: winner.cuts, cost: winner.cost, best_costs }
 }
 
-pub fn overall(costs: [Int], goal: Goal) -> i128 {
+// Each cut's fee is added to the cost of the piece that starts there.
+pub fn piece_costs(
+  size: Int,
+  cuts: [Int],
+  cost: fn(Int, Int) -> Int,
+  fees: Map<Int, Int> = Map(),
+) -> List<i128> {
+  var costs = stretches(size, cuts).map(((start, end)) => i128(cost(start, end)))
+  for i, cut in cuts {
+    if fees.get(cut) is some(fee) { costs[i + 1] += fee }
+  }
+
+  costs
+}
+
+pub fn overall(costs: [i128], goal: Goal) -> i128 {
   if goal == :worst { return costs.max() else 0 }
   var total: i128 = 0
   for cost in costs { total += cost }
