@@ -1,4 +1,5 @@
-// The faster method for the lowest worst cost, when a stretch never gets cheaper as it grows.
+// The faster method for the lowest worst cost, when a stretch never gets cheaper as it grows and
+// there are no fees.
 //
 // It goes from the last start to the first, and keeps a queue of the ends that could still be the
 // best. From the front to the back these get earlier, so the piece gets cheaper, and the rest gets
@@ -8,7 +9,7 @@
 part proofs/growing
 
 import ./costs { Cost }
-import ./entries { are_lowest, can_end, is_exactly, is_lowest, piece_cost }
+import ./entries { are_lowest, bare_cost, can_end, is_exactly, is_lowest, piece_cost }
 import ./known { Known }
 import ./layer { Layer }
 import ./rules { Place, Span, are_ordered, is_span, lead_to, move_forward }
@@ -21,20 +22,21 @@ pub spec fn are_ints(layer: Layer) -> Bool {
   every entry in layer.costs { Int.min_value() <= entry <= Int.max_value() }
 }
 
-// Whether the pieces that the places offer get no cheaper with a later end or an earlier start.
+// Whether the pieces that the places offer get no cheaper with a later end or an earlier start,
+// leaving their fees aside.
 pub spec fn suits(listed: Known, places: [Place]) -> Bool {
   opaque
 
   (every start, place in places {
     every later in place.first_end..place.past_end {
       every end in place.first_end..later {
-        piece_cost(listed, places, start, end) <= piece_cost(listed, places, start, later)
+        bare_cost(listed, places, start, end) <= bare_cost(listed, places, start, later)
       }
     }
   })
     and every start in 1..places.size {
       every end in places[start].first_end..places[start - 1].past_end {
-        piece_cost(listed, places, start, end) <= piece_cost(listed, places, start - 1, end)
+        bare_cost(listed, places, start, end) <= bare_cost(listed, places, start - 1, end)
       }
     }
 }

@@ -10,6 +10,7 @@ import ./counts { lead_down, move_back }
 import ./entries { bare_cost, are_lowest, have_headroom, is_at_most, is_exactly, is_sum_of }
 import ./fees { Fees }
 import ./growing
+import ./growing_fees
 import ./known { Known }
 import ./layer { Layer }
 import ./rules { Place, Span, are_ordered, move_forward }
@@ -52,8 +53,7 @@ internal fn fill(
   }
 
   match (goal, shape) {
-    (:total, :convex) => fill_by_layer(places, spans, cost, fees, goal)
-    (:worst, :growing) if fees.is_empty() => fill_by_layer(places, spans, cost, fees, goal)
+    (:total, :convex) | (:worst, :growing) => fill_by_layer(places, spans, cost, fees, goal)
     else => fill_by_place(places, spans, cost, fees, goal)
   }
 }
@@ -98,7 +98,7 @@ pub spec fn starts_right(places: [Place], layers: [Layer], goal: Goal) -> Bool {
     and layers[0].costs[0] == neutral(goal)
 }
 
-// The faster methods, one for each goal.
+// The faster methods, which go by layer.
 fn fill_by_layer(
   places: [Place],
   spans: [Span],
@@ -136,7 +136,8 @@ fn fill_by_layer(
   var layers: List<Layer> = [Layer.filled(spans[0], neutral(goal))]
   for count in 1..spans.size {
     invariant fit(layers, spans[..count]) and starts_right(places, layers, goal)
-    invariant are_bounded(layers) and (goal is :total or growing.are_ints(layers[count - 1]))
+    invariant are_bounded(layers)
+    invariant if goal is :worst and fees.is_empty() { growing.are_ints(layers[count - 1]) }
     invariant every k in 1..layers.size {
       every i, place in places {
         not layers[k].has(i) or any j in place.first_end..place.past_end {
@@ -167,7 +168,8 @@ fn fill_by_layer(
     prove have_headroom(layers[count - 1])
     next = match goal {
       :total => convex.next_layer(places, spans[count], layers[count - 1], cost, fees)
-      :worst => growing.next_layer(places, spans[count], layers[count - 1], cost)
+      :worst if fees.is_empty() => growing.next_layer(places, spans[count], layers[count - 1], cost)
+      :worst => growing_fees.next_layer(places, spans[count], layers[count - 1], cost, fees)
     }
 
     prove every i, place in places {

@@ -99,6 +99,14 @@ test "a negative fee favors a place, and a tie still goes to fewer pieces" {
   }
 }
 
+test "growing costs with fees divide a sequence that's far too long for the general method" {
+  items = List.filled(100_000, 0)
+  fees = Map.of_pairs([(10_000, -40_000), (70_000, 5)])
+  division =
+    cuts.divide(items, piece => piece.size, Limits { max_pieces: 4 }, :worst, :growing, fees)
+  expect division.cuts == [10_000, 66_666, 83_333] and division.cost == 16_667
+}
+
 test "a fee at either end is ignored" {
   expect installments([(0, 100), (8, 100)], each(Shape.all)) == ([2, 5], 50, [137, 72, 50])
   expect divided([], _ => 7, Limits {}, each(Goal.all), :unknown, [(0, 100)]) == ([], 0, [0])
