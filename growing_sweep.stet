@@ -2,25 +2,34 @@
 //
 // As in growing.stet, a queue holds the ends that could still be the best. From the front to the
 // back these get earlier, so the piece gets cheaper, and the rest gets dearer or has more pieces.
-// Each end joins and leaves the queue once, so a sweep takes n steps.
+// Each end joins and leaves the queue once, so a sweep takes n steps. With fees, each start
+// searches the queue as in growing_fees.stet, and it takes n log n at most.
 
 part proofs/growing_sweep
 
 import ./choice { Choice, are_best, are_sound, can_sweep, is_best, is_sound, offer, offered }
 import ./costs { Cost }
-import ./entries { is_exactly, piece_cost }
+import ./crossing { crossing }
+import ./entries { bare_cost, is_exactly, is_piece_cost, piece_cost }
+import ./fees { Fees }
 import ./growing { suits }
 import ./known { Known }
 import ./rules { Place }
 
-internal fn choose(places: [Place], cost: pure fn(Int, Int) -> Int, floor: Cost) -> List<Choice> {
-  proved require can_sweep(places)
+internal fn choose(
+  places: [Place],
+  cost: pure fn(Int, Int) -> Int,
+  fees: Fees,
+  floor: Cost,
+) -> List<Choice> {
+  proved require can_sweep(places) and is_piece_cost(floor)
   claim are_sound(places, result, :worst, floor, 0)
   claim every listed: Known {
     if suits(listed, places)
+        and fees.are_listed(listed, places)
         and (every i, other in places {
           every j in other.first_end..other.past_end {
-            cost(other.position, places[j].position) == piece_cost(listed, places, i, j)
+            cost(other.position, places[j].position) == bare_cost(listed, places, i, j)
           }
         }) {
       are_best(listed, places, result, :worst, floor, 0)
@@ -28,14 +37,16 @@ internal fn choose(places: [Place], cost: pure fn(Int, Int) -> Int, floor: Cost)
   }
 
   var choices = choice.blank(places.size, floor), queue = Deque<Int>(), unseen = places.size
+  var guess: Size = 0
   for start in reverse 0..places.size - 1 {
     invariant are_sound(places, choices, :worst, floor, start)
     invariant unseen == places[start].first_end and is_queue(queue.items(), choices, unseen)
     invariant every listed: Known {
       if suits(listed, places)
+          and fees.are_listed(listed, places)
           and (every i, other in places {
             every j in other.first_end..other.past_end {
-              cost(other.position, places[j].position) == piece_cost(listed, places, i, j)
+              cost(other.position, places[j].position) == bare_cost(listed, places, i, j)
             }
           }) {
         is_on_course(listed, places, choices, floor, queue.items(), start)
@@ -56,14 +67,22 @@ internal fn choose(places: [Place], cost: pure fn(Int, Int) -> Int, floor: Cost)
     spec admitted = queue.items()
     prove takes_in(choices, floor, before, admitted, place.first_end, unseen)
     unseen = place.first_end
-    best = front_choice(edit queue, places, choices, place, cost)
+    (best, at) = if fees.is_empty() {
+      (front_choice(edit queue, places, choices, place, cost), 0)
+    } else {
+      drop_too_far(edit queue, place)
+      choice_with_fee(queue, places, choices, place, cost, fees.at(start), guess)
+    }
+
+    guess = at
     prove is_sound(places, choices, :worst, floor, start, best)
     choices[start] = best
     prove every listed: Known {
       if suits(listed, places)
+          and fees.are_listed(listed, places)
           and (every i, other in places {
             every j in other.first_end..other.past_end {
-              cost(other.position, places[j].position) == piece_cost(listed, places, i, j)
+              cost(other.position, places[j].position) == bare_cost(listed, places, i, j)
             }
           }) {
         is_on_course(listed, places, choices, floor, queue.items(), start)
@@ -144,4 +163,27 @@ fn front_choice(
 
     queue.pop_front()
   }
+}
+
+fn drop_too_far(edit queue: Deque<Int>, place: Place) {
+  while queue.first() is some(end) and end >= place.past_end { queue.pop_front() }
+}
+
+// Passes over the ends that `front_choice` would drop as too dear, since a start with a lower fee
+// may need them. It also returns where in the queue it stopped.
+fn choice_with_fee(
+  queue: Deque<Int>,
+  places: [Place],
+  choices: [Choice],
+  place: Place,
+  cost: pure fn(Int, Int) -> Int,
+  fee: Cost,
+  guess: Size,
+) -> (Choice, Size) {
+  best = crossing(queue.size - 1, guess, at => {
+    cost(place.position, places[queue[at]].position) + fee > choices[queue[at + 1]].cost
+  })
+
+  end = queue[best]
+  (offer(:worst, cost(place.position, places[end].position) + fee, end, choices[end]), best)
 }

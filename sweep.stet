@@ -140,7 +140,7 @@ fn choose(
 
   match (goal, shape) {
     (:total, :convex) => convex_sweep.choose(places, cost, fees, floor)
-    (:worst, :growing) if fees.is_empty() => growing_sweep.choose(places, cost, floor)
+    (:worst, :growing) => growing_sweep.choose(places, cost, fees, floor)
     else => try_every_piece(places, cost, fees, goal, floor)
   }
 }

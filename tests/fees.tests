@@ -107,6 +107,22 @@ test "growing costs with fees divide a sequence that's far too long for the gene
   expect division.cuts == [10_000, 66_666, 83_333] and division.cost == 16_667
 }
 
+// The piece from 100 has room for 50,000 more items, and the last one can't start at 99,700 for
+// free.
+test "with fees, growing costs give the division alone of a sequence too long for any other" {
+  items = List.filled(100_000, 0)
+  fees = Map.of_pairs([(100, -50_000), (99_700, 1)])
+  division = cuts.best_division(
+    items,
+    piece => max(piece.size - 300, 0),
+    goal: :worst,
+    shape: :growing,
+    fees: fees,
+  )
+  expect division.cuts == [100] + List.filled_by(166, i => 50_201 + 300 * i)
+  expect division.cost == 0
+}
+
 test "a fee at either end is ignored" {
   expect installments([(0, 100), (8, 100)], each(Shape.all)) == ([2, 5], 50, [137, 72, 50])
   expect divided([], _ => 7, Limits {}, each(Goal.all), :unknown, [(0, 100)]) == ([], 0, [0])
