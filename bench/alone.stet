@@ -18,6 +18,7 @@ data Job {
   limits: Limits = Limits {},
   goal: Goal = :total,
   shape: Shape = :unknown,
+  fees: Map<Int, Int> = Map(),
 }
 
 data Answer { cuts: List<Int>, cost: Cost }
@@ -56,7 +57,7 @@ fn by_position(price: Price, totals: [(Int, Int)], start: Int, end: Int) -> Int 
 
 // Returns none if there's no division.
 fn solve(job: Job, is_by_position: Bool) -> Answer? {
-  Job { price, limits, goal, shape, .. } = job
+  Job { price, limits, goal, shape, fees, .. } = job
   (items, totals) = (List.filled(job.size, u8(0)), running_totals(job))
   division = (if is_by_position {
     cuts.best_division_by_position(
@@ -65,9 +66,10 @@ fn solve(job: Job, is_by_position: Bool) -> Answer? {
       limits,
       goal,
       shape,
+      fees,
     )
   } else {
-    cuts.best_division(items, piece => by_length(price, piece.size), limits, goal, shape)
+    cuts.best_division(items, piece => by_length(price, piece.size), limits, goal, shape, fees)
   }) catch :no_division {
     return none
   }
@@ -118,6 +120,27 @@ fn check_squares(name: Str, size: Size, limits: Limits, count: Size) {
   }
 }
 
+fn check_fees() {
+  size = 1_000_000
+  fees = Map.of(steps(0, 200, 5001), position => (position, 1000))
+  job = Job { name: "fees", size, price: :distance(100), shape: :convex, fees }
+  check(job, Answer { cuts: steps(99, 100, 9999), cost: 2 })
+
+  // The worst is 8, for one item and its fee. So the first piece can have two items, and a piece
+  // from a multiple of 1,000 can reach the next one.
+  everywhere = Map.of(steps(0, 1, size), at => (at, if at % 1000 == 0 { -1_000_000 } else { 7 }))
+  growing = Job {
+    name: "a fee everywhere",
+    size,
+    price: :distance(0),
+    goal: :worst,
+    shape: :growing,
+    fees: everywhere,
+  }
+
+  check(growing, Answer { cuts: steps(2, 1, 999) + steps(2000, 1000, 998), cost: 8 })
+}
+
 fn check_refusal(name: Str, limits: Limits) {
   for shape in Shape.all {
     for goal in Goal.all {
@@ -142,6 +165,8 @@ fn main() {
   batches = Limits { min_pieces: 2000, max_pieces: 2000, min_length: 98, max_length: 102 }
   check_squares("batches", 200_000, batches, 2000)
   check_squares("a piece for each item", 1_000_000, Limits { max_length: 20 }, 1_000_000)
+
+  check_fees()
 
   check_refusal("sevens", Limits { min_length: 7, max_length: 7 })
   check_refusal("too few pieces", Limits { max_pieces: 9, max_length: 100_000 })
