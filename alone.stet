@@ -186,6 +186,7 @@ fn cost_of(bounds: [Int], cost: pure fn(Int, Int) -> Int, fees: Map<Int, Int>, g
 
   var spent = neutral(goal)
   for done in 1..bounds.size {
+    invariant is_sum_of(done, spent)
     invariant every listed: Known {
       if bounds.size > 0
           and identical(listed.fees, fees)

@@ -31,6 +31,9 @@ pub spec fn can_sweep(places: [Place]) -> Bool {
     and every i in 0..places.size - 1 { places[i].first_end < places[i].past_end }
 }
 
+// A floor is 0, the lowest Int or some division's worst cost.
+pub spec fn is_floor(floor: Int) -> Bool { Int.min_value() <= floor and is_piece_cost(floor) }
+
 // Whether a start's choice ends its piece where the limits allow, and counts its pieces rightly.
 pub spec fn is_sound(
   places: [Place],
@@ -57,7 +60,7 @@ pub spec fn are_sound(
   from: Int,
 ) -> Bool {
   0 <= from < choices.size == places.size
-    and is_piece_cost(floor)
+    and is_floor(floor)
     and choices[choices.size - 1].cost == floor
     and choices[choices.size - 1].count == 0
     and every i in from..places.size - 1 { is_sound(places, choices, goal, floor, i, choices[i]) }

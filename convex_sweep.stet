@@ -8,10 +8,12 @@
 
 part proofs/convex_sweep
 
-import ./choice { Choice, are_best, are_sound, can_sweep, is_best, is_sound, offer, offered }
+import ./choice {
+  Choice, are_best, are_sound, can_sweep, is_best, is_floor, is_sound, offer, offered,
+}
 import ./convex { suits }
 import ./costs { Cost }
-import ./entries { bare_cost, is_piece_cost, is_sum_of }
+import ./entries { bare_cost, is_sum_of }
 import ./fees { Fees }
 import ./known { Known }
 import ./rules { Place }
@@ -25,7 +27,7 @@ internal fn choose(
   fees: Fees,
   floor: Cost,
 ) -> List<Choice> {
-  proved require can_sweep(places) and is_piece_cost(floor)
+  proved require can_sweep(places) and is_floor(floor)
   claim are_sound(places, result, :total, floor, 0)
   claim every listed: Known {
     if suits(listed, places)

@@ -23,7 +23,8 @@ pub fn combine(goal: Goal, a: Cost, b: Cost) -> Cost {
   }
 }
 
-// Returns the cost that changes nothing when it's combined with a piece's.
+// Returns the cost that changes nothing when it's combined with a division's. A fee may take a
+// piece below the lowest Int, but never the first piece, so no division's worst cost is lower.
 pub fn neutral(goal: Goal) -> Cost {
   match goal {
     :total => 0

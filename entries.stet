@@ -96,3 +96,8 @@ pub spec fn are_lowest(
     }
   }
 }
+
+// Whether no piece that starts at one of the places has a fee.
+pub spec fn have_no_fees(listed: Known, places: [Place]) -> Bool {
+  every i in 0..places.size - 1 { listed.fee(places[i].position) == 0 }
+}

@@ -9,7 +9,7 @@
 part proofs/growing
 
 import ./costs { Cost }
-import ./entries { are_lowest, bare_cost, can_end, is_exactly, is_lowest, piece_cost }
+import ./entries { are_lowest, bare_cost, can_end, have_no_fees, is_exactly, is_lowest, piece_cost }
 import ./known { Known }
 import ./layer { Layer }
 import ./rules { Place, Span, are_ordered, is_span, lead_to, move_forward }
@@ -61,9 +61,10 @@ internal fn next_layer(
 
   claim every listed: Known {
     if suits(listed, places)
+        and have_no_fees(listed, places)
         and (every i, place in places {
           every j in place.first_end..place.past_end {
-            cost(place.position, places[j].position) == piece_cost(listed, places, i, j)
+            cost(place.position, places[j].position) == bare_cost(listed, places, i, j)
           }
         }) {
       are_lowest(listed, places, rests, :worst, result)
@@ -84,9 +85,10 @@ internal fn next_layer(
 
     invariant every listed: Known {
       if suits(listed, places)
+          and have_no_fees(listed, places)
           and (every i, other in places {
             every j in other.first_end..other.past_end {
-              cost(other.position, places[j].position) == piece_cost(listed, places, i, j)
+              cost(other.position, places[j].position) == bare_cost(listed, places, i, j)
             }
           }) {
         is_on_course(listed, places, rests, queue.items(), start, layer)
@@ -106,9 +108,10 @@ internal fn next_layer(
     layer.set(start, lowest(edit queue, places, place, cost))
     prove every listed: Known {
       if suits(listed, places)
+          and have_no_fees(listed, places)
           and (every i, other in places {
             every j in other.first_end..other.past_end {
-              cost(other.position, places[j].position) == piece_cost(listed, places, i, j)
+              cost(other.position, places[j].position) == bare_cost(listed, places, i, j)
             }
           }) {
         is_on_course(listed, places, rests, queue.items(), start, layer)

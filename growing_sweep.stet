@@ -7,10 +7,12 @@
 
 part proofs/growing_sweep
 
-import ./choice { Choice, are_best, are_sound, can_sweep, is_best, is_sound, offer, offered }
+import ./choice {
+  Choice, are_best, are_sound, can_sweep, is_best, is_floor, is_sound, offer, offered,
+}
 import ./costs { Cost }
 import ./crossing { crossing }
-import ./entries { bare_cost, is_exactly, is_piece_cost, piece_cost }
+import ./entries { bare_cost, have_no_fees, is_exactly, piece_cost }
 import ./fees { Fees }
 import ./growing { suits }
 import ./known { Known }
@@ -22,7 +24,7 @@ internal fn choose(
   fees: Fees,
   floor: Cost,
 ) -> List<Choice> {
-  proved require can_sweep(places) and is_piece_cost(floor)
+  proved require can_sweep(places) and is_floor(floor)
   claim are_sound(places, result, :worst, floor, 0)
   claim every listed: Known {
     if suits(listed, places)
@@ -38,6 +40,7 @@ internal fn choose(
 
   var choices = choice.blank(places.size, floor), queue = Deque<Int>(), unseen = places.size
   var guess: Size = 0
+  spec has_fees = not fees.is_empty()
   for start in reverse 0..places.size - 1 {
     invariant are_sound(places, choices, :worst, floor, start)
     invariant unseen == places[start].first_end and is_queue(queue.items(), choices, unseen)
@@ -49,7 +52,7 @@ internal fn choose(
               cost(other.position, places[j].position) == bare_cost(listed, places, i, j)
             }
           }) {
-        is_on_course(listed, places, choices, floor, queue.items(), start)
+        is_on_course(listed, places, choices, floor, has_fees, queue.items(), start)
       }
     }
 
@@ -77,6 +80,7 @@ internal fn choose(
     guess = at
     prove is_sound(places, choices, :worst, floor, start, best)
     choices[start] = best
+    proof queue_is_left(admitted, queue.items(), earlier, choices, start, unseen)
     prove every listed: Known {
       if suits(listed, places)
           and fees.are_listed(listed, places)
@@ -85,16 +89,17 @@ internal fn choose(
               cost(other.position, places[j].position) == bare_cost(listed, places, i, j)
             }
           }) {
-        is_on_course(listed, places, choices, floor, queue.items(), start)
+        is_on_course(listed, places, choices, floor, has_fees, queue.items(), start)
       }
     } by {
-      prove is_on_course(listed, places, earlier, floor, before, start + 1)
-      admitted_stand_in(listed, places, earlier, floor, before, admitted, start)
-      spec dropped = admitted.size - queue.size
+      prove is_on_course(listed, places, earlier, floor, has_fees, before, start + 1)
+      admitted_stand_in(listed, places, earlier, floor, has_fees, before, admitted, start)
+      spec dropped = admitted.size - queue.size + at
       prove is_trimmed(listed, places, earlier, admitted, start, dropped, best)
-      front_is_best(listed, places, earlier, floor, admitted, start, dropped, best)
+      front_is_best(listed, places, earlier, floor, has_fees, admitted, start, dropped, best)
+      prove stands_in(listed, places, earlier, floor, has_fees, queue.items(), start)
       choice.best_is_added(listed, places, earlier, choices, :worst, floor, start)
-      still_stand_in(listed, places, earlier, choices, floor, queue.items(), start)
+      still_stand_in(listed, places, earlier, choices, floor, has_fees, queue.items(), start)
     }
   }
 
@@ -166,6 +171,12 @@ fn front_choice(
 }
 
 fn drop_too_far(edit queue: Deque<Int>, place: Place) {
+  spec before = (old queue).items()
+  proved require before.size > 0 and before[before.size - 1] < place.past_end
+  claim 0 < queue.size <= before.size and queue.items() == before[before.size - queue.size..]
+  claim queue[0] < place.past_end
+    and every i in 0..before.size - queue.size { before[i] >= place.past_end }
+
   while queue.first() is some(end) and end >= place.past_end { queue.pop_front() }
 }
 
@@ -180,6 +191,30 @@ fn choice_with_fee(
   fee: Cost,
   guess: Size,
 ) -> (Choice, Size) {
+  spec ends = queue.items()
+  proved require ends.size > 0
+    and Int.min_value() <= fee <= Int.max_value()
+    and choices.size == places.size
+  proved require every end in ends {
+    0 <= end < choices.size and choices[end].count < choices.size
+  }
+
+  claim result.1 < ends.size and result.0.next == ends[result.1]
+  claim result.0.count == choices[ends[result.1]].count + 1
+  claim is_exactly(
+    result.0.cost,
+    :worst,
+    cost(place.position, places[ends[result.1]].position) + fee,
+    choices[ends[result.1]].cost,
+  )
+
+  claim result.1 == 0
+    or cost(place.position, places[ends[result.1 - 1]].position) + fee
+      > choices[ends[result.1]].cost
+  claim result.1 + 1 == ends.size
+    or cost(place.position, places[ends[result.1]].position) + fee
+      <= choices[ends[result.1 + 1]].cost
+
   best = crossing(queue.size - 1, guess, at => {
     cost(place.position, places[queue[at]].position) + fee > choices[queue[at + 1]].cost
   })

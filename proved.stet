@@ -262,6 +262,7 @@ pub proof fn shape_changes_nothing(
 
   spec ours = bounds_of(size, declared.cuts)
   spec theirs = bounds_of(size, general.cuts)
+  prove listed.prefers(ours, theirs, goal) and listed.prefers(theirs, ours, goal)
   start_alike(ours, theirs, ours.size)
 }
 
@@ -288,6 +289,7 @@ pub proof fn alone_changes_nothing(
 
   spec ours = bounds_of(size, best.cuts)
   spec theirs = bounds_of(size, full.cuts)
+  prove listed.prefers(ours, theirs, goal) and listed.prefers(theirs, ours, goal)
   start_alike(ours, theirs, ours.size)
 }
 

@@ -183,7 +183,7 @@ fn earliest_route(
   proved require 0 < count < layers.size
     and starts_right(places, layers, goal)
     and are_ordered(places)
-  proved require are_bounded(layers) and layers[count].get(0) == target
+  proved require are_bounded(layers, goal) and layers[count].get(0) == target
   proved require every k in 1..layers.size {
     every i, place in places {
       not layers[k].has(i) or any j in place.first_end..place.past_end {

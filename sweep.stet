@@ -4,11 +4,11 @@
 part proofs/sweep
 
 import ./choice {
-  Choice, are_best, are_sound, can_sweep, is_best, is_no_worse, is_sound, offer, offered,
+  Choice, are_best, are_sound, can_sweep, is_best, is_floor, is_no_worse, is_sound, offer, offered,
 }
 import ./convex_sweep
 import ./costs { Cost, Goal, Shape }
-import ./entries { bare_cost, is_piece_cost }
+import ./entries { bare_cost }
 import ./fees { Fees }
 import ./growing_sweep
 import ./known { Known, joined }
@@ -83,7 +83,7 @@ internal fn best_bounds(
 
 fn lowest_worst(places: [Place], cost: pure fn(Int, Int) -> Int, fees: Fees, shape: Shape) -> Cost {
   proved require can_sweep(places)
-  claim is_piece_cost(result)
+  claim is_floor(result)
   claim every listed: Known {
     if suits(listed, places, :worst, shape)
         and fees.are_listed(listed, places)
@@ -124,7 +124,7 @@ fn choose(
   shape: Shape,
   floor: Cost,
 ) -> List<Choice> {
-  proved require can_sweep(places) and is_piece_cost(floor)
+  proved require can_sweep(places) and is_floor(floor)
   claim are_sound(places, result, goal, floor, 0)
   claim every listed: Known {
     if suits(listed, places, goal, shape)
@@ -153,7 +153,7 @@ fn try_every_piece(
   goal: Goal,
   floor: Cost,
 ) -> List<Choice> {
-  proved require can_sweep(places) and is_piece_cost(floor)
+  proved require can_sweep(places) and is_floor(floor)
   claim are_sound(places, result, goal, floor, 0)
   claim every listed: Known {
     if fees.are_listed(listed, places)

@@ -26,7 +26,7 @@ internal fn fill(
 ) -> List<Layer> {
   proved require are_ordered(places) and move_forward(places)
   proved require lead_down(places, spans) and move_back(spans)
-  claim fit(result, spans) and starts_right(places, result, goal) and are_bounded(result)
+  claim fit(result, spans) and starts_right(places, result, goal) and are_bounded(result, goal)
   claim every listed: Known {
     if suits(listed, places, goal, shape)
         and fees.are_listed(listed, places)
@@ -83,10 +83,12 @@ pub spec fn fit(layers: [Layer], spans: [Span]) -> Bool {
   layers.size == spans.size and every k, layer in layers { layer.fits(spans[k]) }
 }
 
-// Whether each entry is within what its pieces and `neutral` can add up to.
-pub spec fn are_bounded(layers: [Layer]) -> Bool {
+// Whether each entry is within what its pieces and `neutral` can come to.
+pub spec fn are_bounded(layers: [Layer], goal: Goal) -> Bool {
   every k, layer in layers {
-    every entry in layer.costs { is_sum_of(k + 1, entry) }
+    every entry in layer.costs {
+      is_sum_of(k + 1, entry) and (goal is :total or entry >= neutral(goal))
+    }
   }
 }
 
@@ -107,7 +109,7 @@ fn fill_by_layer(
   goal: Goal,
 ) -> List<Layer> {
   proved require are_ordered(places) and move_forward(places) and lead_down(places, spans)
-  claim fit(result, spans) and starts_right(places, result, goal) and are_bounded(result)
+  claim fit(result, spans) and starts_right(places, result, goal) and are_bounded(result, goal)
   claim every k in 1..result.size {
     every i, place in places {
       not result[k].has(i) or any j in place.first_end..place.past_end {
@@ -136,7 +138,7 @@ fn fill_by_layer(
   var layers: List<Layer> = [Layer.filled(spans[0], neutral(goal))]
   for count in 1..spans.size {
     invariant fit(layers, spans[..count]) and starts_right(places, layers, goal)
-    invariant are_bounded(layers)
+    invariant are_bounded(layers, goal)
     invariant if goal is :worst and fees.is_empty() { growing.are_ints(layers[count - 1]) }
     invariant every k in 1..layers.size {
       every i, place in places {
@@ -184,6 +186,10 @@ fn fill_by_layer(
     }
 
     prove every i in 0..places.size { is_sum_of(count + 1, next.get(i)) }
+    prove goal is :total or every i in 0..places.size {
+      if next.get(i) is some(entry) { entry >= neutral(goal) }
+    }
+
     layers.push(next)
   }
 
@@ -200,7 +206,7 @@ fn fill_by_place(
   goal: Goal,
 ) -> List<Layer> {
   proved require are_ordered(places) and lead_down(places, spans) and move_back(spans)
-  claim fit(result, spans) and starts_right(places, result, goal) and are_bounded(result)
+  claim fit(result, spans) and starts_right(places, result, goal) and are_bounded(result, goal)
   claim every k in 1..result.size {
     every i, place in places {
       not result[k].has(i) or every j in place.first_end..place.past_end {
@@ -230,7 +236,9 @@ fn fill_by_place(
   // The first layer is right as it is, and each entry of the others is replaced.
   var layers = spans.map(span => Layer.filled(span, neutral(goal)))
   for start in reverse 0..places.size - 1 {
-    invariant fit(layers, spans) and starts_right(places, layers, goal) and are_bounded(layers)
+    invariant fit(layers, spans)
+      and starts_right(places, layers, goal)
+      and are_bounded(layers, goal)
     invariant every k in 1..layers.size {
       every i in start..places.size {
         not layers[k].has(i) or every j in places[i].first_end..places[i].past_end {
@@ -282,13 +290,13 @@ fn fill_place(
   fee: Int,
   goal: Goal,
 ) {
-  proved require 0 < in_play.first and in_play.past <= layers.size and are_bounded(layers)
+  proved require 0 < in_play.first and in_play.past <= layers.size and are_bounded(layers, goal)
   proved require start < ends.first and firsts.size == ends.past - ends.first
   proved require every k in in_play.first..in_play.past {
     layers[k].has(start) and meets(ends, layers[k - 1])
   }
 
-  claim are_bounded(layers) and differs_only_at(old layers, layers, start)
+  claim are_bounded(layers, goal) and differs_only_at(old layers, layers, start)
   claim every k in in_play.first..in_play.past {
     every j in ends.first..ends.past {
       is_at_most(layers[k].get(start), goal, firsts[j - ends.first] + fee, layers[k - 1].get(j))

@@ -44,7 +44,7 @@ spec fn takes_in(before: [End], after: [End], rests: Layer, ends: Span, unseen: 
   }
 }
 
-proof fn steps_back(places: [Place], start: Int) {
+internal proof fn steps_back(places: [Place], start: Int) {
   require move_forward(places) and 0 <= start < places.size
   claim if start + 1 < places.size {
     places[start].first_end <= places[start + 1].first_end
@@ -90,6 +90,7 @@ proof fn admitted_stand_in(
   is_fresh: Bool,
 ) {
   require move_forward(places) and suits(listed, places) and 0 <= start < places.size
+  require are_ordered(places) and have_no_fees(listed, places)
   require is_fresh or stands_in(listed, places, rests, before, start + 1)
   require takes_in(
     before,

@@ -33,7 +33,7 @@ spec fn takes_in(
   unseen: Int,
 ) -> Bool {
   every end in max(first, 0)..choices.size {
-    every bound: Int {
+    every bound: Cost {
       if covers(choices, floor, before, end, bound)
           or (end < unseen and choices[end].cost <= bound) {
         covers(choices, floor, after, end, bound)
@@ -42,23 +42,53 @@ spec fn takes_in(
   }
 }
 
+// The queue stays in order when its front is dropped, and an earlier place gets its choice.
+proof fn queue_is_left(
+  before: [Int],
+  after: [Int],
+  earlier: [Choice],
+  choices: [Choice],
+  start: Int,
+  first: Int,
+) {
+  require is_queue(before, earlier, first)
+    and 0 <= start < first
+    and start < choices.size == earlier.size
+  require 0 < after.size <= before.size and after == before[before.size - after.size..]
+  require choices == earlier.with_item_at(start, choices[start])
+  claim is_queue(after, choices, first)
+}
+
 proof fn steps_back(places: [Place], start: Int) {
   require can_sweep(places) and 0 <= start < places.size - 1
   claim places[start].first_end <= places[start + 1].first_end
   claim places[start].past_end <= places[start + 1].past_end
 }
 
-// Whether the queue has, for each way to go on from this start, an end that's as good.
+// Whether the queue has, for each way to go on from this start, an end that's as good. With fees,
+// it has to be as good however cheap the piece is.
 spec fn stands_in(
   listed: Known,
   places: [Place],
   choices: [Choice],
   floor: Int,
+  has_fees: Bool,
   queue: [Int],
   start: Int,
 ) -> Bool {
   0 <= start < places.size and every end in places[start].first_end..places[start].past_end {
-    covers(choices, floor, queue, end, offered(listed, places, choices, :worst, start, end))
+    end < choices.size
+      and covers(
+        choices,
+        floor,
+        queue,
+        end,
+        if has_fees {
+          choices[end].cost
+        } else {
+          offered(listed, places, choices, :worst, start, end)
+        },
+      )
   }
 }
 
@@ -67,26 +97,29 @@ spec fn is_on_course(
   places: [Place],
   choices: [Choice],
   floor: Int,
+  has_fees: Bool,
   queue: [Int],
   start: Int,
 ) -> Bool {
-  stands_in(listed, places, choices, floor, queue, start)
+  stands_in(listed, places, choices, floor, has_fees, queue, start)
     and are_best(listed, places, choices, :worst, floor, start)
 }
 
-// An earlier start makes each piece dearer, so what stood in for an end still does.
+// With no fees, an earlier start makes each piece dearer, so what stood in for an end still does.
 proof fn admitted_stand_in(
   listed: Known,
   places: [Place],
   choices: [Choice],
   floor: Int,
+  has_fees: Bool,
   before: [Int],
   after: [Int],
   start: Int,
 ) {
   require can_sweep(places) and suits(listed, places) and 0 <= start < places.size - 1
   require are_sound(places, choices, :worst, floor, start + 1)
-  require stands_in(listed, places, choices, floor, before, start + 1)
+  require has_fees or have_no_fees(listed, places)
+  require stands_in(listed, places, choices, floor, has_fees, before, start + 1)
   require takes_in(
     choices,
     floor,
@@ -96,10 +129,10 @@ proof fn admitted_stand_in(
     places[start + 1].first_end,
   )
 
-  claim stands_in(listed, places, choices, floor, after, start)
+  claim stands_in(listed, places, choices, floor, has_fees, after, start)
 }
 
-// Whether just those ends were dropped that are too far or too dear, and the choice is what the
+// Whether just those ends were passed that are too far or too dear, and the choice is what the
 // first of the others gives.
 spec fn is_trimmed(
   listed: Known,
@@ -128,6 +161,7 @@ proof fn front_is_best(
   places: [Place],
   choices: [Choice],
   floor: Int,
+  has_fees: Bool,
   queue: [Int],
   start: Int,
   dropped: Int,
@@ -136,9 +170,9 @@ proof fn front_is_best(
   require can_sweep(places) and suits(listed, places) and 0 <= start < places.size - 1
   require are_sound(places, choices, :worst, floor, start + 1)
   require is_queue(queue, choices, places[start].first_end)
-  require stands_in(listed, places, choices, floor, queue, start)
+  require stands_in(listed, places, choices, floor, has_fees, queue, start)
   require is_trimmed(listed, places, choices, queue, start, dropped, best)
-  claim stands_in(listed, places, choices, floor, queue[dropped..], start)
+  claim has_fees or stands_in(listed, places, choices, floor, has_fees, queue[dropped..], start)
   claim is_best(listed, places, choices, :worst, floor, start, best)
 }
 
@@ -149,11 +183,12 @@ proof fn still_stand_in(
   before: [Choice],
   after: [Choice],
   floor: Int,
+  has_fees: Bool,
   queue: [Int],
   start: Int,
 ) {
   require can_sweep(places) and 0 <= start < places.size and before.size == places.size
   require after == before.with_item_at(start, after[start]) and every end in queue { start < end }
-  require stands_in(listed, places, before, floor, queue, start)
-  claim stands_in(listed, places, after, floor, queue, start)
+  require stands_in(listed, places, before, floor, has_fees, queue, start)
+  claim stands_in(listed, places, after, floor, has_fees, queue, start)
 }
