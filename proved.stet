@@ -293,6 +293,64 @@ pub proof fn alone_changes_nothing(
   start_alike(ours, theirs, ours.size)
 }
 
+// The fee that the caller gave for a position, if any.
+spec fn given(listed: Known, position: Int) -> Int { listed.fees.get(position) else 0 }
+
+// A total is what the cost function says of the pieces, plus one fee for each cut and no others.
+pub proof fn total_pays_each_cut_once(listed: Known, size: Int, limits: Limits, positions: [Int]) {
+  spec bounds = bounds_of(size, positions)
+
+  require rules.is_division(size, limits, bounds)
+
+  claim listed.division(bounds, :total)
+    == range_list(1, bounds.size).sum(i => listed.bare(bounds[i - 1], bounds[i]))
+      + positions.sum(cut => given(listed, cut))
+
+  if size > 0 { total_so_far(listed, bounds, positions, positions.size) }
+}
+
+// The same, of the pieces that come before so many cuts and the one that follows.
+proof fn total_so_far(listed: Known, bounds: [Int], positions: [Int], count: Int) {
+  require 0 <= count <= positions.size and bounds.size == positions.size + 2 and bounds[0] == 0
+  require every i, cut in positions { 0 < cut == bounds[i + 1] }
+  decreases count
+  claim listed.so_far(bounds[..count + 2], :total)
+    == range_list(1, count + 2).sum(i => listed.bare(bounds[i - 1], bounds[i]))
+      + positions[..count].sum(cut => given(listed, cut))
+
+  if count > 0 { total_so_far(listed, bounds, positions, count - 1) }
+}
+
+// Whether a cost is the highest of the first piece's, and of each later piece's with the fee of the
+// cut where it starts.
+spec fn is_highest(listed: Known, bounds: [Int], cost: Int) -> Bool {
+  if bounds.size < 2 { return false }
+  first = listed.bare(bounds[0], bounds[1])
+  first <= cost
+    and (every i in 1..bounds.size - 1 {
+      listed.bare(bounds[i], bounds[i + 1]) + given(listed, bounds[i]) <= cost
+    })
+    and (first == cost or any i in 1..bounds.size - 1 {
+      listed.bare(bounds[i], bounds[i + 1]) + given(listed, bounds[i]) == cost
+    })
+}
+
+// Under :worst, each piece is charged for the cut where it starts and for no other.
+pub proof fn worst_pays_each_cut_once(listed: Known, size: Int, limits: Limits, bounds: [Int]) {
+  require size > 0 and rules.is_division(size, limits, bounds)
+  claim is_highest(listed, bounds, listed.division(bounds, :worst))
+
+  worst_so_far(listed, bounds)
+}
+
+proof fn worst_so_far(listed: Known, bounds: [Int]) {
+  require bounds.size > 1 and bounds[0] == 0 and every i in 1..bounds.size { bounds[i] > 0 }
+  decreases bounds.size
+  claim is_highest(listed, bounds, listed.so_far(bounds, :worst))
+
+  if bounds.size > 2 { worst_so_far(listed, bounds[..bounds.size - 1]) }
+}
+
 // If neither has the later cut where they first differ, they don't differ.
 proof fn start_alike(ours: [Int], theirs: [Int], count: Int) {
   require 0 <= count <= ours.size and ours.size == theirs.size
