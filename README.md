@@ -18,7 +18,7 @@ fn main() {
   Console.print("{division.best_costs.values()}")  // [137, 72, 50, 50], for 1 to 4 pieces
 }
 ```
-If you don't need the best cost for each count, ask for the division *alone*. Then you needn't guess how many pieces there are: charge a fee for each, and let the costs decide.
+If you don't need the best cost for each count, ask for the division *alone*. Then you needn't guess how many pieces there are: charge something for each, and let the costs decide.
 
 ```stet
 import local/cuts
@@ -35,6 +35,23 @@ fn main() {
 ```
 demo/main.stet is a longer example of both.
 
+Where a cut is awkward but not out of the question, give it a *fee*.
+
+```stet
+import local/cuts { Limits }
+
+fn main() {
+  pages = [12, 30, 8, 22, 15, 19, 25, 6]
+
+  // An installment that starts at 2 needs a recap of 10 pages, and one at 5 needs a page.
+  recaps = Map.of_pairs([(2, 10), (5, 1)])
+  limits = Limits { max_pieces: 3 }
+  division = cuts.divide(pages, piece => piece.sum(), limits, :worst, :growing, fees: recaps)
+
+  Console.print("{division.cuts} costs {division.cost}")  // [3, 5] costs 51
+}
+```
+
 ## Calls
 | The full call | The division alone | The cost function gets |
 |-|-|-|
@@ -43,18 +60,20 @@ demo/main.stet is a longer example of both.
 
 **Choose the division alone unless you read `best_costs`.** It's the same division, and is far cheaper when many counts are possible. The exception is a limit on count that you expect to change the answer, such as "at most four installments". The full call is then up to three times faster.
 
-Each call takes `(items, cost, limits, goal, shape)`, and the last three are optional. A cost is any Int, so scale and round a fractional one. The function is only asked about stretches that are pieces of some division within all the limits.
+Each call takes `(items, cost, limits, goal, shape, fees)`, and the last four are optional. A cost is any Int, so scale and round a fractional one. The function is only asked about stretches that are pieces of some division within all the limits.
 
 **Goal** is `:total` (the default) or `:worst`. When divisions tie, the one with fewer pieces wins, and then the one whose first differing cut is earlier.
 
 **Limits** has `min_pieces`, `max_pieces`, `min_length` and `max_length`, which are inclusive, and the lists `required` and `forbidden`. By default nothing is limited. A length is a number of items, and a cut at 3 falls between `items[2]` and `items[3]`. The lists can be in any order. The sequence's two ends aren't cuts, and are ignored in both.
 
+**Fees** are a Map from a position to any Int, and a negative one favors a place. When a division cuts there, the fee is added to the cost of the piece that *starts* there. So a total includes the fee of every cut that's made, and the worst is the highest of the pieces' costs with their fees. The best division, `cost`, `best_costs` and ties all go by those costs. A required cut pays its fee. A fee at a forbidden cut is never paid, and one at either end is ignored. Declare a shape of your cost function alone, since fees don't make it false.
+
 **The result** has `pieces`, which borrow the sequence, their `cuts` and their `cost`. Alone, that's a `BestDivision`. A full call's `Division` has `best_costs` too, which is a Map from each piece count that the limits make possible, fewest first, to its lowest cost. Costs in the result are i128s, so a total can't overflow. An empty sequence has no pieces, and costs 0.
 
-**A call fails** with `:out_of_range(position)` or `:required_and_forbidden(position)` if a list is wrong, and with `:no_division` if the limits can't all be met.
+**A call fails** with `:out_of_range(position)` or `:required_and_forbidden(position)` if a list is wrong, then with `:out_of_range(position)` if a fee is outside the sequence, and then with `:no_division` if the limits can't all be met.
 
 ## Speed and memory of a full call
-A position is *in play* with a count if some division within all your limits cuts there, with that many pieces still to come. A full call keeps and searches only those pairs. It takes 16 bytes for each pair, about 50 for each item, and about 100 for each piece of the highest count.
+A position is *in play* with a count if some division within all your limits cuts there, with that many pieces still to come. A full call keeps and searches only those pairs. It takes 16 bytes for each pair, about 50 for each item, and about 100 for each piece of the highest count. In any call, fees take 8 more for each item, besides your Map, and `:growing` may then queue an index for each item.
 
 So when your limits leave few choices, a long sequence is cheap, however many pieces it's cut into. These are with no shape:
 
@@ -71,6 +90,7 @@ So when your limits leave few choices, a long sequence is cheap, however many pi
 | `:unknown` | You aren't sure. It's the default | Either | p × the places where a piece may end | 1.4 s for n = 10,000 and k = 20 |
 | `:convex` | `cost(a, c) + cost(b, d) <= cost(a, d) + cost(b, c)` whenever `a <= b < c <= d`, as with the squared distance of a sum of nonnegative items from a target | `:total` | p log n | 5 s for n = 1,000,000 and k = 50 |
 | `:growing` | No stretch costs less than one inside it, as with a sum of nonnegative items, or the highest item minus the lowest | `:worst` | p | 1.4 s for n = 1,000,000 and k = 50 |
+| | The same, with fees | | p log n at most | 2.1 s with 100 fees, and 3.9 s with a large one everywhere |
 
 Those times are for a cost that takes constant time. A declaration isn't checked. If it's false, the pieces still keep the limits and `cost` is still what they cost, but there may be a cheaper division. `best_costs` then has the same counts, and each cost is that of a real division, though it may not be the lowest. The variance of an unsorted log isn't convex.
 
@@ -90,6 +110,7 @@ If you set no limits on count, or the answer would be the same without them, mem
 | | | 30,000 items with no limits | 2.5 s, under 15 MB |
 | `:convex`, for `:total` | n log n | 1,000,000 items with no limits | 0.6 s, 56 MB |
 | `:growing`, for `:worst` | n, after those searches | 1,000,000 items with no limits | 0.4 s, 55 MB |
+| The same, with fees | n log n at most | The same, with a fee everywhere | 0.5 s |
 
 With no shape and no `max_length` there are n² / 2 stretches, so 150,000 items take a minute.
 
@@ -98,19 +119,19 @@ With no shape and no `max_length` there are n² / 2 stretches, so 150,000 items 
 A false declaration may give a dearer division, and not the same one as the full call. If that division breaks your limits on count, the full search runs.
 
 ## What's proved
-These are proved of all four calls, for a sequence of Ints whose costs are looked up in any table: by position for the two that ask by position, and by a stretch's items for the others. What's said of `best_costs` and the table is about the full calls. The code never looks at an item. The proofs stop at your cost function: if it panics or never ends, so does the call. And nothing checks a declaration, at run time or before.
+These are proved of all four calls, for a sequence of Ints whose costs are looked up in any table: by position for the two that ask by position, and by a stretch's items for the others. They hold with any fees or none, and a piece's cost includes its fee. What's said of `best_costs` and the table is about the full calls. The code never looks at an item. The proofs stop at your cost function: if it panics or never ends, so does the call. And nothing checks a declaration, at run time or before.
 
 Whatever shape is declared, and even if it's false:
-- A call ends and doesn't panic, unless memory runs out. So no total overflows.
+- A call ends and doesn't panic, unless memory runs out. So no total overflows, and nor does a cost with its fee.
 - The cost function is only asked about stretches that the limits on length and cuts allow.
 - The pieces are nonempty and in order, and join back into exactly the input.
 - Required cuts are made, forbidden ones aren't, and the limits on count and length are kept.
-- `cost` is what the pieces cost.
+- `cost` is what the pieces cost. A total is what your function says of the pieces, plus the fee of each cut that's made, once, and no other fee. A worst cost is the highest of the pieces' costs, where each but the first has the fee of the cut that it starts at.
 - `best_costs` has exactly the counts that are possible, fewest first. Each cost is that of some division within the limits that has so many pieces, and none is below `cost`.
-- A call fails if a list of cuts is wrong or there's no division, and never otherwise. What the failure says is true. It fails before the search begins, and without asking for any cost.
+- A call fails if a list of cuts is wrong, a fee is outside the sequence or there's no division, and never otherwise. It reports the first of those three that applies, and what the failure says is true. Fees have no part in whether there's a division. It fails before the search begins, and without asking for any cost.
 - The search's table has an entry for a position and a count only if they're in play.
 
-With no shape declared, or one that's true:
+With no shape declared, or one that's true of your costs without their fees:
 - No division within the limits is cheaper. None that's as cheap has fewer pieces, or as many and an earlier cut.
 - Each cost in `best_costs` is the lowest for its count.
 - So a true declaration gives the same cuts and costs as no declaration, and the division alone has the same pieces, cuts and cost as the full call's.
@@ -118,9 +139,11 @@ With no shape declared, or one that's true:
 
 ## What's only tested
 - The wording of each failure's message.
-- That the division alone gives the very same failure as the full call, where a list has several mistakes. It's proved that the two fail on the same inputs, and that what each says is true.
+- That the division alone gives the very same failure as the full call, where the lists or the fees have several mistakes. It's proved that the two fail on the same inputs, and that what each says is true.
 - That the division alone takes memory in proportion to the sequence unless the limits on count change the answer. That includes skipping the sweep only where the table is small.
 - That a full call's memory in bytes grows only with the sequence and the pairs in play, that tight limits make it fast, and that a refusal takes little memory.
 - That the limits on count narrow what the cost function is asked too, to the pieces of some division within all the limits.
+- That a fee which can't be paid changes nothing even under a false declaration.
+- That a program with no fees compiles and answers as it did before there were any. That it takes the same time and memory was only measured by hand.
 - That a program which adds the package is released without proving the package's claims again.
 - That a declaration selects a faster method. The steps and times above aren't proved, and the division alone's limit of three times the full call's time was only measured by hand.

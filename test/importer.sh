@@ -74,3 +74,20 @@ fn main() {
   Console.print("{periods.cuts} costs {periods.cost}, and {even.cuts}")
 }
 END
+
+# README.md's third example is the one with fees.
+awk '/^```/ { fence += 1; next } fence == 5' "$package/README.md" > example.txt
+release_and_run "[3, 5] costs 51" < example.txt
+
+release_and_run "1 [] 6" <<'END'
+import local/cuts { Limits }
+
+// This was written before there were fees. It names every field of Limits, and uses one as a key.
+fn main() {
+  limits = Limits { max_pieces: 2 }
+  Limits { min_pieces: _, max_pieces, min_length: _, max_length: _, required, forbidden: _ } = limits
+  tried = Set.of([limits, Limits { max_pieces, required }])
+  division = cuts.divide([1, 2, 3], piece => piece.sum(), limits, :total, :convex)
+  Console.print("{tried.size} {division.cuts} {division.cost}")
+}
+END
