@@ -119,31 +119,34 @@ With no shape and no `max_length` there are n² / 2 stretches, so 150,000 items 
 A false declaration may give a dearer division, and not the same one as the full call. If that division breaks your limits on count, the full search runs.
 
 ## What's proved
-These are proved of all four calls, for a sequence of Ints whose costs are looked up in any table: by position for the two that ask by position, and by a stretch's items for the others. They hold with any fees or none, and a piece's cost includes its fee. What's said of `best_costs` and the table is about the full calls. The code never looks at an item. The proofs stop at your cost function: if it panics or never ends, so does the call. And nothing checks a declaration, at run time or before.
+These are proved of all four calls, with or without fees. A piece's cost includes its fee, and only the full calls have `best_costs`.
+
+The proofs use a sequence of Ints, and a table of any costs in place of your cost function. That stands for other items too, since the package never looks at one. But if your function panics or never ends, so does the call. And nothing checks that a shape you declare is true.
 
 Whatever shape is declared, and even if it's false:
 - A call ends and doesn't panic, unless memory runs out. So no total overflows, and nor does a cost with its fee.
 - The cost function is only asked about stretches that the limits on length and cuts allow.
 - The pieces are nonempty and in order, and join back into exactly the input.
 - Required cuts are made, forbidden ones aren't, and the limits on count and length are kept.
-- `cost` is what the pieces cost. A total is what your function says of the pieces, plus the fee of each cut that's made, once, and no other fee. A worst cost is the highest of the pieces' costs, where each but the first has the fee of the cut that it starts at.
+- `cost` is the total or the highest of the pieces' costs.
+- Each cut that's made adds its fee once, to the piece that starts there. No other fee is paid.
 - `best_costs` has exactly the counts that are possible, fewest first. Each cost is that of some division within the limits that has so many pieces, and none is below `cost`.
 - A call fails if a list of cuts is wrong, a fee is outside the sequence or there's no division, and never otherwise. It reports the first of those three that applies, and what the failure says is true. Fees have no part in whether there's a division. It fails before the search begins, and without asking for any cost.
-- The search's table has an entry for a position and a count only if they're in play.
+- A full call's table keeps a cost for a position and a count only if some division within the limits cuts there with that many pieces to come.
 
 With no shape declared, or one that's true of your costs without their fees:
 - No division within the limits is cheaper. None that's as cheap has fewer pieces, or as many and an earlier cut.
 - Each cost in `best_costs` is the lowest for its count.
 - So a true declaration gives the same cuts and costs as no declaration, and the division alone has the same pieces, cuts and cost as the full call's.
-- After a sweep, the full search runs only if the limits on count change the answer.
+- Once the division alone has made its quick search (the sweep), it goes on to the full search only if the limits on count change the answer.
 
 ## What's only tested
 - The wording of each failure's message.
 - That the division alone gives the very same failure as the full call, where the lists or the fees have several mistakes. It's proved that the two fail on the same inputs, and that what each says is true.
-- That the division alone takes memory in proportion to the sequence unless the limits on count change the answer. That includes skipping the sweep only where the table is small.
+- That the division alone takes memory in proportion to the sequence unless the limits on count change the answer. That includes the calls that go straight to the full search.
 - That a full call's memory in bytes grows only with the sequence and the pairs in play, that tight limits make it fast, and that a refusal takes little memory.
-- That the limits on count narrow what the cost function is asked too, to the pieces of some division within all the limits.
+- That the cost function is only asked about pieces of some division within all the limits, including those on count.
 - That a fee which can't be paid changes nothing even under a false declaration.
 - That a program with no fees compiles and answers as it did before there were any. That it takes the same time and memory was only measured by hand.
-- That a program which adds the package is released without proving the package's claims again.
-- That a declaration selects a faster method. The steps and times above aren't proved, and the division alone's limit of three times the full call's time was only measured by hand.
+- That a program with no claims of its own is released without proving the package's again. If yours has a claim, even an unrelated one, its release may take minutes to prove the package's, and can fail on them (REVIEWS.md, bug 1).
+- That a declaration selects a faster method. The steps and times above aren't proved, and the division alone's limit of three times the full call's time was only measured by hand. The times are for a cost that takes constant time. One that reads its whole piece can take far longer, even if the best pieces are short (REVIEWS.md, bug 2).
