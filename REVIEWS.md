@@ -71,3 +71,49 @@ README.md admits the first two.
 - Programs that import the package: with words, floats, bytes and a `unique type` as items, with `must only panic explicitly`, and with a claim that relies on the package's (released in 64 s).
 
 I didn't measure memory, or compare with the version before fees.
+
+## 2027-01-07, again, at 256955f
+I looked where the review above didn't, and found two more bugs. Both are small, and both need `:growing` with a fee. Bugs 1 and 2 are still open.
+
+### Bug 3: a fee that can never be paid changes the division, under a false `:growing`
+**Input.** No division can cut at 1, since the other nine pages won't fit in two pieces of four.
+
+```stet
+pages = [4, 2, 2, 9, 2, 1, 1, 2, 4, 8]
+limits = Limits { max_pieces: 3, max_length: 4 }
+fees = Map.of_pairs([(1, 1)])
+division = cuts.divide(pages, piece => (piece.sum() - 10).pow(2), limits, :worst, :growing, fees)
+```
+
+**Right answer.** The same as without `fees`. NOTES.md says that a fee "where no cut can fall is the same as no fee, even if I declared something false", and README.md lists that as tested.
+
+**What happened.** With no fees, or a fee of 0 at 1, the cuts are 2 and 6 and the cost is 25. With a fee of 1 or 1,000 there, the cuts are 3 and 7 and the cost is 16. All four calls do this, and `best_costs` changes too. Both divisions keep the limits, and both costs are exact. It's rare: 58 of about a million small random jobs differed, each with a false declaration and one fee at a place that no division cuts.
+
+### Bug 4: with one fee, the division alone takes five times as long as the full call
+**Input.** A steady log, with the `spread` of README.md's second example, which is truly growing, in an optimized build:
+
+```stet
+readings = List.filled(200_000, 20)
+six = Limits { min_pieces: 6, max_pieces: 6 }
+fees = Map.of_pairs([(100_000, 1)])
+periods = cuts.best_division(readings, period => spread(period), six, :worst, :growing, fees)
+```
+
+**Right answer.** Cuts at 1, 2, 3, 4 and 5 that cost 0, in about 24 s at most, since `divide` takes 6 to 8 s. NOTES.md's rule 13 says "whatever my limits, the division alone takes at most about three times the full call's time".
+
+**What happened.** That answer, after 37 to 42 s, which was 5.0 to 6.3 times the full call in three runs. Without the fee it takes about 3 times.
+
+It also happens where the limit on count doesn't change the answer, so that README.md recommends the division alone. With just `max_pieces: 5` or `6`, it took 25 to 27 s against 6 to 8 s, which was 3.2 to 4.2 times.
+
+### For the owner to decide
+- **Should a program with `must not panic` be able to use this package?** README.md says it's proved that a call doesn't panic. But the release of such a program, with one `divide_by_position` whose cost is `(_, e) => e`, is refused: "`divide_by_position` may panic". It was refused before fees too, and README.md doesn't mention it.
+- **Should a full call fail when its table can't fit in memory?** README.md admits the cost. 20,000 items with just `max_length: 20` take 19 s and 3 GB by `divide_by_position`, against 0.01 s and 1.4 MB alone. Memory grows as the square, so a book of 100,000 words would ask for about 75 GB, and no failure covers that. I didn't run that size.
+
+### What I tried
+- **Rule 17.** 16 jobs with no fees, of up to 5 million items, on this version and the one before fees (83ac030). Each pair had the same cost, count and sum of cuts, the same memory, and the same time within this machine's noise.
+- **Memory.** The peak of those jobs, and of six with few fees and with one everywhere. It agrees with README.md's figures.
+- **Rule 13, with costs that read their piece.** About 9,500 jobs of 2,000 to 10,000 items with a true shape, by the full call and alone. The cuts and costs always agreed. Every job that stayed above 3.5 times when it was run again had `:growing` and fees.
+- **Fees that can't be paid,** under false declarations, with the count held at the fewest or the most that's possible.
+- **Other importers.** A division in a `const` at build time, one in the program's own test, lines of words that aren't ASCII, an empty text, and each failure's message were all right. A library that wraps the package is released for Python in 1 s, though it has to catch `Problem`, which can't be exported.
+
+I didn't try a build for JavaScript or WebAssembly, or run the Python wheel. As the issue asked, I didn't go through what README.md calls proved.
