@@ -1,0 +1,43 @@
+// Asks for the division alone of long sequences, with cost functions that read their whole piece.
+// Each call has to fit in 256 MB and take seconds at most.
+
+import cuts { Cost }
+import tasks
+
+data Answer { count: Int, first_cuts: List<Int>, cost: Cost }
+data WrongAnswer { job: Text }
+
+fn check(job: Str, expected: Answer, solve: fn() -> Answer) {
+  budget = tasks.Limits { cpu: :total(20s), memory: 256 << 20 }
+  started = Clock.monotonic()
+  found = tasks.isolated(limits: budget, () => solve())
+  Console.print("{job}: took {Clock.monotonic() - started}")
+  if found != expected { fail WrongAnswer { job } }
+}
+
+fn summary(positions: [Int], cost: Cost) -> Answer {
+  Answer { count: positions.size + 1, first_cuts: copy positions.first_items(3), cost }
+}
+
+// No piece of the answer has more than 26 items.
+fn near_300(fees: Map<Int, Int>) -> Answer {
+  items = List.filled_by(1_000_000, i => 1 + (i * i + 7 * i) % 97 % 30)
+  division = cuts.best_division(
+    items,
+    piece => (piece.sum() - 300).pow(2),
+    shape: :convex,
+    fees: fees,
+  ) catch e {
+    panic("{e}")
+  }
+
+  summary(division.cuts, division.cost)
+}
+
+fn at_tens(fee: Int) -> Map<Int, Int> { Map.of_pairs(List.filled_by(100_001, i => (10 * i, fee))) }
+
+fn main() {
+  sums = Answer { count: 46_392, first_cuts: [26, 45, 64], cost: 1_062_527 }
+  check("sums", sums, () => near_300(Map()))
+  check("sums with fees", Answer { ..sums, cost: 1_268_627 }, () => near_300(at_tens(50)))
+}
