@@ -540,3 +540,36 @@ fn cost_in_play(piece: [Int], costs: [List<Int>], in_play: Set<(Int, Int)>) -> I
   if not in_play.has((start, end)) { panic("asked about {start}..{end}") }
   costs[start][end]
 }
+
+// A cost function may take as long as its stretch is. Lengths are counted here in the positions
+// where a cut may fall, which is in items if nothing is limited.
+test "the convex division alone asks about no stretch over four times its longest piece" {
+  var rng = random.new(1), telling = 0
+  for round in 0..400 {
+    size = 20 + round % 40
+    costs = convex_costs(size, edit rng)
+    limits = Limits { ..some_limits(size, edit rng), min_pieces: 0, max_pieces: size }
+    var fees = if round % 3 == 0 { Map<Int, Int>() } else { some_fees(size, edit rng) }
+    if round % 3 == 1 { fees = Map.of_pairs(fees.map((at, fee) => (at, 1000 * fee))) }
+    (positions, _) = answer_alone(size, costs, limits, :total, :convex, fees) else continue
+    starts = Set.of(model.pieces_in_play_by_counting(size, limits).map(piece => piece.0)).keys()
+    lengths = model.stretches(size, positions).map(((a, b)) => starts.count(at => a <= at < b))
+    longest = lengths.max() else panic("no pieces")
+    if 4 * longest < starts.size { telling += 1 }
+    _ = cuts.best_division_by_position(
+      List.filled(size, 0),
+      limits: limits,
+      shape: :convex,
+      fees: fees,
+      cost: (start, end) => {
+        if starts.count(at => start <= at < end) > 4 * longest {
+          panic("asked about {start}..{end}, though the longest piece is {longest}")
+        }
+
+        costs[start][end]
+      },
+    )
+  }
+
+  expect telling > 100  // Otherwise hardly any stretch could be too long.
+}
