@@ -12,7 +12,7 @@
 9. When my limits leave few choices, a long sequence takes little memory and time, however many pieces it's cut into. Memory grows with the sequence plus the pairs in play, and the search skips the counts that my limits rule out for a position.
 10. Loose limits cost me no extra time or memory for the sake of tight ones. Where they really allow many counts, a full call gives each its best cost, and may take what that needs.
 11. Asking for the division alone never changes which division I get or what it costs, unless I declared something false. It fails just when the full call does, and in the same way.
-12. Unless my limits on count change the answer, the division alone takes memory in proportion to my sequence. Its time then grows with the length plus the stretches that my limits allow, or with n log n at most if I declared a shape that suits the goal.
+12. Unless my limits on count change the answer, the division alone takes memory in proportion to my sequence. Its time then grows with the length plus the stretches that my limits allow, or with n log n at most if I declared a shape that suits the goal. With a true `:convex`, short pieces stay fast even if my cost function reads its whole stretch.
 13. Whatever my limits, the division alone takes at most about three times the full call's time, and its memory plus a little for each item.
 14. My cost function is only asked about pieces of some division within all my limits, whichever call I make.
 15. I pay a fee once if I cut there, and not at all if I don't. It's added to the cost of the piece that starts there, and the best division, the best costs and the ties all go by those costs.

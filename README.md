@@ -114,6 +114,8 @@ If you set no limits on count, or the answer would be the same without them, mem
 
 With no shape and no `max_length` there are n² / 2 stretches, so 150,000 items take a minute.
 
+**Those times are for a cost that takes constant time.** One that reads its piece also takes as long as the stretches that it's asked about. With a true `:convex`, a sweep asks about none that's over four times the answer's longest piece, counting only the positions where a cut may fall. So you needn't guess a `max_length`: 1,000,000 items, costed by adding up pieces of about 22, take 1 s. Such a cost is still slow if the answer has a long piece, or if your limits on count change the answer, since the full search asks about long stretches however short the pieces are. Then look costs up in running totals with `best_division_by_position`, or set `max_length`.
+
 **If your limits on count change the answer,** the sweep finds that out, and the full search then runs. That takes the full call's memory, and up to about three times its time: the most that was measured is 3.0 times, for `:worst` with no shape in at most 5 pieces. 1,000,000 convex items in at most 50 pieces take 5 s and 780 MB by either call. Limits on count that leave each position at most four counts go straight to the full search, whose memory then grows only with the sequence: 1,000,000 items in at least 999,998 pieces take 0.7 s and 150 MB.
 
 A false declaration may give a dearer division, and not the same one as the full call. If that division breaks your limits on count, the full search runs.
@@ -149,4 +151,5 @@ With no shape declared, or one that's true of your costs without their fees:
 - That a fee which can't be paid changes nothing even under a false declaration.
 - That a program with no fees compiles and answers as it did before there were any. That it takes the same time and memory was only measured by hand.
 - That a program with no claims of its own is released without proving the package's again. If yours has a claim, even an unrelated one, its release may take minutes to prove the package's, and can fail on them (REVIEWS.md, bug 1).
-- That a declaration selects a faster method. The steps and times above aren't proved, and the division alone's limit of three times the full call's time was only measured by hand. The times are for a cost that takes constant time. One that reads its whole piece can take far longer, even if the best pieces are short (REVIEWS.md, bug 2).
+- That a declaration selects a faster method. The steps and times above aren't proved, and the division alone's limit of three times the full call's time was only measured by hand.
+- That a convex sweep asks only about stretches within four times the answer's longest piece.

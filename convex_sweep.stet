@@ -2,9 +2,12 @@
 //
 // With such costs, once an end is as good as a later one for some start, it's as good for every
 // earlier start. So each end is the best for one run of starts, and a queue holds those runs, from
-// the latest at the front to the earliest at the back. A binary search finds where a new end's run
-// stops, so a sweep takes n log n steps. A start pays the same fee whichever end it takes, so ends
-// are compared without it.
+// the latest at the front to the earliest at the back. A search finds where a new end's run stops,
+// so a sweep takes n log n steps. A start pays the same fee whichever end it takes, so ends are
+// compared without it.
+//
+// A cost may take as long to work out as its stretch is. So the runs only go back to a horizon,
+// which is about one best piece away, and the queue starts again when the sweep gets there.
 
 part proofs/convex_sweep
 
@@ -42,10 +45,12 @@ internal fn choose(
   }
 
   var choices = choice.blank(places.size, floor), queue = Deque<Run>(), unseen = places.size
+  var horizon = places.size - 1
   for start in reverse 0..places.size - 1 {
     invariant are_sound(places, choices, :total, floor, start)
-    invariant unseen == places[start].first_end
+    invariant unseen == places[start].first_end and 0 <= horizon <= start
     invariant is_queue(places, queue.items(), start - 1, unseen)
+    invariant choices[places.size - 1].next == places.size - 1
     invariant every listed: Known {
       if suits(listed, places)
           and fees.are_listed(listed, places)
@@ -54,7 +59,24 @@ internal fn choose(
               cost(other.position, places[j].position) == bare_cost(listed, places, i, j)
             }
           }) {
-        is_on_course(listed, places, choices, floor, queue.items(), start)
+        is_on_course(listed, places, choices, floor, queue.items(), horizon, start)
+      }
+    }
+
+    if start < horizon {
+      // No earlier start does better with an end beyond this one. The ends before it join again,
+      // but there are no more of those than there are starts before the next horizon.
+      furthest = choices[start + 1].next
+      horizon = max(start - (furthest - start - 1), 0)
+      queue.clear()
+      queue.push_back(Run { end: furthest, past: start + 1 })
+      unseen = furthest
+      prove every listed: Known {
+        if suits(listed, places) and are_best(listed, places, choices, :total, floor, start + 1) {
+          have_best_ends(listed, places, choices, queue.items(), horizon, start, unseen)
+        }
+      } by {
+        furthest_is_best(listed, places, choices, floor, queue.items(), horizon, start)
       }
     }
 
@@ -70,11 +92,11 @@ internal fn choose(
                 cost(other.position, places[j].position) == bare_cost(listed, places, i, j)
               }
             }) {
-          have_best_ends(listed, places, choices, queue.items(), start, end)
+          have_best_ends(listed, places, choices, queue.items(), horizon, start, end)
         }
       }
 
-      join(edit queue, places, choices, start, end, cost)
+      join(edit queue, places, choices, horizon, start, end, cost)
     }
 
     unseen = place.first_end
@@ -94,15 +116,15 @@ internal fn choose(
               cost(other.position, places[j].position) == bare_cost(listed, places, i, j)
             }
           }) {
-        is_on_course(listed, places, choices, floor, queue.items(), start)
+        is_on_course(listed, places, choices, floor, queue.items(), horizon, start)
       }
     } by {
       prove are_best(listed, places, earlier, :total, floor, start + 1)
-      prove have_best_ends(listed, places, earlier, joined, start, unseen)
+      prove have_best_ends(listed, places, earlier, joined, horizon, start, unseen)
       prove best.cost == offered(listed, places, earlier, :total, start, end)
-      front_is_best(listed, places, earlier, floor, joined, queue.items(), start, best)
+      front_is_best(listed, places, earlier, floor, joined, queue.items(), horizon, start, best)
       choice.best_is_added(listed, places, earlier, choices, :total, floor, start)
-      ends_are_still_best(listed, places, earlier, choices, queue.items(), start)
+      ends_are_still_best(listed, places, earlier, choices, queue.items(), horizon, start)
     }
   }
 
@@ -117,28 +139,29 @@ fn drop_finished(edit queue: Deque<Run>, start: Int) {
   while queue.get(1) is some(next) and start < next.past { queue.pop_front() }
 }
 
-// Gives a new end, which is the earliest so far, its run among the starts up to `start`.
+// Gives a new end, which is the earliest so far, its run among the starts in horizon..=start.
 fn join(
   edit queue: Deque<Run>,
   places: [Place],
   choices: [Choice],
+  horizon: Int,
   start: Int,
   end: Int,
   cost: pure fn(Int, Int) -> Int,
 ) {
   spec before = (old queue).items()
-  proved require can_compare(places, choices, start, end)
+  proved require can_compare(places, choices, start, end) and 0 <= horizon
   proved require is_queue(places, before, start, end + 1)
   claim is_queue(places, queue.items(), start, end)
   claim every listed: Known {
     if suits(listed, places)
-        and have_best_ends(listed, places, choices, before, start, end + 1)
+        and have_best_ends(listed, places, choices, before, horizon, start, end + 1)
         and (every i, other in places {
           every j in other.first_end..other.past_end {
             cost(other.position, places[j].position) == bare_cost(listed, places, i, j)
           }
         }) {
-      have_best_ends(listed, places, choices, queue.items(), start, end)
+      have_best_ends(listed, places, choices, queue.items(), horizon, start, end)
     }
   }
 
@@ -147,13 +170,13 @@ fn join(
     invariant past == start + 1 and are_runs(places, queue.items(), start, end + 1)
     invariant every listed: Known {
       if suits(listed, places)
-          and have_best_ends(listed, places, choices, before, start, end + 1)
+          and have_best_ends(listed, places, choices, before, horizon, start, end + 1)
           and (every i, other in places {
             every j in other.first_end..other.past_end {
               cost(other.position, places[j].position) == bare_cost(listed, places, i, j)
             }
           }) {
-        share_best_ends(listed, places, choices, queue.items(), start, end)
+        share_best_ends(listed, places, choices, queue.items(), horizon, start, end)
       }
     }
 
@@ -161,24 +184,24 @@ fn join(
 
     spec longer = queue.items()
     last = min(later.past - 1, start)
-    if last >= 0 and not is_as_good(places, choices, last, end, later.end, cost) {
-      past = first_loss(places, choices, last, end, later.end, cost)
+    if last >= horizon and not is_as_good(places, choices, last, end, later.end, cost) {
+      past = first_loss(places, choices, horizon, last, end, later.end, cost)
       break
     }
 
     queue.pop_back()
     prove every listed: Known {
       if suits(listed, places)
-          and have_best_ends(listed, places, choices, before, start, end + 1)
+          and have_best_ends(listed, places, choices, before, horizon, start, end + 1)
           and (every i, other in places {
             every j in other.first_end..other.past_end {
               cost(other.position, places[j].position) == bare_cost(listed, places, i, j)
             }
           }) {
-        share_best_ends(listed, places, choices, queue.items(), start, end)
+        share_best_ends(listed, places, choices, queue.items(), horizon, start, end)
       }
     } by {
-      last_run_is_lost(listed, places, choices, longer, start, end)
+      last_run_is_lost(listed, places, choices, longer, horizon, start, end)
     }
   }
 
@@ -186,30 +209,33 @@ fn join(
   queue.push_back(Run { end, past })
   prove every listed: Known {
     if suits(listed, places)
-        and have_best_ends(listed, places, choices, before, start, end + 1)
+        and have_best_ends(listed, places, choices, before, horizon, start, end + 1)
         and (every i, other in places {
           every j in other.first_end..other.past_end {
             cost(other.position, places[j].position) == bare_cost(listed, places, i, j)
           }
         }) {
-      have_best_ends(listed, places, choices, queue.items(), start, end)
+      have_best_ends(listed, places, choices, queue.items(), horizon, start, end)
     }
   } by {
-    last_run_is_split(listed, places, choices, kept, queue.items(), start, end, past)
+    last_run_is_split(listed, places, choices, kept, queue.items(), horizon, start, end, past)
   }
 }
 
-// Returns the first start for which an end isn't as good as a later one, given one such start.
+// Returns the first start, from the horizon on, for which an end isn't as good as a later one. It's
+// given one such start, which is usually close, so it goes back from there in doubling steps.
 fn first_loss(
   places: [Place],
   choices: [Choice],
+  horizon: Int,
   loss: Int,
   end: Int,
   later: Int,
   cost: pure fn(Int, Int) -> Int,
 ) -> Int {
   proved require can_compare(places, choices, loss, end) and end < later < places[loss].past_end
-  claim 0 <= result <= loss and later < places[result].past_end
+  proved require 0 <= horizon <= loss
+  claim horizon <= result <= loss and later < places[result].past_end
   claim every listed: Known {
     if not prefers(listed, places, choices, loss, end, later)
         and (every i, other in places {
@@ -217,13 +243,13 @@ fn first_loss(
             cost(other.position, places[j].position) == bare_cost(listed, places, i, j)
           }
         }) {
-      is_crossing(listed, places, choices, result, end, later)
+      is_crossing(listed, places, choices, horizon, result, end, later)
     }
   }
 
-  var low = 0, high = loss
+  var low = horizon, high = loss
   while low < high {
-    invariant 0 <= low <= high <= loss and later < places[high].past_end
+    invariant horizon <= low <= high <= loss and later < places[high].past_end
     invariant every listed: Known {
       if not prefers(listed, places, choices, loss, end, later)
           and (every i, other in places {
@@ -232,13 +258,13 @@ fn first_loss(
             }
           }) {
         not prefers(listed, places, choices, high, end, later)
-          and (low == 0 or prefers(listed, places, choices, low - 1, end, later))
+          and (low == horizon or prefers(listed, places, choices, low - 1, end, later))
       }
     }
 
     decreases high - low
 
-    middle = (low + high) / 2
+    middle = max((low + high) / 2, high - (loss - high + 1))
     if is_as_good(places, choices, middle, end, later, cost) {
       low = middle + 1
     } else {

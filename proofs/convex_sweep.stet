@@ -75,16 +75,18 @@ spec fn prefers(
 }
 
 // Whether an end is as good as a later one for the start just before this one, but not for this.
+// A start beyond the horizon doesn't count.
 spec fn is_crossing(
   listed: Known,
   places: [Place],
   choices: [Choice],
+  horizon: Int,
   start: Int,
   end: Int,
   later: Int,
 ) -> Bool {
   not prefers(listed, places, choices, start, end, later)
-    and (start == 0 or prefers(listed, places, choices, start - 1, end, later))
+    and (start == horizon or prefers(listed, places, choices, start - 1, end, later))
 }
 
 // An end that's as good as a later one stays so for each earlier start, if the costs are convex.
@@ -103,19 +105,20 @@ proof fn stays_as_good(
   claim prefers(listed, places, choices, earlier, end, later)
 }
 
-// Whether each run's end is as good for its starts, up to `last`, as any from `first` on.
+// Whether each run's end is as good for its starts in horizon..=last as any from `first` on.
 spec fn have_best_ends(
   listed: Known,
   places: [Place],
   choices: [Choice],
   queue: [Run],
+  horizon: Int,
   last: Int,
   first: Int,
 ) -> Bool {
   opaque
 
   every k, run in queue {
-    every start in 0..=last {
+    every start in horizon..=last {
       every other in first..places.size {
         if is_in_run(queue, k, start) { prefers(listed, places, choices, start, run.end, other) }
       }
@@ -129,12 +132,13 @@ spec fn share_best_ends(
   places: [Place],
   choices: [Choice],
   queue: [Run],
+  horizon: Int,
   last: Int,
   end: Int,
 ) -> Bool {
   opaque
 
-  every start in 0..=last {
+  every start in horizon..=last {
     every other in end + 1..places.size {
       prefers(listed, places, choices, start, end, other)
         or (queue.size > 0 and every k, run in queue {
@@ -150,22 +154,23 @@ proof fn last_run_is_lost(
   places: [Place],
   choices: [Choice],
   queue: [Run],
+  horizon: Int,
   last: Int,
   end: Int,
 ) {
-  require can_compare(places, choices, last, end) and suits(listed, places)
+  require can_compare(places, choices, last, end) and suits(listed, places) and 0 <= horizon
   require queue.size > 0 and are_runs(places, queue, last, end + 1)
-  require share_best_ends(listed, places, choices, queue, last, end)
+  require share_best_ends(listed, places, choices, queue, horizon, last, end)
 
   spec lost = queue[queue.size - 1]
   spec top = min(lost.past - 1, last)
 
-  require top < 0 or prefers(listed, places, choices, top, end, lost.end)
+  require top < horizon or prefers(listed, places, choices, top, end, lost.end)
 
-  claim share_best_ends(listed, places, choices, queue[..queue.size - 1], last, end)
+  claim share_best_ends(listed, places, choices, queue[..queue.size - 1], horizon, last, end)
 
   // Convexity carries the comparison from the run's last start back to all the earlier ones.
-  prove every start in 0..=top { prefers(listed, places, choices, start, end, lost.end) } by {
+  prove every start in horizon..=top { prefers(listed, places, choices, start, end, lost.end) } by {
     stays_as_good(listed, places, choices, start, top, end, lost.end)
   }
 }
@@ -177,29 +182,30 @@ proof fn last_run_is_split(
   choices: [Choice],
   before: [Run],
   after: [Run],
+  horizon: Int,
   last: Int,
   end: Int,
   past: Int,
 ) {
-  require can_compare(places, choices, last, end) and suits(listed, places)
+  require can_compare(places, choices, last, end) and suits(listed, places) and 0 <= horizon
   require are_runs(places, before, last, end + 1)
   require after.size == before.size + 1 and after[..before.size] == before
   require after[before.size].end == end and after[before.size].past == past
-  require share_best_ends(listed, places, choices, before, last, end)
+  require share_best_ends(listed, places, choices, before, horizon, last, end)
   require before.size == 0
-    or (0 <= past <= last
+    or (horizon <= past <= last
       and past < before[before.size - 1].past
-      and is_crossing(listed, places, choices, past, end, before[before.size - 1].end))
-  claim have_best_ends(listed, places, choices, after, last, end)
+      and is_crossing(listed, places, choices, horizon, past, end, before[before.size - 1].end))
+  claim have_best_ends(listed, places, choices, after, horizon, last, end)
 
   if before.size > 0 {
     spec later = before[before.size - 1].end
-    prove every start in 0..=last {
+    prove every start in horizon..=last {
       prefers(listed, places, choices, start, end, later) == (start < past)
     }
 
     prove every k, run in after {
-      every start in 0..=last {
+      every start in horizon..=last {
         every other in end..places.size {
           if is_in_run(after, k, start) { prefers(listed, places, choices, start, run.end, other) }
         }
@@ -214,11 +220,39 @@ spec fn is_on_course(
   choices: [Choice],
   floor: Int,
   queue: [Run],
+  horizon: Int,
   start: Int,
 ) -> Bool {
   0 <= start < places.size
-    and have_best_ends(listed, places, choices, queue, start - 1, places[start].first_end)
+    and have_best_ends(listed, places, choices, queue, horizon, start - 1, places[start].first_end)
     and are_best(listed, places, choices, :total, floor, start)
+}
+
+// A place's best end is as good as any later one for each start before that place.
+proof fn furthest_is_best(
+  listed: Known,
+  places: [Place],
+  choices: [Choice],
+  floor: Int,
+  queue: [Run],
+  horizon: Int,
+  start: Int,
+) {
+  require can_sweep(places) and suits(listed, places) and 0 <= horizon <= start < places.size - 1
+  require are_sound(places, choices, :total, floor, start + 1)
+  require are_best(listed, places, choices, :total, floor, start + 1)
+  require queue.size == 1 and queue[0].end == choices[start + 1].next
+  require start + 2 < places.size or queue[0].end == start + 1
+
+  spec end = queue[0].end
+  claim have_best_ends(listed, places, choices, queue, horizon, start, end)
+
+  prove every other in end + 1..places.size {
+    every earlier in 0..=start { prefers(listed, places, choices, earlier, end, other) }
+  } by {
+    prove is_best(listed, places, choices, :total, floor, start + 1, choices[start + 1])
+    stays_as_good(listed, places, choices, earlier, start + 1, end, other)
+  }
 }
 
 proof fn front_is_best(
@@ -228,15 +262,16 @@ proof fn front_is_best(
   floor: Int,
   before: [Run],
   after: [Run],
+  horizon: Int,
   start: Int,
   best: Choice,
 ) {
   require can_sweep(places) and is_sound(places, choices, :total, floor, start, best)
-  require have_best_ends(listed, places, choices, before, start, places[start].first_end)
-  require is_trimmed(before, after, start) and best.next == after[0].end
+  require have_best_ends(listed, places, choices, before, horizon, start, places[start].first_end)
+  require is_trimmed(before, after, start) and best.next == after[0].end and 0 <= horizon <= start
   require best.cost == offered(listed, places, choices, :total, start, best.next)
   claim is_best(listed, places, choices, :total, floor, start, best)
-  claim have_best_ends(listed, places, choices, after, start - 1, places[start].first_end)
+  claim have_best_ends(listed, places, choices, after, horizon, start - 1, places[start].first_end)
 }
 
 // The queue holds only later places, so it doesn't matter to it what a start's choice is.
@@ -246,11 +281,12 @@ proof fn ends_are_still_best(
   before: [Choice],
   after: [Choice],
   queue: [Run],
+  horizon: Int,
   start: Int,
 ) {
   require can_sweep(places) and 0 <= start < places.size and before.size == places.size
   require after == before.with_item_at(start, after[start])
     and every run in queue { start < run.end }
-  require have_best_ends(listed, places, before, queue, start - 1, places[start].first_end)
-  claim have_best_ends(listed, places, after, queue, start - 1, places[start].first_end)
+  require have_best_ends(listed, places, before, queue, horizon, start - 1, places[start].first_end)
+  claim have_best_ends(listed, places, after, queue, horizon, start - 1, places[start].first_end)
 }
