@@ -158,3 +158,68 @@ test "limits on count that leave the answer as it is cost the division alone no 
 
 // It's both convex and growing.
 fn unevenness(piece: [Int]) -> Int { piece.sum().pow(2) + 300 }
+
+// A cost function can't count its own calls, but a test can list a port's.
+port Meter {
+  note(length: Int) pure -> Bool
+}
+
+type Idle {}
+
+Idle is Meter {
+  fn note(self, _length: Int) -> Bool { true }
+}
+
+with Meter = Idle {}
+
+// How many stretches a cost function was asked about, and how many items they had. The one is its
+// time if it looks costs up, and the other if it reads its piece.
+data Work { stretches: Int, items: Int }
+
+fn work_since(before: Work) -> Work {
+  Work {
+    stretches: Meter.note.calls.size - before.stretches,
+    items: Meter.note.calls.sum(call => call.args.length) - before.items,
+  }
+}
+
+// Returns the cuts and the cost for costs that are growing, and checks that the division alone asks
+// for at most three times what the full call does.
+fn within_three_times(
+  size: Int,
+  cost: pure fn(Int, Int) -> Int,
+  limits: Limits,
+  fees: Map<Int, Int>,
+) -> (List<Int>, cuts.Cost) {
+  items = List.filled(size, 0)
+  nothing = Work { stretches: 0, items: 0 }
+  before = work_since(nothing)
+  full =
+    cuts.divide_by_position(items, (a, b) => metered(cost, a, b), limits, :worst, :growing, fees)
+  (in_full, between) = (work_since(before), work_since(nothing))
+  best = cuts.best_division_by_position(
+    items,
+    (a, b) => metered(cost, a, b),
+    limits,
+    :worst,
+    :growing,
+    fees,
+  )
+  alone = work_since(between)
+  expect (best.cuts, best.cost) == (full.cuts, full.cost)
+  expect alone.items <= 3 * in_full.items and alone.stretches <= 3 * in_full.stretches
+  (best.cuts, best.cost)
+}
+
+fn metered(cost: pure fn(Int, Int) -> Int, start: Int, end: Int) -> Int {
+  _ = Meter.note(end - start)
+  cost(start, end)
+}
+
+// Every stretch of a steady log has a spread of 0. bench/reading.stet has longer ones.
+test "with one fee, the division alone does at most three times the full call's work" {
+  fees = Map.of_pairs([(500, 1)])
+  exactly = Limits { min_pieces: 6, max_pieces: 6 }
+  expect within_three_times(1000, (_, _) => 0, exactly, fees) == ([1, 2, 3, 4, 5], 0)
+  expect within_three_times(1000, (_, _) => 0, Limits { max_pieces: 6 }, fees) == ([], 0)
+}
