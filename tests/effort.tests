@@ -223,3 +223,47 @@ test "with one fee, the division alone does at most three times the full call's 
   expect within_three_times(1000, (_, _) => 0, exactly, fees) == ([1, 2, 3, 4, 5], 0)
   expect within_three_times(1000, (_, _) => 0, Limits { max_pieces: 6 }, fees) == ([], 0)
 }
+
+// Returns fees of one pattern, or of two laid over each other.
+fn patterned_fees(size: Int, edit rng: random.Rng) -> Map<Int, Int> {
+  var fees = Map<Int, Int>()
+  for _ in 0..rng.below(3) {
+    (pattern, amount, period) = (rng.below(5), [-50, -1, 1, 50][rng.below(4)], 2 + rng.below(9))
+    for at in 1..size {
+      fees.get_or_insert(at, 0) += match pattern {
+        0 => if at == size / period { amount } else { 0 }
+        1 => if at % period == 0 { amount } else { 0 }
+        2 => at / period * amount.sign()
+        3 => (size - at) / period * amount.sign()
+        else => rng.below(3) * amount
+      }
+    }
+  }
+
+  fees
+}
+
+// The worst jobs have costs that mostly tie, since a sweep then prefers long pieces, and few
+// counts, since the full call is then quick.
+test "whatever the fees, growing costs take at most three times the full call's work alone" {
+  var rng = random.new(each(0..20))
+  for _ in 0..15 {
+    (size, count) = (60 + rng.below(60), 5 + rng.below(4))
+    (is_by_length, period, least) = (rng.below(2) == 0, 1 + rng.below(2 * size), rng.below(3))
+    var limits = Limits { min_pieces: count * rng.below(2), max_pieces: count + rng.below(2) }
+    if rng.below(4) == 0 { limits.max_length = size / 4 + rng.below(size) }
+    if rng.below(4) == 0 { limits.min_length = rng.below(7) }
+    fees = patterned_fees(size, edit rng)
+    _ = within_three_times(
+      size,
+      (a, b) => max(least, stepped(is_by_length, period, a, b)),
+      limits,
+      fees,
+    )
+  }
+}
+
+// How many whole periods a stretch is long, or else the spread of a log that rises once a period.
+fn stepped(is_by_length: Bool, period: Int, start: Int, end: Int) -> Int {
+  if is_by_length { (end - start) / period } else { (end - 1) / period - start / period }
+}
