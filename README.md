@@ -151,5 +151,6 @@ With no shape declared, or one that's true of your costs without their fees:
 - That a fee which can't be paid changes nothing even under a false declaration.
 - That a program with no fees compiles and answers as it did before there were any. That it takes the same time and memory was only measured by hand.
 - That a program with no claims of its own is released without proving the package's again. If yours has a claim, even an unrelated one, its release may take minutes to prove the package's, and can fail on them (REVIEWS.md, bug 1).
-- That a declaration selects a faster method. The steps and times above aren't proved, and the division alone's limit of three times the full call's time was only measured by hand.
+- That a declaration selects a faster method. The steps and times above aren't proved.
+- That with `:growing`, whatever the fees, the division alone asks for at most three times as many costs as the full call, of at most three times as many items. Otherwise its limit of three times the full call's time was only measured by hand.
 - That a convex sweep asks only about stretches within four times the answer's longest piece.

@@ -3,10 +3,15 @@ test "the crossing is found from any guess, and only indexes near it or the gues
     for answer in 0..=last {
       for guess in 0..=last {
         reach = 2 * (guess - answer).abs() + 2
-        expect answer == crossing(last, guess, at => {
-          if at < 0 or at >= last or (at - guess).abs() > reach { panic("tested {at}") }
-          at < answer
-        })
+        expect (answer, 7 * answer) == crossing(
+          last,
+          guess,
+          at => 7 * at,
+          (at, cost) => {
+            if at < 0 or at >= last or (at - guess).abs() > reach { panic("tested {at}") }
+            cost < 7 * answer
+          },
+        )
       }
     }
   }
@@ -14,5 +19,6 @@ test "the crossing is found from any guess, and only indexes near it or the gues
 
 test "a crossing that's far from the guess is found in few steps" {
   (last, answer) = (1 << 50, each(0, 1, 1 << 49, 1 << 50))
-  expect crossing(last, each(0, 12_345, 1 << 50, 1 << 51), at => at < answer) == answer
+  guess = each(0, 12_345, 1 << 50, 1 << 51)
+  expect crossing(last, guess, at => -at, (at, _) => at < answer) == (answer, -answer)
 }

@@ -183,10 +183,12 @@ fn best_end(
     or cost(place.position, places[ends[result.1]].position) + fee
       < rest_at(rests, ends[result.1 + 1])
 
-  best = crossing(queue.size - 1, guess, at => {
-    cost(place.position, places[queue[at]].position) + fee >= rests.at(queue[at + 1])
-  })
+  (best, piece) = crossing(
+    queue.size - 1,
+    guess,
+    at => cost(place.position, places[queue[at]].position),
+    (at, bare) => bare + fee >= rests.at(queue[at + 1]),
+  )
 
-  piece = cost(place.position, places[queue[best]].position) + fee
-  (max(piece, rests.at(queue[best])), best)
+  (max(piece + fee, rests.at(queue[best])), best)
 }

@@ -215,10 +215,13 @@ fn choice_with_fee(
     or cost(place.position, places[ends[result.1]].position) + fee
       <= choices[ends[result.1 + 1]].cost
 
-  best = crossing(queue.size - 1, guess, at => {
-    cost(place.position, places[queue[at]].position) + fee > choices[queue[at + 1]].cost
-  })
+  (best, piece) = crossing(
+    queue.size - 1,
+    guess,
+    at => cost(place.position, places[queue[at]].position),
+    (at, bare) => bare + fee > choices[queue[at + 1]].cost,
+  )
 
   end = queue[best]
-  (offer(:worst, cost(place.position, places[end].position) + fee, end, choices[end]), best)
+  (offer(:worst, piece + fee, end, choices[end]), best)
 }

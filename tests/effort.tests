@@ -246,21 +246,19 @@ fn patterned_fees(size: Int, edit rng: random.Rng) -> Map<Int, Int> {
 // The worst jobs have costs that mostly tie, since a sweep then prefers long pieces, and few
 // counts, since the full call is then quick.
 test "whatever the fees, growing costs take at most three times the full call's work alone" {
-  var rng = random.new(each(0..20))
-  for _ in 0..15 {
-    (size, count) = (60 + rng.below(60), 5 + rng.below(4))
-    (is_by_length, period, least) = (rng.below(2) == 0, 1 + rng.below(2 * size), rng.below(3))
-    var limits = Limits { min_pieces: count * rng.below(2), max_pieces: count + rng.below(2) }
-    if rng.below(4) == 0 { limits.max_length = size / 4 + rng.below(size) }
-    if rng.below(4) == 0 { limits.min_length = rng.below(7) }
-    fees = patterned_fees(size, edit rng)
-    _ = within_three_times(
-      size,
-      (a, b) => max(least, stepped(is_by_length, period, a, b)),
-      limits,
-      fees,
-    )
-  }
+  var rng = random.new(each(0..300))
+  (size, count) = (60 + rng.below(60), 5 + rng.below(4))
+  (is_by_length, period, least) = (rng.below(2) == 0, 1 + rng.below(2 * size), rng.below(3))
+  var limits = Limits { min_pieces: count * rng.below(2), max_pieces: count + rng.below(2) }
+  if rng.below(4) == 0 { limits.max_length = size / 4 + rng.below(size) }
+  if rng.below(4) == 0 { limits.min_length = rng.below(7) }
+  fees = patterned_fees(size, edit rng)
+  _ = within_three_times(
+    size,
+    (a, b) => max(least, stepped(is_by_length, period, a, b)),
+    limits,
+    fees,
+  )
 }
 
 // How many whole periods a stretch is long, or else the spread of a log that rises once a period.
