@@ -128,6 +128,18 @@ test "a fee at either end is ignored" {
   expect divided([], _ => 7, Limits {}, each(Goal.all), :unknown, [(0, 100)]) == ([], 0, [0])
 }
 
+// No division can cut at 1, since nine pages won't fit in two pieces of four.
+test "a fee that the limits on count and length rule out together changes nothing" {
+  book = [4, 2, 2, 9, 2, 1, 1, 2, 4, 8]
+  limits = Limits { max_pieces: 3, max_length: 4 }
+  fees = each(List<(Int, Int)>(), [(1, 1)], [(1, 1000)], [(1, -1000)])
+  expect divided(book, off_ten, limits, :worst, :growing, fees) == ([2, 6], 25, [25])
+  expect divided(book, off_ten, limits, :worst, :unknown, fees) == ([3, 7], 16, [16])
+}
+
+// It isn't growing.
+fn off_ten(piece: [Int]) -> Int { (piece.sum() - 10).pow(2) }
+
 test "a fee outside the sequence is refused, even if it's 0" {
   position = each(9, -1, Int.min_value(), Int.max_value())
   expect refusal(Limits { max_pieces: 3 }, [(2, 1), (position, each(100, 0)), (10, 1)])
