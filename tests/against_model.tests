@@ -510,6 +510,50 @@ test "a fee that can't be paid changes nothing, even under a false declaration" 
   }
 }
 
+// A limit on count only rules out a position if it's at the fewest or the most that's possible.
+test "nor does a fee change anything where it takes a limit on count to rule out the cut" {
+  (goal, shape) = each((Goal.total, Shape.convex), (Goal.worst, Shape.growing))
+  var rng = random.new(each(0..4)), telling = 0
+  for round in 0..150 {
+    size = 8 + round % 30
+    costs = List.filled_by(size + 1, _ => List.filled_by(size + 1, _ => rng.below(100)))
+    shortest = 1 + rng.below(4)
+    free = Limits {
+      min_length: shortest,
+      max_length: shortest + 1 + rng.below(8),
+      required: List.filled_by(rng.below(2), _ => rng.below(size)),
+      forbidden: List.filled_by(rng.below(3), _ => rng.below(size)),
+    }
+
+    counts = (answer(size, costs, free, goal) else continue).best_costs.map(entry => entry.0)
+    limits = if rng.below(2) == 0 {
+      Limits { ..free, max_pieces: counts[0] }
+    } else {
+      Limits { ..free, min_pieces: counts[counts.size - 1] }
+    }
+
+    cut_at = Set.of(model.pieces_in_play_by_counting(size, limits).map(piece => piece.0))
+    if model.pieces_in_play_by_counting(size, free).any(piece => not cut_at.has(piece.0)) {
+      telling += 1
+    }
+
+    // Half the jobs have fees that can be paid, too.
+    var payable = if round % 2 == 0 { Map<Int, Int>() } else { some_fees(size, edit rng) }
+    payable.retain((at, _) => cut_at.has(at))
+    var fees = copy payable
+    for at in 1..size {
+      if not cut_at.has(at) { fees[at] = rng.below(200) - 100 }
+    }
+
+    expect answer(size, costs, limits, goal, shape, fees)
+      == answer(size, costs, limits, goal, shape, payable)
+    expect answer_alone(size, costs, limits, goal, shape, fees)
+      == answer_alone(size, costs, limits, goal, shape, payable)
+  }
+
+  expect telling > 50  // Otherwise the other limits would mostly rule out the same cuts.
+}
+
 test "with fees, every method works only on pieces that some division within all the limits has" {
   (goal, shape) = (each(Goal.all), each(Shape.all))
   var rng = random.new(1), divided = 0
