@@ -18,9 +18,10 @@
 15. I pay a fee once if I cut there, and not at all if I don't. It's added to the cost of the piece that starts there, and the best division, the best costs and the ties all go by those costs.
 16. Fees never make a division possible or impossible.
 17. If I give no fees, my program compiles as it did before there were any, and gets the same results in the same time and memory.
+18. A fee that no division within my limits can pay changes nothing, whatever I declare. That goes for a cut that any of my limits rules out, alone or together, including those on count.
 
 ## Other rules
 - If I declared something false, it's the division that the faster method finds that decides whether my limits on count "change the answer". If it breaks them, the call may take as much as the full call, even where the truly best division keeps them.
 - A fee is any Int. A piece's cost with its fee is exact, even where that's beyond an Int.
 - A fee outside the sequence is reported after any mistake in my required or forbidden cuts, and before `:no_division`, even if the fee is 0. Of several, the first in my Map is named.
-- A fee of 0, or one where no cut can fall, is the same as no fee, even if I declared something false.
+- A fee of 0 is the same as no fee, even if I declared something false.

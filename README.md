@@ -66,7 +66,7 @@ Each call takes `(items, cost, limits, goal, shape, fees)`, and the last four ar
 
 **Limits** has `min_pieces`, `max_pieces`, `min_length` and `max_length`, which are inclusive, and the lists `required` and `forbidden`. By default nothing is limited. A length is a number of items, and a cut at 3 falls between `items[2]` and `items[3]`. The lists can be in any order. The sequence's two ends aren't cuts, and are ignored in both.
 
-**Fees** are a Map from a position to any Int, and a negative one favors a place. When a division cuts there, the fee is added to the cost of the piece that *starts* there. So a total includes the fee of every cut that's made, and the worst is the highest of the pieces' costs with their fees. The best division, `cost`, `best_costs` and ties all go by those costs. A required cut pays its fee. A fee at a forbidden cut is never paid, and one at either end is ignored. Declare a shape of your cost function alone, since fees don't make it false.
+**Fees** are a Map from a position to any Int, and a negative one favors a place. When a division cuts there, the fee is added to the cost of the piece that *starts* there. So a total includes the fee of every cut that's made, and the worst is the highest of the pieces' costs with their fees. The best division, `cost`, `best_costs` and ties all go by those costs. A required cut pays its fee. A fee changes nothing if it's at either end, or at a cut that your limits rule out. Declare a shape of your cost function alone, since fees don't make it false.
 
 **The result** has `pieces`, which borrow the sequence, their `cuts` and their `cost`. Alone, that's a `BestDivision`. A full call's `Division` has `best_costs` too, which is a Map from each piece count that the limits make possible, fewest first, to its lowest cost. Costs in the result are i128s, so a total can't overflow. An empty sequence has no pieces, and costs 0.
 

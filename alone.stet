@@ -144,7 +144,7 @@ fn swept_bounds(
   narrow.keep_ends_in_play(edit places, spans)
   proof pieces_are_allowed(wide, places, size, limits)
   proof divisions_are_ways(wide, places, size, limits, spans)
-  place_fees = Fees.of(places, fees)
+  place_fees = Fees.of(places, spans, fees)
   bounds = sweep.best_bounds(places, cost, place_fees, goal, shape)
   prove every listed: Known {
     if listed.bears_out(size, limits, goal, shape)

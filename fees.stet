@@ -4,7 +4,7 @@
 // may be beyond an Int, and storing wider costs would take memory from callers who give no fees.
 
 import ./known { Known }
-import ./rules { Limits, Place, Problem }
+import ./rules { Limits, Place, Problem, Span }
 
 // Whether a fee is at a position outside the sequence.
 pub spec fn has_bad_fee(size: Int, fees: Map<Int, Int>) -> Bool {
@@ -51,20 +51,34 @@ pub fn fee_from(fees: Map<Int, Int>, start: Int) -> Int {
   if start > 0 { fees.get(start) else 0 } else { 0 }
 }
 
-// The fee of a piece that starts at each place. If none has a fee, the list is empty.
+// The fee of a piece that starts at each place. If no division pays one, the list is empty.
 pub data Fees { by_place: List<Int> }
 
-pub fn Fees.of(places: [Place], fees: Map<Int, Int>) -> Fees {
+// It leaves out the fees at places that aren't in play with any count. No division pays those, but
+// they would select the methods for fees, whose answers differ if a declaration is false.
+pub fn Fees.of(places: [Place], spans: [Span], fees: Map<Int, Int>) -> Fees {
   claim every listed: Known {
-    if identical(listed.fees, fees) { result.are_listed(listed, places) }
+    if identical(listed.fees, fees) {
+      every i in 0..places.size - 1 {
+        result.at(i) == if is_skipped(spans, i) { 0 } else { listed.fee(places[i].position) }
+      }
+    }
   }
 
-  starts = places[..places.size - 1]
-  if fees.is_empty() or starts.all(start => fee_from(fees, start.position) == 0) {
-    return Fees { by_place: [] }
+  claim result.is_empty() == every i in 0..places.size - 1 { result.at(i) == 0 }
+
+  if fees.is_empty() { return Fees { by_place: [] } }
+  var by_place = places[..places.size - 1].map(start => fee_from(fees, start.position))
+  for count in 1..spans.size {
+    for skipped in spans[count].past..spans[count - 1].first { by_place[skipped] = 0 }
   }
 
-  Fees { by_place: starts.map(start => fee_from(fees, start.position)) }
+  Fees { by_place: if by_place.all(fee => fee == 0) { [] } else { by_place } }
+}
+
+// Whether a place lies between those that are in play with one count and those with the next.
+pub spec fn is_skipped(spans: [Span], place: Int) -> Bool {
+  any k in 1..spans.size { spans[k].past <= place < spans[k - 1].first }
 }
 
 pub fn Fees.is_empty(self) -> Bool { @by_place.is_empty() }
@@ -74,4 +88,15 @@ pub fn Fees.at(self, place: Int) -> Int { @by_place.get(place) else 0 }
 // Whether these are the table's fees, at each place where a piece can start.
 pub spec fn Fees.are_listed(self, listed: Known, places: [Place]) -> Bool {
   every i in 0..places.size - 1 { @at(i) == listed.fee(places[i].position) }
+}
+
+// The same, but only at the places that are in play with one count.
+pub spec fn Fees.are_listed_in(self, listed: Known, places: [Place], in_play: Span) -> Bool {
+  every i in 0..places.size - 1 {
+    if in_play.has(i) { @at(i) == listed.fee(places[i].position) }
+  }
+}
+
+pub spec fn Fees.are_listed_in_all(self, listed: Known, places: [Place], spans: [Span]) -> Bool {
+  every span in spans { @are_listed_in(listed, places, span) }
 }

@@ -93,7 +93,7 @@ pub fn best_plan(
   }
 
   proof spans_are_in_play(places, size, limits, spans)
-  place_fees = Fees.of(places, fees)
+  place_fees = Fees.of(places, spans, fees)
   layers = tails.fill(places, spans, cost, place_fees, goal, shape)
   proof table_has_every_division(places, size, limits, spans, layers)
 
