@@ -163,6 +163,7 @@ fn swept_bounds(
       }
     }
 
+    every_fee_is_listed(listed, places, spans, place_fees)
     shape_suits(listed, places, size, limits, goal, shape)
     best_way_is_unbeaten(listed, places, size, limits, goal, bounds)
     count_matters(listed, places, size, limits, goal, bounds)

@@ -58,7 +58,7 @@ internal fn next_layer(
 
   claim every listed: Known {
     if suits(listed, places)
-        and fees.are_listed(listed, places)
+        and fees.are_listed_in(listed, places, in_play)
         and (every i, place in places {
           every j in place.first_end..place.past_end {
             cost(place.position, places[j].position) == bare_cost(listed, places, i, j)
@@ -87,7 +87,7 @@ internal fn next_layer(
 
     invariant every listed: Known {
       if suits(listed, places)
-          and fees.are_listed(listed, places)
+          and fees.are_listed_in(listed, places, in_play)
           and (every i, place in places {
             every j in place.first_end..place.past_end {
               cost(place.position, places[j].position) == bare_cost(listed, places, i, j)
@@ -115,7 +115,7 @@ internal fn next_layer(
 
     prove every listed: Known {
       if suits(listed, places)
-          and fees.are_listed(listed, places)
+          and fees.are_listed_in(listed, places, in_play)
           and (every i, place in places {
             every j in place.first_end..place.past_end {
               cost(place.position, places[j].position) == bare_cost(listed, places, i, j)

@@ -58,18 +58,19 @@ pub data Fees { by_place: List<Int> }
 // they would select the methods for fees, whose answers differ if a declaration is false.
 pub fn Fees.of(places: [Place], spans: [Span], fees: Map<Int, Int>) -> Fees {
   claim every listed: Known {
-    if identical(listed.fees, fees) {
-      every i in 0..places.size - 1 {
-        result.at(i) == if is_skipped(spans, i) { 0 } else { listed.fee(places[i].position) }
-      }
-    }
+    if identical(listed.fees, fees) { result.are_payable(listed, places, spans) }
   }
 
-  claim result.is_empty() == every i in 0..places.size - 1 { result.at(i) == 0 }
+  claim result.is_empty() or result.by_place.any(fee => fee != 0)
 
   if fees.is_empty() { return Fees { by_place: [] } }
   var by_place = places[..places.size - 1].map(start => fee_from(fees, start.position))
+  spec given = by_place
   for count in 1..spans.size {
+    invariant by_place.size == given.size and every i, fee in by_place {
+      fee == if is_skipped(spans.first_items(count), i) { 0 } else { given[i] }
+    }
+
     for skipped in spans[count].past..spans[count - 1].first { by_place[skipped] = 0 }
   }
 
@@ -77,13 +78,22 @@ pub fn Fees.of(places: [Place], spans: [Span], fees: Map<Int, Int>) -> Fees {
 }
 
 // Whether a place lies between those that are in play with one count and those with the next.
-pub spec fn is_skipped(spans: [Span], place: Int) -> Bool {
+spec fn is_skipped(spans: [Span], place: Int) -> Bool {
   any k in 1..spans.size { spans[k].past <= place < spans[k - 1].first }
 }
 
 pub fn Fees.is_empty(self) -> Bool { @by_place.is_empty() }
 
 pub fn Fees.at(self, place: Int) -> Int { @by_place.get(place) else 0 }
+
+// Whether these are the table's fees, but for 0 at each place that's skipped.
+pub spec fn Fees.are_payable(self, listed: Known, places: [Place], spans: [Span]) -> Bool {
+  opaque
+
+  every i in 0..places.size - 1 {
+    @at(i) == if is_skipped(spans, i) { 0 } else { listed.fee(places[i].position) }
+  }
+}
 
 // Whether these are the table's fees, at each place where a piece can start.
 pub spec fn Fees.are_listed(self, listed: Known, places: [Place]) -> Bool {

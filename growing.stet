@@ -61,7 +61,7 @@ internal fn next_layer(
 
   claim every listed: Known {
     if suits(listed, places)
-        and have_no_fees(listed, places)
+        and have_no_fees(listed, places, in_play)
         and (every i, place in places {
           every j in place.first_end..place.past_end {
             cost(place.position, places[j].position) == bare_cost(listed, places, i, j)
@@ -85,7 +85,7 @@ internal fn next_layer(
 
     invariant every listed: Known {
       if suits(listed, places)
-          and have_no_fees(listed, places)
+          and have_no_fees(listed, places, in_play)
           and (every i, other in places {
             every j in other.first_end..other.past_end {
               cost(other.position, places[j].position) == bare_cost(listed, places, i, j)
@@ -108,7 +108,7 @@ internal fn next_layer(
     layer.set(start, lowest(edit queue, places, place, cost))
     prove every listed: Known {
       if suits(listed, places)
-          and have_no_fees(listed, places)
+          and have_no_fees(listed, places, in_play)
           and (every i, other in places {
             every j in other.first_end..other.past_end {
               cost(other.position, places[j].position) == bare_cost(listed, places, i, j)
@@ -118,7 +118,7 @@ internal fn next_layer(
       }
     } by {
       prove is_on_course(listed, places, rests, before, start + 1, earlier)
-      admitted_stand_in(listed, places, rests, before, admitted, start, start + 1 == in_play.past)
+      admitted_stand_in(listed, places, rests, before, admitted, start, in_play)
       spec dropped = admitted.size - queue.size
       prove is_trimmed(listed, places, admitted, start, dropped, layer.get(start))
       front_is_lowest(listed, places, rests, admitted, start, dropped, layer.get(start))

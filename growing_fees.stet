@@ -45,7 +45,7 @@ internal fn next_layer(
 
   claim every listed: Known {
     if suits(listed, places)
-        and fees.are_listed(listed, places)
+        and fees.are_listed_in(listed, places, in_play)
         and (every i, place in places {
           every j in place.first_end..place.past_end {
             cost(place.position, places[j].position) == bare_cost(listed, places, i, j)
@@ -79,7 +79,7 @@ internal fn next_layer(
 
     invariant every listed: Known {
       if suits(listed, places)
-          and fees.are_listed(listed, places)
+          and fees.are_listed_in(listed, places, in_play)
           and (every i, other in places {
             every j in other.first_end..other.past_end {
               cost(other.position, places[j].position) == bare_cost(listed, places, i, j)
@@ -97,7 +97,7 @@ internal fn next_layer(
     (lowest, best) = best_end(queue, places, rests, place, cost, fees.at(start), guess)
     prove every listed: Known {
       if suits(listed, places)
-          and fees.are_listed(listed, places)
+          and fees.are_listed_in(listed, places, in_play)
           and (every i, other in places {
             every j in other.first_end..other.past_end {
               cost(other.position, places[j].position) == bare_cost(listed, places, i, j)

@@ -16,7 +16,7 @@ import ./entries { bare_cost, have_no_fees, is_exactly, piece_cost }
 import ./fees { Fees }
 import ./growing { suits }
 import ./known { Known }
-import ./rules { Place }
+import ./rules { Place, Span }
 
 internal fn choose(
   places: [Place],

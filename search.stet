@@ -92,9 +92,33 @@ pub fn best_plan(
     return plan
   }
 
+  prove every listed: Known {
+    if (every end in 0..=size {
+      every start in 0..end { cost(start, end) == listed.bare(start, end) }
+    }) {
+      every i, place in places {
+        every j in place.first_end..place.past_end {
+          cost(place.position, places[j].position) == bare_cost(listed, places, i, j)
+        }
+      }
+    }
+  }
+
   proof spans_are_in_play(places, size, limits, spans)
   place_fees = Fees.of(places, spans, fees)
   layers = tails.fill(places, spans, cost, place_fees, goal, shape)
+  prove every listed: Known {
+    if identical(listed.fees, fees)
+        and (every end in 0..=size {
+          every start in 0..end { cost(start, end) == listed.bare(start, end) }
+        }) {
+      is_attained(listed, places, layers, goal)
+        and if tails.suits(listed, places, goal, shape) { has_lowest(listed, places, layers, goal) }
+    }
+  } by {
+    table_fees_are_listed(listed, places, spans, layers, place_fees)
+  }
+
   proof table_has_every_division(places, size, limits, spans, layers)
 
   var best_costs = whole_costs(layers, fewest)
@@ -115,16 +139,9 @@ pub fn best_plan(
       is_answer(listed, size, limits, goal, shape, bounds, spent, best_costs)
     }
   } by {
-    prove every i, place in places {
-      every j in place.first_end..place.past_end {
-        cost(place.position, places[j].position) == bare_cost(listed, places, i, j)
-      }
-    }
-
-    prove if tails.suits(listed, places, goal, shape) { has_lowest(listed, places, layers, goal) }
+    route_fees_are_listed(listed, places, spans, layers, route, place_fees, goal)
     prove adds_up(listed, route, bounds, goal)
     prove is_earliest(listed, places, layers, route, target, goal)
-    prove is_attained(listed, places, layers, goal)
     route_is_answer(
       listed, places, size, limits, layers, route, bounds, target, best_costs, goal, shape,
     )
@@ -198,6 +215,7 @@ fn earliest_route(
   }
 
   claim result.size == count + 1 and is_route(places, result, goal)
+  claim every i, stop in result { layers[count - i].has(stop.place) }
   claim result[count].place == places.size - 1 and result[count].spent <= target
   claim every i in 1..result.size {
     result[i].spent == joined(
@@ -224,6 +242,7 @@ fn earliest_route(
   var route: List<Stop> = [Stop { place: 0, spent: neutral(goal) }]
   for left in reverse 0..count {
     invariant route.size == count - left + 1 and is_route(places, route, goal)
+    invariant every i, stop in route { layers[count - i].has(stop.place) }
     invariant is_sum_of(route.size, route[route.size - 1].spent)
     invariant layers[left].get(route[route.size - 1].place) is some(rest)
       and joined(goal, route[route.size - 1].spent, rest) <= target

@@ -29,7 +29,7 @@ internal fn fill(
   claim fit(result, spans) and starts_right(places, result, goal) and are_bounded(result, goal)
   claim every listed: Known {
     if suits(listed, places, goal, shape)
-        and fees.are_listed(listed, places)
+        and fees.are_listed_in_all(listed, places, spans)
         and (every i, place in places {
           every j in place.first_end..place.past_end {
             cost(place.position, places[j].position) == bare_cost(listed, places, i, j)
@@ -125,7 +125,7 @@ fn fill_by_layer(
 
   claim every listed: Known {
     if suits_faster(listed, places, goal)
-        and fees.are_listed(listed, places)
+        and fees.are_listed_in_all(listed, places, spans)
         and (every i, place in places {
           every j in place.first_end..place.past_end {
             cost(place.position, places[j].position) == bare_cost(listed, places, i, j)
@@ -155,7 +155,7 @@ fn fill_by_layer(
 
     invariant every listed: Known {
       if suits_faster(listed, places, goal)
-          and fees.are_listed(listed, places)
+          and fees.are_listed_in_all(listed, places, spans)
           and (every i, place in places {
             every j in place.first_end..place.past_end {
               cost(place.position, places[j].position) == bare_cost(listed, places, i, j)

@@ -88,6 +88,11 @@ proof fn way_is_division(places: [Place], size: Int, limits: Limits, bounds: [In
   claim is_division(size, limits, bounds)
 }
 
+proof fn every_fee_is_listed(listed: Known, places: [Place], spans: [Span], fees: Fees) {
+  require narrow.have_no_gap(spans) and fees.are_payable(listed, places, spans)
+  claim fees.are_listed(listed, places)
+}
+
 // The places offer only pieces that the limits allow, so a true declaration holds among them.
 proof fn shape_suits(
   listed: Known,

@@ -87,10 +87,12 @@ proof fn admitted_stand_in(
   before: [End],
   after: [End],
   start: Int,
-  is_fresh: Bool,
+  in_play: Span,
 ) {
+  spec is_fresh = start + 1 == in_play.past
+
   require move_forward(places) and suits(listed, places) and 0 <= start < places.size
-  require are_ordered(places) and have_no_fees(listed, places)
+  require are_ordered(places) and in_play.has(start) and have_no_fees(listed, places, in_play)
   require is_fresh or stands_in(listed, places, rests, before, start + 1)
   require takes_in(
     before,
@@ -99,6 +101,7 @@ proof fn admitted_stand_in(
     places[start].ends().overlap(rests.span()),
     first_seen(places, rests, start + 1, is_fresh),
   )
+
   claim stands_in(listed, places, rests, after, start)
 }
 

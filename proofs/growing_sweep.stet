@@ -118,7 +118,7 @@ proof fn admitted_stand_in(
 ) {
   require can_sweep(places) and suits(listed, places) and 0 <= start < places.size - 1
   require are_sound(places, choices, :worst, floor, start + 1)
-  require has_fees or have_no_fees(listed, places)
+  require has_fees or have_no_fees(listed, places, Span { first: 0, past: places.size })
   require stands_in(listed, places, choices, floor, has_fees, before, start + 1)
   require takes_in(
     choices,
