@@ -2,33 +2,19 @@
 # Releases and runs a program that adds this package, as a user's would.
 
 set -eu
-package=$PWD
-program=$(mktemp -d)
-trap 'rm -rf "$program"' EXIT
-cd "$program"
-
-fail() {
-  cat log.txt
-  echo "$1"
-  exit 1
-}
+. test/helpers/importer.sh
 
 # Takes the program's source as input, and what it should print as an argument.
 release_and_run() {
-  cat > src/main.stet
-  timeout 120 stet release > log.txt 2>&1 || fail "the program wasn't released"
+  release 120
 
   # These programs claim nothing, so any proof is the package's, made again for their cost
   # functions, and might fail for someone else's. A `proved require` on a `pub fn` causes that, even
   # in a private module, so such functions are `internal`.
   if grep -q '^Proved' log.txt; then fail "the release had to prove the package's claims"; fi
 
-  out/main > log.txt 2>&1 || fail "the program failed"
-  [ "$(cat log.txt)" = "$1" ] || fail "the program should have printed $1"
+  expect_output "$1"
 }
-
-stet new . tool empty > log.txt 2>&1 || fail "couldn't create a program"
-stet add "$package" local/cuts > log.txt 2>&1 || fail "couldn't add the package"
 
 release_and_run "[2] [1]" <<'END'
 import local/cuts { Limits }
@@ -76,7 +62,7 @@ fn main() {
 END
 
 # README.md's third example is the one with fees.
-awk '/^```/ { fence += 1; next } fence == 5' "$package/README.md" > example.txt
+example 3 > example.txt
 release_and_run "[3, 5] costs 51" < example.txt
 
 release_and_run "1 [] 6" <<'END'
