@@ -35,3 +35,43 @@ for number in 1 2 3; do
   example $number > example.txt
   release_with_claim "$(example_output $number)" < example.txt
 done
+
+# Nor may such a cost function stop the package's proofs in any other call.
+for call in best_division divide_by_position best_division_by_position; do
+  case $call in
+    *position) parameters="(start, end)" volume="pages[start..end]" ;;
+    *) parameters=stretch volume=stretch ;;
+  esac
+
+  release_with_claim "[4] costs 42" <<END
+import local/cuts { Limits }
+
+fn main() {
+  pages = [12, 30, 8, 22, 15, 19, 25, 6]
+  halves = Limits { max_pieces: 2 }
+  volumes = cuts.$call(pages, limits: halves, goal: :worst, cost: $parameters => {
+    installments = cuts.divide($volume, piece => piece.sum(), halves, :worst) catch e {
+      panic("a volume can always stay whole, but {e}")
+    }
+
+    Int(installments.cost)
+  })
+
+  Console.print("{volumes.cuts} costs {volumes.cost}")
+}
+END
+done
+
+# This claim does rely on the package's.
+release 900 <<'END'
+import local/cuts { Limits }
+
+fn installments(pages: [Int]) -> Int {
+  claim if succeeds { result <= 4 }
+
+  cuts.divide(pages, piece => piece.sum(), Limits { max_pieces: 4 }, :worst).pieces.size
+}
+
+fn main() { Console.print("{installments([12, 30, 8, 22, 15, 19, 25, 6])}") }
+END
+expect_output 4
