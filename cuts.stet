@@ -58,7 +58,9 @@ pub fn divide<T>(
     if succeeds
         and identical(listed.fees, fees)
         and (every end in 0..=items.size {
-          every start in 0..end { cost(items[start..end]) == listed.bare(start, end) }
+          every start in 0..end {
+            stretch_cost(items, cost, start, end) == listed.bare(start, end)
+          }
         }) {
       is_answer(
         listed,
@@ -75,12 +77,19 @@ pub fn divide<T>(
 
   divide_by_position(
     items,
-    (start, end) => cost(stretch(items, start, end)),
+    (start, end) => stretch_cost(items, cost, start, end),
     limits,
     goal,
     shape,
     fees,
   )
+}
+
+// A program with claims proves some of ours again, for its own cost function. The prover supposes
+// that a named function like this returns. Given the same code in a closure, it may instead try to
+// show that every stretch is in range, and refuse that program's release.
+fn stretch_cost<T>(items: [T], cost: pure fn([T]) -> Int, start: Int, end: Int) -> Int {
+  cost(stretch(items, start, end))
 }
 
 // It has a name so that proved.stet can say which stretches `divide` takes.
@@ -121,7 +130,7 @@ pub fn divide_by_position<T>(
     }
   }
 
-  plan = search.best_plan(items.size, (a, b) => ask(cost, a, b), limits, goal, shape, fees)
+  plan = search.best_plan(items.size, cost, limits, goal, shape, fees)
   (pieces, cuts) = cut_up(items, plan.bounds)
   prove bounds_of(items.size, cuts) == plan.bounds
   Division { pieces, cuts, cost: plan.cost, best_costs: plan.best_costs }
@@ -149,7 +158,9 @@ pub fn best_division<T>(
     if succeeds
         and identical(listed.fees, fees)
         and (every end in 0..=items.size {
-          every start in 0..end { cost(items[start..end]) == listed.bare(start, end) }
+          every start in 0..end {
+            stretch_cost(items, cost, start, end) == listed.bare(start, end)
+          }
         }) {
       alone.is_answer(
         listed,
@@ -165,7 +176,7 @@ pub fn best_division<T>(
 
   best_division_by_position(
     items,
-    (start, end) => cost(stretch(items, start, end)),
+    (start, end) => stretch_cost(items, cost, start, end),
     limits,
     goal,
     shape,
@@ -204,15 +215,10 @@ pub fn best_division_by_position<T>(
     }
   }
 
-  route = alone.best_route(items.size, (a, b) => ask(cost, a, b), limits, goal, shape, fees)
+  route = alone.best_route(items.size, cost, limits, goal, shape, fees)
   (pieces, cuts) = cut_up(items, route.bounds)
   BestDivision { pieces, cuts, cost: route.cost }
 }
-
-// A program with claims proves some of ours again, for its own cost function. The prover supposes
-// that a named function like this returns. Given the caller's closure itself, it may instead try to
-// show that the closure's slices are in range, and refuse that program's release.
-fn ask(cost: pure fn(Int, Int) -> Int, start: Int, end: Int) -> Int { cost(start, end) }
 
 // Returns the pieces between a division's bounds, and the cuts between those.
 fn cut_up<T>(items: [T], bounds: [Int]) -> (List<[T]>, List<Int>) {

@@ -36,27 +36,42 @@ for number in 1 2 3; do
   release_with_claim "$(example_output $number)" < example.txt
 done
 
-# Nor may such a cost function stop the package's proofs in any other call.
-for call in best_division divide_by_position best_division_by_position; do
-  case $call in
-    *position) parameters="(start, end)" volume="pages[start..end]" ;;
-    *) parameters=stretch volume=stretch ;;
-  esac
-
-  release_with_claim "[4] costs 42" <<END
+release_with_claim "[4] costs 42" <<'END'
 import local/cuts { Limits }
 
 fn main() {
   pages = [12, 30, 8, 22, 15, 19, 25, 6]
   halves = Limits { max_pieces: 2 }
-  volumes = cuts.$call(pages, limits: halves, goal: :worst, cost: $parameters => {
-    installments = cuts.divide($volume, piece => piece.sum(), halves, :worst) catch e {
+  volumes = cuts.best_division(pages, limits: halves, goal: :worst, cost: volume => {
+    installments = cuts.divide(volume, piece => piece.sum(), halves, :worst) catch e {
       panic("a volume can always stay whole, but {e}")
     }
 
     Int(installments.cost)
   })
 
+  Console.print("{volumes.cuts} costs {volumes.cost}")
+}
+END
+
+# By position, such a cost has to be a named function, as README.md says.
+for call in divide_by_position best_division_by_position; do
+  release_with_claim "[4] costs 42" <<END
+import local/cuts { Limits }
+
+const halves = Limits { max_pieces: 2 }
+
+fn volume_cost(pages: [Int], start: Int, end: Int) -> Int {
+  installments = cuts.divide(pages[start..end], piece => piece.sum(), halves, :worst) catch e {
+    panic("a volume can always stay whole, but {e}")
+  }
+
+  Int(installments.cost)
+}
+
+fn main() {
+  pages = [12, 30, 8, 22, 15, 19, 25, 6]
+  volumes = cuts.$call(pages, (start, end) => volume_cost(pages, start, end), halves, :worst)
   Console.print("{volumes.cuts} costs {volumes.cost}")
 }
 END
