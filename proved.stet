@@ -160,7 +160,6 @@ pub fn best_division_by_position(
   from items
   claim never panics
   claim terminates
-  claim before lookup(_, start, end) { rules.is_allowed(items.size, limits, start, end) }
   claim if succeeds { are_right_pieces(items, limits, result.pieces, result.cuts) }
   claim if succeeds {
     has_right_cost(listed, items.size, limits, goal, shape, result)
@@ -182,6 +181,20 @@ pub fn best_division_by_position(
   )
   proof pieces_are_right(items, limits, division.pieces, division.cuts)
   division
+}
+
+// This claim's proof follows the whole call, and is only found with no others beside it.
+pub fn asks_only_allowed(items: [Int], listed: Known, limits: Limits, goal: Goal, shape: Shape) {
+  claim before lookup(_, start, end) { rules.is_allowed(items.size, limits, start, end) }
+
+  _ = cuts.best_division_by_position(
+    items,
+    (a, b) => lookup(listed, a, b),
+    limits,
+    goal,
+    shape,
+    listed.fees,
+  )
 }
 
 pub fn best_division(
