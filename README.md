@@ -120,6 +120,19 @@ With no shape and no `max_length` there are n² / 2 stretches, so 150,000 items 
 
 A false declaration may give a dearer division, and not the same one as the full call. If that division breaks your limits on count, the full search runs.
 
+## Releasing a program that has claims
+**A release is slow if your program has anything to prove,** even if that has nothing to do with this package. That means any `claim` that isn't `tested`, or a lemma, an `invariant`, a `prove` or a `proved require`, in your main file or a module of yours that it imports. A `must` line that needs the prover counts too. Stet then proves the preconditions inside this package again, for each of your cost functions. A `require`, a `where` and a test don't cause that, and `stet build` and `stet test` never wait for it.
+
+The first release then takes about half a minute for the first example above, and one or two minutes if the cost function divides its own stretch, where it would take a second. Later releases on the same machine reuse those proofs.
+
+**Such a release fails if the prover can't redo them for your cost function.** That takes about ten minutes, and names a claim in deps/. The one case that we know of is a closure, given to a call by position, that takes a slice and divides it with this package. Move its body to a named function, and pass `(start, end) => volume_cost(pages, start, end)`. Try that for any other closure that fails, too.
+
+To avoid both the wait and that risk, do one of these:
+- Move the code that has the claim to a package of your own, and `stet add` it. Run `stet prove` there, since your program's release then takes that claim as given.
+- Make it a `tested claim`, which is checked by your tests and isn't proved.
+
+If your claim does rely on this package's, as that a division has at most four pieces would, keep it in your program, and expect the wait.
+
 ## What's proved
 These are proved of all four calls, with or without fees. A piece's cost includes its fee, and only the full calls have `best_costs`.
 
@@ -150,7 +163,7 @@ With no shape declared, or one that's true of your costs without their fees:
 - That the cost function is only asked about pieces of some division within all the limits, including those on count.
 - That a fee which can't be paid changes nothing even under a false declaration.
 - That a program with no fees compiles and answers as it did before there were any. That it takes the same time and memory was only measured by hand.
-- That a program with no claims of its own is released without proving the package's again. If yours has a claim, even an unrelated one, its release may take minutes to prove the package's, and can fail on them (REVIEWS.md, bug 1).
+- That a program with nothing of its own to prove is released without proving the package's claims again (test/importer.sh). That one with a claim is released at all, and can rely on the package's (slow/claims.sh).
 - That a declaration selects a faster method. The steps and times above aren't proved.
 - That with `:growing`, whatever the fees, the division alone asks for at most three times as many costs as the full call, of at most three times as many items. Otherwise its limit of three times the full call's time was only measured by hand.
 - That a convex sweep asks only about stretches within four times the answer's longest piece.

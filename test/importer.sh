@@ -8,7 +8,7 @@ set -eu
 release_and_run() {
   release 120
 
-  # These programs claim nothing, so any proof is the package's, made again for their cost
+  # These programs prove no claim, so any proof is the package's, made again for their cost
   # functions, and might fail for someone else's. A `proved require` on a `pub fn` causes that, even
   # in a private module, so such functions are `internal`.
   if grep -q '^Proved' log.txt; then fail "the release had to prove the package's claims"; fi
@@ -61,9 +61,30 @@ fn main() {
 }
 END
 
-# README.md's third example is the one with fees.
-example 3 > example.txt
-release_and_run "[3, 5] costs 51" < example.txt
+# README.md gives two ways to have a claim without waiting for the package's proofs. One is to leave
+# it to tests.
+for number in 1 2 3; do
+  { example $number; unrelated_claim | sed 's/  claim/  tested claim/'; } > example.txt
+  release_and_run "$(example_output $number)" < example.txt
+done
+
+# The other is to prove it in a package of its own.
+mkdir ../doubling
+cp "$package/package.stet" ../doubling
+{ echo "pub module"; unrelated_claim; } > ../doubling/doubling.stet
+stet prove ../doubling > log.txt 2>&1 || fail "the claim wasn't proved in its own package"
+stet add ../doubling local/doubling > log.txt 2>&1 || fail "couldn't add the claim's package"
+
+release_and_run "[4] 4" <<'END'
+import local/cuts { Limits }
+import local/doubling
+
+fn main() {
+  pages = [12, 30, 8, 22, 15, 19, 25, 6]
+  halves = cuts.divide(pages, piece => piece.sum(), Limits { max_pieces: 2 }, :worst)
+  Console.print("{halves.cuts} {doubling.twice(2)}")
+}
+END
 
 release_and_run "1 [] 6" <<'END'
 import local/cuts { Limits }
