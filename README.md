@@ -139,7 +139,7 @@ These are proved of all four calls, with or without fees. A piece's cost include
 The proofs use a sequence of Ints, and a table of any costs in place of your cost function. That stands for other items too, since the package never looks at one. But if your function panics or never ends, so does the call. And nothing checks that a shape you declare is true.
 
 Whatever shape is declared, and even if it's false:
-- A call ends and doesn't panic, unless memory runs out. So no total overflows, and nor does a cost with its fee.
+- A call ends and doesn't panic, unless memory runs out. So no total overflows, and nor does a cost with its fee. **But your release can't use that proof.** If your program says `must not panic`, it's refused because the call "may panic", and so is a `claim never panics` on a function that makes the call. Write `must only panic explicitly` in its place, which proves the guards in your own code and leaves the package's as they are.
 - The cost function is only asked about stretches that the limits on length and cuts allow.
 - The pieces are nonempty and in order, and join back into exactly the input.
 - Required cuts are made, forbidden ones aren't, and the limits on count and length are kept.

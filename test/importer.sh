@@ -98,3 +98,8 @@ fn main() {
   Console.print("{tried.size} {division.cuts} {division.cost}")
 }
 END
+
+# `must not panic` is refused, and README.md gives this line as the way round.
+{ printf 'must only panic explicitly\n\n'; example 1; } > example.txt
+release 120 < example.txt
+expect_output "$(example_output 1)"
