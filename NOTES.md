@@ -11,7 +11,7 @@
 5. In a full call, the cost listed for each piece count is the best that the count can do. If I declared the wrong thing, the same counts are listed, each with a cost that a division within my limits really has.
 6. I'm told that there's no division only when there really is none, whatever I declared, and I don't wait for a search to hear it.
 7. A true declaration about my costs changes the speed, and never the answer. It's about my cost function alone, so no fee makes it false.
-8. If my program has nothing of its own to prove, its release doesn't wait for this package's proofs, or fail on them. If it has a claim, even an unrelated one, it proves part of the package again for each of my cost functions. That takes a minute or so, and fails only if the prover can't redo those proofs for one of them, as for a closure by position that divides its own slice, which has to be a named function. I avoid both by making it a `tested claim`, or by proving it in a package of my own. My proofs can rely on the package's claims, with the same wait.
+8. If my program has nothing of its own to prove, its release doesn't wait for this package's proofs, or fail on them. If it has a claim, even an unrelated one, it proves part of the package again for each of my cost functions. That takes a minute or so, and stalls or fails only if the prover can't redo those proofs for one of them, as for a closure by position that divides its own slice, which has to be a named function. I avoid both by making it a `tested claim`, or by proving it in a package of my own. My proofs can rely on the package's claims, with the same wait.
 9. When my limits leave few choices, a long sequence takes little memory and time, however many pieces it's cut into. Memory grows with the sequence plus the pairs in play, and the search skips the counts that my limits rule out for a position.
 10. Loose limits cost me no extra time or memory for the sake of tight ones. Where they really allow many counts, a full call gives each its best cost, and may take what that needs.
 11. Asking for the division alone never changes which division I get or what it costs, unless I declared something false. It fails just when the full call does, and in the same way.

@@ -121,11 +121,11 @@ With no shape and no `max_length` there are n² / 2 stretches, so 150,000 items 
 A false declaration may give a dearer division, and not the same one as the full call. If that division breaks your limits on count, the full search runs.
 
 ## Releasing a program that has claims
-**A release is slow if your program has anything to prove,** even if that has nothing to do with this package. That means any `claim` that isn't `tested`, or a lemma, an `invariant`, a `prove` or a `proved require`, in your main file or a module of yours that it imports. A `must` line that needs the prover counts too. Stet then proves the preconditions inside this package again, for each of your cost functions. A `require`, a `where` and a test don't cause that, and `stet build` and `stet test` never wait for it.
+**A release is slow if your program has anything to prove,** even if that has nothing to do with this package. That means any `claim` that isn't `tested`, or a lemma, an `invariant`, a `prove` or a `proved require`, in your main file or a module of yours that it imports. Stet then proves the preconditions inside this package again, for each of your cost functions. So it does for `must not panic`. A `require`, a `where` and a test don't cause that, and `stet build` and `stet test` never wait for it.
 
 The first release then takes about half a minute for the first example above, and one or two minutes if the cost function divides its own stretch, where it would take a second. Later releases on the same machine reuse those proofs.
 
-**Such a release fails if the prover can't redo them for your cost function.** That takes about ten minutes, and names a claim in deps/. The one case that we know of is a closure, given to a call by position, that takes a slice and divides it with this package. Move its body to a named function, and pass `(start, end) => volume_cost(pages, start, end)`. Try that for any other closure that fails, too.
+**Such a release stalls if the prover can't redo them for your cost function.** It runs for ten minutes or more, and can then fail on a claim in deps/. The one case that we know of is a closure, given to a call by position, that takes a slice and divides it with this package. Move its body to a named function, and pass `(start, end) => volume_cost(pages, start, end)`. Try that for any other closure that fails, too.
 
 To avoid both the wait and that risk, do one of these:
 - Move the code that has the claim to a package of your own, and `stet add` it. Run `stet prove` there, since your program's release then takes that claim as given.
