@@ -1,24 +1,11 @@
 // Examples of asking for the division alone. The long ones are in bench/alone.stet.
 
 import cuts { Cost, Goal, Limits, Shape }
-
-// Returns the cuts and the cost, and checks that both ways of giving costs give them.
-fn best(
-  items: [Int],
-  cost: pure fn([Int]) -> Int,
-  limits: Limits,
-  goal: Goal,
-  shape: Shape,
-) -> (List<Int>, Cost) {
-  division = cuts.best_division(items, cost, limits, goal, shape)
-  expect cuts.best_division_by_position(items, (a, b) => cost(items[a..b]), limits, goal, shape)
-    == division
-  (division.cuts, division.cost)
-}
+import ./calls { Call }
 
 fn spread(piece: [Int]) -> Int { (piece.max() else 0) - (piece.min() else 0) }
 
-test "a fee for each period decides how many there are, within the limits" {
+test "a charge for each period decides how many there are, within the limits" {
   readings = [20, 22, 19, 21, 48, 52, 50, 49, 51, 30, 29, 31]
   cases: List<(Limits, List<Int>, Cost)> = [
     (Limits {}, [4, 9], 39),
@@ -28,8 +15,7 @@ test "a fee for each period decides how many there are, within the limits" {
   ]
 
   for (limits, positions, cost) in cases {
-    expect best(readings, piece => spread(piece) + 10, limits, :total, :unknown)
-      == (positions, cost)
+    expect Call { items: readings, limits }.alone(piece => spread(piece) + 10) == (positions, cost)
   }
 }
 
@@ -44,13 +30,15 @@ test "ties go to fewer pieces and then earlier cuts, under both goals" {
   ]
 
   for (goal, limits, positions, cost) in cases {
-    expect best([9, 1, 2, 3, 4, 5], piece => piece.sum(), limits, goal, shape) == (positions, cost)
+    call = Call { items: [9, 1, 2, 3, 4, 5], limits, goal, shape }
+    expect call.alone(piece => piece.sum()) == (positions, cost)
   }
 }
 
 test "the total of a division alone may be beyond an Int" {
   limits = Limits { min_length: 1, max_length: 1 }
-  (positions, cost) = best([1, 2, 3], _ => Int.max_value(), limits, :total, each(Shape.all))
+  call = Call { items: [1, 2, 3], limits, shape: each(Shape.all) }
+  (positions, cost) = call.alone(_ => Int.max_value())
   expect positions == [1, 2] and "{cost}" == "27670116110564327421"
 }
 

@@ -1,35 +1,22 @@
 // Examples of fees at cuts.
 
-import cuts { Cost, Goal, Limits, Shape }
+import cuts { Cost, Goal, Limits, Problem, Shape }
+import ./calls { Call }
 
 const pages: List<Int> = [12, 30, 8, 22, 15, 19, 25, 6]
 const readings: List<Int> = [20, 22, 19, 21, 48, 52, 50, 49, 51, 30, 29, 31]
 
-// Returns the cuts, the cost and the best costs, and checks that every call agrees on them.
+// Returns the cuts, the cost and the best costs.
 fn divided(
   items: [Int],
   cost: pure fn([Int]) -> Int,
   limits: Limits,
   goal: Goal,
   shape: Shape,
-  pairs: [(Int, Int)],
+  fees: [(Int, Int)],
 ) -> (List<Int>, Cost, List<Cost>) {
-  fees = Map.of(pairs, pair => pair)
-  full = cuts.divide(items, cost, limits, goal, shape, fees)
-  expect cuts.divide_by_position(items, (a, b) => cost(items[a..b]), limits, goal, shape, fees)
-    == full
-
-  best = cuts.best_division(items, cost, limits, goal, shape, fees)
-  expect (best.pieces, best.cuts, best.cost) == (full.pieces, full.cuts, full.cost)
-  expect cuts.best_division_by_position(
-    items,
-    (a, b) => cost(items[a..b]),
-    limits,
-    goal,
-    shape,
-    fees,
-  ) == best
-  (full.cuts, full.cost, full.best_costs.values())
+  answer = Call { items, limits, goal, shape, fees: Map.of(fees, pair => pair) }.answer(cost)
+  (answer.cuts, answer.cost, answer.best_costs.map(entry => entry.1))
 }
 
 // A sum of pages is growing, whatever the fees are, so each shape has to give the same answer.
@@ -47,24 +34,8 @@ fn periods(fees: [(Int, Int)], limits: Limits = Limits {}) -> (List<Int>, Cost, 
   divided(readings, piece => spread(piece) + 10, limits, :total, :unknown, fees)
 }
 
-// Returns the failure, and checks that every call gives it without asking for a cost.
-fn refusal(limits: Limits, pairs: [(Int, Int)]) -> cuts.Problem {
-  fees = Map.of(pairs, pair => pair)
-  _ = cuts.divide(pages, _ => panic("asked"), limits, fees: fees) catch problem {
-    expect cuts.divide_by_position(pages, (_, _) => panic("asked"), limits, fees: fees) fails same
-      and same == problem
-    expect cuts.best_division(pages, _ => panic("asked"), limits, fees: fees) fails alone
-      and alone == problem
-    expect cuts.best_division_by_position(
-      pages,
-      (_, _) => panic("asked"),
-      limits,
-      fees: fees,
-    ) fails by_position and by_position == problem
-    return problem
-  }
-
-  panic("the call didn't fail")
+fn expect_refusal(limits: Limits, fees: [(Int, Int)], problem: Problem) {
+  Call { items: pages, limits, fees: Map.of(fees, pair => pair) }.expect_refusal(problem)
 }
 
 test "a fee is free while its piece isn't the worst, and moves the cut once it would be" {
@@ -142,18 +113,21 @@ fn off_ten(piece: [Int]) -> Int { (piece.sum() - 10).pow(2) }
 
 test "a fee outside the sequence is refused, even if it's 0" {
   position = each(9, -1, Int.min_value(), Int.max_value())
-  expect refusal(Limits { max_pieces: 3 }, [(2, 1), (position, each(100, 0)), (10, 1)])
-    == :out_of_range(position)
+  expect_refusal(
+    Limits { max_pieces: 3 },
+    [(2, 1), (position, each(100, 0)), (10, 1)],
+    :out_of_range(position),
+  )
 }
 
 test "a mistake in the cuts is reported before one in the fees, and that before no division" {
-  expect refusal(Limits { max_pieces: 3, required: [-1] }, [(9, 100)]) == :out_of_range(-1)
-  expect refusal(Limits { forbidden: [11] }, [(9, 100)]) == :out_of_range(11)
-  expect refusal(Limits { required: [2], forbidden: [2] }, [(9, 100)]) == :required_and_forbidden(2)
+  expect_refusal(Limits { max_pieces: 3, required: [-1] }, [(9, 100)], :out_of_range(-1))
+  expect_refusal(Limits { forbidden: [11] }, [(9, 100)], :out_of_range(11))
+  expect_refusal(Limits { required: [2], forbidden: [2] }, [(9, 100)], :required_and_forbidden(2))
 
   impossible = each(Limits { max_pieces: 0 }, Limits { min_length: 3, max_length: 3 })
-  expect refusal(impossible, [(9, 100)]) == :out_of_range(9)
-  expect refusal(impossible, [(3, -100)]) == :no_division
+  expect_refusal(impossible, [(9, 100)], :out_of_range(9))
+  expect_refusal(impossible, [(3, -100)], :no_division)
 }
 
 test "a piece's cost with its fee may be beyond an Int" {
