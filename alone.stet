@@ -9,7 +9,7 @@ part proofs/alone
 import ./choice { can_sweep }
 import ./costs { Cost, Goal, Shape, combine, neutral }
 import ./counts
-import ./entries { bare_cost, is_sum_of }
+import ./entries { agrees, is_sum_of }
 import ./fees { Fees, fee_from, has_problem, is_first_problem }
 import ./known { Known }
 import ./narrow
@@ -66,11 +66,7 @@ pub fn best_route(
   claim if fails problem { is_first_problem(problem, size, limits, fees) }
   claim before search.best_plan(_, _, _, _, _, _) { swept_bounds returned none }
   claim every listed: Known {
-    if succeeds
-        and identical(listed.fees, fees)
-        and (every end in 0..=size {
-          every start in 0..end { cost(start, end) == listed.bare(start, end) }
-        }) {
+    if succeeds and listed.describes(size, cost, fees) {
       is_answer(listed, size, limits, goal, shape, result.bounds, result.cost)
     }
   }
@@ -103,10 +99,7 @@ fn swept_bounds(
     if succeeds
         and result is some(bounds)
         and listed.bears_out(size, limits, goal, shape)
-        and identical(listed.fees, fees)
-        and (every end in 0..=size {
-          every start in 0..end { cost(start, end) == listed.bare(start, end) }
-        }) {
+        and listed.describes(size, cost, fees) {
       listed.is_unbeaten(size, limits, goal, bounds)
     }
   }
@@ -117,10 +110,7 @@ fn swept_bounds(
         and sweep.best_bounds called
         and result is none
         and listed.bears_out(size, limits, goal, shape)
-        and identical(listed.fees, fees)
-        and (every end in 0..=size {
-          every start in 0..end { cost(start, end) == listed.bare(start, end) }
-        }) {
+        and listed.describes(size, cost, fees) {
       does_count_matter(listed, size, limits, goal)
     }
   }
@@ -147,22 +137,13 @@ fn swept_bounds(
   place_fees = Fees.of(places, spans, fees)
   bounds = sweep.best_bounds(places, cost, place_fees, goal, shape)
   prove every listed: Known {
-    if listed.bears_out(size, limits, goal, shape)
-        and identical(listed.fees, fees)
-        and (every end in 0..=size {
-          every start in 0..end { cost(start, end) == listed.bare(start, end) }
-        }) {
+    if listed.bears_out(size, limits, goal, shape) and listed.describes(size, cost, fees) {
       listed.is_unbeaten(size, limits, goal, bounds)
         and (limits.min_pieces <= bounds.size - 1 <= limits.max_pieces
           or does_count_matter(listed, size, limits, goal))
     }
   } by {
-    prove every i, other in places {
-      every j in other.first_end..other.past_end {
-        cost(other.position, places[j].position) == bare_cost(listed, places, i, j)
-      }
-    }
-
+    prove agrees(listed, places, cost)
     every_fee_is_listed(listed, places, spans, place_fees)
     shape_suits(listed, places, size, limits, goal, shape)
     best_way_is_unbeaten(listed, places, size, limits, goal, bounds)

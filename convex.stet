@@ -9,7 +9,7 @@ part proofs/convex
 
 import ./costs { Cost }
 import ./entries {
-  are_lowest, bare_cost, can_end, have_headroom, is_at_most, is_exactly, is_lowest, piece_cost,
+  agrees, are_lowest, can_end, have_headroom, is_at_most, is_exactly, is_lowest, piece_cost,
 }
 import ./fees { Fees }
 import ./known { Known }
@@ -59,11 +59,7 @@ internal fn next_layer(
   claim every listed: Known {
     if suits(listed, places)
         and fees.are_listed_in(listed, places, in_play)
-        and (every i, place in places {
-          every j in place.first_end..place.past_end {
-            cost(place.position, places[j].position) == bare_cost(listed, places, i, j)
-          }
-        }) {
+        and agrees(listed, places, cost) {
       are_lowest(listed, places, rests, :total, result)
     }
   }
@@ -88,11 +84,7 @@ internal fn next_layer(
     invariant every listed: Known {
       if suits(listed, places)
           and fees.are_listed_in(listed, places, in_play)
-          and (every i, place in places {
-            every j in place.first_end..place.past_end {
-              cost(place.position, places[j].position) == bare_cost(listed, places, i, j)
-            }
-          }) {
+          and agrees(listed, places, cost) {
         is_on_course(listed, places, rests, pending, layer)
       }
     }
@@ -116,11 +108,7 @@ internal fn next_layer(
     prove every listed: Known {
       if suits(listed, places)
           and fees.are_listed_in(listed, places, in_play)
-          and (every i, place in places {
-            every j in place.first_end..place.past_end {
-              cost(place.position, places[j].position) == bare_cost(listed, places, i, j)
-            }
-          }) {
+          and agrees(listed, places, cost) {
         is_on_course(listed, places, rests, pending, layer)
       }
     } by {

@@ -16,7 +16,7 @@ import ./choice {
 }
 import ./convex { suits }
 import ./costs { Cost }
-import ./entries { bare_cost, is_sum_of }
+import ./entries { agrees, is_sum_of }
 import ./fees { Fees }
 import ./known { Known }
 import ./rules { Place }
@@ -33,13 +33,7 @@ internal fn choose(
   proved require can_sweep(places) and is_floor(floor)
   claim are_sound(places, result, :total, floor, 0)
   claim every listed: Known {
-    if suits(listed, places)
-        and fees.are_listed(listed, places)
-        and (every i, other in places {
-          every j in other.first_end..other.past_end {
-            cost(other.position, places[j].position) == bare_cost(listed, places, i, j)
-          }
-        }) {
+    if suits(listed, places) and fees.are_listed(listed, places) and agrees(listed, places, cost) {
       are_best(listed, places, result, :total, floor, 0)
     }
   }
@@ -54,11 +48,7 @@ internal fn choose(
     invariant every listed: Known {
       if suits(listed, places)
           and fees.are_listed(listed, places)
-          and (every i, other in places {
-            every j in other.first_end..other.past_end {
-              cost(other.position, places[j].position) == bare_cost(listed, places, i, j)
-            }
-          }) {
+          and agrees(listed, places, cost) {
         is_on_course(listed, places, choices, floor, queue.items(), horizon, start)
       }
     }
@@ -87,11 +77,7 @@ internal fn choose(
       invariant every listed: Known {
         if suits(listed, places)
             and fees.are_listed(listed, places)
-            and (every i, other in places {
-              every j in other.first_end..other.past_end {
-                cost(other.position, places[j].position) == bare_cost(listed, places, i, j)
-              }
-            }) {
+            and agrees(listed, places, cost) {
           have_best_ends(listed, places, choices, queue.items(), horizon, start, end)
         }
       }
@@ -111,11 +97,7 @@ internal fn choose(
     prove every listed: Known {
       if suits(listed, places)
           and fees.are_listed(listed, places)
-          and (every i, other in places {
-            every j in other.first_end..other.past_end {
-              cost(other.position, places[j].position) == bare_cost(listed, places, i, j)
-            }
-          }) {
+          and agrees(listed, places, cost) {
         is_on_course(listed, places, choices, floor, queue.items(), horizon, start)
       }
     } by {
@@ -156,11 +138,7 @@ fn join(
   claim every listed: Known {
     if suits(listed, places)
         and have_best_ends(listed, places, choices, before, horizon, start, end + 1)
-        and (every i, other in places {
-          every j in other.first_end..other.past_end {
-            cost(other.position, places[j].position) == bare_cost(listed, places, i, j)
-          }
-        }) {
+        and agrees(listed, places, cost) {
       have_best_ends(listed, places, choices, queue.items(), horizon, start, end)
     }
   }
@@ -171,11 +149,7 @@ fn join(
     invariant every listed: Known {
       if suits(listed, places)
           and have_best_ends(listed, places, choices, before, horizon, start, end + 1)
-          and (every i, other in places {
-            every j in other.first_end..other.past_end {
-              cost(other.position, places[j].position) == bare_cost(listed, places, i, j)
-            }
-          }) {
+          and agrees(listed, places, cost) {
         share_best_ends(listed, places, choices, queue.items(), horizon, start, end)
       }
     }
@@ -193,11 +167,7 @@ fn join(
     prove every listed: Known {
       if suits(listed, places)
           and have_best_ends(listed, places, choices, before, horizon, start, end + 1)
-          and (every i, other in places {
-            every j in other.first_end..other.past_end {
-              cost(other.position, places[j].position) == bare_cost(listed, places, i, j)
-            }
-          }) {
+          and agrees(listed, places, cost) {
         share_best_ends(listed, places, choices, queue.items(), horizon, start, end)
       }
     } by {
@@ -210,11 +180,7 @@ fn join(
   prove every listed: Known {
     if suits(listed, places)
         and have_best_ends(listed, places, choices, before, horizon, start, end + 1)
-        and (every i, other in places {
-          every j in other.first_end..other.past_end {
-            cost(other.position, places[j].position) == bare_cost(listed, places, i, j)
-          }
-        }) {
+        and agrees(listed, places, cost) {
       have_best_ends(listed, places, choices, queue.items(), horizon, start, end)
     }
   } by {
@@ -237,12 +203,7 @@ fn first_loss(
   proved require 0 <= horizon <= loss
   claim horizon <= result <= loss and later < places[result].past_end
   claim every listed: Known {
-    if not prefers(listed, places, choices, loss, end, later)
-        and (every i, other in places {
-          every j in other.first_end..other.past_end {
-            cost(other.position, places[j].position) == bare_cost(listed, places, i, j)
-          }
-        }) {
+    if not prefers(listed, places, choices, loss, end, later) and agrees(listed, places, cost) {
       is_crossing(listed, places, choices, horizon, result, end, later)
     }
   }
@@ -251,12 +212,7 @@ fn first_loss(
   while low < high {
     invariant horizon <= low <= high <= loss and later < places[high].past_end
     invariant every listed: Known {
-      if not prefers(listed, places, choices, loss, end, later)
-          and (every i, other in places {
-            every j in other.first_end..other.past_end {
-              cost(other.position, places[j].position) == bare_cost(listed, places, i, j)
-            }
-          }) {
+      if not prefers(listed, places, choices, loss, end, later) and agrees(listed, places, cost) {
         not prefers(listed, places, choices, high, end, later)
           and (low == horizon or prefers(listed, places, choices, low - 1, end, later))
       }
@@ -288,11 +244,7 @@ fn is_as_good(
   proved require can_compare(places, choices, start, end) and end < later < places.size
   claim result or later < places[start].past_end
   claim every listed: Known {
-    if (every i, other in places {
-      every j in other.first_end..other.past_end {
-        cost(other.position, places[j].position) == bare_cost(listed, places, i, j)
-      }
-    }) {
+    if agrees(listed, places, cost) {
       result == prefers(listed, places, choices, start, end, later)
     }
   }

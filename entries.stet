@@ -67,6 +67,16 @@ pub spec fn piece_cost(listed: Known, places: [Place], start: Int, end: Int) -> 
   }
 }
 
+// Whether the table lists what the cost function says of each piece that the places offer. It's
+// the premise of the methods' claims about costs, and known.stet says why.
+pub spec fn agrees(listed: Known, places: [Place], cost: pure fn(Int, Int) -> Int) -> Bool {
+  every i, place in places {
+    every j in place.first_end..min(place.past_end, places.size) {
+      cost(place.position, places[j].position) == bare_cost(listed, places, i, j)
+    }
+  }
+}
+
 // Whether a start's entry is no worse than any way to go on from it.
 pub spec fn is_lowest(
   listed: Known,

@@ -9,7 +9,9 @@
 part proofs/growing
 
 import ./costs { Cost }
-import ./entries { are_lowest, bare_cost, can_end, have_no_fees, is_exactly, is_lowest, piece_cost }
+import ./entries {
+  agrees, are_lowest, bare_cost, can_end, have_no_fees, is_exactly, is_lowest, piece_cost,
+}
 import ./known { Known }
 import ./layer { Layer }
 import ./rules { Place, Span, are_ordered, is_span, lead_to, move_forward }
@@ -62,11 +64,7 @@ internal fn next_layer(
   claim every listed: Known {
     if suits(listed, places)
         and have_no_fees(listed, places, in_play)
-        and (every i, place in places {
-          every j in place.first_end..place.past_end {
-            cost(place.position, places[j].position) == bare_cost(listed, places, i, j)
-          }
-        }) {
+        and agrees(listed, places, cost) {
       are_lowest(listed, places, rests, :worst, result)
     }
   }
@@ -86,11 +84,7 @@ internal fn next_layer(
     invariant every listed: Known {
       if suits(listed, places)
           and have_no_fees(listed, places, in_play)
-          and (every i, other in places {
-            every j in other.first_end..other.past_end {
-              cost(other.position, places[j].position) == bare_cost(listed, places, i, j)
-            }
-          }) {
+          and agrees(listed, places, cost) {
         is_on_course(listed, places, rests, queue.items(), start, layer)
       }
     }
@@ -109,11 +103,7 @@ internal fn next_layer(
     prove every listed: Known {
       if suits(listed, places)
           and have_no_fees(listed, places, in_play)
-          and (every i, other in places {
-            every j in other.first_end..other.past_end {
-              cost(other.position, places[j].position) == bare_cost(listed, places, i, j)
-            }
-          }) {
+          and agrees(listed, places, cost) {
         is_on_course(listed, places, rests, queue.items(), start, layer)
       }
     } by {

@@ -12,7 +12,7 @@ part proofs/growing_fees
 
 import ./costs { Cost }
 import ./crossing { crossing }
-import ./entries { are_lowest, bare_cost, is_exactly, is_lowest, piece_cost }
+import ./entries { agrees, are_lowest, is_exactly, is_lowest, piece_cost }
 import ./fees { Fees }
 import ./growing { suits }
 import ./known { Known }
@@ -46,11 +46,7 @@ internal fn next_layer(
   claim every listed: Known {
     if suits(listed, places)
         and fees.are_listed_in(listed, places, in_play)
-        and (every i, place in places {
-          every j in place.first_end..place.past_end {
-            cost(place.position, places[j].position) == bare_cost(listed, places, i, j)
-          }
-        }) {
+        and agrees(listed, places, cost) {
       are_lowest(listed, places, rests, :worst, result)
     }
   }
@@ -80,11 +76,7 @@ internal fn next_layer(
     invariant every listed: Known {
       if suits(listed, places)
           and fees.are_listed_in(listed, places, in_play)
-          and (every i, other in places {
-            every j in other.first_end..other.past_end {
-              cost(other.position, places[j].position) == bare_cost(listed, places, i, j)
-            }
-          }) {
+          and agrees(listed, places, cost) {
         every i in start..in_play.past { is_lowest(listed, places, rests, :worst, i, layer.get(i)) }
       }
     }
@@ -98,11 +90,7 @@ internal fn next_layer(
     prove every listed: Known {
       if suits(listed, places)
           and fees.are_listed_in(listed, places, in_play)
-          and (every i, other in places {
-            every j in other.first_end..other.past_end {
-              cost(other.position, places[j].position) == bare_cost(listed, places, i, j)
-            }
-          }) {
+          and agrees(listed, places, cost) {
         is_lowest(listed, places, rests, :worst, start, lowest)
       }
     } by {

@@ -12,7 +12,7 @@ import ./choice {
 }
 import ./costs { Cost }
 import ./crossing { crossing }
-import ./entries { bare_cost, have_no_fees, is_exactly, piece_cost }
+import ./entries { agrees, have_no_fees, is_exactly, piece_cost }
 import ./fees { Fees }
 import ./growing { suits }
 import ./known { Known }
@@ -27,13 +27,7 @@ internal fn choose(
   proved require can_sweep(places) and is_floor(floor)
   claim are_sound(places, result, :worst, floor, 0)
   claim every listed: Known {
-    if suits(listed, places)
-        and fees.are_listed(listed, places)
-        and (every i, other in places {
-          every j in other.first_end..other.past_end {
-            cost(other.position, places[j].position) == bare_cost(listed, places, i, j)
-          }
-        }) {
+    if suits(listed, places) and fees.are_listed(listed, places) and agrees(listed, places, cost) {
       are_best(listed, places, result, :worst, floor, 0)
     }
   }
@@ -47,11 +41,7 @@ internal fn choose(
     invariant every listed: Known {
       if suits(listed, places)
           and fees.are_listed(listed, places)
-          and (every i, other in places {
-            every j in other.first_end..other.past_end {
-              cost(other.position, places[j].position) == bare_cost(listed, places, i, j)
-            }
-          }) {
+          and agrees(listed, places, cost) {
         is_on_course(listed, places, choices, floor, has_fees, queue.items(), start)
       }
     }
@@ -84,11 +74,7 @@ internal fn choose(
     prove every listed: Known {
       if suits(listed, places)
           and fees.are_listed(listed, places)
-          and (every i, other in places {
-            every j in other.first_end..other.past_end {
-              cost(other.position, places[j].position) == bare_cost(listed, places, i, j)
-            }
-          }) {
+          and agrees(listed, places, cost) {
         is_on_course(listed, places, choices, floor, has_fees, queue.items(), start)
       }
     } by {

@@ -1,9 +1,16 @@
 // The terms in which the claims speak of costs. None of this is compiled, and it shares nothing
 // with the code that adds costs up.
 //
-// A closure that's passed to a spec function has to be proved not to panic on any argument, which
-// would be too much to ask of a caller's cost function. So the claims are about any table that
-// lists that function's answers.
+// The caller's cost function may panic on a stretch that it's never asked about, and nothing is
+// known of a call that panics. So the lemmas speak of a table of costs, which has an answer for
+// every stretch. A claim about costs then has one premise, which is that the table lists what the
+// function says:
+//
+//     claim every listed: Known { if agrees(listed, places, cost) { … } }
+//
+// Every function has such a table, so read that as "for the caller's costs". `agrees` is in
+// entries.stet, and is about the pieces that the places offer. Before there are any places, the
+// premise is `Known.describes`. cuts.stet spells that out, since its claims are for importers.
 
 import ./costs { Cost, Goal, Shape }
 import ./rules { Limits, is_allowed, is_division }
@@ -28,6 +35,18 @@ pub spec fn Known.fee(self, start: Int) -> Int {
 
 // What a piece costs with its fee. Divisions are compared by these costs.
 pub spec fn Known.piece(self, start: Int, end: Int) -> Int { @bare(start, end) + @fee(start) }
+
+// Whether it's the table of a call's cost function and fees.
+pub spec fn Known.describes(
+  self,
+  size: Int,
+  cost: pure fn(Int, Int) -> Int,
+  fees: Map<Int, Int>,
+) -> Bool {
+  identical(@fees, fees) and every end in 0..=size {
+    every start in 0..end { cost(start, end) == @bare(start, end) }
+  }
+}
 
 // Whether :convex is a true declaration.
 pub spec fn Known.is_convex(self, size: Int, limits: Limits) -> Bool {

@@ -4,7 +4,7 @@ part proofs/search
 
 import ./costs { Cost, Goal, Shape, combine, neutral }
 import ./counts
-import ./entries { bare_cost, have_headroom, is_at_most, is_exactly, is_sum_of }
+import ./entries { agrees, have_headroom, is_at_most, is_exactly, is_sum_of }
 import ./fees { Fees, has_problem, is_first_problem }
 import ./known { Known, has_every_count, joined }
 import ./layer { Layer }
@@ -70,11 +70,7 @@ pub fn best_plan(
   claim if succeeds { has_every_count(size, limits, result.best_costs) }
   claim if succeeds { result.best_costs.keys().is_sorted() }
   claim every listed: Known {
-    if succeeds
-        and identical(listed.fees, fees)
-        and (every end in 0..=size {
-          every start in 0..end { cost(start, end) == listed.bare(start, end) }
-        }) {
+    if succeeds and listed.describes(size, cost, fees) {
       is_answer(listed, size, limits, goal, shape, result.bounds, result.cost, result.best_costs)
     }
   }
@@ -93,25 +89,14 @@ pub fn best_plan(
   }
 
   prove every listed: Known {
-    if (every end in 0..=size {
-      every start in 0..end { cost(start, end) == listed.bare(start, end) }
-    }) {
-      every i, place in places {
-        every j in place.first_end..place.past_end {
-          cost(place.position, places[j].position) == bare_cost(listed, places, i, j)
-        }
-      }
-    }
+    if listed.describes(size, cost, fees) { agrees(listed, places, cost) }
   }
 
   proof spans_are_in_play(places, size, limits, spans)
   place_fees = Fees.of(places, spans, fees)
   layers = tails.fill(places, spans, cost, place_fees, goal, shape)
   prove every listed: Known {
-    if identical(listed.fees, fees)
-        and (every end in 0..=size {
-          every start in 0..end { cost(start, end) == listed.bare(start, end) }
-        }) {
+    if listed.describes(size, cost, fees) {
       is_attained(listed, places, layers, goal)
         and if tails.suits(listed, places, goal, shape) { has_lowest(listed, places, layers, goal) }
     }
@@ -132,10 +117,7 @@ pub fn best_plan(
   proof every_count_is_listed(places, size, limits, layers, best_costs)
   prove is_division(size, limits, bounds)
   prove every listed: Known {
-    if identical(listed.fees, fees)
-        and (every end in 0..=size {
-          every start in 0..end { cost(start, end) == listed.bare(start, end) }
-        }) {
+    if listed.describes(size, cost, fees) {
       is_answer(listed, size, limits, goal, shape, bounds, spent, best_costs)
     }
   } by {

@@ -8,7 +8,7 @@ import ./choice {
 }
 import ./convex_sweep
 import ./costs { Cost, Goal, Shape }
-import ./entries { bare_cost }
+import ./entries { agrees }
 import ./fees { Fees }
 import ./growing_sweep
 import ./known { Known, joined }
@@ -47,11 +47,7 @@ internal fn best_bounds(
   claim every listed: Known {
     if suits(listed, places, goal, shape)
         and fees.are_listed(listed, places)
-        and (every i, other in places {
-          every j in other.first_end..other.past_end {
-            cost(other.position, places[j].position) == bare_cost(listed, places, i, j)
-          }
-        }) {
+        and agrees(listed, places, cost) {
       is_best_way(listed, places, goal, result)
     }
   }
@@ -65,11 +61,7 @@ internal fn best_bounds(
   prove every listed: Known {
     if suits(listed, places, goal, shape)
         and fees.are_listed(listed, places)
-        and (every i, other in places {
-          every j in other.first_end..other.past_end {
-            cost(other.position, places[j].position) == bare_cost(listed, places, i, j)
-          }
-        }) {
+        and agrees(listed, places, cost) {
       is_best_way(listed, places, goal, bounds)
     }
   } by {
@@ -87,11 +79,7 @@ fn lowest_worst(places: [Place], cost: pure fn(Int, Int) -> Int, fees: Fees, sha
   claim every listed: Known {
     if suits(listed, places, :worst, shape)
         and fees.are_listed(listed, places)
-        and (every i, other in places {
-          every j in other.first_end..other.past_end {
-            cost(other.position, places[j].position) == bare_cost(listed, places, i, j)
-          }
-        }) {
+        and agrees(listed, places, cost) {
       is_lowest_worst(listed, places, result)
     }
   }
@@ -101,11 +89,7 @@ fn lowest_worst(places: [Place], cost: pure fn(Int, Int) -> Int, fees: Fees, sha
   prove every listed: Known {
     if suits(listed, places, :worst, shape)
         and fees.are_listed(listed, places)
-        and (every i, other in places {
-          every j in other.first_end..other.past_end {
-            cost(other.position, places[j].position) == bare_cost(listed, places, i, j)
-          }
-        }) {
+        and agrees(listed, places, cost) {
       is_lowest_worst(listed, places, lowest)
     }
   } by {
@@ -129,11 +113,7 @@ fn choose(
   claim every listed: Known {
     if suits(listed, places, goal, shape)
         and fees.are_listed(listed, places)
-        and (every i, other in places {
-          every j in other.first_end..other.past_end {
-            cost(other.position, places[j].position) == bare_cost(listed, places, i, j)
-          }
-        }) {
+        and agrees(listed, places, cost) {
       are_best(listed, places, result, goal, floor, 0)
     }
   }
@@ -156,12 +136,7 @@ fn try_every_piece(
   proved require can_sweep(places) and is_floor(floor)
   claim are_sound(places, result, goal, floor, 0)
   claim every listed: Known {
-    if fees.are_listed(listed, places)
-        and (every i, other in places {
-          every j in other.first_end..other.past_end {
-            cost(other.position, places[j].position) == bare_cost(listed, places, i, j)
-          }
-        }) {
+    if fees.are_listed(listed, places) and agrees(listed, places, cost) {
       are_best(listed, places, result, goal, floor, 0)
     }
   }
@@ -170,12 +145,7 @@ fn try_every_piece(
   for start in reverse 0..places.size - 1 {
     invariant are_sound(places, choices, goal, floor, start)
     invariant every listed: Known {
-      if fees.are_listed(listed, places)
-          and (every i, other in places {
-            every j in other.first_end..other.past_end {
-              cost(other.position, places[j].position) == bare_cost(listed, places, i, j)
-            }
-          }) {
+      if fees.are_listed(listed, places) and agrees(listed, places, cost) {
         are_best(listed, places, choices, goal, floor, start)
       }
     }
@@ -200,12 +170,7 @@ fn best_choice(
   proved require are_sound(places, choices, goal, floor, start + 1)
   claim is_sound(places, choices, goal, floor, start, result)
   claim every listed: Known {
-    if fees.are_listed(listed, places)
-        and (every i, other in places {
-          every j in other.first_end..other.past_end {
-            cost(other.position, places[j].position) == bare_cost(listed, places, i, j)
-          }
-        }) {
+    if fees.are_listed(listed, places) and agrees(listed, places, cost) {
       is_best(listed, places, choices, goal, floor, start, result)
     }
   }
@@ -217,12 +182,7 @@ fn best_choice(
   for end in first + 1..place.past_end {
     invariant is_sound(places, choices, goal, floor, start, best) and best.next < end
     invariant every listed: Known {
-      if fees.are_listed(listed, places)
-          and (every i, other in places {
-            every j in other.first_end..other.past_end {
-              cost(other.position, places[j].position) == bare_cost(listed, places, i, j)
-            }
-          }) {
+      if fees.are_listed(listed, places) and agrees(listed, places, cost) {
         is_best_so_far(listed, places, choices, goal, start, end, best)
       }
     }

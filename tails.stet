@@ -7,7 +7,7 @@
 import ./convex
 import ./costs { Cost, Goal, Shape, combine, neutral }
 import ./counts { lead_down, move_back }
-import ./entries { bare_cost, are_lowest, have_headroom, is_at_most, is_exactly, is_sum_of }
+import ./entries { agrees, are_lowest, have_headroom, is_at_most, is_exactly, is_sum_of }
 import ./fees { Fees }
 import ./growing
 import ./growing_fees
@@ -30,11 +30,7 @@ internal fn fill(
   claim every listed: Known {
     if suits(listed, places, goal, shape)
         and fees.are_listed_in_all(listed, places, spans)
-        and (every i, place in places {
-          every j in place.first_end..place.past_end {
-            cost(place.position, places[j].position) == bare_cost(listed, places, i, j)
-          }
-        }) {
+        and agrees(listed, places, cost) {
       has_lowest(listed, places, result, goal)
     }
   }
@@ -126,11 +122,7 @@ fn fill_by_layer(
   claim every listed: Known {
     if suits_faster(listed, places, goal)
         and fees.are_listed_in_all(listed, places, spans)
-        and (every i, place in places {
-          every j in place.first_end..place.past_end {
-            cost(place.position, places[j].position) == bare_cost(listed, places, i, j)
-          }
-        }) {
+        and agrees(listed, places, cost) {
       has_lowest(listed, places, result, goal)
     }
   }
@@ -156,11 +148,7 @@ fn fill_by_layer(
     invariant every listed: Known {
       if suits_faster(listed, places, goal)
           and fees.are_listed_in_all(listed, places, spans)
-          and (every i, place in places {
-            every j in place.first_end..place.past_end {
-              cost(place.position, places[j].position) == bare_cost(listed, places, i, j)
-            }
-          }) {
+          and agrees(listed, places, cost) {
         has_lowest(listed, places, layers, goal)
       }
     }
