@@ -144,7 +144,7 @@ fn swept_bounds(
     }
   } by {
     prove agrees(listed, places, cost)
-    every_fee_is_listed(listed, places, spans, place_fees)
+    every_fee_is_listed(listed, places, spans, place_fees, spans.size - 1)
     shape_suits(listed, places, size, limits, goal, shape)
     best_way_is_unbeaten(listed, places, size, limits, goal, bounds)
     count_matters(listed, places, size, limits, goal, bounds)

@@ -58,7 +58,7 @@ internal fn next_layer(
 
   claim every listed: Known {
     if suits(listed, places)
-        and fees.are_listed_in(listed, places, in_play)
+        and fees.are_listed(listed, places, in_play)
         and agrees(listed, places, cost) {
       are_lowest(listed, places, rests, :total, result)
     }
@@ -83,7 +83,7 @@ internal fn next_layer(
 
     invariant every listed: Known {
       if suits(listed, places)
-          and fees.are_listed_in(listed, places, in_play)
+          and fees.are_listed(listed, places, in_play)
           and agrees(listed, places, cost) {
         is_on_course(listed, places, rests, pending, layer)
       }
@@ -107,7 +107,7 @@ internal fn next_layer(
 
     prove every listed: Known {
       if suits(listed, places)
-          and fees.are_listed_in(listed, places, in_play)
+          and fees.are_listed(listed, places, in_play)
           and agrees(listed, places, cost) {
         is_on_course(listed, places, rests, pending, layer)
       }

@@ -17,7 +17,7 @@ import ./choice {
 import ./convex { suits }
 import ./costs { Cost }
 import ./entries { agrees, is_sum_of }
-import ./fees { Fees }
+import ./fees { Fees, anywhere }
 import ./known { Known }
 import ./rules { Place }
 
@@ -33,7 +33,9 @@ internal fn choose(
   proved require can_sweep(places) and is_floor(floor)
   claim are_sound(places, result, :total, floor, 0)
   claim every listed: Known {
-    if suits(listed, places) and fees.are_listed(listed, places) and agrees(listed, places, cost) {
+    if suits(listed, places)
+        and fees.are_listed(listed, places, anywhere)
+        and agrees(listed, places, cost) {
       are_best(listed, places, result, :total, floor, 0)
     }
   }
@@ -47,7 +49,7 @@ internal fn choose(
     invariant choices[places.size - 1].next == places.size - 1
     invariant every listed: Known {
       if suits(listed, places)
-          and fees.are_listed(listed, places)
+          and fees.are_listed(listed, places, anywhere)
           and agrees(listed, places, cost) {
         is_on_course(listed, places, choices, floor, queue.items(), horizon, start)
       }
@@ -76,7 +78,7 @@ internal fn choose(
       invariant is_queue(places, queue.items(), start, end)
       invariant every listed: Known {
         if suits(listed, places)
-            and fees.are_listed(listed, places)
+            and fees.are_listed(listed, places, anywhere)
             and agrees(listed, places, cost) {
           have_best_ends(listed, places, choices, queue.items(), horizon, start, end)
         }
@@ -96,7 +98,7 @@ internal fn choose(
     choices[start] = best
     prove every listed: Known {
       if suits(listed, places)
-          and fees.are_listed(listed, places)
+          and fees.are_listed(listed, places, anywhere)
           and agrees(listed, places, cost) {
         is_on_course(listed, places, choices, floor, queue.items(), horizon, start)
       }

@@ -3,6 +3,7 @@
 // The methods are given the fees beside the cost function, and not added into it. A sum of the two
 // may be beyond an Int, and storing wider costs would take memory from callers who give no fees.
 
+import ./counts { move_back }
 import ./known { Known }
 import ./rules { Limits, Place, Problem, Span }
 
@@ -58,7 +59,13 @@ pub data Fees { by_place: List<Int> }
 // they would select the methods for fees, whose answers differ if a declaration is false.
 pub fn Fees.of(places: [Place], spans: [Span], fees: Map<Int, Int>) -> Fees {
   claim every listed: Known {
-    if identical(listed.fees, fees) { result.are_payable(listed, places, spans) }
+    if identical(listed.fees, fees) and move_back(spans) {
+      every span in spans { result.are_listed(listed, places, span) }
+    }
+  }
+
+  claim every i in 0..places.size - 1 {
+    result.at(i) == if is_skipped(spans, i) { 0 } else { fee_from(fees, places[i].position) }
   }
 
   claim result.is_empty() or result.by_place.any(fee => fee != 0)
@@ -86,27 +93,12 @@ pub fn Fees.is_empty(self) -> Bool { @by_place.is_empty() }
 
 pub fn Fees.at(self, place: Int) -> Int { @by_place.get(place) else 0 }
 
-// Whether these are the table's fees, but for 0 at each place that's skipped.
-pub spec fn Fees.are_payable(self, listed: Known, places: [Place], spans: [Span]) -> Bool {
-  opaque
-
+// Whether these are the caller's fees, at each of the starts where a piece can begin.
+pub spec fn Fees.are_listed(self, listed: Known, places: [Place], starts: Span) -> Bool {
   every i in 0..places.size - 1 {
-    @at(i) == if is_skipped(spans, i) { 0 } else { listed.fee(places[i].position) }
+    if starts.has(i) { @at(i) == listed.fee(places[i].position) }
   }
 }
 
-// Whether these are the table's fees, at each place where a piece can start.
-pub spec fn Fees.are_listed(self, listed: Known, places: [Place]) -> Bool {
-  every i in 0..places.size - 1 { @at(i) == listed.fee(places[i].position) }
-}
-
-// The same, but only at the places that are in play with one count.
-pub spec fn Fees.are_listed_in(self, listed: Known, places: [Place], in_play: Span) -> Bool {
-  every i in 0..places.size - 1 {
-    if in_play.has(i) { @at(i) == listed.fee(places[i].position) }
-  }
-}
-
-pub spec fn Fees.are_listed_in_all(self, listed: Known, places: [Place], spans: [Span]) -> Bool {
-  every span in spans { @are_listed_in(listed, places, span) }
-}
+// The starts of a sweep, which goes through every place.
+pub const anywhere = Span { first: 0, past: Int.max_value() }

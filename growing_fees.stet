@@ -45,7 +45,7 @@ internal fn next_layer(
 
   claim every listed: Known {
     if suits(listed, places)
-        and fees.are_listed_in(listed, places, in_play)
+        and fees.are_listed(listed, places, in_play)
         and agrees(listed, places, cost) {
       are_lowest(listed, places, rests, :worst, result)
     }
@@ -75,7 +75,7 @@ internal fn next_layer(
 
     invariant every listed: Known {
       if suits(listed, places)
-          and fees.are_listed_in(listed, places, in_play)
+          and fees.are_listed(listed, places, in_play)
           and agrees(listed, places, cost) {
         every i in start..in_play.past { is_lowest(listed, places, rests, :worst, i, layer.get(i)) }
       }
@@ -89,7 +89,7 @@ internal fn next_layer(
     (lowest, best) = best_end(queue, places, rests, place, cost, fees.at(start), guess)
     prove every listed: Known {
       if suits(listed, places)
-          and fees.are_listed_in(listed, places, in_play)
+          and fees.are_listed(listed, places, in_play)
           and agrees(listed, places, cost) {
         is_lowest(listed, places, rests, :worst, start, lowest)
       }

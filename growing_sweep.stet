@@ -13,7 +13,7 @@ import ./choice {
 import ./costs { Cost }
 import ./crossing { crossing }
 import ./entries { agrees, have_no_fees, is_exactly, piece_cost }
-import ./fees { Fees }
+import ./fees { Fees, anywhere }
 import ./growing { suits }
 import ./known { Known }
 import ./rules { Place, Span }
@@ -27,7 +27,9 @@ internal fn choose(
   proved require can_sweep(places) and is_floor(floor)
   claim are_sound(places, result, :worst, floor, 0)
   claim every listed: Known {
-    if suits(listed, places) and fees.are_listed(listed, places) and agrees(listed, places, cost) {
+    if suits(listed, places)
+        and fees.are_listed(listed, places, anywhere)
+        and agrees(listed, places, cost) {
       are_best(listed, places, result, :worst, floor, 0)
     }
   }
@@ -40,7 +42,7 @@ internal fn choose(
     invariant unseen == places[start].first_end and is_queue(queue.items(), choices, unseen)
     invariant every listed: Known {
       if suits(listed, places)
-          and fees.are_listed(listed, places)
+          and fees.are_listed(listed, places, anywhere)
           and agrees(listed, places, cost) {
         is_on_course(listed, places, choices, floor, has_fees, queue.items(), start)
       }
@@ -73,7 +75,7 @@ internal fn choose(
     proof queue_is_left(admitted, queue.items(), earlier, choices, start, unseen)
     prove every listed: Known {
       if suits(listed, places)
-          and fees.are_listed(listed, places)
+          and fees.are_listed(listed, places, anywhere)
           and agrees(listed, places, cost) {
         is_on_course(listed, places, choices, floor, has_fees, queue.items(), start)
       }

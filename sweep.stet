@@ -9,7 +9,7 @@ import ./choice {
 import ./convex_sweep
 import ./costs { Cost, Goal, Shape }
 import ./entries { agrees }
-import ./fees { Fees }
+import ./fees { Fees, anywhere }
 import ./growing_sweep
 import ./known { Known, joined }
 import ./rules { Place, has_position, index_of }
@@ -46,7 +46,7 @@ internal fn best_bounds(
   claim is_way(places, result)
   claim every listed: Known {
     if suits(listed, places, goal, shape)
-        and fees.are_listed(listed, places)
+        and fees.are_listed(listed, places, anywhere)
         and agrees(listed, places, cost) {
       is_best_way(listed, places, goal, result)
     }
@@ -60,7 +60,7 @@ internal fn best_bounds(
   bounds = follow(places, choices)
   prove every listed: Known {
     if suits(listed, places, goal, shape)
-        and fees.are_listed(listed, places)
+        and fees.are_listed(listed, places, anywhere)
         and agrees(listed, places, cost) {
       is_best_way(listed, places, goal, bounds)
     }
@@ -78,7 +78,7 @@ fn lowest_worst(places: [Place], cost: pure fn(Int, Int) -> Int, fees: Fees, sha
   claim is_floor(result)
   claim every listed: Known {
     if suits(listed, places, :worst, shape)
-        and fees.are_listed(listed, places)
+        and fees.are_listed(listed, places, anywhere)
         and agrees(listed, places, cost) {
       is_lowest_worst(listed, places, result)
     }
@@ -88,7 +88,7 @@ fn lowest_worst(places: [Place], cost: pure fn(Int, Int) -> Int, fees: Fees, sha
   lowest = choices[0].cost
   prove every listed: Known {
     if suits(listed, places, :worst, shape)
-        and fees.are_listed(listed, places)
+        and fees.are_listed(listed, places, anywhere)
         and agrees(listed, places, cost) {
       is_lowest_worst(listed, places, lowest)
     }
@@ -112,7 +112,7 @@ fn choose(
   claim are_sound(places, result, goal, floor, 0)
   claim every listed: Known {
     if suits(listed, places, goal, shape)
-        and fees.are_listed(listed, places)
+        and fees.are_listed(listed, places, anywhere)
         and agrees(listed, places, cost) {
       are_best(listed, places, result, goal, floor, 0)
     }
@@ -136,7 +136,7 @@ fn try_every_piece(
   proved require can_sweep(places) and is_floor(floor)
   claim are_sound(places, result, goal, floor, 0)
   claim every listed: Known {
-    if fees.are_listed(listed, places) and agrees(listed, places, cost) {
+    if fees.are_listed(listed, places, anywhere) and agrees(listed, places, cost) {
       are_best(listed, places, result, goal, floor, 0)
     }
   }
@@ -145,7 +145,7 @@ fn try_every_piece(
   for start in reverse 0..places.size - 1 {
     invariant are_sound(places, choices, goal, floor, start)
     invariant every listed: Known {
-      if fees.are_listed(listed, places) and agrees(listed, places, cost) {
+      if fees.are_listed(listed, places, anywhere) and agrees(listed, places, cost) {
         are_best(listed, places, choices, goal, floor, start)
       }
     }
@@ -170,7 +170,7 @@ fn best_choice(
   proved require are_sound(places, choices, goal, floor, start + 1)
   claim is_sound(places, choices, goal, floor, start, result)
   claim every listed: Known {
-    if fees.are_listed(listed, places) and agrees(listed, places, cost) {
+    if fees.are_listed(listed, places, anywhere) and agrees(listed, places, cost) {
       is_best(listed, places, choices, goal, floor, start, result)
     }
   }
@@ -182,7 +182,7 @@ fn best_choice(
   for end in first + 1..place.past_end {
     invariant is_sound(places, choices, goal, floor, start, best) and best.next < end
     invariant every listed: Known {
-      if fees.are_listed(listed, places) and agrees(listed, places, cost) {
+      if fees.are_listed(listed, places, anywhere) and agrees(listed, places, cost) {
         is_best_so_far(listed, places, choices, goal, start, end, best)
       }
     }

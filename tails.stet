@@ -29,7 +29,7 @@ internal fn fill(
   claim fit(result, spans) and starts_right(places, result, goal) and are_bounded(result, goal)
   claim every listed: Known {
     if suits(listed, places, goal, shape)
-        and fees.are_listed_in_all(listed, places, spans)
+        and (every span in spans { fees.are_listed(listed, places, span) })
         and agrees(listed, places, cost) {
       has_lowest(listed, places, result, goal)
     }
@@ -121,7 +121,7 @@ fn fill_by_layer(
 
   claim every listed: Known {
     if suits_faster(listed, places, goal)
-        and fees.are_listed_in_all(listed, places, spans)
+        and (every span in spans { fees.are_listed(listed, places, span) })
         and agrees(listed, places, cost) {
       has_lowest(listed, places, result, goal)
     }
@@ -147,7 +147,7 @@ fn fill_by_layer(
 
     invariant every listed: Known {
       if suits_faster(listed, places, goal)
-          and fees.are_listed_in_all(listed, places, spans)
+          and (every span in spans { fees.are_listed(listed, places, span) })
           and agrees(listed, places, cost) {
         has_lowest(listed, places, layers, goal)
       }

@@ -88,9 +88,14 @@ proof fn way_is_division(places: [Place], size: Int, limits: Limits, bounds: [In
   claim is_division(size, limits, bounds)
 }
 
-proof fn every_fee_is_listed(listed: Known, places: [Place], spans: [Span], fees: Fees) {
-  require narrow.have_no_gap(spans) and fees.are_payable(listed, places, spans)
-  claim fees.are_listed(listed, places)
+// With no gap between the spans, each place from the k-th span's first on is in one of them.
+proof fn every_fee_is_listed(listed: Known, places: [Place], spans: [Span], fees: Fees, k: Int) {
+  require narrow.have_no_gap(spans) and 0 <= k < spans.size and spans[0].first == places.size - 1
+  require every span in spans { fees.are_listed(listed, places, span) }
+  decreases k
+  claim fees.are_listed(listed, places, Span { first: spans[k].first, past: Int.max_value() })
+
+  if k > 0 { every_fee_is_listed(listed, places, spans, fees, k - 1) }
 }
 
 // The places offer only pieces that the limits allow, so a true declaration holds among them.

@@ -125,7 +125,7 @@ proof fn table_has_every_division(
   claim has_every_division(places, size, limits, layers)
 }
 
-// The spans only move back, so no place that has an entry lies between two of them.
+// Each place that has an entry is in one of the spans.
 proof fn table_fees_are_listed(
   listed: Known,
   places: [Place],
@@ -133,9 +133,8 @@ proof fn table_fees_are_listed(
   layers: [Layer],
   fees: Fees,
 ) {
-  require counts.move_back(spans) and fees.are_payable(listed, places, spans)
+  require every span in spans { fees.are_listed(listed, places, span) }
   require tails.fit(layers, spans)
-  claim fees.are_listed_in_all(listed, places, spans)
   claim every layer in layers {
     every i in 0..places.size - 1 {
       if layer.has(i) { fees.at(i) == listed.fee(places[i].position) }
@@ -152,15 +151,13 @@ proof fn route_fees_are_listed(
   fees: Fees,
   goal: Goal,
 ) {
-  require counts.move_back(spans) and fees.are_payable(listed, places, spans)
+  require every span in spans { fees.are_listed(listed, places, span) }
   require tails.fit(layers, spans) and are_ordered(places) and is_route(places, route, goal)
   require route.size <= layers.size
     and every i, stop in route { layers[route.size - 1 - i].has(stop.place) }
   claim every i in 1..route.size {
     fees.at(route[i - 1].place) == listed.fee(places[route[i - 1].place].position)
   }
-
-  table_fees_are_listed(listed, places, spans, layers, fees)
 }
 
 // Whether each entry is no worse than any way to go on from its place.
