@@ -10,7 +10,7 @@ import ./choice { can_sweep }
 import ./costs { Cost, Goal, Shape, combine, neutral }
 import ./counts
 import ./entries { agrees, is_sum_of }
-import ./fees { Fees, fee_from, has_problem, is_first_problem }
+import ./fees { Fees, check_fees, fee_from, has_problem, is_first_problem }
 import ./known { Known }
 import ./narrow
 import ./rules { Limits, Place, Problem, Span, are_places_of, index_of, is_allowed, is_division }
@@ -115,7 +115,8 @@ fn swept_bounds(
     }
   }
 
-  var places = usable.places(size, limits, fees)
+  check_fees(size, limits, fees)
+  var places = usable.places(size, limits)
   found = counts.in_play(places, max(limits.min_pieces, 0), limits.max_pieces)
   proof search.divisions_are_held(places, size, limits, found)
   spans = found else fail Problem.no_division

@@ -38,12 +38,16 @@ pub spec fn is_first_problem(
   }
 }
 
-pub fn check_fees(size: Size, fees: Map<Int, Int>) fails Problem {
+// Fails if a fee is outside the sequence. It's called before the limits are looked at.
+pub fn check_fees(size: Size, limits: Limits, fees: Map<Int, Int>) fails Problem {
   claim fails == has_bad_fee(size, fees)
-  claim if fails problem { names_bad_fee(problem, size, fees) }
+  claim if fails problem { is_first_problem(problem, size, limits, fees) }
 
   for position, _ in fees {
-    if position < 0 or position > size { fail :out_of_range(position) }
+    if position < 0 or position > size {
+      _ = rules.places(size, limits)  // A mistake in the cuts is reported first.
+      fail :out_of_range(position)
+    }
   }
 }
 

@@ -5,7 +5,7 @@ part proofs/search
 import ./costs { Cost, Goal, Shape, combine, neutral }
 import ./counts
 import ./entries { agrees, have_headroom, is_at_most, is_exactly, is_sum_of }
-import ./fees { Fees, has_problem, is_first_problem }
+import ./fees { Fees, check_fees, has_problem, is_first_problem }
 import ./known { Known, has_every_count, joined }
 import ./layer { Layer }
 import ./rules {
@@ -75,7 +75,8 @@ pub fn best_plan(
     }
   }
 
-  places = usable.places(size, limits, fees)
+  check_fees(size, limits, fees)
+  places = usable.places(size, limits)
   fewest = max(limits.min_pieces, 0)
   found = counts.in_play(places, fewest, limits.max_pieces)
   proof divisions_are_held(places, size, limits, found)

@@ -6,7 +6,6 @@
 
 part proofs/usable
 
-import ./fees { check_fees, has_bad_fee, is_first_problem }
 import ./rules {
   Limits, Place, Problem, are_ordered, are_places_of, has_position, index_of, is_division,
   move_forward,
@@ -35,15 +34,10 @@ pub spec fn have_every_bound(places: [Place], size: Int, limits: Limits) -> Bool
   }
 }
 
-// Returns the usable places in order, from 0 to the sequence's size. The fees have no say in
-// that, but a mistake in them is reported after one in the cuts, and before there's no division.
-pub fn places(size: Size, limits: Limits, fees: Map<Int, Int> = Map()) -> List<Place>
-    fails Problem {
-  claim if fails problem { is_first_problem(problem, size, limits, fees) }
-  claim if succeeds {
-    not rules.has_bad_cut(size, limits) and not has_bad_fee(size, fees)
-  }
-
+// Returns the usable places in order, from 0 to the sequence's size.
+pub fn places(size: Size, limits: Limits) -> List<Place> fails Problem {
+  claim if fails problem { rules.is_true(problem, size, limits) }
+  claim rules.has_bad_cut(size, limits) == (fails problem and problem is not :no_division)
   claim if succeeds {
     are_places_of(result, size, limits) and rules.are_open(result, size, limits)
   }
@@ -52,7 +46,6 @@ pub fn places(size: Size, limits: Limits, fees: Map<Int, Int> = Map()) -> List<P
   claim if succeeds { have_every_bound(result, size, limits) }
 
   var found = rules.places(size, limits)
-  check_fees(size, fees)
   is_live = live_places(found)
   prove every bounds: List<Int> {
     if is_division(size, limits, bounds) { is_live[0] }
