@@ -149,3 +149,11 @@ internal fn at(spans: [Span], place: Int) -> Span {
     past: spans.partition_point(span => span.past > place),
   }
 }
+
+// Returns a place's ends that are in play, given the counts that the place is in play with. After a
+// piece, one fewer is still to come. The more are to come, the earlier their span, so the highest
+// count gives the first end, and the lowest gives the last.
+internal fn ends_in_play(spans: [Span], place: Place, counts: Span) -> Span {
+  (lowest, highest) = (counts.first, counts.past - 1)
+  place.ends().overlap(Span { first: spans[highest - 1].first, past: spans[lowest - 1].past })
+}

@@ -20,3 +20,10 @@ test "nothing is in play if the limits on count can't be met" {
   limits = each(Limits { min_pieces: 6 }, Limits { max_pieces: 2, max_length: 2 })
   expect positions(5, limits) is none
 }
+
+test "a place's ends in play are those in play with one fewer than some count of its own" {
+  places = usable.places(6, Limits {})
+  spans = in_play(places, 4, 5) else panic("no division")
+  expect at(spans, 1) == Span { first: 3, past: 5 }
+  expect ends_in_play(spans, places[1], at(spans, 1)) == Span { first: 2, past: 5 }
+}

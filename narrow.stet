@@ -72,14 +72,11 @@ internal fn keep_ends_in_play(edit places: List<Place>, spans: [Span]) {
   proof narrowed_are_right(before, places, spans)
 }
 
-// A piece ends at a place that's in play with one fewer than some count of its start's.
 fn narrowed(place: Place, start: Int, spans: [Span]) -> Place {
   proved require move_back(spans) and every span in spans { 0 <= span.first < span.past }
   proved require leads_on(place, start, spans)
   claim is_narrowed(place, result, spans, start)
 
-  in_play = counts.at(spans, start)
-  below = Span { first: spans[in_play.past - 2].first, past: spans[in_play.first - 1].past }
-  ends = place.ends().overlap(below)
+  ends = counts.ends_in_play(spans, place, counts.at(spans, start))
   Place { ..place, first_end: ends.first, past_end: ends.past }
 }

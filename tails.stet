@@ -256,10 +256,7 @@ fn fill_by_place(
     place = places[start]
     in_play = counts.at(spans, start)
     if in_play.first >= in_play.past { continue }
-
-    // The piece ends at a place that's in play with one fewer than some count of these.
-    below = Span { first: spans[in_play.past - 2].first, past: spans[in_play.first - 1].past }
-    ends = place.ends().overlap(below)
+    ends = counts.ends_in_play(spans, place, in_play)
     firsts = places[ends.first..ends.past].map(end => cost(place.position, end.position))
     fill_place(edit layers, start, in_play, ends, firsts, fees.at(start), goal)
   }
