@@ -24,7 +24,7 @@ import ./usable
 const few_counts = 4
 
 // The bounds are 0, the cuts and the sequence's size. An empty sequence has just the 0.
-pub data Route { bounds: List<Int>, cost: Cost }
+pub data Plan { bounds: List<Int>, cost: Cost }
 
 // Whatever was declared, the cost is exact. Unless a false declaration is relied on, the division
 // is the best.
@@ -53,14 +53,14 @@ spec fn does_count_matter(listed: Known, size: Int, limits: Limits, goal: Goal) 
   }
 }
 
-pub fn best_route(
+pub fn best_plan(
   size: Size,
   cost: pure fn(Int, Int) -> Int,
   limits: Limits,
   goal: Goal,
   shape: Shape,
   fees: Map<Int, Int>,
-) -> Route {
+) -> Plan {
   claim if succeeds { is_division(size, limits, result.bounds) }
   claim fails == has_problem(size, limits, fees)
   claim if fails problem { is_first_problem(problem, size, limits, fees) }
@@ -72,11 +72,11 @@ pub fn best_route(
   }
 
   if swept_bounds(size, cost, limits, goal, shape, fees) is some(bounds) {
-    return Route { cost: cost_of(bounds, cost, fees, goal), bounds }
+    return Plan { cost: cost_of(bounds, cost, fees, goal), bounds }
   }
 
   plan = search.best_plan(size, cost, limits, goal, shape, fees)
-  Route { bounds: plan.bounds, cost: plan.cost }
+  Plan { bounds: plan.bounds, cost: plan.cost }
 }
 
 // Returns none to leave the job to the full search. Its memory is freed before that begins.

@@ -16,7 +16,7 @@ import ./choice {
 }
 import ./convex { suits }
 import ./costs { Cost }
-import ./entries { agrees, is_sum_of }
+import ./entries { agrees, has_headroom }
 import ./fees { Fees, anywhere }
 import ./known { Known }
 import ./rules { Place }

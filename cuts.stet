@@ -215,9 +215,9 @@ pub fn best_division_by_position<T>(
     }
   }
 
-  route = alone.best_route(items.size, cost, limits, goal, shape, fees)
-  (pieces, cuts) = cut_up(items, route.bounds)
-  BestDivision { pieces, cuts, cost: route.cost }
+  plan = alone.best_plan(items.size, cost, limits, goal, shape, fees)
+  (pieces, cuts) = cut_up(items, plan.bounds)
+  BestDivision { pieces, cuts, cost: plan.cost }
 }
 
 // Returns the pieces between a division's bounds, and the cuts between those.

@@ -32,9 +32,13 @@ pub spec fn is_sum_of(pieces: Int, cost: Cost?) -> Bool {
   if cost is some(sum) { -pieces * (1 << 64) <= sum <= pieces * (1 << 64) }
 }
 
-// Whether the rests are far enough from a Cost's limits for a whole division to be added to one.
+// Whether a cost is far enough from a Cost's limits for a whole division to be added to it. A
+// division has no more pieces than a Size counts, which is 2^56, so 2^60 is more than enough. And
+// 2^60 pieces of 2^64 come to 2^124, so several such costs still add up within a Cost's 2^127.
+pub spec fn has_headroom(cost: Cost) -> Bool { is_sum_of(1 << 60, cost) }
+
 pub spec fn have_headroom(rests: Layer) -> Bool {
-  every rest in rests.costs { is_sum_of(1 << 60, rest) }
+  every rest in rests.costs { has_headroom(rest) }
 }
 
 // Whether the limits allow a piece, and its end is in play with the rest's count.

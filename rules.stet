@@ -116,8 +116,9 @@ pub spec fn are_ordered(places: [Place]) -> Bool {
     }
 }
 
-// Whether the ends that a piece may have never move back as its start moves on. Both of the faster
-// methods rely on this.
+// Whether the ends that a piece may have never move back as its start moves on. So the places that
+// lead to a span, or that it leads to, are consecutive, and an end that's too far for one start is
+// too far for every earlier one.
 pub spec fn move_forward(places: [Place]) -> Bool {
   opaque
 
@@ -183,8 +184,8 @@ pub fn places(size: Size, limits: Limits) -> List<Place> fails Problem {
   }
 
   positions = positions_where(is_forbidden, false)
-  stops = positions_where(is_required, true)
-  prove every cut in limits.required { cut == 0 or cut == size or stops.has(cut) }
+  required = positions_where(is_required, true)
+  prove every cut in limits.required { cut == 0 or cut == size or required.has(cut) }
   var found = List<Place>()
   for i, start in positions {
     invariant found.size == i
@@ -197,8 +198,8 @@ pub fn places(size: Size, limits: Limits) -> List<Place> fails Problem {
     }
 
     // A piece can't run past the next required cut.
-    stop = next_stop(stops, start, size)
-    place = place_at(positions, i, shortest(limits), min(limits.max_length, stop - start))
+    furthest = next_required(required, start, size)
+    place = place_at(positions, i, shortest(limits), min(limits.max_length, furthest - start))
 
     found.push(place)
   }
@@ -248,13 +249,14 @@ fn place_at(positions: [Size], at: Size, shortest: Int, longest: Int) -> Place {
   Place { position: start, first_end, past_end: max(first_end, past_end) }
 }
 
-fn next_stop(stops: [Size], start: Size, size: Size) -> Size {
-  proved require is_rising(stops)
-  claim every stop in stops { stop <= start or result <= stop }
-  claim result == size or (start < result and stops.has(result))
-  claim if stops.all(stop => stop <= size) { result <= size }
+// Returns the first required cut after a position, or else the sequence's end.
+fn next_required(required: [Size], start: Size, size: Size) -> Size {
+  proved require is_rising(required)
+  claim every cut in required { cut <= start or result <= cut }
+  claim result == size or (start < result and required.has(result))
+  claim if required.all(cut => cut <= size) { result <= size }
 
-  stops.get(stops.partition_point(stop => stop <= start)) else size
+  required.get(required.partition_point(cut => cut <= start)) else size
 }
 
 fn positions_where(is_marked: [Bool], wanted: Bool) -> List<Size> {

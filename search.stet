@@ -4,7 +4,7 @@ part proofs/search
 
 import ./costs { Cost, Goal, Shape, combine, neutral }
 import ./counts
-import ./entries { agrees, have_headroom, is_at_most, is_exactly, is_sum_of }
+import ./entries { agrees, has_headroom, have_headroom, is_at_most, is_exactly, is_sum_of }
 import ./fees { Fees, check_fees, has_problem, is_first_problem }
 import ./known { Known, has_every_count, joined }
 import ./layer { Layer }
@@ -271,7 +271,7 @@ fn next_stop(
   goal: Goal,
 ) -> Stop {
   proved require stop.place < places.size and are_ordered(places)
-  proved require have_headroom(rests) and is_sum_of(1 << 60, stop.spent)
+  proved require have_headroom(rests) and has_headroom(stop.spent)
   spec start = places[stop.place]
   proved require any j in start.first_end..start.past_end {
     not misses(

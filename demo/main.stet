@@ -35,10 +35,10 @@ fn print_installments() {
 }
 
 // A period costs its readings' squared distances from their mean, which running totals give at
-// once. It also pays a fee, so that a new period starts only for a real change, and the costs
-// decide how many there are.
+// once. There's also a charge for each period, so that a new one starts only for a real change, and
+// the costs decide how many there are.
 fn print_periods() {
-  fee = 50
+  charge = 50
   var sums: List<Int> = [0], squares: List<Int> = [0]
   for i, time in response_times {
     sums.push(sums[i] + time)
@@ -48,7 +48,7 @@ fn print_periods() {
   limits = Limits { min_length: 2 }
   division = cuts.best_division_by_position(response_times, limits: limits, cost: (start, end) => {
     sum = sums[end] - sums[start]
-    squares[end] - squares[start] - sum * sum / (end - start) + fee
+    squares[end] - squares[start] - sum * sum / (end - start) + charge
   })
 
   for period in division.pieces {

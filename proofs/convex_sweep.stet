@@ -8,7 +8,7 @@ spec fn can_compare(places: [Place], choices: [Choice], start: Int, end: Int) ->
     and 0 <= start < end < places.size == choices.size
     and places[start].first_end <= end
     and every i in end..choices.size {
-      choices[i].count < choices.size and is_sum_of(1 << 60, choices[i].cost)
+      choices[i].count < choices.size and has_headroom(choices[i].cost)
     }
 }
 
