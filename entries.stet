@@ -6,7 +6,7 @@
 import ./costs { Cost, Goal }
 import ./known { Known, joined }
 import ./layer { Layer }
-import ./rules { Place, Span }
+import ./rules { Place }
 
 // Whether an entry is no worse than one way to go on, which is a piece and then the rest.
 pub spec fn is_at_most(entry: Cost?, goal: Goal, piece: Int, rest: Cost?) -> Bool {
@@ -108,12 +108,5 @@ pub spec fn are_lowest(
     if layer.has(start) {
       is_lowest(listed, places, rests, goal, start, layer.get(start))
     }
-  }
-}
-
-// Whether no piece from one of these starts has a fee.
-pub spec fn have_no_fees(listed: Known, places: [Place], starts: Span) -> Bool {
-  every i in 0..places.size - 1 {
-    if starts.has(i) { listed.fee(places[i].position) == 0 }
   }
 }

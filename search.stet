@@ -102,7 +102,7 @@ pub fn best_plan(
         and if tails.suits(listed, places, goal, shape) { has_lowest(listed, places, layers, goal) }
     }
   } by {
-    table_fees_are_listed(listed, places, spans, layers, place_fees)
+    entries_are_attained(listed, places, spans, layers, cost, place_fees, goal)
   }
 
   proof table_has_every_division(places, size, limits, spans, layers)
@@ -124,7 +124,7 @@ pub fn best_plan(
   } by {
     route_fees_are_listed(listed, places, spans, layers, route, place_fees, goal)
     prove adds_up(listed, route, bounds, goal)
-    prove is_earliest(listed, places, layers, route, target, goal)
+    route_is_earliest(listed, places, layers, route, target, cost, place_fees, goal)
     route_is_answer(
       listed, places, size, limits, layers, route, bounds, target, best_costs, goal, shape,
     )

@@ -10,9 +10,10 @@ import ./counts { lead_down, move_back }
 import ./entries { agrees, are_lowest, have_headroom, is_at_most, is_exactly, is_sum_of }
 import ./fees { Fees }
 import ./growing
-import ./growing_fees
+import ./growing_queue
 import ./known { Known }
 import ./layer { Layer }
+import ./rests { IntLayer }
 import ./rules { Place, Span, are_ordered, move_forward }
 
 // Returns a layer for each count, given the places that are in play with it.
@@ -65,7 +66,7 @@ pub spec fn suits(listed: Known, places: [Place], goal: Goal, shape: Shape) -> B
 pub spec fn suits_faster(listed: Known, places: [Place], goal: Goal) -> Bool {
   match goal {
     :total => convex.suits(listed, places)
-    :worst => growing.suits(listed, places)
+    :worst => growing_queue.suits(listed, places)
   }
 }
 
@@ -156,10 +157,13 @@ fn fill_by_layer(
     prove layers[count - 1].fits(spans[count - 1])
     prove every rest in layers[count - 1].costs { is_sum_of(count, rest) }
     prove have_headroom(layers[count - 1])
+    in_play = spans[count]
+    below = layers[count - 1]
     next = match goal {
-      :total => convex.next_layer(places, spans[count], layers[count - 1], cost, fees)
-      :worst if fees.is_empty() => growing.next_layer(places, spans[count], layers[count - 1], cost)
-      :worst => growing_fees.next_layer(places, spans[count], layers[count - 1], cost, fees)
+      :total => convex.next_layer(places, in_play, below, cost, fees)
+      :worst if fees.is_empty() =>
+        growing.next_layer(places, in_play, below, IntLayer { layer: below }, cost, fees)
+      :worst => growing.next_layer(places, in_play, below, below, cost, fees)
     }
 
     prove every i, place in places {

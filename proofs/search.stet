@@ -125,21 +125,33 @@ proof fn table_has_every_division(
   claim has_every_division(places, size, limits, layers)
 }
 
-// Each place that has an entry is in one of the spans.
-proof fn table_fees_are_listed(
+// Each place that has an entry is in one of the spans, so its fee is the caller's.
+proof fn entries_are_attained(
   listed: Known,
   places: [Place],
   spans: [Span],
   layers: [Layer],
+  cost: pure fn(Int, Int) -> Int,
   fees: Fees,
+  goal: Goal,
 ) {
+  require are_ordered(places) and agrees(listed, places, cost)
   require every span in spans { fees.are_listed(listed, places, span) }
-  require tails.fit(layers, spans)
-  claim every layer in layers {
-    every i in 0..places.size - 1 {
-      if layer.has(i) { fees.at(i) == listed.fee(places[i].position) }
+  require tails.fit(layers, spans) and starts_right(places, layers, goal)
+  require every k in 1..layers.size {
+    every i, place in places {
+      not layers[k].has(i) or any j in place.first_end..place.past_end {
+        is_exactly(
+          layers[k].get(i),
+          goal,
+          cost(place.position, places[j].position) + fees.at(i),
+          layers[k - 1].get(j),
+        )
+      }
     }
   }
+
+  claim is_attained(listed, places, layers, goal)
 }
 
 proof fn route_fees_are_listed(
@@ -282,6 +294,38 @@ spec fn is_earliest(
         )
       }
     }
+}
+
+// It puts what `earliest_route` claims of the cost function in the table's terms.
+proof fn route_is_earliest(
+  listed: Known,
+  places: [Place],
+  layers: [Layer],
+  route: [Stop],
+  target: Cost,
+  cost: pure fn(Int, Int) -> Int,
+  fees: Fees,
+  goal: Goal,
+) {
+  require route.size <= layers.size and is_route(places, route, goal)
+  require are_ordered(places) and agrees(listed, places, cost)
+  require every i in 1..route.size {
+    fees.at(route[i - 1].place) == listed.fee(places[route[i - 1].place].position)
+  }
+
+  require every i in 1..route.size {
+    every j in places[route[i - 1].place].first_end..route[i].place {
+      misses(
+        target,
+        goal,
+        route[i - 1].spent,
+        cost(places[route[i - 1].place].position, places[j].position) + fees.at(route[i - 1].place),
+        layers[route.size - 1 - i].get(j),
+      )
+    }
+  }
+
+  claim is_earliest(listed, places, layers, route, target, goal)
 }
 
 // If a division that meets the target had an earlier cut, the route would have stopped there.
