@@ -1,7 +1,10 @@
 // Examples of fees at cuts.
 
 import cuts { Cost, Goal, Limits, Problem, Shape }
+import random
 import ./calls { Call }
+import ./draw { Job }
+import ./model
 
 const pages: List<Int> = [12, 30, 8, 22, 15, 19, 25, 6]
 const readings: List<Int> = [20, 22, 19, 21, 48, 52, 50, 49, 51, 30, 29, 31]
@@ -144,4 +147,69 @@ test "a piece's cost with its fee may be beyond an Int" {
     expect divided([1, 2, 3], _ => amount, singles, goal, shape, [(1, amount), (2, amount)])
       == ([1, 2], cost, [cost])
   }
+}
+
+// Checks that a job's answers stay as they are with these fees in place of its own.
+fn expect_same_answers(job: Job, fees: Map<Int, Int>) {
+  other = Job { ..job, fees }
+  expect other.full() == job.full() and other.alone() == job.alone()
+}
+
+test "a fee that can't be paid changes nothing, even under a false declaration" {
+  (goal, shape) = each(draw.faster)
+  var rng = random.new(1)
+  for round in 0..300 {
+    size = 1 + round % 30
+    costs = draw.any_costs(size, edit rng)
+    limits = draw.some_limits(size, edit rng)
+    in_play = model.pieces_in_play_by_counting(size, limits)
+    var fees = Map.of_pairs([(0, -9), (size, 9)])
+    for position in 1..size {
+      fees[position] = if in_play.any(piece => piece.0 == position) { 0 } else { -9 }
+    }
+
+    expect_same_answers(Job { costs, limits, goal, shape }, fees)
+  }
+}
+
+// A limit on count only rules out a position if it's at the fewest or the most that's possible.
+test "nor does a fee change anything where it takes a limit on count to rule out the cut" {
+  (goal, shape) = each(draw.faster)
+  var rng = random.new(each(0..4)), telling = 0
+  for round in 0..150 {
+    size = 8 + round % 30
+    costs = List.filled_by(size + 1, _ => List.filled_by(size + 1, _ => rng.below(100)))
+    shortest = 1 + rng.below(4)
+    free = Limits {
+      min_length: shortest,
+      max_length: shortest + 1 + rng.below(8),
+      required: List.filled_by(rng.below(2), _ => rng.below(size)),
+      forbidden: List.filled_by(rng.below(3), _ => rng.below(size)),
+    }
+
+    best = Job { costs, limits: free, goal }.full() else continue
+    counts = best.best_costs.map(entry => entry.0)
+    limits = if rng.below(2) == 0 {
+      Limits { ..free, max_pieces: counts[0] }
+    } else {
+      Limits { ..free, min_pieces: counts[counts.size - 1] }
+    }
+
+    cut_at = Set.of(model.pieces_in_play_by_counting(size, limits).map(piece => piece.0))
+    if model.pieces_in_play_by_counting(size, free).any(piece => not cut_at.has(piece.0)) {
+      telling += 1
+    }
+
+    // Half the jobs have fees that can be paid, too.
+    var payable = if round % 2 == 0 { Map<Int, Int>() } else { draw.some_fees(size, edit rng) }
+    payable.retain((at, _) => cut_at.has(at))
+    var fees = copy payable
+    for at in 1..size {
+      if not cut_at.has(at) { fees[at] = rng.below(200) - 100 }
+    }
+
+    expect_same_answers(Job { costs, limits, goal, shape, fees: payable }, fees)
+  }
+
+  expect telling > 50  // Otherwise the other limits would mostly rule out the same cuts.
 }
