@@ -1,4 +1,4 @@
-// Examples of asking for the division alone. The long ones are in bench/alone.stet.
+// Examples of asking for the division alone. The long ones are in test/long/alone.stet.
 
 import cuts { Cost, Goal, Limits, Shape }
 import ./calls { Call }

@@ -216,7 +216,7 @@ fn metered(cost: pure fn(Int, Int) -> Int, start: Int, end: Int) -> Int {
   cost(start, end)
 }
 
-// Every stretch of a steady log has a spread of 0. bench/reading.stet has longer ones.
+// Every stretch of a steady log has a spread of 0. test/long/reading.stet has longer ones.
 test "with one fee, the division alone does at most three times the full call's work" {
   fees = Map.of_pairs([(500, 1)])
   exactly = Limits { min_pieces: 6, max_pieces: 6 }

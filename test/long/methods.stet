@@ -1,22 +1,19 @@
-// Runs each method on a long sequence whose best division is known, and prints how long it took.
+// Runs each method of the full call on a long sequence.
 
 import cuts { Goal, Limits, Shape }
-
-data WrongAnswer { method: Text }
+import ./harness
 
 // A piece costs the square of its length, which is both convex and growing, so under either goal
 // the best pieces are all as long as each other.
 fn check(method: Str, size: Size, count: Size, limits: Limits, goal: Goal, shape: Shape) {
-  items = List.filled(size, u8(0))
-  started = Clock.monotonic()
-  division = cuts.divide(items, piece => piece.size * piece.size, limits, goal, shape)
-  Console.print("{method}: {size} items in {count} pieces took {Clock.monotonic() - started}")
-  if division.cuts != List.filled_by(count - 1, i => (i + 1) * size / count) {
-    fail WrongAnswer { method }
-  }
+  even = List.filled_by(count - 1, i => (i + 1) * size / count)
+  harness.check("{method}, {size} items in {count} pieces", even, () => {
+    items = List.filled(size, u8(0))
+    cuts.divide(items, piece => piece.size * piece.size, limits, goal, shape).cuts
+  })
 }
 
-fn main() {
+pub fn check_all() {
   check("general", 4000, 10, Limits { max_pieces: 10 }, :total, :unknown)
   check("general, with no limits", 500, 500, Limits {}, :total, :unknown)
   check("convex", 1_000_000, 10, Limits { max_pieces: 10 }, :total, :convex)

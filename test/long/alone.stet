@@ -1,8 +1,7 @@
-// Asks for the division alone of long sequences. Each call has to fit in 256 MB and take seconds at
-// most.
+// Asks for the division alone of long sequences.
 
 import cuts { Cost, Goal, Limits, Shape }
-import tasks
+import ./harness
 
 // What a piece costs.
 type Price =
@@ -22,7 +21,6 @@ data Job {
 }
 
 data Answer { cuts: List<Int>, cost: Cost }
-data WrongAnswer { job: Text, goal: Goal, shape: Shape }
 
 fn by_length(price: Price, length: Int) -> Int {
   :distance(target) = price else panic("asked for a cost")
@@ -78,15 +76,10 @@ fn solve(job: Job, is_by_position: Bool) -> Answer? {
 }
 
 fn check(job: Job, expected: Answer?) {
-  budget = tasks.Limits { cpu: :total(20s), memory: 256 << 20 }
   for is_by_position in [true, false] {
     if not is_by_position and job.price is :variance(_) | :sum { continue }
-    started = Clock.monotonic()
-    found = tasks.isolated(limits: budget, () => solve(job, is_by_position))
-    Console.print("{job.name}, {job.goal}, {job.shape}: took {Clock.monotonic() - started}")
-    if found != expected {
-      fail WrongAnswer { job: job.name, goal: job.goal, shape: job.shape }
-    }
+    name = "{job.name}, {job.goal}, {job.shape}, by position: {is_by_position}"
+    harness.check(name, expected, () => solve(job, is_by_position))
   }
 }
 
@@ -152,7 +145,7 @@ fn check_refusal(name: Str, limits: Limits) {
   }
 }
 
-fn main() {
+pub fn check_all() {
   lengths = Limits { min_length: 10, max_length: 1000 }
   check_log("long log", 500, 400, lengths)
   check_log("long log in at most 5,000", 500, 400, Limits { ..lengths, max_pieces: 5000 })

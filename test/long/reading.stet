@@ -1,19 +1,9 @@
 // Asks for the division alone of long sequences, with cost functions that read their whole piece.
-// Each call has to fit in 256 MB and take seconds at most.
 
 import cuts { Cost, Limits }
-import tasks
+import ./harness { check }
 
 data Answer { count: Int, first_cuts: List<Int>, cost: Cost }
-data WrongAnswer { job: Text }
-
-fn check(job: Str, expected: Answer, solve: fn() -> Answer) {
-  budget = tasks.Limits { cpu: :total(20s), memory: 256 << 20 }
-  started = Clock.monotonic()
-  found = tasks.isolated(limits: budget, () => solve())
-  Console.print("{job}: took {Clock.monotonic() - started}")
-  if found != expected { fail WrongAnswer { job } }
-}
 
 fn summary(positions: [Int], cost: Cost) -> Answer {
   Answer { count: positions.size + 1, first_cuts: copy positions.first_items(3), cost }
@@ -54,7 +44,7 @@ fn steady(limits: Limits, is_alone: Bool) -> Answer {
   }
 }
 
-fn main() {
+pub fn check_all() {
   sums = Answer { count: 46_392, first_cuts: [26, 45, 64], cost: 1_062_527 }
   check("sums", sums, () => near_300(Map()))
   check("sums with fees", Answer { ..sums, cost: 1_268_627 }, () => near_300(at_tens(50)))

@@ -1,11 +1,9 @@
 // Divides long sequences under limits that leave few choices, by both calls and with every shape.
-// Each call has to fit in 256 MB and take seconds at most.
 
 import cuts { Cost, Goal, Limits, Shape }
-import tasks
+import ./harness
 
 data Answer { cuts: List<Int>, cost: Cost, best_costs: List<(Int, Cost)> }
-data WrongAnswer { job: Text, goal: Goal, shape: Shape, by_position: Bool }
 
 // A piece costs the square of its length, which is both convex and growing.
 fn solve(size: Size, limits: Limits, goal: Goal, shape: Shape, by_position: Bool) -> Answer {
@@ -21,13 +19,10 @@ fn solve(size: Size, limits: Limits, goal: Goal, shape: Shape, by_position: Bool
 }
 
 fn check(job: Str, size: Size, limits: Limits, goal: Goal, expected: Answer) {
-  budget = tasks.Limits { cpu: :total(20s), memory: 256 << 20 }
   for shape in Shape.all {
     for by_position in [false, true] {
-      started = Clock.monotonic()
-      found = tasks.isolated(limits: budget, () => solve(size, limits, goal, shape, by_position))
-      Console.print("{job}, {goal}, {shape}: took {Clock.monotonic() - started}")
-      if found != expected { fail WrongAnswer { job, goal, shape, by_position } }
+      name = "{job}, {goal}, {shape}, by position: {by_position}"
+      harness.check(name, expected, () => solve(size, limits, goal, shape, by_position))
     }
   }
 }
@@ -86,7 +81,7 @@ fn check_counts_alone() {
   check("max_pieces", size, two, :worst, answer([size / 2], 1, [whole, whole / 4]))
 }
 
-fn main() {
+pub fn check_all() {
   check_one_length()
   check_batches()
   check_spare_pieces()
