@@ -158,36 +158,18 @@ fn join(
 
     decreases queue.size
 
-    spec longer = queue.items()
     last = min(later.past - 1, start)
     if last >= horizon and not is_as_good(places, choices, last, end, later.end, cost) {
       past = first_loss(places, choices, horizon, last, end, later.end, cost)
       break
     }
 
+    proof last_run_is_lost(places, choices, queue.items(), horizon, start, end)
     queue.pop_back()
-    prove every listed: Known {
-      if suits(listed, places)
-          and have_best_ends(listed, places, choices, before, horizon, start, end + 1)
-          and agrees(listed, places, cost) {
-        share_best_ends(listed, places, choices, queue.items(), horizon, start, end)
-      }
-    } by {
-      last_run_is_lost(listed, places, choices, longer, horizon, start, end)
-    }
   }
 
-  spec kept = queue.items()
   queue.push_back(Run { end, past })
-  prove every listed: Known {
-    if suits(listed, places)
-        and have_best_ends(listed, places, choices, before, horizon, start, end + 1)
-        and agrees(listed, places, cost) {
-      have_best_ends(listed, places, choices, queue.items(), horizon, start, end)
-    }
-  } by {
-    last_run_is_split(listed, places, choices, kept, queue.items(), horizon, start, end, past)
-  }
+  proof last_run_is_split(places, choices, queue.items(), horizon, start, end)
 }
 
 // Returns the first start, from the horizon on, for which an end isn't as good as a later one. It's

@@ -150,7 +150,6 @@ spec fn share_best_ends(
 
 // An end that's as good for a run's last start is as good for all of that run.
 proof fn last_run_is_lost(
-  listed: Known,
   places: [Place],
   choices: [Choice],
   queue: [Run],
@@ -158,60 +157,95 @@ proof fn last_run_is_lost(
   last: Int,
   end: Int,
 ) {
-  require can_compare(places, choices, last, end) and suits(listed, places) and 0 <= horizon
+  require can_compare(places, choices, last, end) and 0 <= horizon
   require queue.size > 0 and are_runs(places, queue, last, end + 1)
-  require share_best_ends(listed, places, choices, queue, horizon, last, end)
 
   spec lost = queue[queue.size - 1]
   spec top = min(lost.past - 1, last)
 
-  require top < horizon or prefers(listed, places, choices, top, end, lost.end)
-
-  claim share_best_ends(listed, places, choices, queue[..queue.size - 1], horizon, last, end)
+  claim every listed: Known {
+    if suits(listed, places)
+        and share_best_ends(listed, places, choices, queue, horizon, last, end)
+        and (top < horizon or prefers(listed, places, choices, top, end, lost.end)) {
+      share_best_ends(listed, places, choices, queue[..queue.size - 1], horizon, last, end)
+    }
+  }
 
   // Convexity carries the comparison from the run's last start back to all the earlier ones.
-  prove every start in horizon..=top { prefers(listed, places, choices, start, end, lost.end) } by {
+  prove every listed: Known {
+    every start in horizon..=top {
+      if suits(listed, places) and prefers(listed, places, choices, top, end, lost.end) {
+        prefers(listed, places, choices, start, end, lost.end)
+      }
+    }
+  } by {
     stays_as_good(listed, places, choices, start, top, end, lost.end)
   }
 }
 
 // The new end is the best before the crossing, and no better than the last run's from there on.
 proof fn last_run_is_split(
-  listed: Known,
   places: [Place],
   choices: [Choice],
-  before: [Run],
-  after: [Run],
+  queue: [Run],
   horizon: Int,
   last: Int,
   end: Int,
-  past: Int,
 ) {
-  require can_compare(places, choices, last, end) and suits(listed, places) and 0 <= horizon
+  require can_compare(places, choices, last, end) and 0 <= horizon
+  require queue.size > 0 and queue[queue.size - 1].end == end
+
+  spec before = queue[..queue.size - 1]
+  spec past = queue[queue.size - 1].past
+
   require are_runs(places, before, last, end + 1)
-  require after.size == before.size + 1 and after[..before.size] == before
-  require after[before.size].end == end and after[before.size].past == past
-  require share_best_ends(listed, places, choices, before, horizon, last, end)
-  require before.size == 0
-    or (horizon <= past <= last
-      and past < before[before.size - 1].past
-      and is_crossing(listed, places, choices, horizon, past, end, before[before.size - 1].end))
-  claim have_best_ends(listed, places, choices, after, horizon, last, end)
+  require before.size == 0 or (horizon <= past <= last and past < before[before.size - 1].past)
 
-  if before.size > 0 {
-    spec later = before[before.size - 1].end
-    prove every start in horizon..=last {
-      prefers(listed, places, choices, start, end, later) == (start < past)
+  claim every listed: Known {
+    if can_split(listed, places, choices, before, horizon, last, end, past) {
+      have_best_ends(listed, places, choices, queue, horizon, last, end)
     }
+  }
 
-    prove every k, run in after {
-      every start in horizon..=last {
-        every other in end..places.size {
-          if is_in_run(after, k, start) { prefers(listed, places, choices, start, run.end, other) }
+  prove every listed: Known {
+    if can_split(listed, places, choices, before, horizon, last, end, past) {
+      have_best_ends(listed, places, choices, queue, horizon, last, end)
+    }
+  } by {
+    if before.size > 0 {
+      spec later = before[before.size - 1].end
+      prove every start in horizon..=last {
+        prefers(listed, places, choices, start, end, later) == (start < past)
+      }
+
+      prove every k, run in queue {
+        every start in horizon..=last {
+          every other in end..places.size {
+            if is_in_run(queue, k, start) {
+              prefers(listed, places, choices, start, run.end, other)
+            }
+          }
         }
       }
     }
   }
+}
+
+// Whether `past` is where a new end stops being as good as that of the queue's last run, if any.
+spec fn can_split(
+  listed: Known,
+  places: [Place],
+  choices: [Choice],
+  queue: [Run],
+  horizon: Int,
+  last: Int,
+  end: Int,
+  past: Int,
+) -> Bool {
+  suits(listed, places)
+    and share_best_ends(listed, places, choices, queue, horizon, last, end)
+    and (queue.size == 0
+      or is_crossing(listed, places, choices, horizon, past, end, queue[queue.size - 1].end))
 }
 
 spec fn is_on_course(
