@@ -8,7 +8,7 @@ import ./fees { Fees, anywhere }
 import ./growing_queue { Queue, best_end, has_reached, stands_in, suits }
 import ./known { Known }
 import ./rests { Chosen }
-import ./rules { Place, Span }
+import ./rules { Place, Span, are_ordered }
 
 internal fn choose(
   places: [Place],
@@ -46,6 +46,7 @@ internal fn choose(
     best = Choice { cost: worst, count: choices[end].count + 1, next: end }
     prove is_sound(places, choices, :worst, floor, start, best)
     choices[start] = best
+    proof queue_is_left(queue, places, earlier, choices, start)
     prove every listed: Known {
       if suits(listed, places)
           and fees.are_listed(listed, places, anywhere)
@@ -59,4 +60,17 @@ internal fn choose(
   }
 
   choices
+}
+
+// The queue holds only later places, so it doesn't matter to it what a start's choice is.
+proof fn queue_is_left(
+  queue: Queue<()>,
+  places: [Place],
+  before: [Choice],
+  after: [Choice],
+  start: Int,
+) {
+  require are_ordered(places) and has_reached(queue, places, Chosen { choices: before }, start)
+  require 0 <= start < after.size and after == before.with_item_at(start, after[start])
+  claim has_reached(queue, places, Chosen { choices: after }, start)
 }

@@ -25,6 +25,8 @@ internal spec fn has_reached<R: Rests>(
   rests: R,
   start: Int,
 ) -> Bool {
+  opaque
+
   is_span(places, queue.span)
     and (every index in queue.span.first..queue.span.past { rests.rest_from(index) is not none })
     and (every index in 0..places.size { queue.span.has(index) or rests.rest_from(index) is none })
