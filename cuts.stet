@@ -132,7 +132,6 @@ pub fn divide_by_position<T>(
 
   plan = search.best_plan(items.size, cost, limits, goal, shape, fees)
   (pieces, cuts) = cut_up(items, plan.bounds)
-  prove bounds_of(items.size, cuts) == plan.bounds
   Division { pieces, cuts, cost: plan.cost, best_costs: plan.best_costs }
 }
 

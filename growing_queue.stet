@@ -126,14 +126,15 @@ inline fn admit<R: Rests>(edit queue: Deque<End<R.Kept>>, rests: R, ends: Span, 
   claim takes_in(before, queue.items(), rests, ends, unseen)
 
   for index in reverse ends.first..unseen {
-    invariant is_queue(queue.items(), rests, index) and (queue.size > 0 or queue.items() == before)
-    invariant index == unseen or queue.size > 0
+    // The last end to have joined is at the back.
+    invariant is_queue(queue.items(), rests, index) and (queue.size > 0 or index == unseen)
     invariant takes_in(before, queue.items(), rests, Span { first: index, past: ends.past }, unseen)
 
     join(edit queue, rests, rests.end_at(index))
   }
 
   while queue.first() is some(end) and end.index >= ends.past {
+    // The end at the back is never too far, so the queue never empties.
     invariant queue.size > 0 and is_queue(queue.items(), rests, ends.first)
     invariant takes_in(before, queue.items(), rests, ends, unseen)
 

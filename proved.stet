@@ -275,6 +275,8 @@ pub proof fn shape_changes_nothing(
 
   spec ours = bounds_of(size, declared.cuts)
   spec theirs = bounds_of(size, general.cuts)
+
+  // Each is the best, so each is as good as the other.
   prove listed.prefers(ours, theirs, goal) and listed.prefers(theirs, ours, goal)
   start_alike(ours, theirs, ours.size)
 }
@@ -302,6 +304,8 @@ pub proof fn alone_changes_nothing(
 
   spec ours = bounds_of(size, best.cuts)
   spec theirs = bounds_of(size, full.cuts)
+
+  // Each is the best, so each is as good as the other.
   prove listed.prefers(ours, theirs, goal) and listed.prefers(theirs, ours, goal)
   start_alike(ours, theirs, ours.size)
 }

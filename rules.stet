@@ -189,8 +189,6 @@ pub fn places(size: Size, limits: Limits) -> List<Place> fails Problem {
   var found = List<Place>()
   for i, start in positions {
     invariant found.size == i
-    invariant every k in 0..i { found[k].position == positions[k] }
-
     invariant every k in 0..i {
       every j, end in positions {
         (found[k].first_end <= j < found[k].past_end) == is_piece(size, limits, positions[k], end)

@@ -179,6 +179,7 @@ proof fn last_run_is_lost(
       }
     }
   } by {
+    // This is the fact that the whole method rests on.
     stays_as_good(listed, places, choices, start, top, end, lost.end)
   }
 }
@@ -216,16 +217,6 @@ proof fn last_run_is_split(
       spec later = before[before.size - 1].end
       prove every start in horizon..=last {
         prefers(listed, places, choices, start, end, later) == (start < past)
-      }
-
-      prove every k, run in queue {
-        every start in horizon..=last {
-          every other in end..places.size {
-            if is_in_run(queue, k, start) {
-              prefers(listed, places, choices, start, run.end, other)
-            }
-          }
-        }
       }
     }
   }
@@ -280,13 +271,6 @@ proof fn furthest_is_best(
 
   spec end = queue[0].end
   claim have_best_ends(listed, places, choices, queue, horizon, start, end)
-
-  prove every other in end + 1..places.size {
-    every earlier in 0..=start { prefers(listed, places, choices, earlier, end, other) }
-  } by {
-    prove is_best(listed, places, choices, :total, floor, start + 1, choices[start + 1])
-    stays_as_good(listed, places, choices, earlier, start + 1, end, other)
-  }
 }
 
 proof fn front_is_best(

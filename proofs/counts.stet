@@ -146,11 +146,13 @@ proof fn narrowed_lead_up(places: [Place], fewest: Int, most: Int, tails: [Span]
   } by {
     prove usable.is_an_end(places, end)
 
-    // Some start has this end, and so does the one in the span above that's nearest to it.
+    // Some start has this end, and so does one in the span above.
     prove every i, place in places {
       if place.first_end <= end < place.past_end { is_end_of(places, spans[k + 1], end) }
     } by {
       spec nearest = min(max(i, spans[k + 1].first), spans[k + 1].past - 1)
+
+      // It's the one that's nearest to that start, since the ends only move forward.
       prove places[nearest].first_end <= end < places[nearest].past_end
     }
   }
