@@ -113,7 +113,7 @@ fn main() {
 **A failure** is `:out_of_range(position)` for a cut or a fee, `:required_and_forbidden(position)` or `:no_division`.
 
 ## Speed and memory
-The times are for a cost that takes constant time. One that reads its piece also takes as long as the stretches that it's asked about. In any call, fees take 8 bytes for each item besides your Map, and `:growing` may then queue an index for each item.
+Unless a job says otherwise, its time is for a cost that takes constant time. One that reads its piece also takes as long as the stretches that it's asked about. In any call, fees take 8 bytes for each item besides your Map, and `:growing` may then queue an index for each item.
 
 ### A full call
 A position is *in play* with a count if some division within all your limits cuts there, with that many pieces still to come. A full call keeps and searches only those pairs. It takes 16 bytes for each pair, about 50 for each item, and about 100 for each piece of the highest count.
